@@ -1,0 +1,149 @@
+// The lace, and the three rules that it keeps. Lengths are whole hundredths of a millimeter.
+//
+// A strand is a span between two eyelets, or one of the two loose ends. The eyelet at position `at`
+// in the threading has strand `at` before it and strand `at + 1` after it.
+import ./friction { Contest, Tension, Turn }
+import ./threading { Threading, eyelet_count }
+
+pub const millimeter = 100
+pub const total_length = 1200 * millimeter
+
+// An aglet can't be drawn through its eyelet, and nor can two eyelets meet.
+pub const shortest_strand = 15 * millimeter
+
+// The tension that comes of each unit of stretch.
+pub const stiffness = 60
+
+// The most lace that can pass an eyelet in one step.
+const fastest_slide = millimeter
+
+pub type Reach = Int where 0 <= it <= 10 * total_length
+
+// What the shoe and the hands ask of the lace: how far each strand has to reach, and how sharply
+// the lace turns at each threaded eyelet.
+pub data Route { reaches: List<Reach>, turns: List<Turn> } where reaches.size == turns.size + 1
+
+// The marks say how far along the lace each strand starts, and then where the last one stops. So
+// the lace has slid through the eyelet at `at` exactly when mark `at + 1` has changed.
+pub type Lace { pub readonly threading: Threading, pub readonly marks: List<Int> }
+  claim @marks.size == @threading.order.size + 2
+  claim @marks[0] == 0 and @marks[@marks.size - 1] == total_length
+  claim every mark in @marks { 0 <= mark <= total_length }
+  // No strand vanishes, so no eyelet passes another or comes off the end.
+  claim every strand in 0..@marks.size - 1 {
+    @marks[strand + 1] - @marks[strand] >= shortest_strand
+  }
+  // Nothing that's done to a lace changes its threading. Another order takes another Lace.
+  claim every method { @threading == old @threading }
+
+// Lays a lace in with the spans that are asked for, and shares the rest between the two ends. If
+// they're too long in all, the last ones are cut short.
+pub fn Lace.new(threading: Threading, spans: [Reach]) -> Lace {
+  require spans.size == max(threading.order.size - 1, 0)
+  claim result.threading == threading
+
+  count = threading.order.size
+  var marks: List<Int> = [0]
+  for at in 0..count {
+    wanted = if at == 0 { (total_length - spans.sum()) / 2 } else { spans[at - 1] }
+    room = total_length - (count - at) * shortest_strand
+    marks.push(min(marks[at] + max(wanted, shortest_strand), room))
+  }
+
+  marks.push(total_length)
+  Lace { threading, marks }
+}
+
+pub fn Lace.strand_count(self) -> Int { @marks.size - 1 }
+
+pub fn Lace.length(self, strand: Int) -> Int { @marks[strand + 1] - @marks[strand] }
+
+pub fn Lace.lengths(self) -> List<Int> {
+  // The spans and the loose ends always add up to the same whole number.
+  claim result.sum() == total_length
+  claim result.size == @strand_count()
+  claim every strand, length in result { length == @length(strand) }
+
+  var lengths = List<Int>()
+  for strand in 0..@strand_count() { lengths.push(@length(strand)) }
+  lengths
+}
+
+// The lengths as the page shows them. Rounding the marks, and not the lengths, keeps the sum exact.
+pub fn Lace.whole_millimeters(self) -> List<Int> {
+  claim result.sum() * millimeter == total_length
+  claim result.size == @strand_count()
+  claim every strand, length in result {
+    (length * millimeter - @length(strand)).abs() < millimeter
+  }
+
+  var lengths = List<Int>()
+  for strand in 0..@strand_count() {
+    invariant lengths.sum() == rounded(@marks[strand])
+
+    lengths.push(rounded(@marks[strand + 1]) - rounded(@marks[strand]))
+  }
+
+  lengths
+}
+
+fn rounded(mark: Int) -> Int { (mark + millimeter / 2) / millimeter }
+
+// A strand pulls in proportion to its stretch, and a slack one doesn't push.
+pub fn Lace.tension(self, route: Route, strand: Int) -> Tension {
+  stiffness * max(route.reaches[strand] - @length(strand), 0)
+}
+
+pub fn Lace.contest(self, route: Route, at: Int) -> Contest {
+  Contest { before: @tension(route, at), after: @tension(route, at + 1), turn: route.turns[at] }
+}
+
+// Lets the lace slide a little, at every eyelet at once.
+pub fn Lace.slide(edit self, route: Route) {
+  require route.turns.size == @threading.order.size
+
+  // It slides through an eyelet only when the difference in tension beats the friction there.
+  claim every at in 0..route.turns.size {
+    if @marks[at + 1] != old @marks[at + 1] { (old self).contest(route, at).slips() }
+  }
+
+  // Then it does slide, unless the strand that would give has no lace left to spare.
+  claim every at in 0..route.turns.size {
+    if (old self).contest(route, at).slips() and (old self).spare((old self).giver(route, at)) > 0 {
+      @marks[at + 1] != old @marks[at + 1]
+    }
+  }
+
+  // Lace is never drawn out of the tighter strand and into the slacker one.
+  claim every at in 0..route.turns.size {
+    spec before = (old self).tension(route, at)
+    spec after = (old self).tension(route, at + 1)
+    (@marks[at + 1] <= old @marks[at + 1] or before > after)
+      and (@marks[at + 1] >= old @marks[at + 1] or after > before)
+  }
+
+  var marks: List<Int> = [0]
+  for at in 0..route.turns.size { marks.push(@marks[at + 1] + @shift(route, at)) }
+  marks.push(total_length)
+  @marks = marks
+}
+
+// How far an eyelet's mark moves. The more that friction is beaten by, the faster the lace runs.
+fn Lace.shift(self, route: Route, at: Int) -> Int {
+  contest = @contest(route, at)
+  if not contest.slips() { return 0 }
+
+  // Half of this would end the contest in one step. A strand has two eyelets to feed it, and the
+  // leather gives too, so going slower keeps the lace from overshooting.
+  excess = (contest.difference() - contest.friction()) / stiffness
+  amount = min((excess / 4).clamp(1, fastest_slide), @spare(@giver(route, at)))
+  if contest.before > contest.after { amount } else { -amount }
+}
+
+// The slacker of an eyelet's two strands.
+fn Lace.giver(self, route: Route, at: Int) -> Int {
+  if @tension(route, at) > @tension(route, at + 1) { at + 1 } else { at }
+}
+
+// A strand may lose lace through both of its eyelets at once, so each can take only half.
+fn Lace.spare(self, strand: Int) -> Int { (@length(strand) - shortest_strand) / 2 }

@@ -1,0 +1,45 @@
+import ./threading { Eyelet }
+
+// Three eyelets, with spans of 60 and 80 mm and so ends of 530 mm.
+fn short_lace() -> Lace {
+  Lace(Threading.parse("L1-R2-L3") else panic("it's a valid order"), [6000, 8000])
+}
+
+test "a new lace has the spans that were asked for, and even ends" {
+  expect short_lace().lengths() == [53_000, 6000, 8000, 53_000]
+  expect Lace(Threading(), []).lengths() == [total_length]
+}
+
+test "spans that need more lace than there is are cut short" {
+  lace = Lace(short_lace().threading, [100_000, 100_000])
+  expect lace.lengths() == [1500, 100_000, 17_000, 1500]
+}
+
+test "the lengths that are shown add up, where rounding each would gain a millimeter" {
+  lace = Lace(short_lace().threading, [6050, 8050])
+  expect lace.whole_millimeters() == [530, 60, 81, 529]
+}
+
+test "a taut span draws lace through the gentle turn, while the sharp one holds" {
+  // The first span is stretched by 20 units, to 1.2 N. The turns hold 0.4 N and 1.48 N.
+  var lace = short_lace()
+  lace.slide(Route { reaches: [0, 6020, 0, 0], turns: [0, 180, 0] })
+  expect lace.lengths() == [52_997, 6003, 8000, 53_000]
+}
+
+test "however long one end is hauled on, the other stops at its aglet" {
+  var lace = Lace(Threading.parse("L1") else panic("it's a valid order"), [])
+  for _ in 0..2000 {
+    lace.slide(Route { reaches: [2 * total_length, 0], turns: [90] })
+  }
+
+  expect lace.lengths()[1] - shortest_strand is 0..=1
+}
+
+test "a lace under any steady pull comes to rest" (stretches: [u8; 4], turns: [Turn; 3]) {
+  var lace = short_lace()
+  reaches = List.filled_by(4, strand => Reach(lace.length(strand) + 4 * Int(stretches[strand])))
+  route = Route { reaches, turns: turns[..] }
+  for _ in 0..1000 { lace.slide(route) }
+  for at in 0..3 { expect not lace.contest(route, at).slips() }
+}
