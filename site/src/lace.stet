@@ -136,7 +136,7 @@ fn Lace.shift(self, route: Route, at: Int) -> Int {
   // Half of this would end the contest in one step. A strand has two eyelets to feed it, and the
   // leather gives too, so going slower keeps the lace from overshooting.
   excess = (contest.difference() - contest.friction()) / stiffness
-  amount = min((excess / 4).clamp(1, fastest_slide), @spare(@giver(route, at)))
+  amount = min((excess / 3).clamp(1, fastest_slide), @spare(@giver(route, at)))
   if contest.before > contest.after { amount } else { -amount }
 }
 

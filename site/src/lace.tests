@@ -24,7 +24,7 @@ test "a taut span draws lace through the gentle turn, while the sharp one holds"
   // The first span is stretched by 20 units, to 1.2 N. The turns hold 0.4 N and 1.48 N.
   var lace = short_lace()
   lace.slide(Route { reaches: [0, 6020, 0, 0], turns: [0, 180, 0] })
-  expect lace.lengths() == [52_997, 6003, 8000, 53_000]
+  expect lace.lengths() == [52_996, 6004, 8000, 53_000]
 }
 
 test "however long one end is hauled on, the other stops at its aglet" {

@@ -3,8 +3,8 @@ import ./foot { Foot }
 import ./threading { Eyelet, Row, all_eyelets, eyelet_count, row_count }
 import ./vector { Vector, point }
 
-const top_row = 100.0
-const row_spacing = 25.0
+const top_row = 106.0
+const row_spacing = 23.0
 
 // The flaps can't close further than this from the middle, and one row can't ride over the next.
 const nearest_to_middle = 9.0

@@ -1,0 +1,35 @@
+// What several files' tests share.
+import ./patterns { Pattern }
+import ./shoe { Shoe, steps_per_second }
+import ./threading { Threading }
+import ./tug
+
+pub fn threaded(spelling: Str) -> Threading {
+  Threading.parse(spelling) else panic("{spelling} isn't an order")
+}
+
+pub fn settle(edit shoe: Shoe) {
+  for _ in 0..30 * steps_per_second {
+    if shoe.is_settled() { return }
+    shoe.step()
+  }
+
+  panic("the shoe didn't settle in 30 seconds")
+}
+
+// A shoe in a half knot, whose ends have both been tugged this many times.
+pub fn tightened(pulls: Int, pattern: Pattern = :criss_cross) -> Shoe {
+  var shoe = Shoe(pattern.threading())
+  shoe.tie(:half_knot)
+  for _ in 0..pulls {
+    tug.tug_both_ends(edit shoe)
+    settle(edit shoe)
+  }
+
+  shoe
+}
+
+pub fn wiggle_and_settle(edit shoe: Shoe) {
+  shoe.wiggle()
+  settle(edit shoe)
+}

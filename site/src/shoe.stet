@@ -1,0 +1,249 @@
+// The whole simulation: a lace, the leather that it pulls on, the foot inside, and the hands.
+import ./course { Course, in_millimeters, in_newtons }
+import ./foot { Foot, Shape }
+import ./friction { Contest }
+import ./hand { Hand, Owner }
+import ./lace { Lace, Route }
+import ./leather { Leather }
+import ./threading { Eyelet, Row, Threading, eyelet_count }
+import ./vector { Vector, point }
+
+pub const steps_per_second = 240
+
+const wiggle_steps = 3 * steps_per_second
+const settling_steps = 200
+
+// A knot needs this many millimeters of each end, beyond what it takes to get there.
+const shortest_tail = 20.0
+
+// A half knot lets the ends be drawn out, and holds them when they're let go. So does a bow.
+pub table Knot | label: Str {
+  untied       | "Untied"
+  half_knot    | "Half knot"
+  bow          | "Bow"
+}
+
+// The two loose ends. The last is the one that's threaded through new eyelets.
+pub type End = first | last
+
+pub type Shoe {
+  pub readonly lace: Lace,
+  pub readonly leather: Leather,
+  pub readonly foot: Foot,
+  pub readonly knot: Knot = :untied,
+  pub readonly hands: List<Hand> = [],
+  // These two are as they were measured for the latest step.
+  pub readonly courses: List<Course> = [],
+  route: Route,
+  tails: [F64; 2] = [0.0, 0.0],
+  lean_aim: F64 = 0.0,
+  wiggle_steps_left: Int = 0,
+  calm_steps: Int = 0,
+}
+  claim @route.turns.size == @lace.threading.order.size
+  // No pull, knot or wiggle changes the order of the threading.
+  claim every method { @lace.threading == old @lace.threading }
+  // Whatever is done to the shoe, lace passes an eyelet only if the friction there is beaten.
+  claim every method {
+    every at in 0..@route.turns.size {
+      if @lace.marks[at + 1] != old @lace.marks[at + 1] { (old @lace).contest(@route, at).slips() }
+    }
+  }
+
+// Laces a shoe loosely. Given the leather as it was, it springs open from there.
+pub fn Shoe.new(threading: Threading, foot: Foot = Foot {}, start: Leather = Leather()) -> Shoe {
+  order = threading.order
+  spans = List.filled_by(
+    max(order.size - 1, 0),
+    at => course.whole_reach(loose_span(order[at], order[at + 1])),
+  )
+  route = Route { reaches: List.filled(order.size + 1, 0), turns: List.filled(order.size, 0) }
+  var shoe = Shoe { lace: Lace(threading, spans), leather: start, foot, route }
+  shoe.step()
+  shoe
+}
+
+fn loose_span(start: Eyelet, stop: Eyelet) -> F64 {
+  leather.home(start).distance_to(leather.home(stop)) + 4.0
+}
+
+pub fn Shoe.order(self) -> [Eyelet] { @lace.threading.order }
+pub fn Shoe.length(self, strand: Int) -> F64 { in_millimeters(@lace.length(strand)) }
+pub fn Shoe.tension(self, strand: Int) -> F64 { in_newtons(@lace.tension(@route, strand)) }
+pub fn Shoe.contest(self, at: Int) -> Contest { @lace.contest(@route, at) }
+pub fn Shoe.eyelet_position(self, at: Int) -> Vector { @leather.position(@order()[at]) }
+pub fn Shoe.holder(self, strand: Int) -> Hand? { @hands.first_where(hand => hand.strand == strand) }
+pub fn Shoe.is_wiggling(self) -> Bool { @wiggle_steps_left > 0 or not @foot.is_still() }
+pub fn Shoe.is_settled(self) -> Bool { @calm_steps >= settling_steps }
+
+// How hard the shoe presses on the foot at this row, in newtons.
+pub fn Shoe.squeeze(self, row: Row) -> F64 { @foot.push(row, @leather.closure(row)) }
+
+pub fn Shoe.end_at(self, strand: Int) -> End? {
+  if strand == 0 { :first } else if strand == @order().size { :last } else { none }
+}
+
+pub fn Shoe.strand_of(self, end: End) -> Int {
+  if end == :first { 0 } else { @order().size }
+}
+
+// The rest of what's about the ends is only for a lace that's in at least one eyelet.
+pub fn Shoe.eyelet_of(self, end: End) -> Eyelet { @order()[max(@strand_of(end) - 1, 0)] }
+pub fn Shoe.root(self, end: End) -> Vector { @leather.position(@eyelet_of(end)) }
+pub fn Shoe.knot_position(self) -> Vector { @root(:first).toward(@root(:last), 0.5) }
+
+// Where an end starts to hang free.
+pub fn Shoe.anchor(self, end: End) -> Vector {
+  if @knot == :untied { @root(end) } else { @knot_position() }
+}
+
+pub fn Shoe.free_length(self, end: End) -> F64 {
+  @length(@strand_of(end)) - @root(end).distance_to(@anchor(end))
+}
+
+// The side that an end falls to, as a sign of x. In a knot the two ends cross over.
+pub fn Shoe.falls_to(self, end: End) -> F64 {
+  if @knot == :untied and @order().size > 1 { return @eyelet_of(end).side.outward }
+  crossed = -@eyelet_of(:first).side.outward
+  if end == :first { crossed } else { -crossed }
+}
+
+pub fn Shoe.can_tie(self) -> Bool {
+  @order().size >= 2 and End.all.all(end => @tail_if_tied(end) >= shortest_tail)
+}
+
+fn Shoe.tail_if_tied(self, end: End) -> F64 {
+  @length(@strand_of(end)) - @root(end).distance_to(@knot_position())
+}
+
+// Ties or unties the ends. They stay untied if they're too short for a knot.
+pub fn Shoe.tie(edit self, knot: Knot) {
+  if @knot == :untied {
+    if not @can_tie() { return }
+    @tails = [@tail_if_tied(:first), @tail_if_tied(:last)]
+  }
+
+  @knot = knot
+  @hands.clear()
+  @calm_steps = 0
+}
+
+// Takes hold of a strand at `place` and heads for `goal`, unless another hand has it.
+pub fn Shoe.grab(edit self, owner: Owner, strand: Int, place: Vector, goal: Vector) {
+  if @order().is_empty() or not (0 <= strand <= @order().size) or @holder(strand) is not none {
+    return
+  }
+
+  var hand = Hand { owner, strand, aim: place, goal }
+  if @end_at(strand) is some(end) {
+    // The fingers gather up the slack, so that an end answers at once wherever it's grabbed.
+    hand.dangling = max(@free_length(end) - @anchor(end).distance_to(place), 0.0)
+    if @knot == :bow { @knot = :half_knot }
+  }
+
+  @hands.push(hand)
+  @calm_steps = 0
+}
+
+pub fn Shoe.move_hand(edit self, pointer: Int, goal: Vector) {
+  for edit hand in @hands {
+    if hand.owner == :pointer(pointer) { hand.goal = goal }
+  }
+}
+
+pub fn Shoe.release(edit self, pointer: Int) {
+  @hands.retain(hand => hand.owner != :pointer(pointer))
+}
+
+// Lets go of the lace and the foot.
+pub fn Shoe.let_go(edit self) {
+  @hands.clear()
+  @lean_aim = 0.0
+  @wiggle_steps_left = 0
+  @calm_steps = 0
+}
+
+// The way that a span's slack falls: toward the toe, or outward if it runs along one flap.
+pub fn Shoe.slack_side(self, strand: Int) -> Vector {
+  (start, stop) = (@order()[strand - 1], @order()[strand])
+  across = @leather.position(start).direction_to(@leather.position(stop)).perpendicular()
+  wanted = if start.side == stop.side { point(start.side.outward, 0.0) } else { point(0.0, 1.0) }
+  if across.dot(wanted) < 0.0 { -across } else { across }
+}
+
+pub fn Shoe.wiggle(edit self) {
+  @wiggle_steps_left = wiggle_steps
+  @calm_steps = 0
+}
+
+// Leans the foot, from -1 at the left to 1 at the right.
+pub fn Shoe.lean(edit self, aim: F64) {
+  @lean_aim = aim
+  @wiggle_steps_left = 0
+  @calm_steps = 0
+}
+
+pub fn Shoe.change_foot(edit self, shape: Shape) {
+  @foot.shape = shape
+  @calm_steps = 0
+}
+
+pub fn Shoe.step(edit self) {
+  @move_hands_and_foot()
+  @courses = List.filled_by(@order().size + 1, strand => @course(strand))
+  @route = course.route_of(@courses)
+  @take_up_tails()
+  @leather.give(@pulls(), @foot)
+
+  marks_before = copy @lace.marks
+  @lace.slide(@route)
+  is_calm =
+    @lace.marks == marks_before and @leather.is_still() and @hands.is_empty() and not @is_wiggling()
+  @calm_steps = if is_calm { min(@calm_steps + 1, settling_steps) } else { 0 }
+}
+
+fn Shoe.move_hands_and_foot(edit self) {
+  @hands.retain(hand => not hand.has_let_go())
+  for edit hand in @hands { hand.glide() }
+
+  if @wiggle_steps_left > 0 {
+    @wiggle_steps_left -= 1
+    @foot.lean_toward((F64(wiggle_steps - @wiggle_steps_left) * 0.044).sin())
+  } else {
+    @foot.lean_toward(@lean_aim)
+  }
+}
+
+fn Shoe.course(self, strand: Int) -> Course {
+  if @order().is_empty() { return course.free_end(Vector {}, Vector {}, 0.0, none) }
+
+  (length, holder) = (@length(strand), @holder(strand))
+  end = @end_at(strand)
+    else return course.span(@eyelet_position(strand - 1), @eyelet_position(strand), length, holder)
+
+  if @knot == :untied {
+    return course.free_end(@root(end), point(@falls_to(end), 0.0), length, holder)
+  }
+
+  course.knotted_end(@root(end), @knot_position(), @tails[Int(end)], length, holder)
+}
+
+// The knot keeps whatever a hand has drawn through it.
+fn Shoe.take_up_tails(edit self) {
+  if @knot == :untied { return }
+  for end in End.all {
+    @tails[Int(end)] = @courses[@strand_of(end)].reach - @root(end).distance_to(@knot_position())
+  }
+}
+
+// The force of the lace on each eyelet.
+fn Shoe.pulls(self) -> [Vector; eyelet_count] {
+  var pulls = [Vector {}; eyelet_count]
+  for at, eyelet in @order() {
+    (before, after) = (@courses[at], @courses[at + 1])
+    pulls[eyelet.index()] = before.from_stop * (@tension(at) * before.share)
+      + after.from_start * (@tension(at + 1) * after.share)
+  }
+
+  pulls
+}

@@ -1,0 +1,143 @@
+import ./helpers { settle, threaded, tightened, wiggle_and_settle }
+import ./patterns { Pattern }
+import ./threading { all_eyelets, row_count }
+import ./tug
+
+fn squeezes(shoe: Shoe) -> List<F64> { List.filled_by(row_count, row => shoe.squeeze(row)) }
+
+test "a freshly laced shoe is slack, and stays as it's laid" (pattern: Pattern) {
+  var shoe = tightened(0, pattern: pattern)
+  lengths = shoe.lace.lengths()
+  settle(edit shoe)
+  expect shoe.lace.lengths() == lengths
+  for strand in 0..13 { expect shoe.tension(strand) == 0.0 }
+}
+
+// The longest way through the eyelets that aren't in the set `used`, going on from `last`.
+fn longest_way(edit known: Map<(Int, Int), F64>, used: Int, last: Eyelet) -> F64 {
+  if known.get((used, last.index())) is some(length) { return length }
+  var longest = 0.0
+  for index, next in all_eyelets {
+    if used & (1 << index) != 0 { continue }
+    longest =
+      max(longest, loose_span(last, next) + longest_way(edit known, used | (1 << index), next))
+  }
+
+  known[(used, last.index())] = longest
+  longest
+}
+
+test "the lace is long enough for the longest of all the orders" {
+  var known = Map<(Int, Int), F64>()
+  for index, first in all_eyelets {
+    expect longest_way(edit known, 1 << index, first) + 2.0 * 15.0 < 1200.0
+  }
+}
+
+test "the top tightens first while the toe stays loose" {
+  rows = squeezes(tightened(1))
+  expect rows[0] > 10.0 and rows[0] > rows[1] > rows[2] > rows[3]
+  expect rows[5] < 0.5
+}
+
+test "a pull gets further down a lacing whose turns are gentler" {
+  expect tightened(2, pattern: :straight_bar).tension(6) > tightened(2).tension(6) + 2.0
+}
+
+test "wiggling lets the slack creep around, and evens the shoe out" {
+  var shoe = tightened(2)
+  expect shoe.squeeze(0) - shoe.squeeze(5) > 25.0
+  wiggle_and_settle(edit shoe)
+  expect shoe.squeeze(0) - shoe.squeeze(5) < 8.0 and shoe.squeeze(5) > 4.0
+}
+
+test "a tugged span takes lace from its neighbors, and is left slack" {
+  var shoe = tightened(0)
+  before = shoe.lace.lengths()
+  tug.tug(edit shoe, 6)
+  settle(edit shoe)
+  after = shoe.lace.lengths()
+  expect after[6] > before[6] + 2000 and after[5] < before[5] and after[7] < before[7]
+  expect shoe.tension(6) == 0.0
+}
+
+test "a knot holds what was pulled, until it's untied" {
+  var shoe = tightened(2)
+  shoe.tie(:bow)
+  settle(edit shoe)
+  expect shoe.squeeze(0) > 25.0
+  shoe.tie(:untied)
+  settle(edit shoe)
+  expect shoe.squeeze(0) < 2.0
+}
+
+test "pulling an end undoes a bow, but pulling a span doesn't" {
+  var shoe = tightened(0)
+  shoe.tie(:bow)
+  tug.tug(edit shoe, 3)
+  expect shoe.knot == :bow
+  tug.tug(edit shoe, 12)
+  expect shoe.knot == :half_knot
+}
+
+test "ends that are too short, or in too few eyelets, can't be tied" {
+  var shoe = Shoe(threaded(each("", "L1", "L3-R6-L1-R5-L2-R4-L6-R1-L5-R2-L4-R3")))
+  for _ in 0..3 {
+    tug.tug(edit shoe, 0)
+    settle(edit shoe)
+  }
+
+  shoe.tie(:half_knot)
+  expect shoe.knot == :untied
+}
+
+test "two hands can't hold one strand" {
+  var shoe = tightened(0)
+  shoe.grab(:pointer(1), 4, point(0, 180), point(0, 180))
+  shoe.grab(:pointer(2), 4, point(0, 180), point(0, 180))
+  shoe.release(2)
+  expect shoe.hands.map(hand => hand.owner) == [:pointer(1)]
+}
+
+type Finger = Int where 0 <= it < 3
+type Strand = Int where 0 <= it <= 12
+
+type Move =
+  | grab(finger: Finger, strand: Strand, x: i8, y: i8)
+  | drag(finger: Finger, x: i16, y: i16)
+  | release(finger: Finger)
+  | pull_ends
+  | tie(Knot)
+  | change_foot(Shape)
+  | wiggle
+
+fn play(edit shoe: Shoe, move: Move) {
+  match move {
+    :grab(finger, strand, x, y) =>
+      shoe.grab(:pointer(finger), strand, point(0, 160), point(F64(x), 160.0 + F64(y)))
+    :drag(finger, x, y) => shoe.move_hand(finger, point(F64(x), F64(y)))
+    :release(finger) => shoe.release(finger)
+    :pull_ends => tug.tug_both_ends(edit shoe)
+    :tie(knot) => shoe.tie(knot)
+    :change_foot(shape) => shoe.change_foot(shape)
+    :wiggle => shoe.wiggle()
+  }
+}
+
+test "any lacing, mauled by several hands at once, stays in shape and then settles" (
+  eyelets: [Eyelet; 24],
+  moves: [Move; 8],
+) {
+  set_time_limit(120s)
+  var threading = Threading()
+  for eyelet in eyelets { _ = threading.add(eyelet) }
+  var shoe = Shoe(threading)
+  for move in moves {
+    play(edit shoe, move)
+    for _ in 0..60 { shoe.step() }
+    for eyelet in all_eyelets { expect shoe.leather.offset(eyelet).length() < 60.0 }
+  }
+
+  shoe.let_go()
+  settle(edit shoe)
+}

@@ -1,0 +1,38 @@
+// The one firm pull that a button gives a strand, in place of a drag.
+import ./shoe { End, Shoe }
+import ./vector { Vector, point }
+
+const tug_steps = 320
+
+// How far a tug hauls an end, and how much more than its slack it asks of a span, in millimeters.
+const end_stroke = 90.0
+const span_stroke = 60.0
+
+pub fn tug(edit shoe: Shoe, strand: Int) {
+  if shoe.order().is_empty() { return }
+
+  (place, travel) = if shoe.end_at(strand) is some(end) {
+    sideways(shoe, end)
+  } else {
+    lifting(shoe, strand)
+  }
+
+  shoe.grab(:tug(tug_steps), strand, place, place + travel)
+}
+
+pub fn tug_both_ends(edit shoe: Shoe) {
+  for end in End.all { tug(edit shoe, shoe.strand_of(end)) }
+}
+
+// Each of these says where the tug starts, and how it travels.
+fn sideways(shoe: Shoe, end: End) -> (Vector, Vector) {
+  heading = point(shoe.falls_to(end), -0.3).unit()
+  (shoe.anchor(end) + heading * min(shoe.free_length(end), 30.0), heading * end_stroke)
+}
+
+fn lifting(shoe: Shoe, strand: Int) -> (Vector, Vector) {
+  (start, stop) = (shoe.eyelet_position(strand - 1), shoe.eyelet_position(strand))
+  chord = start.distance_to(stop)
+  path = max(shoe.length(strand), chord) + span_stroke
+  (start.toward(stop, 0.5), shoe.slack_side(strand) * ((path * path - chord * chord).sqrt() / 2.0))
+}
