@@ -1,9 +1,14 @@
 // The page's state: the shoe that's being played with, and the clock that moves it.
+import ./drape { Drape }
 import ./patterns { Pattern }
 import ./shoe { Shoe, steps_per_second }
 import ./tug
 
+// A tick is two of the shoe's steps, and one of the drape's.
+const ticks_per_second = steps_per_second / 2
+
 pub var shoe = laced_and_knotted()
+pub var drape = Drape(@shoe)
 
 fn laced_and_knotted() -> Shoe {
   var fresh = Shoe(Pattern.criss_cross.threading())
@@ -16,18 +21,24 @@ task simulate {
   run while not @shoe.is_settled()
 
   var last_frame = await Window.next_frame()
-  var steps_due = 0.0
+  var ticks_due = 0.0
   loop {
     now = await Window.next_frame()
 
     // A hidden tab gets no frames, so a long gap counts as a short one.
-    steps_due += min(now - last_frame, 100.0) / 1000.0 * F64(steps_per_second)
+    ticks_due += min(now - last_frame, 100.0) / 1000.0 * F64(ticks_per_second)
     last_frame = now
-    while steps_due >= 1.0 {
-      @shoe.step()
-      steps_due -= 1.0
+    while ticks_due >= 1.0 {
+      tick()
+      ticks_due -= 1.0
     }
   }
+}
+
+fn tick() {
+  @shoe.step()
+  @shoe.step()
+  @drape.follow(@shoe)
 }
 
 pub fn pull_both_ends() { tug.tug_both_ends(edit @shoe) }

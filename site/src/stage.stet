@@ -1,5 +1,6 @@
 // The picture that's played with.
 import ./bench
+import ./lace_picture { LacePicture }
 import ./shoe_picture { ShoePicture }
 
 // The picture always shows this many millimeters from top to bottom, and as many across as fit.
@@ -13,5 +14,6 @@ pub view Stage() {
     aria-label="The shoe"
   >
     <ShoePicture shoe={bench.shoe}/>
+    <LacePicture shoe={bench.shoe} drape={bench.drape}/>
   </svg>
 }

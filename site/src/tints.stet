@@ -1,0 +1,31 @@
+// The colors that show tension, from the pale blue of a slack lace to the red of a straining one.
+
+pub data Tint { hue: F64, saturation: F64, lightness: F64 }
+
+data Stop { newtons: F64, tint: Tint }
+
+const stops: List<Stop> = [
+  Stop { newtons: 0.0, tint: Tint { hue: 205.0, saturation: 70.0, lightness: 91.0 } },
+  Stop { newtons: 3.0, tint: Tint { hue: 192.0, saturation: 80.0, lightness: 68.0 } },
+  Stop { newtons: 9.0, tint: Tint { hue: 135.0, saturation: 62.0, lightness: 58.0 } },
+  Stop { newtons: 18.0, tint: Tint { hue: 54.0, saturation: 95.0, lightness: 58.0 } },
+  Stop { newtons: 28.0, tint: Tint { hue: 22.0, saturation: 100.0, lightness: 58.0 } },
+  Stop { newtons: 40.0, tint: Tint { hue: -12.0, saturation: 95.0, lightness: 56.0 } },
+]
+
+pub fn tint(newtons: F64) -> Tint {
+  next = stops.find_where(stop => stop.newtons > newtons) else return stops[stops.size - 1].tint
+  (low, high) = (stops[max(next - 1, 0)], stops[max(next, 1)])
+  share = (newtons - low.newtons) / (high.newtons - low.newtons)
+  Tint {
+    hue: mix(low.tint.hue, high.tint.hue, share),
+    saturation: mix(low.tint.saturation, high.tint.saturation, share),
+    lightness: mix(low.tint.lightness, high.tint.lightness, share),
+  }
+}
+
+fn mix(from: F64, to: F64, share: F64) -> F64 { (from + (to - from) * share).round() }
+
+expect tint(0.0).hue == 205.0
+expect tint(23.0) == Tint { hue: 38.0, saturation: 98.0, lightness: 58.0 }
+expect tint(900.0).hue == -12.0
