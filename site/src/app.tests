@@ -1,4 +1,5 @@
-import test_tabs { BrowserTab, css, open_tab, wait }
+import test_tabs { BrowserTab, css, wait }
+import ./reading { hue, open_page }
 
 with test_tabs
 
@@ -9,21 +10,15 @@ fn puckering(tab: BrowserTab, eyelet: Str) -> F64 {
 }
 
 test "the leather puckers at the top when the ends are pulled, and not at the toe" {
-  tab = open_tab("/")
+  tab = open_page()
   expect puckering(tab, "L1") == 0.0
   tab.click("Pull both ends")
   wait(2s)
   expect puckering(tab, "L1") > 0.5 and puckering(tab, "L6") == 0.0
 }
 
-// The hue of the part of a strand that's under tension.
-fn hue(tab: BrowserTab, strand: Int) -> F64 {
-  color = tab.attribute(css("[data-strand='{strand}'] .yarn:nth-last-of-type(2)"), "stroke") else ""
-  (color.strip_prefix("hsl(") else "").cut(' ').0.to_float() else panic("{color} isn't a color")
-}
-
 test "the colors show the tension dying away from the top to the toe" {
-  tab = open_tab("/")
+  tab = open_page()
   for strand in 0..13 { expect hue(tab, strand) == 205.0 }
   tab.click("Pull both ends")
   wait(3s)

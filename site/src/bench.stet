@@ -3,6 +3,7 @@ import ./drape { Drape }
 import ./patterns { Pattern }
 import ./shoe { Shoe, steps_per_second }
 import ./tug
+import ./vector { Vector }
 
 // A tick is two of the shoe's steps, and one of the drape's.
 const ticks_per_second = steps_per_second / 2
@@ -44,3 +45,13 @@ fn tick() {
 pub fn pull_both_ends() { tug.tug_both_ends(edit @shoe) }
 
 pub fn wiggle() { @shoe.wiggle() }
+
+pub fn grab(pointer: Int, strand: Int, place: Vector) {
+  @shoe.grab(:pointer(pointer), strand, place, place)
+}
+
+pub fn move_hand(pointer: Int, goal: Vector) { @shoe.move_hand(pointer, goal) }
+
+pub fn release(pointer: Int) { @shoe.release(pointer) }
+
+pub fn lean(aim: F64) { @shoe.lean(aim) }

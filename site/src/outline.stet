@@ -158,3 +158,7 @@ pub fn leg(shoe: Shoe) -> List<Vector> {
   heights.map(y => leg_edge(shoe, :left, y))
     + heights.reversed().map(y => leg_edge(shoe, :right, y))
 }
+
+pub fn is_on_leg(shoe: Shoe, place: Vector) -> Bool {
+  place.y < 78.0 and (place.x - sway(shoe, place.y).x).abs() < 46.0
+}

@@ -32,9 +32,10 @@ pub type Shoe {
   pub readonly foot: Foot,
   pub readonly knot: Knot = :untied,
   pub readonly hands: List<Hand> = [],
-  // These two are as they were measured for the latest step.
+  // These three are as they were measured for the latest step.
   pub readonly courses: List<Course> = [],
   route: Route,
+  marks_before: List<Int> = [],
   tails: [F64; 2] = [0.0, 0.0],
   lean_aim: F64 = 0.0,
   wiggle_steps_left: Int = 0,
@@ -71,6 +72,7 @@ pub fn Shoe.order(self) -> [Eyelet] { @lace.threading.order }
 pub fn Shoe.length(self, strand: Int) -> F64 { in_millimeters(@lace.length(strand)) }
 pub fn Shoe.tension(self, strand: Int) -> F64 { in_newtons(@lace.tension(@route, strand)) }
 pub fn Shoe.contest(self, at: Int) -> Contest { @lace.contest(@route, at) }
+pub fn Shoe.is_sliding(self, at: Int) -> Bool { @lace.marks[at + 1] != @marks_before[at + 1] }
 pub fn Shoe.eyelet_position(self, at: Int) -> Vector { @leather.position(@order()[at]) }
 pub fn Shoe.holder(self, strand: Int) -> Hand? { @hands.first_where(hand => hand.strand == strand) }
 pub fn Shoe.is_wiggling(self) -> Bool { @wiggle_steps_left > 0 or not @foot.is_still() }
@@ -128,11 +130,11 @@ pub fn Shoe.tie(edit self, knot: Knot) {
   @calm_steps = 0
 }
 
-// Takes hold of a strand at `place` and heads for `goal`, unless another hand has it.
+// Takes hold of a strand at `place` and heads for `goal`, unless a pointer has it. A tug gives way.
 pub fn Shoe.grab(edit self, owner: Owner, strand: Int, place: Vector, goal: Vector) {
-  if @order().is_empty() or not (0 <= strand <= @order().size) or @holder(strand) is not none {
-    return
-  }
+  if @order().is_empty() or not (0 <= strand <= @order().size) { return }
+  if @holder(strand)?.owner is some(:pointer(_)) { return }
+  @hands.retain(other => other.strand != strand)
 
   var hand = Hand { owner, strand, aim: place, goal }
   if @end_at(strand) is some(end) {
@@ -195,10 +197,12 @@ pub fn Shoe.step(edit self) {
   @take_up_tails()
   @leather.give(@pulls(), @foot)
 
-  marks_before = copy @lace.marks
+  @marks_before = @lace.marks
   @lace.slide(@route)
-  is_calm =
-    @lace.marks == marks_before and @leather.is_still() and @hands.is_empty() and not @is_wiggling()
+  is_calm = @lace.marks == @marks_before
+    and @leather.is_still()
+    and @hands.is_empty()
+    and not @is_wiggling()
   @calm_steps = if is_calm { min(@calm_steps + 1, settling_steps) } else { 0 }
 }
 

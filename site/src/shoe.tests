@@ -91,8 +91,9 @@ test "ends that are too short, or in too few eyelets, can't be tied" {
   expect shoe.knot == :untied
 }
 
-test "two hands can't hold one strand" {
+test "two hands can't hold one strand, and a tug gives way to a pointer" {
   var shoe = tightened(0)
+  tug.tug(edit shoe, 4)
   shoe.grab(:pointer(1), 4, point(0, 180), point(0, 180))
   shoe.grab(:pointer(2), 4, point(0, 180), point(0, 180))
   shoe.release(2)

@@ -3,4 +3,9 @@ svg {
   inset: 0;
   width: 100%;
   height: 100%;
+  touch-action: none;
+  user-select: none;
 }
+
+.can-grab { cursor: grab }
+.grabbing { cursor: grabbing }

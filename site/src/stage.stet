@@ -1,19 +1,31 @@
 // The picture that's played with.
 import ./bench
 import ./lace_picture { LacePicture }
+import ./markers
+import ./pointers { picture_height }
 import ./shoe_picture { ShoePicture }
-
-// The picture always shows this many millimeters from top to bottom, and as many across as fit.
-const height = 340.0
 
 pub view Stage() {
   <svg
-    viewBox="-600 0 1200 {height}"
+    id="stage"
+    viewBox="-600 0 1200 {picture_height}"
     preserveAspectRatio="xMidYMid slice"
     role="group"
     aria-label="The shoe"
+    class.can-grab={pointers.hovered is not none}
+    class.grabbing={pointers.is_pressed}
+    on.pointerdown={pointers.press(event)}
+    on.pointermove={pointers.move(event)}
+    on.pointerup={pointers.lift(event)}
+    on.pointercancel={pointers.cancel(event.id)}
+    on.pointerleave={pointers.leave()}
   >
     <ShoePicture shoe={bench.shoe}/>
+    if pointers.hovered is some(:strand(strand)) {
+      <markers.Glow shoe={bench.shoe} drape={bench.drape} strand={strand}/>
+    }
+    <markers.Slipping shoe={bench.shoe}/>
     <LacePicture shoe={bench.shoe} drape={bench.drape}/>
+    <markers.Fingertips shoe={bench.shoe}/>
   </svg>
 }

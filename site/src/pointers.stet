@@ -1,0 +1,90 @@
+// What the mouse and the fingers are doing to the picture. Each has its own press, so two fingers
+// can pull two strands.
+import ./bench
+import ./outline
+import ./vector { Vector, point }
+
+// The picture always shows this many millimeters from top to bottom, and as many across as fit.
+pub const picture_height = 340.0
+
+// A press becomes a drag once it has moved this far, and a drag this long leans the leg all the
+// way.
+const drag_threshold = 1.5
+const full_lean = 35.0
+
+pub type Target = strand(Int) | leg
+
+data Press { target: Target, start: Vector, is_dragging: Bool = false }
+
+var presses = Map<Int, Press>()
+pub var hovered: Target? = none
+
+pub live is_pressed = not @presses.is_empty()
+
+fn place_of(event: PointerEvent) -> Vector {
+  point(event.x - event.width / 2.0, event.y) * (picture_height / max(event.height, 1.0))
+}
+
+fn target_of(event: PointerEvent) -> Target? {
+  place = place_of(event)
+  radius = if event.touch { 14.0 } else { 7.0 }
+  if not bench.shoe.order().is_empty()
+      and bench.drape.strand_near(bench.shoe, place, radius) is some(strand) {
+    return :strand(strand)
+  }
+
+  if outline.is_on_leg(bench.shoe, place) { :leg } else { none }
+}
+
+pub fn press(event: PointerEvent) {
+  if event.button != 0 { return }
+  cancel(event.id)
+  target = target_of(event) else return
+  @presses[event.id] = Press { target, start: place_of(event) }
+}
+
+pub fn move(event: PointerEvent) {
+  pressed = @presses.get(event.id) else {
+    if not event.touch { @hovered = target_of(event) }
+    return
+  }
+
+  (target, start, place) = (pressed.target, pressed.start, place_of(event))
+  if not pressed.is_dragging {
+    if place.distance_to(start) < drag_threshold { return }
+    @presses[event.id] = Press { target, start, is_dragging: true }
+    if target is :strand(strand) { bench.grab(event.id, strand, start) }
+  }
+
+  match target {
+    :strand(_) => bench.move_hand(event.id, place)
+    :leg => bench.lean((place.x - start.x) / full_lean)
+  }
+}
+
+// A tap on the leg tickles it.
+pub fn lift(event: PointerEvent) {
+  is_tickle = @presses.get(event.id) is some(Press { target: :leg, is_dragging: false, .. })
+  cancel(event.id)
+  if is_tickle { bench.wiggle() }
+}
+
+pub fn cancel(pointer: Int) {
+  pressed = @presses.swap_remove(pointer) else return
+  @hovered = none
+  if not pressed.is_dragging { return }
+  match pressed.target {
+    :strand(_) => bench.release(pointer)
+    :leg => bench.lean(0.0)
+  }
+}
+
+pub fn leave() { @hovered = none }
+
+// A button that's let go in another window is never reported.
+task let_go_when_away {
+  loop {
+    await Window.wait_for(["blur"])
+    for pointer in @presses.keys() { cancel(pointer) }
+  }
+}

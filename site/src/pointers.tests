@@ -1,0 +1,96 @@
+import test_tabs { BrowserTab, css, wait }
+import ./reading { hue, open_page, stage }
+
+with test_tabs
+
+fn hands(tab: BrowserTab) -> Int { tab.count(css(".fingertip")) }
+
+// Presses the end that lies to the right, which comes from L1, and hauls it out.
+fn haul_right(tab: BrowserTab) {
+  tab.point_at(stage(), 60.0, 79.0)
+  tab.pointer_down()
+  tab.point_at(stage(), 190.0, 60.0)
+}
+
+test "a dragged end tightens its own half of the lace, from the top down" {
+  set_time_limit(120s)
+  tab = open_page()
+  haul_right(tab)
+  wait(200ms)
+  expect hands(tab) == 1
+  expect tab.count(css(".slipping[data-eyelet=L1]")) == 1
+    and tab.count(css(".slipping[data-eyelet=L6]")) == 0
+  wait(2s)
+  tab.pointer_up()
+  expect hands(tab) == 0
+  expect hue(tab, 0) < hue(tab, 1) < hue(tab, 2) < hue(tab, 3) < hue(tab, 11)
+}
+
+test "a dragged span draws in its neighbors, and goes slack when it's let go" {
+  set_time_limit(120s)
+  tab = open_page()
+  tab.point_at(stage(), 0.0, 232.0)
+  tab.pointer_down()
+  tab.point_at(stage(), 0.0, 320.0)
+  wait(2s)
+  expect hue(tab, 6) < hue(tab, 5) < hue(tab, 4) < 205.0
+  tab.pointer_up()
+  wait(1s)
+  expect hue(tab, 6) == 205.0
+}
+
+test "a drag on the floor, or a press that doesn't move, takes hold of nothing" {
+  set_time_limit(120s)
+  tab = open_page()
+  tab.point_at(stage(), 170.0, 300.0)
+  tab.pointer_down()
+  tab.point_at(stage(), 0.0, 232.0)
+  wait(100ms)
+  expect hands(tab) == 0
+  tab.pointer_up()
+  tab.pointer_down()
+  wait(100ms)
+  expect hands(tab) == 0
+}
+
+test "two fingers pull two strands, and an interruption lets go of both" {
+  set_time_limit(120s)
+  tab = open_page()
+  tab.finger_down(stage(), 60.0, 79.0)
+  tab.finger_down(stage(), -60.0, 86.0, finger: 2)
+  tab.finger_move(stage(), 180.0, 60.0)
+  tab.finger_move(stage(), -180.0, 60.0, finger: 2)
+  wait(1s)
+  expect hands(tab) == 2 and hue(tab, 0) < 135.0 and hue(tab, 12) < 135.0
+  tab.cancel_touch()
+  expect hands(tab) == 0
+}
+
+test "leaving the tab lets go of the lace" {
+  set_time_limit(120s)
+  tab = open_page()
+  haul_right(tab)
+  wait(200ms)
+  tab.hide()
+  tab.show()
+  expect hands(tab) == 0
+}
+
+fn eyelet_x(tab: BrowserTab, name: Str) -> F64 {
+  transform = tab.attribute(css(".grommet[data-eyelet={name}]"), "transform") else ""
+  (transform.strip_prefix("translate(") else "").cut(' ').0.to_float()
+    else panic("{transform} isn't a place")
+}
+
+test "the shoe leans with a dragged leg, and comes back" {
+  set_time_limit(120s)
+  tab = open_page()
+  tab.point_at(stage(), 0.0, 30.0)
+  tab.pointer_down()
+  tab.point_at(stage(), 60.0, 30.0)
+  wait(2s)
+  expect eyelet_x(tab, "R1") > 40.0
+  tab.pointer_up()
+  wait(3s)
+  expect eyelet_x(tab, "R1").is_near(36.0, 0.5)
+}
