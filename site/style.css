@@ -6,6 +6,7 @@
   --font-heading: "Iowan Old Style", "Palatino Linotype", Palatino, Georgia, serif;
   --radius: 10px;
   --paper: light-dark(#faf4e8, #201a16);
+  --well: light-dark(#efe4cf, #332a23);
   --floor: #0f3439;
   --chalk: #f3ecdc;
 }
@@ -48,3 +49,12 @@ main {
 }
 
 .actions { display: grid; grid-template-columns: 1fr 1fr; gap: 0.5rem }
+
+.panel section { display: grid; gap: 0.5rem }
+
+.panel h2 {
+  font: 700 0.72rem var(--font-sans);
+  letter-spacing: 0.08em;
+  text-transform: uppercase;
+  color: var(--muted-foreground);
+}

@@ -1,4 +1,5 @@
 import ./bench
+import ./lacing_picker { LacingPicker }
 import ./stage { Stage }
 
 view Page() {
@@ -13,6 +14,7 @@ view Page() {
         <button class="primary" on.click={bench.pull_both_ends()}>"Pull both ends"</button>
         <button on.click={bench.wiggle()}>"Wiggle the foot"</button>
       </div>
+      <LacingPicker/>
     </div>
   </main>
 }

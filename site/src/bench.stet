@@ -2,20 +2,15 @@
 import ./drape { Drape }
 import ./patterns { Pattern }
 import ./shoe { Shoe, steps_per_second }
+import ./threading { Eyelet, Threading }
 import ./tug
 import ./vector { Vector }
 
 // A tick is two of the shoe's steps, and one of the drape's.
 const ticks_per_second = steps_per_second / 2
 
-pub var shoe = laced_and_knotted()
+pub var shoe = Shoe(Pattern.criss_cross.threading())
 pub var drape = Drape(@shoe)
-
-fn laced_and_knotted() -> Shoe {
-  var fresh = Shoe(Pattern.criss_cross.threading())
-  fresh.tie(:half_knot)
-  fresh
-}
 
 // The simulation takes steps of a fixed length, so it's the same at any frame rate.
 task simulate {
@@ -55,3 +50,21 @@ pub fn move_hand(pointer: Int, goal: Vector) { @shoe.move_hand(pointer, goal) }
 pub fn release(pointer: Int) { @shoe.release(pointer) }
 
 pub fn lean(aim: F64) { @shoe.lean(aim) }
+
+// This is the only way that the threading changes. The lace is taken out, and laid in again
+// loosely.
+pub fn relace(threading: Threading) {
+  @shoe = Shoe(threading, foot: @shoe.foot, start: @shoe.leather)
+  @drape = @drape.rethreaded(@shoe)
+}
+
+pub fn thread(eyelet: Eyelet) {
+  var threading = copy @shoe.lace.threading
+  if threading.add(eyelet) { relace(threading) }
+}
+
+pub fn unthread_last() {
+  var threading = copy @shoe.lace.threading
+  threading.remove_last()
+  relace(threading)
+}

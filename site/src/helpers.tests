@@ -20,7 +20,6 @@ pub fn settle(edit shoe: Shoe) {
 // A shoe in a half knot, whose ends have both been tugged this many times.
 pub fn tightened(pulls: Int, pattern: Pattern = :criss_cross) -> Shoe {
   var shoe = Shoe(pattern.threading())
-  shoe.tie(:half_knot)
   for _ in 0..pulls {
     tug.tug_both_ends(edit shoe)
     settle(edit shoe)

@@ -15,3 +15,5 @@ pub fn hue(tab: BrowserTab, strand: Int) -> F64 {
   color = tab.attribute(css("[data-strand='{strand}'] .yarn:nth-last-of-type(2)"), "stroke") else ""
   (color.strip_prefix("hsl(") else "").cut(' ').0.to_float() else panic("{color} isn't a color")
 }
+
+pub fn order(tab: BrowserTab) -> Text { tab.texts(css(".order li")).join(" ") }

@@ -51,7 +51,8 @@ pub type Shoe {
     }
   }
 
-// Laces a shoe loosely. Given the leather as it was, it springs open from there.
+// Laces a shoe loosely, with a half knot if every eyelet is used. Given the leather as it was, it
+// springs open from there.
 pub fn Shoe.new(threading: Threading, foot: Foot = Foot {}, start: Leather = Leather()) -> Shoe {
   order = threading.order
   spans = List.filled_by(
@@ -59,7 +60,11 @@ pub fn Shoe.new(threading: Threading, foot: Foot = Foot {}, start: Leather = Lea
     at => course.whole_reach(loose_span(order[at], order[at + 1])),
   )
   route = Route { reaches: List.filled(order.size + 1, 0), turns: List.filled(order.size, 0) }
-  var shoe = Shoe { lace: Lace(threading, spans), leather: start, foot, route }
+  var shoe = Shoe { lace: Lace(threading, spans), leather: Leather(), foot, route }
+
+  // The knot is tied on the open shoe, or it would hold the top row as it was.
+  if threading.is_full() { shoe.tie(:half_knot) }
+  shoe.leather = start
   shoe.step()
   shoe
 }

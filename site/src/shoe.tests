@@ -82,6 +82,7 @@ test "pulling an end undoes a bow, but pulling a span doesn't" {
 
 test "ends that are too short, or in too few eyelets, can't be tied" {
   var shoe = Shoe(threaded(each("", "L1", "L3-R6-L1-R5-L2-R4-L6-R1-L5-R2-L4-R3")))
+  shoe.tie(:untied)
   for _ in 0..3 {
     tug.tug(edit shoe, 0)
     settle(edit shoe)

@@ -1,5 +1,6 @@
 // The picture that's played with.
 import ./bench
+import ./empty_eyelets { EmptyEyelets }
 import ./lace_picture { LacePicture }
 import ./markers
 import ./pointers { picture_height }
@@ -27,5 +28,6 @@ pub view Stage() {
     <markers.Slipping shoe={bench.shoe}/>
     <LacePicture shoe={bench.shoe} drape={bench.drape}/>
     <markers.Fingertips shoe={bench.shoe}/>
+    <EmptyEyelets/>
   </svg>
 }

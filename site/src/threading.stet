@@ -52,6 +52,13 @@ pub fn Threading.remove_last(edit self) {
   _ = @order.pop()
 }
 
+// The same threading, read from the lace's other end.
+pub fn Threading.reversed(self) -> Threading {
+  claim result.order == @order.reversed()
+
+  Threading { order: @order.reversed() }
+}
+
 // Writes the order as in "L1-R2-L3".
 pub fn Threading.spelled(self) -> Text { @order.map(eyelet => eyelet.name()).join("-") }
 
