@@ -7,6 +7,7 @@
   --radius: 10px;
   --paper: light-dark(#faf4e8, #201a16);
   --well: light-dark(#efe4cf, #332a23);
+  --secondary: var(--well);
   --floor: #0f3439;
   --chalk: #f3ecdc;
 }
@@ -32,6 +33,7 @@ main {
 .floor {
   grid-area: floor;
   position: relative;
+  container-type: size;
   overflow: hidden;
   color: var(--chalk);
   background:
@@ -58,3 +60,6 @@ main {
   text-transform: uppercase;
   color: var(--muted-foreground);
 }
+
+.segmented { display: flex; background: var(--well) }
+.segmented button { flex: 1 }

@@ -1,4 +1,6 @@
-import ./bench
+import ./captions { Captions }
+import ./controls { Controls }
+import ./fit_gauges { FitGauges }
 import ./lacing_picker { LacingPicker }
 import ./stage { Stage }
 
@@ -8,13 +10,7 @@ view Page() {
       <h1>"Tug the Shoelaces"</h1>
       <p>"Pull one strand, and watch the slack work its way from eyelet to eyelet."</p>
     </header>
-    <div class="floor"><Stage/></div>
-    <div class="panel">
-      <div class="actions">
-        <button class="primary" on.click={bench.pull_both_ends()}>"Pull both ends"</button>
-        <button on.click={bench.wiggle()}>"Wiggle the foot"</button>
-      </div>
-      <LacingPicker/>
-    </div>
+    <div class="floor"><Stage/><Captions/></div>
+    <div class="panel"><Controls/><FitGauges/><LacingPicker/></div>
   </main>
 }

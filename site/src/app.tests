@@ -1,4 +1,5 @@
-import test_tabs { BrowserTab, css, wait }
+import test_tabs { BrowserTab, css, role, wait }
+import ./helpers { tightened }
 import ./reading { hue, open_page }
 
 with test_tabs
@@ -24,4 +25,65 @@ test "the colors show the tension dying away from the top to the toe" {
   wait(3s)
   expect hue(tab, 0) < hue(tab, 1) < hue(tab, 2) < hue(tab, 6)
   expect hue(tab, 0) < 135.0 and hue(tab, 12) < 135.0 and hue(tab, 6) == 205.0
+}
+
+test "pulling pinches the top, wiggling evens it out, and a bow finishes the job" {
+  tab = open_page()
+  expect tab.is_visible("I'm swimming in here.") and tab.is_visible("0 of 6 rows snug")
+  for _ in 0..2 {
+    tab.click("Pull both ends")
+    wait(5s)
+  }
+
+  expect tab.texts(css(".gauge .word")) == ["pinching", "snug", "snug", "loose", "loose", "loose"]
+  expect tab.is_visible("2 of 6 rows snug")
+  expect tab.texts(css(".remark")) == ["It pinches at the top, and it's loose at the toe."]
+
+  tab.click("Pull both ends")
+  wait(2s)
+  tab.click("Wiggle the foot")
+  wait(1s)
+  expect tab.is_visible("Wiggle, wiggle…") and tab.texts(role(:status)).all(text => text.is_empty())
+  wait(7s)
+  expect tab.texts(role(:status))
+    == ["Ahh. That's just right. Every row is snug. Finish it with a bow."]
+  tab.click("Bow")
+  expect tab.is_visible("Perfect. Let's go for a walk!") and tab.is_visible("6 of 6 rows snug")
+}
+
+test "the gauges read the same as a shoe that's pulled off the page" {
+  tab = open_page()
+  tab.click("Pull both ends")
+  wait(8s)
+  shoe = tightened(1)
+  for row, text in tab.texts(css(".gauge .number")) {
+    expect text == "{shoe.squeeze(row).to_fixed(0)} N"
+  }
+
+  expect tab.attribute(css(".gauge:first-child .fill"), "style")
+    == "width: {2.0 * shoe.squeeze(0).round()}%;"
+}
+
+test "untying lets the top go, and a bare shoe can't be pulled or tied" {
+  tab = open_page()
+  tab.click("Pull both ends")
+  wait(3s)
+  tab.click("Untied")
+  wait(5s)
+  expect tab.is_visible("0 of 6 rows snug") and tab.count(css(".knot")) == 0
+  expect tab.is_enabled("Bow")
+  tab.click("Thread your own")
+  expect tab.is_disabled("Bow")
+    and tab.is_disabled("Half knot")
+    and tab.is_disabled("Pull both ends")
+}
+
+test "the foot keeps its shape when the lacing changes" {
+  tab = open_page()
+  tab.click("Wide toes")
+  tab.click("Army")
+  wait(2s)
+  expect tab.attribute("Wide toes", "aria-pressed") == "true"
+  squeezes = tab.texts(css(".gauge .number"))
+  expect squeezes[0] == "0 N" and squeezes[5] != "0 N"
 }

@@ -1,7 +1,8 @@
 // The page's state: the shoe that's being played with, and the clock that moves it.
 import ./drape { Drape }
 import ./patterns { Pattern }
-import ./shoe { Shoe, steps_per_second }
+import ./foot { Shape }
+import ./shoe { Knot, Shoe, steps_per_second }
 import ./threading { Eyelet, Threading }
 import ./tug
 import ./vector { Vector }
@@ -68,3 +69,7 @@ pub fn unthread_last() {
   threading.remove_last()
   relace(threading)
 }
+
+pub fn tie(knot: Knot) { @shoe.tie(knot) }
+
+pub fn change_foot(shape: Shape) { @shoe.change_foot(shape) }

@@ -1,0 +1,80 @@
+// How the shoe feels to the foot, what the foot says about it, and what to try next.
+import ./shoe { Shoe }
+import ./threading { row_count }
+
+// A row is snug between these two squeezes, which are in newtons.
+pub const least_snug = 8
+pub const most_snug = 25
+
+pub type Feel = loose | snug | pinching
+
+pub fn feel(squeeze: Int) -> Feel {
+  if squeeze < least_snug { :loose } else if squeeze <= most_snug { :snug } else { :pinching }
+}
+
+// Each row's squeeze in whole newtons, as the page shows it.
+pub fn squeezes(shoe: Shoe) -> List<Int> {
+  List.filled_by(row_count, row => shoe.squeeze(row).round().to_int_clamped())
+}
+
+pub fn rows_that_feel(squeezes: [Int], wanted: Feel) -> Int {
+  squeezes.count(squeeze => feel(squeeze) == wanted)
+}
+
+pub fn is_snug(squeezes: [Int]) -> Bool {
+  // The foot never calls a shoe snug that's loose or pinches anywhere.
+  claim result == (every squeeze in squeezes { 8 <= squeeze <= 25 })
+
+  squeezes.all(squeeze => feel(squeeze) == :snug)
+}
+
+// Where the foot is squeezed by this much. Of equal rows, the one nearest the toe is named.
+fn place_of(squeezes: [Int], squeeze: Int?) -> Str {
+  match squeezes.find_last_where(other => other == squeeze) else 0 {
+    0 | 1 => "at the top"
+    2 | 3 => "in the middle"
+    else => "at the toe"
+  }
+}
+
+pub fn remark(squeezes: [Int]) -> Text {
+  (tightest, loosest) = (place_of(squeezes, squeezes.max()), place_of(squeezes, squeezes.min()))
+  match (rows_that_feel(squeezes, :loose), rows_that_feel(squeezes, :pinching)) {
+    (0, 0) => "Ahh. That's just right."
+    (threading.row_count, _) => "I'm swimming in here."
+    (_, threading.row_count) => "I can't feel my toes!"
+    (0, _) => "Ow! It pinches {tightest}."
+    (_, 0) => "Better, but it's loose {loosest}."
+    else => "It pinches {tightest}, and it's loose {loosest}."
+  }
+}
+
+pub fn advice(shoe: Shoe) -> Str {
+  if shoe.order().is_empty() { return "Pick any eyelet to start threading." }
+  if shoe.knot != :untied { return advice_on_fit(squeezes(shoe), shoe.knot == :bow) }
+  match (shoe.lace.threading.is_full(), shoe.can_tie()) {
+    (false, false) => "Pick the next eyelet. Any order will do."
+    (false, true) => "Pick the next eyelet, or stop here and tie a half knot."
+    (true, false) => "An end is too short to tie. Pull it out further."
+    (true, true) => "Untied ends slip back. A half knot keeps what you pull."
+  }
+}
+
+fn advice_on_fit(squeezes: [Int], has_bow: Bool) -> Str {
+  average = squeezes.sum() / row_count
+  if is_snug(squeezes) {
+    if has_bow {
+      "Snug, and tied. Will it stay that way if the foot wiggles?"
+    } else {
+      "Every row is snug. Finish it with a bow."
+    }
+  } else if rows_that_feel(squeezes, :loose) == row_count {
+    "Drag a loose end, or any span. Can you get all six rows snug?"
+  } else if average <= least_snug + 2 {
+    "Keep pulling. Each eyelet holds a little back from the next."
+  } else if average < most_snug - 2 {
+    "Shake the leg, or tug a span, to move the slack around."
+  } else {
+    "Too tight. Untie the ends for a moment to let some lace back in."
+  }
+}

@@ -1,0 +1,45 @@
+// Shows how hard each row squeezes the foot, and lets the foot be changed.
+import ./bench
+import ./fit { feel, least_snug, most_snug }
+import ./foot { Shape }
+import ./threading { row_count }
+
+// A gauge is full at this many newtons.
+const full_scale = 50
+
+fn percent(newtons: Int) -> Int { min(newtons * 100 / full_scale, 100) }
+
+pub view FitGauges() {
+  live squeezes = fit.squeezes(bench.shoe)
+
+  <section aria-labelledby="foot">
+    <header>
+      <h2 id="foot">"The foot"</h2>
+      <span class="tally">"{fit.rows_that_feel(@squeezes, :snug)} of {row_count} rows snug"</span>
+    </header>
+    <ol class="gauges">
+      for row, squeeze in @squeezes key row {
+        <li class="gauge feels-{feel(squeeze).name}">
+          <span>"Row {row + 1}"</span>
+          <div class="track">
+            <div
+              class="snug-band"
+              style.left="{percent(least_snug)}%"
+              style.width="{percent(most_snug - least_snug)}%"
+            ></div>
+            <div class="fill" style.width="{percent(squeeze)}%"></div>
+          </div>
+          <span class="number">"{squeeze} N"</span>
+          <span class="word">{feel(squeeze).name}</span>
+        </li>
+      }
+    </ol>
+    <div class="segmented" role="group" aria-label="The foot's shape">
+      for shape in Shape.all {
+        <button aria-pressed={bench.shoe.foot.shape == shape} on.click={bench.change_foot(shape)}>
+          {shape.label}
+        </button>
+      }
+    </div>
+  </section>
+}
