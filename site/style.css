@@ -54,7 +54,7 @@ main {
 
 .panel section { display: grid; gap: 0.5rem }
 
-.panel h2 {
+h2 {
   font: 700 0.72rem var(--font-sans);
   letter-spacing: 0.08em;
   text-transform: uppercase;

@@ -2,6 +2,7 @@ import ./captions { Captions }
 import ./controls { Controls }
 import ./fit_gauges { FitGauges }
 import ./lacing_picker { LacingPicker }
+import ./ribbon { Ribbon }
 import ./stage { Stage }
 
 view Page() {
@@ -12,5 +13,6 @@ view Page() {
     </header>
     <div class="floor"><Stage/><Captions/></div>
     <div class="panel"><Controls/><FitGauges/><LacingPicker/></div>
+    <Ribbon/>
   </main>
 }

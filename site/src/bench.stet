@@ -40,6 +40,8 @@ fn tick() {
 
 pub fn pull_both_ends() { tug.tug_both_ends(edit @shoe) }
 
+pub fn tug_strand(strand: Int) { tug.tug(edit @shoe, strand) }
+
 pub fn wiggle() { @shoe.wiggle() }
 
 pub fn grab(pointer: Int, strand: Int, place: Vector) {

@@ -19,6 +19,9 @@ data Press { target: Target, start: Vector, is_dragging: Bool = false }
 var presses = Map<Int, Press>()
 pub var hovered: Target? = none
 
+// The strand that was last pointed at or pressed, whose figures stay on show.
+pub var picked: Int? = none
+
 pub live is_pressed = not @presses.is_empty()
 
 fn place_of(event: PointerEvent) -> Vector {
@@ -41,11 +44,12 @@ pub fn press(event: PointerEvent) {
   cancel(event.id)
   target = target_of(event) else return
   @presses[event.id] = Press { target, start: place_of(event) }
+  if target is :strand(strand) { @picked = strand }
 }
 
 pub fn move(event: PointerEvent) {
   pressed = @presses.get(event.id) else {
-    if not event.touch { @hovered = target_of(event) }
+    if not event.touch { hover(target_of(event)) }
     return
   }
 
@@ -79,7 +83,10 @@ pub fn cancel(pointer: Int) {
   }
 }
 
-pub fn leave() { @hovered = none }
+pub fn hover(target: Target?) {
+  @hovered = target
+  if target is some(:strand(strand)) { @picked = strand }
+}
 
 // A button that's let go in another window is never reported.
 task let_go_when_away {

@@ -32,10 +32,10 @@ pub type Shoe {
   pub readonly foot: Foot,
   pub readonly knot: Knot = :untied,
   pub readonly hands: List<Hand> = [],
-  // These three are as they were measured for the latest step.
+  // These three are as the latest step found them, so the forces on show are those that decided it.
   pub readonly courses: List<Course> = [],
   route: Route,
-  marks_before: List<Int> = [],
+  lace_before: Lace,
   tails: [F64; 2] = [0.0, 0.0],
   lean_aim: F64 = 0.0,
   wiggle_steps_left: Int = 0,
@@ -60,7 +60,8 @@ pub fn Shoe.new(threading: Threading, foot: Foot = Foot {}, start: Leather = Lea
     at => course.whole_reach(loose_span(order[at], order[at + 1])),
   )
   route = Route { reaches: List.filled(order.size + 1, 0), turns: List.filled(order.size, 0) }
-  var shoe = Shoe { lace: Lace(threading, spans), leather: Leather(), foot, route }
+  laid = Lace(threading, spans)
+  var shoe = Shoe { lace: laid, lace_before: laid, leather: Leather(), foot, route }
 
   // The knot is tied on the open shoe, or it would hold the top row as it was.
   if threading.is_full() { shoe.tie(:half_knot) }
@@ -75,9 +76,9 @@ fn loose_span(start: Eyelet, stop: Eyelet) -> F64 {
 
 pub fn Shoe.order(self) -> [Eyelet] { @lace.threading.order }
 pub fn Shoe.length(self, strand: Int) -> F64 { in_millimeters(@lace.length(strand)) }
-pub fn Shoe.tension(self, strand: Int) -> F64 { in_newtons(@lace.tension(@route, strand)) }
-pub fn Shoe.contest(self, at: Int) -> Contest { @lace.contest(@route, at) }
-pub fn Shoe.is_sliding(self, at: Int) -> Bool { @lace.marks[at + 1] != @marks_before[at + 1] }
+pub fn Shoe.tension(self, strand: Int) -> F64 { in_newtons(@lace_before.tension(@route, strand)) }
+pub fn Shoe.contest(self, at: Int) -> Contest { @lace_before.contest(@route, at) }
+pub fn Shoe.is_sliding(self, at: Int) -> Bool { @lace.marks[at + 1] != @lace_before.marks[at + 1] }
 pub fn Shoe.eyelet_position(self, at: Int) -> Vector { @leather.position(@order()[at]) }
 pub fn Shoe.holder(self, strand: Int) -> Hand? { @hands.first_where(hand => hand.strand == strand) }
 pub fn Shoe.is_wiggling(self) -> Bool { @wiggle_steps_left > 0 or not @foot.is_still() }
@@ -200,11 +201,10 @@ pub fn Shoe.step(edit self) {
   @courses = List.filled_by(@order().size + 1, strand => @course(strand))
   @route = course.route_of(@courses)
   @take_up_tails()
+  @lace_before = @lace
   @leather.give(@pulls(), @foot)
-
-  @marks_before = @lace.marks
   @lace.slide(@route)
-  is_calm = @lace.marks == @marks_before
+  is_calm = @lace.marks == @lace_before.marks
     and @leather.is_still()
     and @hands.is_empty()
     and not @is_wiggling()

@@ -19,7 +19,7 @@ pub view Stage() {
     on.pointermove={pointers.move(event)}
     on.pointerup={pointers.lift(event)}
     on.pointercancel={pointers.cancel(event.id)}
-    on.pointerleave={pointers.leave()}
+    on.pointerleave={pointers.hover(none)}
   >
     <ShoePicture shoe={bench.shoe}/>
     if pointers.hovered is some(:strand(strand)) {

@@ -1,0 +1,68 @@
+.ribbon {
+  grid-area: ribbon;
+  container-type: inline-size;
+  padding: 0.7rem 1.25rem 0.4rem;
+  background: #0a2226;
+  color: var(--chalk);
+  font-variant-numeric: tabular-nums;
+}
+
+header { display: flex; flex-wrap: wrap; align-items: baseline; justify-content: space-between; gap: 0.1rem 1rem }
+h2 { color: #9dbbb7 }
+p { margin: 0 }
+.sum { font-size: 0.85rem }
+
+.legend { display: flex; align-items: center; gap: 0.4rem; font-size: 0.75rem; color: #9dbbb7 }
+.swatches { display: flex; width: 6rem; height: 0.5rem; border-radius: 1rem; overflow: hidden }
+.swatches span { flex: 1 }
+
+.strands { display: flex; height: 4.5rem; margin-bottom: 1.5rem }
+
+.strand {
+  position: relative;
+  display: flex;
+  flex: none;
+  flex-direction: column;
+  align-items: stretch;
+  justify-content: end;
+  gap: 0;
+  min-width: 0;
+  padding: 0;
+  border-radius: 4px;
+  font-size: 0.7rem;
+  line-height: 1rem;
+  text-align: center;
+  cursor: pointer;
+}
+
+.strand:hover, .picked { background: #ffffff14 }
+.strand:focus-visible { outline: 2px solid #fff }
+
+.bar { margin-inline: 1px; border-radius: 3px 3px 0 0; background: currentColor; opacity: 0.5 }
+.force, .cord { container-type: inline-size }
+.cord { height: 1rem; background: currentColor }
+.strand:first-child .cord { border-radius: 1rem 0 0 1rem }
+.strand:last-child .cord { border-start-end-radius: 1rem; border-end-end-radius: 1rem }
+.length { font-weight: 600; color: #0b1a1c }
+
+.eyelet {
+  position: absolute;
+  z-index: 1;
+  right: -2px;
+  bottom: -3px;
+  width: 4px;
+  height: calc(1rem + 6px);
+  border-radius: 2px;
+  background: #c99a3c;
+  box-shadow: 0 0 0 1px #0a2226;
+  transition: all 0.4s;
+  pointer-events: none;
+}
+
+.eyelet.sliding { background: #fff; box-shadow: 0 0 7px 2px #fff; transition-duration: 0.05s }
+.eyelet span { position: absolute; top: 100%; left: 50%; translate: -50%; color: #e2bd6b }
+
+/* A label is left out where there's no room for it. */
+@container (width < 1rem) { .length { display: none } }
+@container (width > 1.9rem) { .force span::after { content: "\202fN" } }
+@media (width < 40rem) { .eyelet span { display: none } .strands { margin-bottom: 0.7rem } }

@@ -1,0 +1,78 @@
+// The whole lace, laid out straight. Each strand is as wide as it's long and as tall as it's tight,
+// and is a button that tugs it.
+import ./bench
+import ./inspector { Inspector, strand_name }
+import ./lace { total_length }
+import ./pointers
+import ./tints { tint }
+
+// A strand's bar is at its full height at this many newtons.
+const full_scale = 45.0
+
+pub view Ribbon() {
+  live lengths = bench.shoe.lace.whole_millimeters()
+
+  <section class="ribbon" aria-labelledby="ribbon">
+    <header>
+      <h2 id="ribbon">"The lace, laid out straight"</h2>
+      <p class="sum">{sum_of(@lengths)}</p>
+      <Legend/>
+    </header>
+    <div class="strands">
+      for strand, length in @lengths key strand { <Strand strand={strand} millimeters={length}/> }
+    </div>
+    <Inspector/>
+  </section>
+}
+
+fn sum_of(lengths: [Int]) -> Text {
+  if lengths.size < 2 { return "{lengths.sum()} mm, not yet threaded" }
+  last = lengths.size - 1
+  "end {lengths[0]} + spans {lengths[1..last].sum()} + end {lengths[last]} = {lengths.sum()} mm"
+}
+
+view Strand(strand: Int, millimeters: Int) {
+  live tension = bench.shoe.tension(strand)
+  live color = tint(@tension)
+
+  <button
+    class="plain strand"
+    class.picked={pointers.picked == strand}
+    aria-label="Tug {strand_name(bench.shoe, strand)}"
+    disabled={bench.shoe.order().is_empty()}
+    style.width="{(100.0 * F64(bench.shoe.lace.length(strand)) / F64(total_length)).round_to(2)}%"
+    style.color="hsl({@color.hue} {@color.saturation}% {@color.lightness}%)"
+    on.pointerenter={pointers.hover(:strand(strand))}
+    on.pointerleave={pointers.hover(none)}
+    on.focus={pointers.hover(:strand(strand))}
+    on.blur={pointers.hover(none)}
+    on.click={bench.tug_strand(strand)}
+  >
+    <span class="force">
+      if @tension >= 0.5 { <span>{@tension.to_fixed(0)}</span> }
+    </span>
+    <span
+      class="bar"
+      style.height="{(min(@tension / full_scale, 1.0) * 2.4).round_to(2)}rem"
+    ></span>
+    <span class="cord"><span class="length">"{millimeters}"</span></span>
+    if bench.shoe.order().get(strand) is some(eyelet) {
+      <span class="eyelet" class.sliding={bench.shoe.is_sliding(strand)}>
+        <span>{eyelet.name()}</span>
+      </span>
+    }
+  </button>
+}
+
+view Legend() {
+  <p class="legend">
+    "slack"
+    <span class="swatches">
+      for newtons in 0..=40 by 2 {
+        color = tint(F64(newtons))
+        <span style.background-color="hsl({color.hue} {color.saturation}% {color.lightness}%)"></span>
+      }
+    </span>
+    "40 N"
+  </p>
+}

@@ -1,0 +1,77 @@
+import test_tabs { BrowserTab, css, wait }
+import ./reading { open_page }
+
+with test_tabs
+
+fn lengths(tab: BrowserTab) -> List<Int> {
+  tab.texts(css(".ribbon .length"))
+    .map(text => text.to_int() else panic("{text} isn't a whole number"))
+}
+
+test "a new lacing's lengths, worked out by hand" {
+  // L1 and R1 are 72 mm apart, and R1 and R2 are 23.01 mm. Each span gets 4 mm of slack, so the
+  // eyelets are 548.49, 624.49 and 651.50 mm along the lace.
+  tab = open_page()
+  tab.click("Thread your own")
+  expect tab.texts(css(".sum")) == ["1200 mm, not yet threaded"]
+  for name in ["L1", "R1", "R2"] { tab.click("Thread {name}") }
+  expect lengths(tab) == [548, 76, 28, 548]
+  expect tab.texts(css(".sum")) == ["end 548 + spans 104 + end 548 = 1200 mm"]
+  expect tab.texts(css(".ribbon .eyelet")) == ["L1", "R1", "R2"]
+}
+
+test "the lengths on show add up all through a pull and a wiggle" {
+  set_time_limit(120s)
+  tab = open_page()
+  first_end = lengths(tab)[0]
+  tab.click("Pull both ends")
+  tab.click("Tug the span R6 to L6")
+  tab.click("Wiggle the foot")
+  for _ in 0..15 {
+    wait(100ms)
+    shown = lengths(tab)
+    expect shown.size == 13 and shown.sum() == 1200
+    expect tab.texts(css(".sum"))
+      == ["end {shown[0]} + spans {shown[1..12].sum()} + end {shown[12]} = 1200 mm"]
+  }
+
+  expect lengths(tab)[0] > first_end + 20
+}
+
+test "the keyboard can tug a strand" {
+  tab = open_page()
+  before = lengths(tab)
+  tab.press_in("Tug the span R2 to L3", "enter")
+  wait(2s)
+  after = lengths(tab)
+  expect after[2] > before[2] + 20 and after[1] < before[1] and after[3] < before[3]
+}
+
+test "a strand's figures, worked out by hand" {
+  // R2 is at (35.2, 129), between L1 at (-36, 106) and L3 at (-34.4, 152). The two spans are 17.9°
+  // and 18.3° off the level, so the lace turns 144°, and is pinched by 0.4 + 144 × 0.006 N.
+  tab = open_page()
+  tab.focus("Tug the span L1 to R2")
+  lines = tab.texts(css(".inspector p"))
+  expect lines[0].ends_with("he span L1 to R2 is 79 mm long, and pulls 0.0 N.")
+  expect lines[2] == "R2 turns it 144° and grips 1.3 N. The difference is 0.0 N, so it holds."
+}
+
+test "the eyelet of a pulled end slides, and then holds" {
+  tab = open_page()
+  tab.click("Tug the end at R1")
+  wait(500ms)
+  expect tab.texts(css(".grip b")) == ["R1", "slides"]
+  wait(10s)
+  expect tab.texts(css(".grip b")) == ["R1", "holds"]
+}
+
+test "the picked strand can be unthreaded" {
+  tab = open_page()
+  tab.focus("Tug the end at R1")
+  tab.click("Back one")
+  expect tab.count(css(".grip")) == 0 and tab.count(css(".invitation")) == 1
+  tab.click("Thread your own")
+  tab.click("Thread L3")
+  expect tab.is_visible("Tug the end at L3") and tab.is_visible("Tug the other end at L3")
+}
