@@ -1,18 +1,19 @@
 import ./captions { Captions }
 import ./controls { Controls }
 import ./fit_gauges { FitGauges }
+import ./keys
 import ./lacing_picker { LacingPicker }
 import ./ribbon { Ribbon }
 import ./stage { Stage }
 
 view Page() {
-  <main>
+  <main on.keydown={keys.press(event)}>
     <header class="masthead">
       <h1>"Tug the Shoelaces"</h1>
       <p>"Pull one strand, and watch the slack work its way from eyelet to eyelet."</p>
     </header>
     <div class="floor"><Stage/><Captions/></div>
-    <div class="panel"><Controls/><FitGauges/><LacingPicker/></div>
+    <div class="panel"><Controls/><FitGauges/><LacingPicker/><keys.KeyList/></div>
     <Ribbon/>
   </main>
 }

@@ -1,7 +1,8 @@
 // The page's state: the shoe that's being played with, and the clock that moves it.
+import extra/undo { History }
 import ./drape { Drape }
-import ./patterns { Pattern }
 import ./foot { Shape }
+import ./patterns { Pattern }
 import ./shoe { Knot, Shoe, steps_per_second }
 import ./threading { Eyelet, Threading }
 import ./tug
@@ -12,6 +13,7 @@ const ticks_per_second = steps_per_second / 2
 
 pub var shoe = Shoe(Pattern.criss_cross.threading())
 pub var drape = Drape(@shoe)
+pub var history = History<Shoe>.new(max_steps: 100)
 
 // The simulation takes steps of a fixed length, so it's the same at any frame rate.
 task simulate {
@@ -38,11 +40,33 @@ fn tick() {
   @drape.follow(@shoe)
 }
 
-pub fn pull_both_ends() { tug.tug_both_ends(edit @shoe) }
+// Keeps the shoe as it is, for Undo to come back to.
+pub fn remember() { @history.record(copy @shoe) }
 
-pub fn tug_strand(strand: Int) { tug.tug(edit @shoe, strand) }
+pub fn undo() {
+  if not @history.undo(edit @shoe) { return }
 
-pub fn wiggle() { @shoe.wiggle() }
+  // The shoe may have been remembered in the middle of a pull, whose hand has gone by now.
+  @shoe.let_go()
+  @shoe.step()
+  @drape = @drape.rethreaded(@shoe)
+}
+
+pub fn pull_both_ends() {
+  if @shoe.order().is_empty() { return }
+  remember()
+  tug.tug_both_ends(edit @shoe)
+}
+
+pub fn tug_strand(strand: Int) {
+  remember()
+  tug.tug(edit @shoe, strand)
+}
+
+pub fn wiggle() {
+  remember()
+  @shoe.wiggle()
+}
 
 pub fn grab(pointer: Int, strand: Int, place: Vector) {
   @shoe.grab(:pointer(pointer), strand, place, place)
@@ -54,9 +78,9 @@ pub fn release(pointer: Int) { @shoe.release(pointer) }
 
 pub fn lean(aim: F64) { @shoe.lean(aim) }
 
-// This is the only way that the threading changes. The lace is taken out, and laid in again
-// loosely.
+// To change the threading, the lace is taken out and laid in again loosely.
 pub fn relace(threading: Threading) {
+  remember()
   @shoe = Shoe(threading, foot: @shoe.foot, start: @shoe.leather)
   @drape = @drape.rethreaded(@shoe)
 }
@@ -72,6 +96,16 @@ pub fn unthread_last() {
   relace(threading)
 }
 
-pub fn tie(knot: Knot) { @shoe.tie(knot) }
+pub fn tie(knot: Knot) {
+  if knot == @shoe.knot or not @shoe.can_change_knot() { return }
+  remember()
+  @shoe.tie(knot)
+}
 
-pub fn change_foot(shape: Shape) { @shoe.change_foot(shape) }
+pub fn change_foot(shape: Shape) {
+  if shape == @shoe.foot.shape { return }
+  remember()
+  @shoe.change_foot(shape)
+}
+
+pub fn loosen() { relace(copy @shoe.lace.threading) }

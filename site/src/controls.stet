@@ -5,7 +5,6 @@ import ./shoe { Knot }
 
 pub view Controls() {
   live shoe_is_bare = bench.shoe.order().is_empty()
-  live can_knot = bench.shoe.knot != :untied or bench.shoe.can_tie()
 
   <section aria-label="Pull and tie">
     <div class="actions">
@@ -18,12 +17,20 @@ pub view Controls() {
       for knot in Knot.all {
         <button
           aria-pressed={bench.shoe.knot == knot}
-          disabled={knot != :untied and not @can_knot}
+          disabled={knot != :untied and not bench.shoe.can_change_knot()}
           on.click={bench.tie(knot)}
         >
           {knot.label}
         </button>
       }
+    </div>
+    <div class="actions">
+      <button class="ghost small" disabled={not bench.history.can_undo()} on.click={bench.undo()}>
+        <Icon name={icons.undo_2}/>"Undo"
+      </button>
+      <button class="ghost small" disabled={@shoe_is_bare} on.click={bench.loosen()}>
+        <Icon name={icons.waves}/>"Loosen it all"
+      </button>
     </div>
   </section>
 }

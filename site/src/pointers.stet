@@ -57,6 +57,7 @@ pub fn move(event: PointerEvent) {
   if not pressed.is_dragging {
     if place.distance_to(start) < drag_threshold { return }
     @presses[event.id] = Press { target, start, is_dragging: true }
+    bench.remember()
     if target is :strand(strand) { bench.grab(event.id, strand, start) }
   }
 

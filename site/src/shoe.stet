@@ -120,6 +120,8 @@ pub fn Shoe.can_tie(self) -> Bool {
   @order().size >= 2 and End.all.all(end => @tail_if_tied(end) >= shortest_tail)
 }
 
+pub fn Shoe.can_change_knot(self) -> Bool { @knot != :untied or @can_tie() }
+
 fn Shoe.tail_if_tied(self, end: End) -> F64 {
   @length(@strand_of(end)) - @root(end).distance_to(@knot_position())
 }

@@ -1,0 +1,34 @@
+// The keyboard's shortcuts.
+import widgets/shortcuts { Command, Listener }
+import ./bench
+
+type Shortcut = pull | wiggle | bow | undo
+
+live commands: List<Command<Shortcut>> = [
+  Command { id: Shortcut.pull, label: "Pull both ends", keys: "p" },
+  Command { id: Shortcut.wiggle, label: "Wiggle the foot", keys: "w" },
+  Command { id: Shortcut.bow, label: "Tie a bow", keys: "b" },
+  Command { id: Shortcut.undo, label: "Undo", keys: "mod+z" },
+]
+
+var listener = Listener()
+
+pub fn press(event: KeyEvent) {
+  shortcut = @listener.press(event, @commands) else return
+
+  // A key that's held down would fill the history with the same pull.
+  if event.repeat and shortcut != :undo { return }
+  match shortcut {
+    :pull => bench.pull_both_ends()
+    :wiggle => bench.wiggle()
+    :bow => bench.tie(:bow)
+    :undo => bench.undo()
+  }
+}
+
+pub view KeyList() {
+  <details class="wide-only">
+    <summary>"Keyboard shortcuts"</summary>
+    <shortcuts.Sheet commands={@commands}/>
+  </details>
+}
