@@ -50,7 +50,6 @@ main {
   overflow-y: auto;
 }
 
-.actions { display: grid; grid-template-columns: 1fr 1fr; gap: 0.5rem }
 
 .panel section { display: grid; gap: 0.5rem }
 

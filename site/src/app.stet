@@ -1,3 +1,4 @@
+import widgets/toasts
 import ./captions { Captions }
 import ./controls { Controls }
 import ./fit_gauges { FitGauges }
@@ -15,5 +16,6 @@ view Page() {
     <div class="floor"><Stage/><Captions/></div>
     <div class="panel"><Controls/><FitGauges/><LacingPicker/><keys.KeyList/></div>
     <Ribbon/>
+    <toasts.ToastList/>
   </main>
 }

@@ -1,7 +1,8 @@
 // The page's state: the shoe that's being played with, and the clock that moves it.
+import router
 import extra/undo { History }
 import ./drape { Drape }
-import ./foot { Shape }
+import ./foot { Foot, Shape }
 import ./patterns { Pattern }
 import ./shoe { Knot, Shoe, steps_per_second }
 import ./threading { Eyelet, Threading }
@@ -11,9 +12,16 @@ import ./vector { Vector }
 // A tick is two of the shoe's steps, and one of the drape's.
 const ticks_per_second = steps_per_second / 2
 
-pub var shoe = Shoe(Pattern.criss_cross.threading())
+pub var shoe = shoe_in_address()
 pub var drape = Drape(@shoe)
 pub var history = History<Shoe>.new(max_steps: 100)
+
+// Whatever the address leaves out or gets wrong is as it is on a first visit.
+pub fn shoe_in_address() -> Shoe {
+  threading = Threading.parse(router.query("lacing") else Pattern.criss_cross.spelling)
+  shape = Shape.from_name(router.query("foot") else "") else :everyday
+  Shoe(threading else Pattern.criss_cross.threading(), foot: Foot { shape })
+}
 
 // The simulation takes steps of a fixed length, so it's the same at any frame rate.
 task simulate {

@@ -1,6 +1,7 @@
 // The buttons that pull, wiggle and tie.
 import icons { Icon }
 import ./bench
+import ./sharing { CopyLink }
 import ./shoe { Knot }
 
 pub view Controls() {
@@ -24,13 +25,14 @@ pub view Controls() {
         </button>
       }
     </div>
-    <div class="actions">
+    <div class="extras">
       <button class="ghost small" disabled={not bench.history.can_undo()} on.click={bench.undo()}>
         <Icon name={icons.undo_2}/>"Undo"
       </button>
       <button class="ghost small" disabled={@shoe_is_bare} on.click={bench.loosen()}>
         <Icon name={icons.waves}/>"Loosen it all"
       </button>
+      <CopyLink/>
     </div>
   </section>
 }
