@@ -41,6 +41,17 @@ main {
     radial-gradient(ellipse at 50% 50%, #2b6f70, var(--floor) 85%);
 }
 
+.peek {
+  position: absolute;
+  right: clamp(0.5rem, 2.2cqw, 1.25rem);
+  bottom: 0.7rem;
+  padding: 0.3rem 0.7rem 0.3rem 0.4rem;
+  border-radius: 2rem;
+  background: #0a2226cc;
+  color: inherit;
+  font-size: 0.85rem;
+}
+
 .panel {
   grid-area: panel;
   display: flex;

@@ -8,12 +8,20 @@ import ./ribbon { Ribbon }
 import ./stage { Stage }
 
 view Page() {
+  var shows_foot = false
+
   <main on.keydown={keys.press(event)}>
     <header class="masthead">
       <h1>"Tug the Shoelaces"</h1>
       <p>"Pull one strand, and watch the slack work its way from eyelet to eyelet."</p>
     </header>
-    <div class="floor"><Stage/><Captions/></div>
+    <div class="floor">
+      <Stage shows_foot={@shows_foot}/>
+      <Captions/>
+      <label class="peek">
+        <input type="checkbox" role="switch" checked={edit @shows_foot}/>"See inside"
+      </label>
+    </div>
     <div class="panel"><Controls/><FitGauges/><LacingPicker/><keys.KeyList/></div>
     <Ribbon/>
     <toasts.ToastList/>

@@ -87,3 +87,15 @@ test "the foot keeps its shape when the lacing changes" {
   squeezes = tab.texts(css(".gauge .number"))
   expect squeezes[0] == "0 N" and squeezes[5] != "0 N"
 }
+
+test "the foot can be seen inside, marked where it's squeezed" {
+  tab = open_page()
+  expect tab.count(css(".bare-foot")) == 0
+  tab.click("See inside")
+  expect tab.count(css(".toe")) == 5 and tab.count(css(".pressure.feels-loose")) == 6
+  tab.click("Pull both ends")
+  wait(2s)
+  expect tab.texts(css(".gauge .word"))[..3] == ["snug", "snug", "loose"]
+  expect tab.count(css(".pressure.feels-snug")) == 2
+    and tab.count(css(".pressure.feels-loose")) == 4
+}

@@ -8,7 +8,7 @@ pub table Shape | label: Str {
 }
 
 // How far each flap can close at this row before it meets the foot, in millimeters.
-fn Shape.room(self, row: Row) -> F64 {
+pub fn Shape.room(self, row: Row) -> F64 {
   match self {
     :everyday => 3.0
     :high_instep => [4.0, -1.0, -4.0, -1.0, 4.0, 5.0][row]

@@ -3,6 +3,10 @@ import ./shoe { Shoe }
 import ./threading { Eyelet, Row, Side, row_count }
 import ./vector { Vector, point }
 
+// The sole is stiff, and never moves.
+pub const sole = "M 0 44 C 40 44 58 52 63 76 C 70 120 88 190 88 250 C 88 304 54 328 0 328"
+  + " C -54 328 -88 304 -88 250 C -88 190 -70 120 -63 76 C -58 52 -40 44 0 44 Z"
+
 // How far the shoe's wall is from its middle at each row, when nothing pulls on it.
 const wall_widths = [63.0, 68.0, 72.0, 76.0, 79.0, 81.0]
 

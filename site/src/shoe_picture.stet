@@ -1,22 +1,23 @@
 // Draws the shoe and the leg that's in it. Their colors are in shoe_picture.css.
 import ./curves { flowing, rounded, spot }
+import ./foot_picture { FootPicture }
 import ./outline
 import ./shoe { Shoe }
 import ./threading { Eyelet, Side, all_eyelets }
 import ./vector { point }
 
-const sole = "M 0 44 C 40 44 58 52 63 76 C 70 120 88 190 88 250 C 88 304 54 328 0 328"
-  + " C -54 328 -88 304 -88 250 C -88 190 -70 120 -63 76 C -58 52 -40 44 0 44 Z"
-
-pub view ShoePicture(shoe: Shoe) {
+pub view ShoePicture(shoe: Shoe, shows_foot: Bool) {
   <Paints/>
   <ellipse cx="8" cy="205" rx="135" ry="165" fill="url(#floor-shadow)"/>
-  <path class="sole" d={sole}/>
-  <path class="welt" d={sole} transform="translate(0 4.5) scale(0.966 0.977)"/>
+  <path class="sole" d={outline.sole}/>
+  <path class="welt" d={outline.sole} transform="translate(0 4.5) scale(0.966 0.977)"/>
   <ellipse class="lining" cx={outline.sway(shoe, 90.0).x} cy="68" rx="52" ry="29"/>
-  <Leg shoe={shoe}/>
+  <Sock shoe={shoe}/>
   <Vamp shoe={shoe}/>
   for side in Side.all { <Flap shoe={shoe} side={side}/> }
+  for eyelet in all_eyelets key eyelet.index() { <Puckers shoe={shoe} eyelet={eyelet}/> }
+  if shows_foot { <FootPicture shoe={shoe}/> }
+  <Trouser shoe={shoe}/>
   for eyelet in all_eyelets key eyelet.index() { <Grommet shoe={shoe} eyelet={eyelet}/> }
 }
 
@@ -67,16 +68,22 @@ fn band(shoe: Shoe, top: F64, bottom: F64, loose: F64 = 0.0) -> Text {
     + " L {spot(right)} Q {spot(left.toward(right, 0.5) + sag)} {spot(left)} Z"
 }
 
-view Leg(shoe: Shoe) {
+view Sock(shoe: Shoe) {
   live sock = rounded(outline.leg(shoe))
-  live cuff = band(shoe, 2.0, 17.0, loose: 10.0)
 
-  <g class="leg">
+  <g>
     <path class="sock" d={@sock}/>
     for top in [26, 42, 58, 74] {
       <path class="stripe" d={band(shoe, F64(top), F64(top) + 7.0)}/>
     }
     <path fill="url(#roundness)" d={@sock}/>
+  </g>
+}
+
+view Trouser(shoe: Shoe) {
+  live cuff = band(shoe, 2.0, 17.0, loose: 10.0)
+
+  <g>
     <path class="cuff-shadow" d={band(shoe, 10.0, 22.0)}/>
     <path class="trouser" d={band(shoe, -20.0, 6.0, loose: 7.0)}/>
     <path class="cuff" d={@cuff}/>
@@ -111,12 +118,15 @@ view Flap(shoe: Shoe, side: Side) {
   <path class="piping" d={flowing(outline.collar(shoe, side))}/>
 }
 
-view Grommet(shoe: Shoe, eyelet: Eyelet) {
-  live center = shoe.leather.position(eyelet)
-
+view Puckers(shoe: Shoe, eyelet: Eyelet) {
   <g class="puckers" data-eyelet={eyelet.name()} opacity={outline.strain(shoe, eyelet).round_to(2)}>
     <Crease path={outline.puckers(shoe, eyelet).map(crease => flowing(crease)).join(" ")}/>
   </g>
+}
+
+view Grommet(shoe: Shoe, eyelet: Eyelet) {
+  live center = shoe.leather.position(eyelet)
+
   <g class="grommet" data-eyelet={eyelet.name()} transform="translate({spot(@center)})">
     <circle class="rim" r="5.4"/>
     <circle class="hole" r="3.1"/>

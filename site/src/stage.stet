@@ -6,7 +6,7 @@ import ./markers
 import ./pointers { picture_height }
 import ./shoe_picture { ShoePicture }
 
-pub view Stage() {
+pub view Stage(shows_foot: Bool) {
   <svg
     id="stage"
     viewBox="-600 0 1200 {picture_height}"
@@ -21,7 +21,7 @@ pub view Stage() {
     on.pointercancel={pointers.cancel(event.id)}
     on.pointerleave={pointers.hover(none)}
   >
-    <ShoePicture shoe={bench.shoe}/>
+    <ShoePicture shoe={bench.shoe} shows_foot={shows_foot}/>
     if pointers.hovered is some(:strand(strand)) {
       <markers.Glow shoe={bench.shoe} drape={bench.drape} strand={strand}/>
     }
