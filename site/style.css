@@ -62,6 +62,8 @@ main {
 }
 
 
+.settings { display: grid; gap: 1.1rem }
+
 .panel section { display: grid; gap: 0.5rem }
 
 h2 {
@@ -73,3 +75,24 @@ h2 {
 
 .segmented { display: flex; background: var(--well) }
 .segmented button { flex: 1 }
+
+/* On a phone it's one column, and the buttons come straight after the shoe. */
+@media (width < 56rem) {
+  main {
+    grid-template:
+      "masthead" auto
+      "floor" clamp(18rem, 66svh, 112vw)
+      "controls" auto
+      "ribbon" auto
+      "settings" auto
+      / minmax(0, 1fr);
+    height: auto;
+  }
+
+  .masthead { padding-block: 0.7rem }
+  .masthead h1 { font-size: 1.4rem }
+
+  .panel { display: contents }
+  .controls { grid-area: controls; padding: 0.8rem 1rem 0.5rem }
+  .settings { grid-area: settings; padding: 1rem }
+}

@@ -22,7 +22,10 @@ view Page() {
         <input type="checkbox" role="switch" checked={edit @shows_foot}/>"See inside"
       </label>
     </div>
-    <div class="panel"><Controls/><FitGauges/><LacingPicker/><keys.KeyList/></div>
+    <div class="panel">
+      <div class="controls"><Controls/></div>
+      <div class="settings"><FitGauges/><LacingPicker/><keys.KeyList/></div>
+    </div>
     <Ribbon/>
     <toasts.ToastList/>
   </main>

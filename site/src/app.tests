@@ -99,3 +99,22 @@ test "the foot can be seen inside, marked where it's squeezed" {
   expect tab.count(css(".pressure.feels-snug")) == 2
     and tab.count(css(".pressure.feels-loose")) == 4
 }
+
+test "the page fits a phone, with the shoe and its main buttons on the first screen" {
+  set_time_limit(120s)
+  tab = open_page()
+  tab.resize(360, 740)
+  tab.focus("Tug the span L1 to R2")
+  expect not tab.overflows_horizontally(css("html"))
+  (floor, pull) = (tab.bounding_box(css(".floor")), tab.bounding_box("Pull both ends"))
+  expect floor.width == 360.0 and pull.y + pull.height - floor.y < 600.0
+
+  tab.click("Thread your own")
+  wait(1s)
+  expect tab.bounding_box(css(".floor")).y > -1.0
+}
+
+test "random presses break nothing" {
+  set_time_limit(240s)
+  open_page().run_random_steps(40)
+}

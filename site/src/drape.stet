@@ -127,7 +127,7 @@ fn lying_end(shoe: Shoe, end: End) -> List<Vector> {
   (anchor, side) = (shoe.anchor(end), shoe.falls_to(end))
 
   // The ends lie a little differently, so that they part if they fall to the same side.
-  (slope, clearance) = if end == :first { (-0.42, 128.0) } else { (-0.32, 114.0) }
+  (slope, clearance) = if end == :first { (-0.42, 121.0) } else { (-0.32, 109.0) }
   fall = Fall { side, slope, out: clearance - anchor.x * side, down: 290.0 - anchor.y }
   slack.trail(anchor, fall, shoe.free_length(end), end_segments)
 }

@@ -5,6 +5,12 @@ import ./leather { home }
 import ./patterns { Pattern, recognize }
 import ./threading { Threading, all_eyelets }
 
+// On a phone these buttons are a long way below the shoe.
+fn start_over(threading: Threading) {
+  bench.relace(threading)
+  Window.scroll_into_view("stage")
+}
+
 pub view LacingPicker() {
   live threading = bench.shoe.lace.threading
   live chosen = recognize(@threading)
@@ -16,7 +22,7 @@ pub view LacingPicker() {
         <button
           class="plain"
           aria-pressed={@chosen == pattern}
-          on.click={bench.relace(pattern.threading())}
+          on.click={start_over(pattern.threading())}
         >
           <Diagram threading={pattern.threading()}/>
           {pattern.label}
@@ -30,7 +36,7 @@ pub view LacingPicker() {
       <button
         class="small"
         disabled={@threading.order.is_empty()}
-        on.click={bench.relace(Threading())}
+        on.click={start_over(Threading())}
       >
         "Thread your own"
       </button>
