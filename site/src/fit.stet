@@ -51,6 +51,10 @@ pub fn remark(squeezes: [Int]) -> Text {
 
 pub fn advice(shoe: Shoe) -> Str {
   if shoe.order().is_empty() { return "Pick any eyelet to start threading." }
+  if shoe.is_wiggling() {
+    return "Each wiggle lets a little slack creep past an eyelet."
+  }
+
   if shoe.knot != :untied { return advice_on_fit(squeezes(shoe), shoe.knot == :bow) }
   match (shoe.lace.threading.is_full(), shoe.can_tie()) {
     (false, false) => "Pick the next eyelet. Any order will do."

@@ -1,11 +1,14 @@
 // The marks that are drawn over the shoe, to show what's happening and what can be done.
-import ./curves { jointed, spot }
+import ./curves { flowing, jointed, spot }
 import ./drape { Drape, lead_in }
 import ./shoe { Shoe }
 
 pub view Glow(shoe: Shoe, drape: Drape, strand: Int) {
   if drape.cords.get(strand) is some(cord) {
-    <path class="glow" d={jointed(lead_in(shoe, strand) + cord.points)}/>
+    <path
+      class="glow"
+      d="{jointed(lead_in(shoe, strand) + cord.points[..1])} {flowing(cord.points)}"
+    />
   }
 }
 

@@ -51,6 +51,18 @@ test "wiggling lets the slack creep around, and evens the shoe out" {
   expect shoe.squeeze(0) - shoe.squeeze(5) < 8.0 and shoe.squeeze(5) > 4.0
 }
 
+test "shaking the leg by hand evens it out too" {
+  var shoe = tightened(2)
+  for stroke in 0..10 {
+    shoe.lean(if stroke % 2 == 0 { 1.0 } else { -1.0 })
+    for _ in 0..steps_per_second / 3 { shoe.step() }
+  }
+
+  shoe.lean(0.0)
+  settle(edit shoe)
+  expect shoe.squeeze(0) - shoe.squeeze(5) < 8.0 and shoe.squeeze(5) > 4.0
+}
+
 test "a tugged span takes lace from its neighbors, and is left slack" {
   var shoe = tightened(0)
   before = shoe.lace.lengths()
