@@ -5,8 +5,8 @@ import ./reading { hue, open_page }
 with test_tabs
 
 fn puckering(tab: BrowserTab, eyelet: Str) -> F64 {
-  opacity =
-    tab.attribute(css(".puckers[data-eyelet={eyelet}]"), "opacity") else panic("it has no opacity")
+  opacity = tab.attribute(css(".puckers[data-eyelet={eyelet}]"), "stroke-opacity")
+    else panic("it has no opacity")
   opacity.to_float() else panic("its opacity isn't a number")
 }
 

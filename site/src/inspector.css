@@ -15,6 +15,10 @@ p::first-letter { text-transform: uppercase }
 b { color: var(--chalk) }
 .invitation { grid-column: 1 / -1 }
 
-@container (width < 42rem) {
+@media (56rem <= width < 72rem) {
+  .inspector { height: 3.4rem }
+}
+
+@media (width < 50rem) {
   .inspector { display: block; height: 6.6rem }
 }

@@ -1,6 +1,5 @@
 .ribbon {
   grid-area: ribbon;
-  container-type: inline-size;
   padding: 0.7rem 1.25rem 0.4rem;
   background: #0a2226;
   color: var(--chalk);
@@ -16,7 +15,7 @@ p { margin: 0 }
 .swatches { display: flex; width: 6rem; height: 0.5rem; border-radius: 1rem; overflow: hidden }
 .swatches span { flex: 1 }
 
-.strands { display: flex; height: 4.5rem; margin-bottom: 1.5rem }
+.strands { contain: layout size; display: flex; height: 4.5rem; margin-bottom: 1.5rem }
 
 .strand {
   position: relative;
@@ -33,13 +32,13 @@ p { margin: 0 }
   line-height: 1rem;
   text-align: center;
   cursor: pointer;
+  transition: none; /* Its color changes in every frame, which would keep restarting the look's. */
 }
 
 .strand:hover, .picked { background: #ffffff14 }
 .strand:focus-visible { outline: 2px solid #fff }
 
 .bar { margin-inline: 1px; border-radius: 3px 3px 0 0; background: currentColor; opacity: 0.5 }
-.force, .cord { container-type: inline-size }
 .cord { height: 1rem; background: currentColor }
 .strand:first-child .cord { border-radius: 1rem 0 0 1rem }
 .strand:last-child .cord { border-start-end-radius: 1rem; border-end-end-radius: 1rem }
@@ -55,14 +54,24 @@ p { margin: 0 }
   border-radius: 2px;
   background: #c99a3c;
   box-shadow: 0 0 0 1px #0a2226;
-  transition: all 0.4s;
+  transition: background 0.3s;
   pointer-events: none;
 }
 
-.eyelet.sliding { background: #fff; box-shadow: 0 0 7px 2px #fff; transition-duration: 0.05s }
+.eyelet.sliding { background: #fff; transition-duration: 0s }
 .eyelet span { position: absolute; top: 100%; left: 50%; translate: -50%; color: #e2bd6b }
 
-/* A label is left out where there's no room for it. */
-@container (width < 1rem) { .length { display: none } }
-@container (width > 1.9rem) { .force span::after { content: "\202fN" } }
-@media (width < 40rem) { .eyelet span { display: none } .strands { margin-bottom: 0.7rem } }
+/* A label is left out where there's no room for it. A container query on each strand would be
+   more exact, but it slows every frame. */
+.roomy .force span::after { content: "\202fN" }
+.cramped :is(.length, .eyelet span) { display: none }
+
+@media (width < 70rem) {
+  .strand:not(.roomy) :is(.length, .eyelet span) { display: none }
+}
+
+@media (width < 40rem) {
+  .strand:not(.ample) .length, .eyelet span { display: none }
+  .strand:not(.ample) .force span::after { content: none }
+  .strands { margin-bottom: 0.7rem }
+}

@@ -37,6 +37,9 @@ view Strand(strand: Int, millimeters: Int) {
 
   <button
     class="plain strand"
+    class.cramped={millimeters < 24}
+    class.roomy={millimeters >= 44}
+    class.ample={millimeters >= 100}
     class.picked={pointers.picked == strand}
     aria-label="Tug {strand_name(bench.shoe, strand)}"
     disabled={bench.shoe.order().is_empty()}

@@ -101,7 +101,7 @@ view Vamp(shoe: Shoe) {
   <path class="stitches" d={@cap} transform="translate(0 2.4)"/>
   <path class="brogue" d={@cap} transform="translate(0 6) scale(0.95 1)"/>
   <path class="hide" fill="url(#tongue-leather)" d={@tongue}/>
-  <g opacity={((shoe.leather.closure(1) + shoe.leather.closure(4)) / 24.0).clamp(0.0, 1.0)}>
+  <g stroke-opacity={((shoe.leather.closure(1) + shoe.leather.closure(4)) / 24.0).clamp(0.0, 1.0)}>
     for across in [-1, 0, 1] {
       <Crease path={flowing(outline.tongue_fold(shoe, F64(across)))}/>
     }
@@ -119,7 +119,11 @@ view Flap(shoe: Shoe, side: Side) {
 }
 
 view Puckers(shoe: Shoe, eyelet: Eyelet) {
-  <g class="puckers" data-eyelet={eyelet.name()} opacity={outline.strain(shoe, eyelet).round_to(2)}>
+  <g
+    class="puckers"
+    data-eyelet={eyelet.name()}
+    stroke-opacity={outline.strain(shoe, eyelet).round_to(2)}
+  >
     <Crease path={outline.puckers(shoe, eyelet).map(crease => flowing(crease)).join(" ")}/>
   </g>
 }
