@@ -1,6 +1,7 @@
 // Each empty eyelet is a button that threads the lace through it.
 import ./bench
 import ./curves { spot }
+import ./pointers
 import ./threading { Eyelet, all_eyelets }
 
 pub view EmptyEyelets() {
@@ -21,6 +22,8 @@ pub view EmptyEyelets() {
   </g>
 }
 
+// The two empty handlers keep a press's click here. The press still reaches the stage, since it may
+// be the start of a pull on a strand that lies across this eyelet.
 view EmptyEyelet(eyelet: Eyelet) {
   live center = bench.shoe.leather.position(eyelet)
 
@@ -29,8 +32,9 @@ view EmptyEyelet(eyelet: Eyelet) {
     role="button"
     tabindex="0"
     aria-label="Thread {eyelet.name()}"
-    on.pointerdown={event.stop_propagation()}
-    on.click={bench.thread(eyelet)}
+    on.pointerdown={}
+    on.pointermove={}
+    on.click={if not pointers.ends_a_drag(event) { bench.thread(eyelet) }}
     on.keydown.enter.prevent={bench.thread(eyelet)}
     on.keydown.space.prevent={bench.thread(eyelet)}
   >

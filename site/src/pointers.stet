@@ -9,7 +9,7 @@ pub const picture_height = 340.0
 
 // A press becomes a drag once it has moved this far, and a drag this long leans the leg all the
 // way.
-const drag_threshold = 1.5
+const drag_threshold = 3.0
 const full_lean = 35.0
 
 pub type Target = strand(Int) | leg
@@ -17,6 +17,7 @@ pub type Target = strand(Int) | leg
 data Press { target: Target, start: Vector, is_dragging: Bool = false }
 
 var presses = Map<Int, Press>()
+var has_dragged = false
 pub var hovered: Target? = none
 
 // The strand that was last pointed at or pressed, whose figures stay on show.
@@ -42,6 +43,7 @@ fn target_of(event: PointerEvent) -> Target? {
 pub fn press(event: PointerEvent) {
   if event.button != 0 { return }
   cancel(event.id)
+  @has_dragged = false
   target = target_of(event) else return
   @presses[event.id] = Press { target, start: place_of(event) }
   if target is :strand(strand) { @picked = strand }
@@ -57,6 +59,7 @@ pub fn move(event: PointerEvent) {
   if not pressed.is_dragging {
     if place.distance_to(start) < drag_threshold { return }
     @presses[event.id] = Press { target, start, is_dragging: true }
+    @has_dragged = true
     bench.remember()
     if target is :strand(strand) { bench.grab(event.id, strand, start) }
   }
@@ -83,6 +86,9 @@ pub fn cancel(pointer: Int) {
     :leg => bench.lean(0.0)
   }
 }
+
+// A browser sends a click at the end of a drag too. One from a screen reader has a count of 0.
+pub fn ends_a_drag(click: PointerEvent) -> Bool { @has_dragged and click.click_count > 0 }
 
 pub fn hover(target: Target?) {
   @hovered = target

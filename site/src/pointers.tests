@@ -1,5 +1,5 @@
 import test_tabs { BrowserTab, css, wait }
-import ./reading { hue, open_page, stage }
+import ./reading { hue, open_page, order, stage }
 
 with test_tabs
 
@@ -51,6 +51,23 @@ test "a drag on the floor, or a press that doesn't move, takes hold of nothing" 
   tab.pointer_down()
   wait(100ms)
   expect hands(tab) == 0
+}
+
+test "a pull that starts and ends on an empty eyelet doesn't thread it, but a click there does" {
+  set_time_limit(120s)
+
+  // The span's slack carries it over the outer edge of R3.
+  tab = open_page("/?lacing=R2-R4")
+  tab.point_at(stage(), 41.0, 152.0)
+  tab.pointer_down()
+  tab.point_at(stage(), 36.0, 152.0)
+  wait(200ms)
+  expect hands(tab) == 1
+  tab.pointer_up()
+  expect order(tab) == "R2 R4"
+  tab.pointer_down()
+  tab.pointer_up()
+  expect order(tab) == "R2 R4 R3"
 }
 
 test "two fingers pull two strands, and an interruption lets go of both" {
