@@ -28,6 +28,7 @@ test "the colors show the tension dying away from the top to the toe" {
 }
 
 test "pulling pinches the top, wiggling evens it out, and a bow finishes the job" {
+  set_time_limit(120s)
   tab = open_page()
   expect tab.is_visible("I'm swimming in here.") and tab.is_visible("0 of 6 rows snug")
   for _ in 0..2 {
@@ -52,6 +53,7 @@ test "pulling pinches the top, wiggling evens it out, and a bow finishes the job
 }
 
 test "the gauges read the same as a shoe that's pulled off the page" {
+  set_time_limit(120s)
   tab = open_page()
   tab.click("Pull both ends")
   wait(8s)

@@ -111,3 +111,25 @@ test "the shoe leans with a dragged leg, and comes back" {
   wait(3s)
   expect eyelet_x(tab, "R1").is_near(36.0, 0.5)
 }
+
+test "a tap on the leg wiggles it" {
+  set_time_limit(120s)
+  tab = open_page()
+  tab.finger_down(stage(), 0.0, 30.0)
+  tab.finger_up()
+  expect tab.is_visible("Wiggle, wiggle…")
+}
+
+test "Undo takes back a drag, even while it's going on" {
+  set_time_limit(120s)
+  tab = open_page()
+  loose = tab.texts(css(".sum"))
+  haul_right(tab)
+  wait(1s)
+  expect tab.texts(css(".sum")) != loose
+  tab.press("ctrl+z")
+  tab.point_at(stage(), 200.0, 90.0)
+  wait(500ms)
+  tab.pointer_up()
+  expect tab.texts(css(".sum")) == loose and tab.is_disabled("Undo")
+}

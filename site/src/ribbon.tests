@@ -1,4 +1,5 @@
 import test_tabs { BrowserTab, css, wait }
+import ./helpers { tightened }
 import ./reading { open_page }
 
 with test_tabs
@@ -74,4 +75,26 @@ test "the picked strand can be unthreaded" {
   tab.click("Thread your own")
   tab.click("Thread L3")
   expect tab.is_visible("Tug the end at L3") and tab.is_visible("Tug the other end at L3")
+}
+
+test "the tensions, widths and grips are those of a shoe that's pulled off the page" {
+  set_time_limit(120s)
+  shoe = tightened(1)
+  tab = open_page()
+  tab.click("Pull both ends")
+  wait(8s)
+  taut = List.filled_by(13, strand => shoe.tension(strand)).filter(tension => tension >= 0.5)
+  expect tab.texts(css(".force span")) == taut.map(tension => tension.to_fixed(0))
+
+  span = "Tug the span R2 to L3"
+  expect tab.attribute(span, "style") is some(style)
+    and style.contains("width: {(shoe.length(2) / 12.0).round_to(2)}%")
+
+  // R2 is between strands 1 and 2, and the first of those is the tighter.
+  tab.focus(span)
+  expect tab.texts(css(".inspector p"))[0].ends_with("pulls {shoe.tension(2).to_fixed(1)} N.")
+  expect tab.texts(css(".figure"))[..2] == [
+    "{(F64(shoe.contest(1).friction()) / 1000.0).to_fixed(1)} N",
+    "{(shoe.tension(1) - shoe.tension(2)).to_fixed(1)} N",
+  ]
 }
