@@ -31,4 +31,11 @@ pub data Contest { before: Tension, after: Tension, turn: Turn }
 
 pub fn Contest.difference(self) -> Int { (@before - @after).abs() }
 pub fn Contest.friction(self) -> Int { friction(@turn, min(@before, @after)) }
-pub fn Contest.slips(self) -> Bool { @difference() > @friction() }
+
+pub fn Contest.slips(self) -> Bool {
+  // One side has to pull harder than the other and its friction together. A tie holds.
+  claim result
+    == (@before > @after + friction(@turn, @after) or @after > @before + friction(@turn, @before))
+
+  @difference() > @friction()
+}

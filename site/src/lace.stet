@@ -109,7 +109,9 @@ pub fn Lace.slide(edit self, route: Route) {
 
   // Then it does slide, unless the strand that would give has no lace left to spare.
   claim every at in 0..route.turns.size {
-    if (old self).contest(route, at).slips() and (old self).spare((old self).giver(route, at)) > 0 {
+    spec contest = (old self).contest(route, at)
+    spec slacker = if contest.before < contest.after { at } else { at + 1 }
+    if contest.slips() and (old self).length(slacker) >= shortest_strand + 2 {
       @marks[at + 1] != old @marks[at + 1]
     }
   }
