@@ -29,8 +29,17 @@ pub proof fn sharper_turns_grip_more(gentle: Turn, sharp: Turn, tension: Tension
 // The forces at one eyelet: the tension in the strands before and after it, and the turn between.
 pub data Contest { before: Tension, after: Tension, turn: Turn }
 
-pub fn Contest.difference(self) -> Int { (@before - @after).abs() }
-pub fn Contest.friction(self) -> Int { friction(@turn, min(@before, @after)) }
+pub fn Contest.difference(self) -> Int {
+  claim result == if @before > @after { @before - @after } else { @after - @before }
+
+  (@before - @after).abs()
+}
+
+pub fn Contest.friction(self) -> Int {
+  claim result == friction(@turn, if @before > @after { @after } else { @before })
+
+  friction(@turn, min(@before, @after))
+}
 
 pub fn Contest.slips(self) -> Bool {
   // One side has to pull harder than the other and its friction together. A tie holds.

@@ -11,6 +11,9 @@ pub const total_length = 1200 * millimeter
 // An aglet can't be drawn through its eyelet, and nor can two eyelets meet.
 pub const shortest_strand = 15 * millimeter
 
+// README.md gives the rules in these figures.
+claim millimeter == 100 and total_length == 120_000 and shortest_strand == 1500
+
 // The tension that comes of each unit of stretch.
 pub const stiffness = 60
 
@@ -91,10 +94,19 @@ fn rounded(mark: Int) -> Int { (mark + millimeter / 2) / millimeter }
 
 // A strand pulls in proportion to its stretch, and a slack one doesn't push.
 pub fn Lace.tension(self, route: Route, strand: Int) -> Tension {
+  claim (result > 0) == (route.reaches[strand] > @marks[strand + 1] - @marks[strand])
+  claim if result > 0 {
+    result == stiffness * (route.reaches[strand] - (@marks[strand + 1] - @marks[strand]))
+  }
+
   stiffness * max(route.reaches[strand] - @length(strand), 0)
 }
 
 pub fn Lace.contest(self, route: Route, at: Int) -> Contest {
+  // An eyelet's contest is between the two strands that meet there, at its own turn.
+  claim result.before == @tension(route, at) and result.after == @tension(route, at + 1)
+  claim result.turn == route.turns[at]
+
   Contest { before: @tension(route, at), after: @tension(route, at + 1), turn: route.turns[at] }
 }
 
