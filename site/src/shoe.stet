@@ -3,7 +3,7 @@ import ./course { Course, in_millimeters, in_newtons }
 import ./foot { Foot, Shape }
 import ./friction { Contest }
 import ./hand { Hand, Owner }
-import ./lace { Lace, Route }
+import ./lace { Lace, Route, shortest_strand }
 import ./leather { Leather }
 import ./threading { Eyelet, Row, Threading, eyelet_count }
 import ./vector { Vector, point }
@@ -50,10 +50,16 @@ pub type Shoe {
       if @lace.marks[at + 1] != old @lace.marks[at + 1] { (old @lace).contest(@route, at).slips() }
     }
   }
+  // Only a step moves the lace, or changes the forces on show.
+  claim every method except [step] {
+    @lace == old @lace and @lace_before == old @lace_before and @route == old @route
+  }
 
 // Laces a shoe loosely, with a half knot if every eyelet is used. Given the leather as it was, it
 // springs open from there.
 pub fn Shoe.new(threading: Threading, foot: Foot = Foot {}, start: Leather = Leather()) -> Shoe {
+  claim result.lace.threading == threading
+
   order = threading.order
   spans = List.filled_by(
     max(order.size - 1, 0),
@@ -199,6 +205,34 @@ pub fn Shoe.change_foot(edit self, shape: Shape) {
 }
 
 pub fn Shoe.step(edit self) {
+  // The forces on show afterward are those that were on the lace as the step found it, where it ran
+  // along the courses that are drawn.
+  claim @route == course.route_of(@courses)
+  claim every at in 0..@order().size { @contest(at) == (old @lace).contest(@route, at) }
+  claim every strand in 0..=@order().size {
+    identical(@tension(strand), in_newtons((old @lace).tension(@route, strand)))
+  }
+
+  // An eyelet lights up exactly when lace has passed through it.
+  claim every at in 0..@order().size {
+    @is_sliding(at) == (@lace.marks[at + 1] != old @lace.marks[at + 1])
+  }
+
+  // By those forces, lace passes an eyelet exactly when the friction there is beaten, unless the
+  // slacker strand has none to spare. It goes toward the tighter one.
+  claim every at in 0..@order().size {
+    spec contest = @contest(at)
+    spec drawn_back = @lace.marks[at + 1] - old @lace.marks[at + 1]
+    spec slacker = if contest.before < contest.after { at } else { at + 1 }
+    if not contest.slips() {
+      drawn_back == 0
+    } else if drawn_back == 0 {
+      (old @lace).length(slacker) < shortest_strand + 2
+    } else {
+      (drawn_back > 0) == (contest.before > contest.after)
+    }
+  }
+
   @move_hands_and_foot()
   @courses = List.filled_by(@order().size + 1, strand => @course(strand))
   @route = course.route_of(@courses)

@@ -155,3 +155,29 @@ test "any lacing, mauled by several hands at once, stays in shape and then settl
   shoe.let_go()
   settle(edit shoe)
 }
+
+// The claims take each reach and turn as given, so this measures them another way. Only a span that
+// no hand has is straight.
+test "each step's tensions and turns are measured from where the eyelets then were" (
+  pattern: Pattern,
+) {
+  var shoe = tightened(1, pattern: pattern)
+  tug.tug_both_ends(edit shoe)
+  shoe.wiggle()
+  for _ in 0..steps_per_second {
+    (places, lengths) = (List.filled_by(12, at => shoe.eyelet_position(at)), shoe.lace.lengths())
+    shoe.step()
+    for strand in 1..12 {
+      // Each millimeter of stretch makes 6 N.
+      chord = places[strand] - places[strand - 1]
+      stretch = chord.x.hypot(chord.y) - F64(lengths[strand]) / 100.0
+      expect shoe.tension(strand).is_near(6.0 * max(stretch, 0.0), 0.031)
+    }
+
+    for at in 1..11 {
+      (coming, going) = (places[at] - places[at - 1], places[at + 1] - places[at])
+      bend = (going.y.atan2(going.x) - coming.y.atan2(coming.x)).to_degrees().abs()
+      expect F64(shoe.contest(at).turn).is_near(min(bend, 360.0 - bend), 0.501)
+    }
+  }
+}
