@@ -54,6 +54,11 @@ pub type Shoe {
   claim every method except [step] {
     @lace == old @lace and @lace_before == old @lace_before and @route == old @route
   }
+  // The page stops stepping a settled shoe, so whatever changes the shoe has to wake it.
+  claim every pub method except [step] {
+    if @is_settled() { identical(self, old self) }
+  }
+  claim @calm_steps == 0 or @hands.is_empty()
 
 // Laces a shoe loosely, with a half knot if every eyelet is used. Given the leather as it was, it
 // springs open from there.
@@ -231,6 +236,11 @@ pub fn Shoe.step(edit self) {
     } else {
       (drawn_back > 0) == (contest.before > contest.after)
     }
+  }
+
+  // The shoe never comes to rest while lace is sliding, a hand is on it or the foot is wiggling.
+  claim if @is_settled() {
+    @lace == old @lace and @hands.is_empty() and not @is_wiggling()
   }
 
   @move_hands_and_foot()
