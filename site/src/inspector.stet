@@ -40,9 +40,7 @@ view Grip(at: Int) {
     <b>{bench.shoe.order()[at].name()}</b>
     " turns it {@contest.turn}° and grips " <Force amount={@contest.friction()}/>
     ". The difference is " <Force amount={@contest.difference()}/> ", so it "
-    <b>
-      if bench.shoe.is_sliding(at) { "slides" } else if @contest.slips() { "jams" } else { "holds" }
-    </b>
+    <b>{bench.shoe.outcome(at).name}</b>
     "."
   </p>
 }

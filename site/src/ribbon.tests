@@ -98,3 +98,41 @@ test "the tensions, widths and grips are those of a shoe that's pulled off the p
     "{(shoe.tension(1) - shoe.tension(2)).to_fixed(1)} N",
   ]
 }
+
+fn newtons(figure: Str) -> F64 {
+  figure.cut(' ').0.to_float() else panic("{figure} isn't a force")
+}
+
+test "all through a pull, the figures at an eyelet agree with its word and its two lights" {
+  set_time_limit(120s)
+  tab = open_page()
+  tab.click("Pull both ends")
+  tab.focus("Tug the span R2 to L3")
+  var words = Set<Text>()
+  for _ in 0..25 {
+    wait(100ms)
+    (bold, figures) = (tab.texts(css(".grip b")), tab.texts(css(".figure")).map(it => newtons(it)))
+    for line, name in ["R2", "L3"] {
+      (word, grip, difference) = (bold[2 * line + 1], figures[2 * line], figures[2 * line + 1])
+      expect bold[2 * line] == name
+      expect if word == "holds" { difference <= grip } else { difference >= grip }
+      expect tab.texts(css(".eyelet.sliding")).has(name) == (word == "slides")
+      expect (tab.count(css(".slipping[data-eyelet={name}]")) == 1) == (word == "slides")
+      words.add(word)
+    }
+  }
+
+  expect words.has("holds") and words.has("slides")
+}
+
+test "an end that's drawn in as far as its aglet jams" {
+  set_time_limit(120s)
+  tab = open_page("/?lacing=L1")
+  for _ in 0..7 {
+    tab.click("Tug the end at L1")
+    wait(1300ms)
+  }
+
+  expect tab.texts(css(".sum")) == ["end 1185 + spans 0 + end 15 = 1200 mm"]
+  expect tab.texts(css(".grip b")) == ["L1", "jams"]
+}

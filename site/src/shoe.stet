@@ -26,6 +26,9 @@ pub table Knot | label: Str {
 // The two loose ends. The last is the one that's threaded through new eyelets.
 pub type End = first | last
 
+// What the lace did at an eyelet. It jams if it beat the friction, but there was no more to come.
+pub type Outcome = holds | slides | jams
+
 pub type Shoe {
   pub readonly lace: Lace,
   pub readonly leather: Leather,
@@ -94,6 +97,10 @@ pub fn Shoe.eyelet_position(self, at: Int) -> Vector { @leather.position(@order(
 pub fn Shoe.holder(self, strand: Int) -> Hand? { @hands.first_where(hand => hand.strand == strand) }
 pub fn Shoe.is_wiggling(self) -> Bool { @wiggle_steps_left > 0 or not @foot.is_still() }
 pub fn Shoe.is_settled(self) -> Bool { @calm_steps >= settling_steps }
+
+pub fn Shoe.outcome(self, at: Int) -> Outcome {
+  if @is_sliding(at) { :slides } else if @contest(at).slips() { :jams } else { :holds }
+}
 
 // How hard the shoe presses on the foot at this row, in newtons.
 pub fn Shoe.squeeze(self, row: Row) -> F64 { @foot.push(row, @leather.closure(row)) }
@@ -236,6 +243,13 @@ pub fn Shoe.step(edit self) {
     } else {
       (drawn_back > 0) == (contest.before > contest.after)
     }
+  }
+
+  // What the page says of an eyelet agrees with the two figures beside it, and with what happened.
+  claim every at in 0..@order().size {
+    spec has_moved = @lace.marks[at + 1] != old @lace.marks[at + 1]
+    (@outcome(at) == :holds) == (@contest(at).difference() <= @contest(at).friction())
+      and (@outcome(at) == :slides) == has_moved
   }
 
   // The shoe never comes to rest while lace is sliding, a hand is on it or the foot is wiggling.
