@@ -5,7 +5,7 @@ import ./drape { Drape }
 import ./foot { Foot, Shape }
 import ./patterns { Pattern }
 import ./shoe { Knot, Shoe, steps_per_second }
-import ./threading { Eyelet, Threading }
+import ./threading { Eyelet, Threading, eyelet_count }
 import ./tug
 import ./vector { Vector }
 
@@ -43,13 +43,27 @@ task simulate {
 }
 
 fn tick() {
+  // All that time does to the shoe is done by its steps, which keep the rules.
+  claim identical(@shoe, stepped(stepped(old @shoe)))
+  claim @shoe.order() == old @shoe.order()
+
   @shoe.step()
   @shoe.step()
   @drape.follow(@shoe)
 }
 
+// This is for claims, which can't call a method that edits.
+fn stepped(take shoe: Shoe) -> Shoe {
+  shoe.step()
+  shoe
+}
+
 // Keeps the shoe as it is, for Undo to come back to.
-pub fn remember() { @history.record(copy @shoe) }
+pub fn remember() {
+  claim @shoe.has_lace_and_forces_of(old @shoe)
+
+  @history.record(copy @shoe)
+}
 
 pub fn undo() {
   if not @history.undo(edit @shoe) { return }
@@ -61,59 +75,95 @@ pub fn undo() {
 }
 
 pub fn pull_both_ends() {
+  claim @shoe.has_lace_and_forces_of(old @shoe)
+
   if @shoe.order().is_empty() { return }
   remember()
   tug.tug_both_ends(edit @shoe)
 }
 
 pub fn tug_strand(strand: Int) {
+  claim @shoe.has_lace_and_forces_of(old @shoe)
+
   remember()
   tug.tug(edit @shoe, strand)
 }
 
 pub fn wiggle() {
+  claim @shoe.has_lace_and_forces_of(old @shoe)
+
   remember()
   @shoe.wiggle()
 }
 
 pub fn grab(pointer: Int, strand: Int, place: Vector) {
+  claim @shoe.has_lace_and_forces_of(old @shoe)
+
   @shoe.grab(:pointer(pointer), strand, place, place)
 }
 
-pub fn move_hand(pointer: Int, goal: Vector) { @shoe.move_hand(pointer, goal) }
+pub fn move_hand(pointer: Int, goal: Vector) {
+  claim @shoe.has_lace_and_forces_of(old @shoe)
 
-pub fn release(pointer: Int) { @shoe.release(pointer) }
+  @shoe.move_hand(pointer, goal)
+}
 
-pub fn lean(aim: F64) { @shoe.lean(aim) }
+pub fn release(pointer: Int) {
+  claim @shoe.has_lace_and_forces_of(old @shoe)
+
+  @shoe.release(pointer)
+}
+
+pub fn lean(aim: F64) {
+  claim @shoe.has_lace_and_forces_of(old @shoe)
+
+  @shoe.lean(aim)
+}
 
 // To change the threading, the lace is taken out and laid in again loosely.
 pub fn relace(threading: Threading) {
+  claim @shoe.lace.threading == threading
+
   remember()
   @shoe = Shoe(threading, foot: @shoe.foot, start: @shoe.leather)
   @drape = @drape.rethreaded(@shoe)
 }
 
 pub fn thread(eyelet: Eyelet) {
+  spec was = old @shoe.order()
+  claim @shoe.order()
+    == if was.has(eyelet) or was.size == eyelet_count { was } else { was + [eyelet] }
+
   var threading = copy @shoe.lace.threading
   if threading.add(eyelet) { relace(threading) }
 }
 
 pub fn unthread_last() {
+  claim @shoe.order() == (old @shoe.order())[..max(old @shoe.order().size - 1, 0)]
+
   var threading = copy @shoe.lace.threading
   threading.remove_last()
   relace(threading)
 }
 
 pub fn tie(knot: Knot) {
+  claim @shoe.has_lace_and_forces_of(old @shoe)
+
   if knot == @shoe.knot or not @shoe.can_change_knot() { return }
   remember()
   @shoe.tie(knot)
 }
 
 pub fn change_foot(shape: Shape) {
+  claim @shoe.has_lace_and_forces_of(old @shoe)
+
   if shape == @shoe.foot.shape { return }
   remember()
   @shoe.change_foot(shape)
 }
 
-pub fn loosen() { relace(copy @shoe.lace.threading) }
+pub fn loosen() {
+  claim @shoe.order() == old @shoe.order()
+
+  relace(copy @shoe.lace.threading)
+}

@@ -54,14 +54,17 @@ pub type Shoe {
     }
   }
   // Only a step moves the lace, or changes the forces on show.
-  claim every method except [step] {
-    @lace == old @lace and @lace_before == old @lace_before and @route == old @route
-  }
+  claim every method except [step] { @has_lace_and_forces_of(old self) }
   // The page stops stepping a settled shoe, so whatever changes the shoe has to wake it.
   claim every pub method except [step] {
     if @is_settled() { identical(self, old self) }
   }
   claim @calm_steps == 0 or @hands.is_empty()
+
+// The lace is in the same order and hasn't slid, and the same tensions and grips are on show.
+pub spec fn Shoe.has_lace_and_forces_of(self, other: Shoe) -> Bool {
+  @lace == other.lace and @lace_before == other.lace_before and @route == other.route
+}
 
 // Laces a shoe loosely, with a half knot if every eyelet is used. Given the leather as it was, it
 // springs open from there.

@@ -9,6 +9,9 @@ const end_stroke = 90.0
 const span_stroke = 60.0
 
 pub fn tug(edit shoe: Shoe, strand: Int) {
+  // A tug only puts a hand on the lace. It's the steps that move it.
+  claim shoe.has_lace_and_forces_of(old shoe)
+
   if shoe.order().is_empty() { return }
 
   (place, travel) = if shoe.end_at(strand) is some(end) {
@@ -21,6 +24,8 @@ pub fn tug(edit shoe: Shoe, strand: Int) {
 }
 
 pub fn tug_both_ends(edit shoe: Shoe) {
+  claim shoe.has_lace_and_forces_of(old shoe)
+
   for end in End.all { tug(edit shoe, shoe.strand_of(end)) }
 }
 
