@@ -1,11 +1,28 @@
+import extra/undo { History }
 import widgets/toasts
+import ./bench
 import ./captions { Captions }
 import ./controls { Controls }
+import ./empty_eyelets { EmptyEyelets }
 import ./fit_gauges { FitGauges }
 import ./keys
 import ./lacing_picker { LacingPicker }
 import ./ribbon { Ribbon }
+import ./shoe { Shoe }
 import ./stage { Stage }
+
+// A new shoe comes only from the address or from lacing it afresh, and an old one only from Undo.
+// Otherwise only the clock moves the lace.
+claim never uses Shoe.new except [bench.shoe_in_address, bench.relace]
+claim never uses History.undo except [bench.undo]
+claim never uses History.redo
+claim never uses Shoe.step except [Shoe.new, bench.tick, bench.undo]
+
+// The lace is laid in afresh only from the Lacing panel, an empty eyelet or "Loosen it all".
+claim never uses bench.relace except [LacingPicker, bench.thread, bench.loosen]
+claim never uses bench.thread except [EmptyEyelets]
+claim never uses bench.loosen except [Controls]
+claim never uses bench.undo except [Controls, keys.press]
 
 view Page() {
   var shows_foot = false

@@ -18,6 +18,12 @@ pub fn press(event: KeyEvent) {
 
   // A key that's held down would fill the history with the same pull.
   if event.repeat and shortcut != :undo { return }
+  perform(shortcut)
+}
+
+fn perform(shortcut: Shortcut) {
+  claim shortcut == :undo or bench.shoe.has_lace_and_forces_of(old bench.shoe)
+
   match shortcut {
     :pull => bench.pull_both_ends()
     :wiggle => bench.wiggle()

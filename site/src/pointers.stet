@@ -41,6 +41,8 @@ fn target_of(event: PointerEvent) -> Target? {
 }
 
 pub fn press(event: PointerEvent) {
+  claim bench.shoe.has_lace_and_forces_of(old bench.shoe)
+
   if event.button != 0 { return }
   cancel(event.id)
   @has_dragged = false
@@ -50,6 +52,8 @@ pub fn press(event: PointerEvent) {
 }
 
 pub fn move(event: PointerEvent) {
+  claim bench.shoe.has_lace_and_forces_of(old bench.shoe)
+
   pressed = @presses.get(event.id) else {
     if not event.touch { hover(target_of(event)) }
     return
@@ -72,12 +76,16 @@ pub fn move(event: PointerEvent) {
 
 // A tap on the leg tickles it.
 pub fn lift(event: PointerEvent) {
+  claim bench.shoe.has_lace_and_forces_of(old bench.shoe)
+
   is_tickle = @presses.get(event.id) is some(Press { target: :leg, is_dragging: false, .. })
   cancel(event.id)
   if is_tickle { bench.wiggle() }
 }
 
 pub fn cancel(pointer: Int) {
+  claim bench.shoe.has_lace_and_forces_of(old bench.shoe)
+
   pressed = @presses.swap_remove(pointer) else return
   @hovered = none
   if not pressed.is_dragging { return }
