@@ -63,7 +63,6 @@ pub fn move(event: PointerEvent) {
   if not pressed.is_dragging {
     if place.distance_to(start) < drag_threshold { return }
     @presses[event.id] = Press { target, start, is_dragging: true }
-    @has_dragged = true
     bench.remember()
     if target is :strand(strand) { bench.grab(event.id, strand, start) }
   }
@@ -89,6 +88,9 @@ pub fn cancel(pointer: Int) {
   pressed = @presses.swap_remove(pointer) else return
   @hovered = none
   if not pressed.is_dragging { return }
+
+  // This waits for the drag's end, since another pointer's press would have cleared it by now.
+  @has_dragged = true
   match pressed.target {
     :strand(_) => bench.release(pointer)
     :leg => bench.lean(0.0)

@@ -70,6 +70,37 @@ test "a pull that starts and ends on an empty eyelet doesn't thread it, but a cl
   expect order(tab) == "R2 R4 R3"
 }
 
+// A browser takes a touch that has moved this little for a tap, and sends a click as it ends.
+fn nudge_across_r3() -> BrowserTab {
+  tab = open_page("/?lacing=R2-R4")
+  tab.finger_down(stage(), 41.0, 152.0)
+  tab.finger_move(stage(), 37.0, 152.0)
+  wait(200ms)
+  expect hands(tab) == 1
+  tab
+}
+
+test "a finger's short pull on an empty eyelet doesn't thread it, but its next tap does" {
+  set_time_limit(120s)
+  tab = nudge_across_r3()
+  tab.finger_up()
+  wait(500ms)
+  expect order(tab) == "R2 R4"
+  tab.tap("Thread R3")
+  expect order(tab) == "R2 R4 R3"
+}
+
+test "nor does that pull thread it if the mouse is clicked meanwhile" {
+  set_time_limit(120s)
+  tab = nudge_across_r3()
+  tab.point_at(stage(), -170.0, 300.0)
+  tab.pointer_down()
+  tab.pointer_up()
+  tab.finger_up()
+  wait(500ms)
+  expect order(tab) == "R2 R4"
+}
+
 test "two fingers pull two strands, and an interruption lets go of both" {
   set_time_limit(120s)
   tab = open_page()
