@@ -8,22 +8,45 @@ pub const most_snug = 25
 
 pub type Feel = loose | snug | pinching
 
+// The claims below spell the limits out, so that they share nothing with the code.
+spec fn is_all_snug(squeezes: [Int]) -> Bool {
+  every squeeze in squeezes { 8 <= squeeze <= 25 }
+}
+
+spec fn has_loose_row(squeezes: [Int]) -> Bool {
+  any squeeze in squeezes { squeeze < 8 }
+}
+
+spec fn has_pinching_row(squeezes: [Int]) -> Bool {
+  any squeeze in squeezes { squeeze > 25 }
+}
+
 pub fn feel(squeeze: Int) -> Feel {
+  claim (result == :loose) == (squeeze < 8) and (result == :pinching) == (squeeze > 25)
+
   if squeeze < least_snug { :loose } else if squeeze <= most_snug { :snug } else { :pinching }
 }
 
 // Each row's squeeze in whole newtons, as the page shows it.
 pub fn squeezes(shoe: Shoe) -> List<Int> {
+  claim result.size == row_count
+
   List.filled_by(row_count, row => shoe.squeeze(row).round().to_int_clamped())
 }
 
 pub fn rows_that_feel(squeezes: [Int], wanted: Feel) -> Int {
+  claim result == match wanted {
+    :loose => squeezes.count(squeeze => squeeze < 8)
+    :snug => squeezes.count(squeeze => 8 <= squeeze <= 25)
+    :pinching => squeezes.count(squeeze => squeeze > 25)
+  }
+
   squeezes.count(squeeze => feel(squeeze) == wanted)
 }
 
 pub fn is_snug(squeezes: [Int]) -> Bool {
   // The foot never calls a shoe snug that's loose or pinches anywhere.
-  claim result == (every squeeze in squeezes { 8 <= squeeze <= 25 })
+  claim result == is_all_snug(squeezes)
 
   squeezes.all(squeeze => feel(squeeze) == :snug)
 }
@@ -37,7 +60,38 @@ fn place_of(squeezes: [Int], squeeze: Int?) -> Str {
   }
 }
 
+spec fn part(row: Int) -> Str {
+  if row < 2 { "at the top" } else if row < 4 { "in the middle" } else { "at the toe" }
+}
+
 pub fn remark(squeezes: [Int]) -> Text {
+  require squeezes.size == row_count
+  claim (result == "Ahh. That's just right.") == is_all_snug(squeezes)
+  claim (result == "I'm swimming in here.") == (every squeeze in squeezes { squeeze < 8 })
+  claim (result == "I can't feel my toes!") == (every squeeze in squeezes { squeeze > 25 })
+
+  // Otherwise it has just the complaints that are due, and each names a part that has that fault.
+  claim if has_pinching_row(squeezes) and not has_loose_row(squeezes) {
+    result == "I can't feel my toes!"
+      or any row, squeeze in squeezes { squeeze > 25 and result == "Ow! It pinches {part(row)}." }
+  }
+
+  claim if has_loose_row(squeezes) and not has_pinching_row(squeezes) {
+    result == "I'm swimming in here." or any row, squeeze in squeezes {
+      squeeze < 8 and result == "Better, but it's loose {part(row)}."
+    }
+  }
+
+  claim if has_loose_row(squeezes) and has_pinching_row(squeezes) {
+    any tight in 0..row_count {
+      any slack in 0..row_count {
+        squeezes[tight] > 25
+          and squeezes[slack] < 8
+          and result == "It pinches {part(tight)}, and it's loose {part(slack)}."
+      }
+    }
+  }
+
   (tightest, loosest) = (place_of(squeezes, squeezes.max()), place_of(squeezes, squeezes.min()))
   match (rows_that_feel(squeezes, :loose), rows_that_feel(squeezes, :pinching)) {
     (0, 0) => "Ahh. That's just right."
