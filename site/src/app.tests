@@ -37,7 +37,8 @@ test "pulling pinches the top, wiggling evens it out, and a bow finishes the job
   }
 
   expect tab.texts(css(".gauge .word")) == ["pinching", "snug", "snug", "loose", "loose", "loose"]
-  expect tab.is_visible("2 of 6 rows snug")
+  expect tab.is_visible("2 of 6 rows snug") and tab.count(css(".happy")) == 0
+  expect tab.texts(css(".feels-pinching .word")) == ["pinching"]
   expect tab.texts(css(".remark")) == ["It pinches at the top, and it's loose at the toe."]
 
   tab.click("Pull both ends")
@@ -50,6 +51,7 @@ test "pulling pinches the top, wiggling evens it out, and a bow finishes the job
     == ["Ahh. That's just right. Every row is snug. Finish it with a bow."]
   tab.click("Bow")
   expect tab.is_visible("Perfect. Let's go for a walk!") and tab.is_visible("6 of 6 rows snug")
+  expect tab.count(css(".remark.happy")) == 1
 }
 
 test "the gauges read the same as a shoe that's pulled off the page" {

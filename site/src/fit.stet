@@ -103,7 +103,36 @@ pub fn remark(squeezes: [Int]) -> Text {
   }
 }
 
+pub fn is_happy(shoe: Shoe) -> Bool {
+  claim result == (is_all_snug(squeezes(shoe)) and not shoe.is_wiggling())
+
+  is_snug(squeezes(shoe)) and not shoe.is_wiggling()
+}
+
+// What's in the foot's speech bubble.
+pub fn saying(shoe: Shoe) -> Text {
+  claim (result == "Perfect. Let's go for a walk!") == (is_happy(shoe) and shoe.knot == :bow)
+  claim (result == "Wiggle, wiggle…") == shoe.is_wiggling()
+  claim shoe.is_wiggling()
+    or (is_happy(shoe) and shoe.knot == :bow)
+    or result == remark(squeezes(shoe))
+
+  if shoe.is_wiggling() { return "Wiggle, wiggle…" }
+  if is_happy(shoe) and shoe.knot == :bow { return "Perfect. Let's go for a walk!" }
+  remark(squeezes(shoe))
+}
+
 pub fn advice(shoe: Shoe) -> Str {
+  // A laced and knotted shoe that's keeping still is called snug exactly when it is.
+  claim (result.starts_with("Snug") or result.starts_with("Every row is snug"))
+    == (is_happy(shoe) and shoe.knot != :untied and not shoe.order().is_empty())
+
+  // Nobody is told to loosen a shoe that pinches nowhere, or to tighten one that's loose nowhere.
+  claim if result.starts_with("Too tight") { has_pinching_row(squeezes(shoe)) }
+  claim if result.starts_with("Keep pulling") or result.starts_with("Drag a loose end") {
+    has_loose_row(squeezes(shoe))
+  }
+
   if shoe.order().is_empty() { return "Pick any eyelet to start threading." }
   if shoe.is_wiggling() {
     return "Each wiggle lets a little slack creep past an eyelet."
