@@ -1,5 +1,6 @@
 import ./foot { Shape }
-import ./helpers { settle, threaded, tightened, wiggle_and_settle }
+import ./helpers { settle, threaded, tightened }
+import ./patterns { Pattern }
 import ./tug
 
 test "both limits count as snug" {
@@ -23,14 +24,53 @@ test "the advice follows the threading" {
   expect advice(tightened(6)).starts_with("Too tight.")
 }
 
-test "following the advice makes a criss-cross snug on every foot" (shape: Shape) {
-  var shoe = tightened(0)
+// Wiggles or pulls both ends, as the advice says, until the shoe is snug or the moves run out.
+fn advised(pattern: Pattern, shape: Shape, moves: Int) -> Shoe {
+  var shoe = tightened(0, pattern: pattern)
   shoe.change_foot(shape)
-  for _ in 0..12 {
-    if is_snug(squeezes(shoe)) { break }
-    if advice(shoe).starts_with("Shake") { shoe.wiggle() } else { tug.tug_both_ends(edit shoe) }
+  for _ in 0..moves {
+    match advice(shoe).cut(' ').0 {
+      "Every" => break
+      "Shake" => shoe.wiggle()
+      "Drag" | "Keep" => tug.tug_both_ends(edit shoe)
+      else => panic("it didn't expect to be told: {advice(shoe)}")
+    }
+
     settle(edit shoe)
   }
 
-  expect is_snug(squeezes(shoe))
+  shoe
+}
+
+test "following the advice makes every pattern but Lattice snug on every foot" {
+  set_time_limit(120s)
+  for pattern in Pattern.all.filter(pattern => pattern != :lattice) {
+    for shape in Shape.all { expect is_snug(squeezes(advised(pattern, shape, 6))) }
+  }
+}
+
+// This isn't a rule, but a limit that README.md gives. If Lattice gets snug, change both.
+test "25 moves of following the advice don't make Lattice snug on any foot" {
+  set_time_limit(120s)
+  for shape in Shape.all {
+    shoe = advised(:lattice, shape, 25)
+    expect not is_snug(squeezes(shoe)) and advice(shoe).starts_with("Shake")
+  }
+}
+
+test "following the advice gets an end that was drawn in tied again" {
+  var shoe = tightened(0)
+  shoe.tie(:untied)
+  expect advice(shoe).starts_with("Untied ends slip back.")
+  for _ in 0..10 {
+    if not shoe.can_tie() { break }
+    tug.tug(edit shoe, 11)
+    settle(edit shoe)
+  }
+
+  expect advice(shoe) == "An end is too short to tie. Pull it out further."
+  tug.tug(edit shoe, 12)
+  settle(edit shoe)
+  shoe.tie(:half_knot)
+  expect shoe.knot == :half_knot
 }
