@@ -104,6 +104,26 @@ test "the foot can be seen inside, marked where it's squeezed" {
     and tab.count(css(".pressure.feels-loose")) == 4
 }
 
+test "the toes blush when the last row pinches, and not when only the top does" {
+  set_time_limit(120s)
+  tab = open_page()
+  tab.click("See inside")
+  for _ in 0..2 {
+    tab.click("Pull both ends")
+    wait(2s)
+  }
+
+  expect tab.texts(css(".gauge .word"))[0] == "pinching" and tab.count(css(".toe.pinched")) == 0
+  tab.click("Wide toes")
+  for _ in 0..2 {
+    tab.click("Pull both ends")
+    tab.click("Wiggle the foot")
+    wait(5s)
+  }
+
+  expect tab.texts(css(".gauge .word"))[5] == "pinching" and tab.count(css(".toe.pinched")) == 5
+}
+
 test "the page fits a phone, with the shoe and its main buttons on the first screen" {
   set_time_limit(120s)
   tab = open_page()

@@ -1,6 +1,6 @@
 import test_tabs { BrowserTab, css, wait }
 import ./helpers { tightened }
-import ./reading { open_page }
+import ./reading { hue, open_page }
 
 with test_tabs
 
@@ -77,7 +77,7 @@ test "the picked strand can be unthreaded" {
   expect tab.is_visible("Tug the end at L3") and tab.is_visible("Tug the other end at L3")
 }
 
-test "the tensions, widths and grips are those of a shoe that's pulled off the page" {
+test "the tensions, colors, widths and grips are those of a shoe that's pulled off the page" {
   set_time_limit(120s)
   shoe = tightened(1)
   tab = open_page()
@@ -86,9 +86,14 @@ test "the tensions, widths and grips are those of a shoe that's pulled off the p
   taut = List.filled_by(13, strand => shoe.tension(strand)).filter(tension => tension >= 0.5)
   expect tab.texts(css(".force span")) == taut.map(tension => tension.to_fixed(0))
 
+  for strand in 0..13 { expect hue(tab, strand) == tint(shoe.tension(strand)).hue }
+
   span = "Tug the span R2 to L3"
   expect tab.attribute(span, "style") is some(style)
     and style.contains("width: {(shoe.length(2) / 12.0).round_to(2)}%")
+
+  // That span pulls 3 N, which is hsl(192 80% 68%). A browser writes it out as rgb.
+  expect tab.attribute(span, "style") is some(style) and style.contains("color: rgb(108, 213, 239)")
 
   // R2 is between strands 1 and 2, and the first of those is the tighter.
   tab.focus(span)

@@ -29,3 +29,7 @@ fn mix(from: F64, to: F64, share: F64) -> F64 { (from + (to - from) * share).rou
 expect tint(0.0).hue == 205.0
 expect tint(23.0) == Tint { hue: 38.0, saturation: 98.0, lightness: 58.0 }
 expect tint(900.0).hue == -12.0
+
+test "a tighter strand is never a cooler color" {
+  for tenths in 0..500 { expect tint(F64(tenths + 1) / 10.0).hue <= tint(F64(tenths) / 10.0).hue }
+}
