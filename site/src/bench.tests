@@ -1,7 +1,11 @@
-import test_tabs { css, role, wait }
+import test_tabs { BrowserTab, css, role, wait }
 import ./reading { open_page, order }
 
 with test_tabs
+
+fn figures(tab: BrowserTab) -> List<Text> {
+  tab.texts(css(".length, .gauge .number, .remark, [aria-pressed=true]"))
+}
 
 test "Undo takes back a pull, and then a change of lacing" {
   tab = open_page()
@@ -16,6 +20,17 @@ test "Undo takes back a pull, and then a change of lacing" {
   expect tab.texts(css(".sum")) == loose and order(tab).starts_with("L1 R2 R3")
   tab.click("Undo")
   expect order(tab).starts_with("L1 R2 L3") and tab.is_disabled("Undo")
+}
+
+test "each tug, wiggle, knot and change of foot is one step to undo" {
+  tab = open_page()
+  before = figures(tab)
+  tab.click(each("Tug the span L1 to R2", "Wiggle the foot", "Untied", "High instep"))
+  wait(1s)
+  expect figures(tab) != before
+  tab.click("Undo")
+  wait(2s)
+  expect tab.is_disabled("Undo") and figures(tab) == before
 }
 
 test "a shoe that's brought back from the middle of a pull has no hands on it" {

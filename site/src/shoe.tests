@@ -34,6 +34,14 @@ test "the lace is long enough for the longest of all the orders" {
   }
 }
 
+test "a loose end runs straight out of its eyelet, and doubles back to a knot" {
+  var shoe = Shoe(threaded("L1-R1"))
+  expect shoe.contest(0).turn == 0 and shoe.contest(1).turn == 0
+  shoe.tie(:half_knot)
+  shoe.step()
+  expect shoe.contest(0).turn == 180 and shoe.contest(1).turn == 180
+}
+
 test "the top tightens first while the toe stays loose" {
   rows = squeezes(tightened(1))
   expect rows[0] > 10.0 and rows[0] > rows[1] > rows[2] > rows[3]
