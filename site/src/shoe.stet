@@ -255,9 +255,9 @@ pub fn Shoe.step(edit self) {
       and (@outcome(at) == :slides) == has_moved
   }
 
-  // The shoe never comes to rest while lace is sliding, a hand is on it or the foot is wiggling.
+  // The shoe never comes to rest while a hand is on it, or the lace, leather or foot is moving.
   claim if @is_settled() {
-    @lace == old @lace and @hands.is_empty() and not @is_wiggling()
+    @hands.is_empty() and @lace == old @lace and @leather.is_still() and not @is_wiggling()
   }
 
   @move_hands_and_foot()
