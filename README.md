@@ -22,22 +22,41 @@ It's a page of HTML and SVG, written in Stet. Stet's pages are experimental, and
 - **A row is snug** when it squeezes the foot with 8 to 25 N. Friction follows the capstan equation, but the numbers were chosen to feel right, and weren't measured from a shoe. Strands don't rub where they cross.
 - **The address** keeps the lacing and the foot's shape, and not how tight the lace is.
 
+## What the advice can't do
+
+**Following the advice doesn't make Lattice snug.** On each of the three feet, 25 moves of pulling both ends and wiggling as it says still leave a row loose or pinching, and it goes on saying to shake the leg. Whether some other play gets there isn't known. The other five patterns are snug within six moves on every foot. It hasn't been tried on lacings of your own.
+
 ## The rules, and how they're checked
 
 These are proved for every input:
 
-1. **The spans and loose ends always add up to the same whole number:** 120,000 hundredths of a millimeter. The lengths rounded to whole millimeters add up to 1,200, and each is within 1 mm of the truth.
-2. **The lace slides through an eyelet only when the difference in tension beats the friction there.** It goes toward the tighter side, and it does slide then, unless the slacker strand is down to its last 15 mm or so.
-3. **Pulling never changes the order of the threading.** Nor does a knot, a wiggle or anything else that's done to a laced shoe. No eyelet is threaded twice.
-4. **At the same tension, a sharper turn grips more.**
-5. **A fit counts as snug** exactly when every row's reading is from 8 to 25 N.
+1. **The spans and loose ends always add up to the same whole number:** 120,000 hundredths of a millimeter. None is shorter than 15 mm. The lengths rounded to whole millimeters add up to 1,200, and each is within 1 mm of the truth.
+2. **The lace slides through an eyelet only when the difference in tension beats the friction there.** It goes toward the tighter side, and it does slide then, unless the slacker strand is down to its last 15 mm or so. That holds for each step of the whole shoe. A tick of the page's clock is two such steps, and no pull, drag, knot, wiggle or change of foot moves the lace except through them.
+3. **Pulling never changes the order of the threading.** Nor does a knot, a wiggle, a change of foot or *Loosen it all*. That's proved of the functions that the buttons, shortcuts and drags call. Threading adds just the eyelet that was picked, *Back one* takes out just the last, and no eyelet is threaded twice.
+4. **The tensions, turns and grips given to the page are those that decided the latest step.** An eyelet counts as sliding exactly when lace passed it in that step, and as holding exactly when the difference was no more than its grip. Otherwise it jams.
+5. **The shoe doesn't stop early.** It never counts as settled while a hand is on it, lace is sliding, or the leather or foot is moving by more than a trace. Any change to it wakes it.
+6. **At the same tension, a sharper turn grips more.**
+7. **A row is loose below 8 N, pinching above 25 N, and otherwise snug,** by its reading in whole newtons. The gauges' words and the tally follow that. The foot says "just right" exactly when all six are snug, unless it's wiggling, or has a bow and says "Perfect". A complaint names a part of the foot that has that fault.
+8. **The advice calls a shoe snug** exactly when it's snug, laced, knotted and not wiggling. It says "Too tight" only if a row pinches, and "Keep pulling" only if one is loose.
 
-The proofs take each strand's reach and each eyelet's turn as given. These are only tested:
+The compiler also checks the whole page for other routes. A new shoe comes only from the address, the Lacing panel, an empty eyelet or *Loosen it all*, and only those, Undo and the clock step it.
 
-- Measuring those from the shoe, and the sizes of the tension and the friction that come of them.
+Where the proofs stop:
+
+- They take each strand's reach, each eyelet's turn and each row's squeeze as given.
+- Laying the lace in afresh and Undo replace the shoe, so rule 2 doesn't cover them. Undo can bring back another order too.
+- A new method of Lace or Shoe has to keep the order, and only Shoe's step may move its lace. But bench.stet can replace the whole shoe, so a new function there needs its own claim, like its neighbors'.
+- They say nothing of a call that panics, and those about the page's state rest on Stet's experimental model of a page.
+
+These are only tested:
+
+- Measuring the reaches, turns and squeezes from the shoe, turning forces into newtons, and that the friction follows the capstan equation.
 - How the leather and the foot move. That includes the top tightening first, a wiggle evening it out, and the shoe coming to rest.
 - That the lace is long enough for every order. The test works out the longest.
-- What the page draws and says, and that its pointers, keys and buttons call the right rule.
+- Where following the advice leads, as above.
+- What Undo brings back, and what the address keeps.
+- That the views draw the figures, words and colors that they're given, and that each pointer, key and button calls the right function.
+- That the click which ends a pull over an empty eyelet doesn't thread it.
 
 ## The code
 
