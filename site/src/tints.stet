@@ -31,5 +31,7 @@ expect tint(23.0) == Tint { hue: 38.0, saturation: 98.0, lightness: 58.0 }
 expect tint(900.0).hue == -12.0
 
 test "a tighter strand is never a cooler color" {
-  for tenths in 0..500 { expect tint(F64(tenths + 1) / 10.0).hue <= tint(F64(tenths) / 10.0).hue }
+  for tenths in 0..500 {
+    expect tint(F64(tenths + 1) / 10.0).hue <= tint(F64(tenths) / 10.0).hue
+  }
 }
