@@ -1,4 +1,4 @@
-import test_tabs { css, wait }
+import test_tabs { BoundingBox, css, wait }
 import ./reading { open_page, stage }
 
 with test_tabs
@@ -20,4 +20,30 @@ test "the shoe and what the foot says fit on a screen that's turned upright" {
   tab.resize(1080, 1800)
   expect tab.bounding_box(css(".sole")).width < tab.bounding_box(css(".floor")).width
   expect not tab.overflows_horizontally(css(".remark"))
+}
+
+fn encloses(outer: BoundingBox, inner: BoundingBox) -> Bool {
+  outer.x <= inner.x
+    and outer.y <= inner.y
+    and inner.x + inner.width <= outer.x + outer.width
+    and inner.y + inner.height <= outer.y + outer.height
+}
+
+test "in a window of any shape, all of the shoe shows and a pointer finds what's under it" {
+  set_time_limit(240s)
+  tab = open_page()
+  width = each(320, 890, 900, 1400, 3800)
+  for height in [400, 900, 2100] {
+    tab.resize(width, height)
+    floor = tab.bounding_box(css(".floor"))
+    for part in tab.bounding_boxes(css(".sole, .aglet, .remark, .advice")) {
+      expect encloses(floor, part)
+    }
+
+    expect not tab.overflows_horizontally(css(".remark, .advice"))
+    for (x, y, name) in [(0.0, 232.0, "span R6 to L6"), (60.0, 79.0, "end at L1")] {
+      tab.point_at(stage(), x, y)
+      expect tab.attribute(css(".picked"), "aria-label") == "Tug the {name}"
+    }
+  }
 }
