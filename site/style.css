@@ -34,6 +34,7 @@ main {
   grid-area: floor;
   position: relative;
   container-type: size;
+  --picture-height: min(100cqh, 112cqw); /* Any taller, and the loose ends would be cut off. */
   overflow: hidden;
   color: var(--chalk);
   background:

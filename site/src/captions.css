@@ -2,9 +2,9 @@
 
 /* The leg's width goes by the picture's height, so the bubble's place does too. */
 .remark {
-  top: 2.5cqh;
-  left: calc(50% + 19cqh);
-  max-width: min(14rem, 50cqw - 19cqh - 0.4rem);
+  top: calc(0.025 * var(--picture-height));
+  left: calc(50% + 0.19 * var(--picture-height));
+  max-width: min(14rem, 50cqw - 0.19 * var(--picture-height) - 0.4rem);
   padding: 0.5em 0.8em;
   border-radius: 0.9em;
   background: var(--bubble);
@@ -30,9 +30,9 @@
 @media (prefers-reduced-motion: reduce) { .happy { animation: none } }
 
 .advice {
-  top: 2.5cqh;
+  top: calc(0.025 * var(--picture-height));
   left: clamp(0.5rem, 2.2cqw, 1.25rem);
-  max-width: min(15rem, 48cqw - 17cqh);
+  max-width: min(15rem, 48cqw - 0.17 * var(--picture-height));
   font-size: clamp(0.75rem, 1.9cqw, 1rem);
   line-height: 1.3;
   text-shadow: 0 1px 3px #000a;
