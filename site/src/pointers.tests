@@ -164,3 +164,16 @@ test "Undo takes back a drag, even while it's going on" {
   tab.pointer_up()
   expect tab.texts(css(".sum")) == loose and tab.is_disabled("Undo")
 }
+
+test "Undo takes back a shake of the leg, even while it's going on" {
+  set_time_limit(120s)
+  tab = open_page()
+  tab.point_at(stage(), 0.0, 30.0)
+  tab.pointer_down()
+  tab.point_at(stage(), 60.0, 30.0)
+  wait(500ms)
+  tab.press("ctrl+z")
+  tab.point_at(stage(), 61.0, 30.0)
+  wait(1s)
+  expect eyelet_x(tab, "R1") == 36.0 and tab.is_disabled("Undo")
+}
