@@ -177,3 +177,31 @@ test "Undo takes back a shake of the leg, even while it's going on" {
   wait(1s)
   expect eyelet_x(tab, "R1") == 36.0 and tab.is_disabled("Undo")
 }
+
+test "whatever is being dragged, the rest of the drag does nothing after an Undo" {
+  set_time_limit(240s)
+  tab = open_page()
+  figures = css(".length, .force, .gauge .number, .remark")
+  before = tab.texts(figures)
+
+  // These are an end, a span and the leg.
+  (x, y) = each((60.0, 79.0), (0.0, 232.0), (0.0, 30.0))
+  is_finger = each(false, true)
+  if is_finger {
+    tab.finger_down(stage(), x, y)
+  } else {
+    tab.point_at(stage(), x, y)
+    tab.pointer_down()
+  }
+
+  for stroke, to_x in [150.0, -150.0, 150.0] {
+    if is_finger { tab.finger_move(stage(), to_x, y) } else { tab.point_at(stage(), to_x, y) }
+    wait(500ms)
+    expect (tab.texts(figures) == before) == (stroke > 0)
+    if stroke == 0 { tab.press("ctrl+z") }
+  }
+
+  if is_finger { tab.finger_up() } else { tab.pointer_up() }
+  wait(500ms)
+  expect tab.texts(figures) == before
+}
