@@ -114,10 +114,16 @@ pub fn release(pointer: Int) {
   @shoe.release(pointer)
 }
 
-pub fn lean(aim: F64) {
+pub fn grab_leg(pointer: Int) {
   claim @shoe.has_lace_and_forces_of(old @shoe)
 
-  @shoe.lean(aim)
+  @shoe.grab_leg(pointer)
+}
+
+pub fn lean(pointer: Int, aim: F64) {
+  claim @shoe.has_lace_and_forces_of(old @shoe)
+
+  @shoe.lean(pointer, aim)
 }
 
 // To change the threading, the lace is taken out and laid in again loosely.

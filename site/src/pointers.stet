@@ -64,12 +64,15 @@ pub fn move(event: PointerEvent) {
     if place.distance_to(start) < drag_threshold { return }
     @presses[event.id] = Press { target, start, is_dragging: true }
     bench.remember()
-    if target is :strand(strand) { bench.grab(event.id, strand, start) }
+    match target {
+      :strand(strand) => bench.grab(event.id, strand, start)
+      :leg => bench.grab_leg(event.id)
+    }
   }
 
   match target {
     :strand(_) => bench.move_hand(event.id, place)
-    :leg => bench.lean((place.x - start.x) / full_lean)
+    :leg => bench.lean(event.id, (place.x - start.x) / full_lean)
   }
 }
 
@@ -91,10 +94,7 @@ pub fn cancel(pointer: Int) {
 
   // This waits for the drag's end, since another pointer's press would have cleared it by now.
   @has_dragged = true
-  match pressed.target {
-    :strand(_) => bench.release(pointer)
-    :leg => bench.lean(0.0)
-  }
+  bench.release(pointer)
 }
 
 // A browser sends a click at the end of a drag too. One from a screen reader has a count of 0.

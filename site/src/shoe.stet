@@ -29,18 +29,21 @@ pub type End = first | last
 // What the lace did at an eyelet. It jams if it beat the friction, but there was no more to come.
 pub type Outcome = holds | slides | jams
 
+// A pointer that has hold of the leg, and the lean that it asks for.
+pub data LegHold { pointer: Int, aim: F64 = 0.0 }
+
 pub type Shoe {
   pub readonly lace: Lace,
   pub readonly leather: Leather,
   pub readonly foot: Foot,
   pub readonly knot: Knot = :untied,
   pub readonly hands: List<Hand> = [],
+  pub readonly leg_hold: LegHold? = none,
   // These three are as the latest step found them, so the forces on show are those that decided it.
   pub readonly courses: List<Course> = [],
   route: Route,
   lace_before: Lace,
   tails: [F64; 2] = [0.0, 0.0],
-  lean_aim: F64 = 0.0,
   wiggle_steps_left: Int = 0,
   calm_steps: Int = 0,
 }
@@ -59,7 +62,7 @@ pub type Shoe {
   claim every pub method except [step] {
     if @is_settled() { identical(self, old self) }
   }
-  claim @calm_steps == 0 or @hands.is_empty()
+  claim @calm_steps == 0 or (@hands.is_empty() and @leg_hold is none)
 
 // The lace is in the same order and hasn't slid, and the same tensions and grips are on show.
 pub spec fn Shoe.has_lace_and_forces_of(self, other: Shoe) -> Bool {
@@ -184,12 +187,13 @@ pub fn Shoe.move_hand(edit self, pointer: Int, goal: Vector) {
 
 pub fn Shoe.release(edit self, pointer: Int) {
   @hands.retain(hand => hand.owner != :pointer(pointer))
+  if @leg_hold?.pointer == pointer { @leg_hold = none }
 }
 
 // Lets go of the lace and the foot.
 pub fn Shoe.let_go(edit self) {
   @hands.clear()
-  @lean_aim = 0.0
+  @leg_hold = none
   @wiggle_steps_left = 0
   @calm_steps = 0
 }
@@ -207,11 +211,17 @@ pub fn Shoe.wiggle(edit self) {
   @calm_steps = 0
 }
 
-// Leans the foot, from -1 at the left to 1 at the right.
-pub fn Shoe.lean(edit self, aim: F64) {
-  @lean_aim = aim
-  @wiggle_steps_left = 0
+// Takes hold of the leg, from any other pointer that has it.
+pub fn Shoe.grab_leg(edit self, pointer: Int) {
+  @leg_hold = LegHold { pointer }
   @calm_steps = 0
+}
+
+// Leans the foot, from -1 at the left to 1 at the right, if this pointer has hold of it.
+pub fn Shoe.lean(edit self, pointer: Int, aim: F64) {
+  if @leg_hold?.pointer != pointer { return }
+  @leg_hold = LegHold { pointer, aim }
+  @wiggle_steps_left = 0
 }
 
 pub fn Shoe.change_foot(edit self, shape: Shape) {
@@ -257,7 +267,11 @@ pub fn Shoe.step(edit self) {
 
   // The shoe never comes to rest while a hand is on it, or the lace, leather or foot is moving.
   claim if @is_settled() {
-    @hands.is_empty() and @lace == old @lace and @leather.is_still() and not @is_wiggling()
+    @hands.is_empty()
+      and @leg_hold is none
+      and @lace == old @lace
+      and @leather.is_still()
+      and not @is_wiggling()
   }
 
   @move_hands_and_foot()
@@ -270,6 +284,7 @@ pub fn Shoe.step(edit self) {
   is_calm = @lace.marks == @lace_before.marks
     and @leather.is_still()
     and @hands.is_empty()
+    and @leg_hold is none
     and not @is_wiggling()
   @calm_steps = if is_calm { min(@calm_steps + 1, settling_steps) } else { 0 }
 }
@@ -282,7 +297,7 @@ fn Shoe.move_hands_and_foot(edit self) {
     @wiggle_steps_left -= 1
     @foot.lean_toward((F64(wiggle_steps - @wiggle_steps_left) * 0.044).sin())
   } else {
-    @foot.lean_toward(@lean_aim)
+    @foot.lean_toward(@leg_hold?.aim else 0.0)
   }
 }
 

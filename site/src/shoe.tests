@@ -61,12 +61,13 @@ test "wiggling lets the slack creep around, and evens the shoe out" {
 
 test "shaking the leg by hand evens it out too" {
   var shoe = tightened(2)
+  shoe.grab_leg(1)
   for stroke in 0..10 {
-    shoe.lean(if stroke % 2 == 0 { 1.0 } else { -1.0 })
+    shoe.lean(1, if stroke % 2 == 0 { 1.0 } else { -1.0 })
     for _ in 0..steps_per_second / 3 { shoe.step() }
   }
 
-  shoe.lean(0.0)
+  shoe.release(1)
   settle(edit shoe)
   expect shoe.squeeze(0) - shoe.squeeze(5) < 8.0 and shoe.squeeze(5) > 4.0
 }
@@ -121,12 +122,27 @@ test "two hands can't hold one strand, and a tug gives way to a pointer" {
   expect shoe.hands.map(hand => hand.owner) == [:pointer(1)]
 }
 
+test "the leg follows the last pointer to take it, until that one lets go" {
+  var shoe = tightened(0)
+  shoe.grab_leg(1)
+  shoe.grab_leg(2)
+  shoe.lean(2, 0.5)
+  shoe.lean(1, -1.0)
+  shoe.release(1)
+  for _ in 0..5 * steps_per_second { shoe.step() }
+  expect shoe.foot.lean.is_near(0.5, 0.001) and not shoe.is_settled()
+  shoe.release(2)
+  settle(edit shoe)
+  expect shoe.foot.lean.is_near(0.0, 0.001)
+}
+
 type Finger = Int where 0 <= it < 3
 type Strand = Int where 0 <= it <= 12
 
 type Move =
   | grab(finger: Finger, strand: Strand, x: i8, y: i8)
   | drag(finger: Finger, x: i16, y: i16)
+  | shake(finger: Finger, aim: i8)
   | release(finger: Finger)
   | pull_ends
   | tie(Knot)
@@ -138,6 +154,10 @@ fn play(edit shoe: Shoe, move: Move) {
     :grab(finger, strand, x, y) =>
       shoe.grab(:pointer(finger), strand, point(0, 160), point(F64(x), 160.0 + F64(y)))
     :drag(finger, x, y) => shoe.move_hand(finger, point(F64(x), F64(y)))
+    :shake(finger, aim) => {
+      shoe.grab_leg(finger)
+      shoe.lean(finger, F64(aim) / 100.0)
+    }
     :release(finger) => shoe.release(finger)
     :pull_ends => tug.tug_both_ends(edit shoe)
     :tie(knot) => shoe.tie(knot)
