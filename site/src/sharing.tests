@@ -32,3 +32,13 @@ test "a damaged link opens the usual shoe" {
   expect tab.attribute(role(:button, "Criss-cross"), "aria-pressed") == "true"
   expect tab.attribute("Everyday", "aria-pressed") == "true"
 }
+
+test "a lacing outlasts a reload after Back has gone to an older address" {
+  tab = open_page("/?lacing=L1")
+  tab.visit("/?lacing=L1#lacing")
+  tab.click("Thread R4")
+  tab.back()
+  expect order(tab) == "L1 R4"
+  tab.reload()
+  expect order(tab) == "L1 R4"
+}
