@@ -1,4 +1,4 @@
-import test_tabs { role }
+import test_tabs { css, role }
 import ./reading { open_page, order }
 
 with test_tabs
@@ -41,4 +41,34 @@ test "a lacing outlasts a reload after Back has gone to an older address" {
   expect order(tab) == "L1 R4"
   tab.reload()
   expect order(tab) == "L1 R4"
+}
+
+type Step = unthread | change_foot | undo | jump | jump_back
+
+test "whatever moves the shoe or the address, the link opens the shoe that's on the screen" (
+  steps: [Step; 8],
+) {
+  set_time_limit(240s)
+  tab = open_page()
+  var jumps = 0
+  for at, step in steps {
+    match step {
+      :unthread => tab.click("Back one")
+      :change_foot => tab.click(if at % 2 == 0 { "Wide toes" } else { "High instep" })
+      :undo => tab.press("ctrl+z")
+      :jump => {
+        tab.visit("{tab.address().cut('#').0}#part{at}")
+        jumps += 1
+      }
+      :jump_back => if jumps > 0 {
+        tab.back()
+        jumps -= 1
+      }
+    }
+  }
+
+  tab.click("Copy link")
+  expect tab.copied() is some(link) and link.ends_with(tab.address())
+  lacing_and_foot = css(".order li, .settings [aria-pressed=true]")
+  expect open_page(tab.address()).texts(lacing_and_foot) == tab.texts(lacing_and_foot)
 }
