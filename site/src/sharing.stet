@@ -7,7 +7,7 @@ import widgets/toasts
 import ./bench
 
 task keep_address {
-  restart on bench.shoe.lace.threading, bench.shoe.foot.shape
+  restart on bench.shoe.lace.threading, bench.shoe.foot.shape, router.url
 
   (threading, shape) = (bench.shoe.lace.threading, bench.shoe.foot.shape)
   named = bench.shoe_in_address()
