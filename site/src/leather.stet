@@ -48,7 +48,12 @@ pub fn Leather.closure(self, row: Row) -> F64 {
 // How far this row has been dragged to the right as a whole.
 pub fn Leather.skew(self, row: Row) -> F64 { (@offsets[2 * row].x + @offsets[2 * row + 1].x) / 2.0 }
 
-pub fn Leather.is_still(self) -> Bool { @speeds.all(speed => speed.length() < 0.002) }
+pub fn Leather.is_still(self) -> Bool {
+  // One eyelet that's moving is enough to keep the shoe awake. This is about 0.5 mm a second.
+  claim if result { every speed in @speeds { speed.length() < 0.002 } }
+
+  @speeds.all(speed => speed.length() < 0.002)
+}
 
 // Takes one step. `pulls` has the lace's force on each of `all_eyelets`.
 pub fn Leather.give(edit self, pulls: [Vector; eyelet_count], foot: Foot) {

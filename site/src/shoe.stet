@@ -101,8 +101,14 @@ pub fn Shoe.contest(self, at: Int) -> Contest { @lace_before.contest(@route, at)
 pub fn Shoe.is_sliding(self, at: Int) -> Bool { @lace.marks[at + 1] != @lace_before.marks[at + 1] }
 pub fn Shoe.eyelet_position(self, at: Int) -> Vector { @leather.position(@order()[at]) }
 pub fn Shoe.holder(self, strand: Int) -> Hand? { @hands.first_where(hand => hand.strand == strand) }
-pub fn Shoe.is_wiggling(self) -> Bool { @wiggle_steps_left > 0 or not @foot.is_still() }
 pub fn Shoe.is_settled(self) -> Bool { @calm_steps >= settling_steps }
+
+pub fn Shoe.is_wiggling(self) -> Bool {
+  // A wiggle isn't over until it has been played out, and its ripple has all but died away.
+  claim result or (@wiggle_steps_left <= 0 and @foot.vigor < 0.002)
+
+  @wiggle_steps_left > 0 or not @foot.is_still()
+}
 
 pub fn Shoe.outcome(self, at: Int) -> Outcome {
   if @is_sliding(at) { :slides } else if @contest(at).slips() { :jams } else { :holds }

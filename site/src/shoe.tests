@@ -72,6 +72,22 @@ test "shaking the leg by hand evens it out too" {
   expect shoe.squeeze(0) - shoe.squeeze(5) < 8.0 and shoe.squeeze(5) > 4.0
 }
 
+// The claims go by speeds and by the foot's vigor, so this looks at where things are.
+test "a shoe that has settled would barely move if its clock ran on" (pattern: Pattern) {
+  var shoe = tightened(2, pattern: pattern)
+  shoe.wiggle()
+  settle(edit shoe)
+  settled = copy shoe
+  for _ in 0..10 * steps_per_second { shoe.step() }
+  for eyelet in all_eyelets {
+    expect shoe.leather.position(eyelet).distance_to(settled.leather.position(eyelet)) < 0.05
+  }
+
+  for strand in 0..13 {
+    expect shoe.length(strand).is_near(settled.length(strand), 0.05)
+  }
+}
+
 test "a tugged span takes lace from its neighbors, and is left slack" {
   var shoe = tightened(0)
   before = shoe.lace.lengths()
