@@ -17,6 +17,7 @@ claim never uses Shoe.new except [bench.shoe_in_address, bench.relace]
 claim never uses History.undo except [bench.undo]
 claim never uses History.redo
 claim never uses Shoe.step except [Shoe.new, bench.tick, bench.undo]
+claim never uses bench.tick except [bench.simulate]
 
 // The lace is laid in afresh only from the Lacing panel, an empty eyelet or "Loosen it all".
 claim never uses bench.relace except [LacingPicker, bench.thread, bench.loosen]

@@ -50,7 +50,9 @@ pub fn Leather.skew(self, row: Row) -> F64 { (@offsets[2 * row].x + @offsets[2 *
 
 pub fn Leather.is_still(self) -> Bool {
   // One eyelet that's moving is enough to keep the shoe awake. This is about 0.5 mm a second.
-  claim if result { every speed in @speeds { speed.length() < 0.002 } }
+  claim if result {
+    every speed in @speeds { speed.length() < 0.002 }
+  }
 
   @speeds.all(speed => speed.length() < 0.002)
 }
