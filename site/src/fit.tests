@@ -58,6 +58,29 @@ test "25 moves of following the advice don't make Lattice snug on any foot" {
   }
 }
 
+// A search found these. A number is a strand to tug.
+table lattice_solution(shape: Shape) -> Str {
+  :everyday    => "pull pull 0 wiggle 3 1 9"
+  :high_instep => "pull pull 2 12 wiggle 4 5 10 11 9 11 9 2 5 5"
+  :wide_toes   => "pull pull 0 wiggle 3 1 9 3 11 3 9"
+}
+
+test "tugging single strands can make Lattice snug on every foot" (shape: Shape) {
+  var shoe = tightened(0, pattern: :lattice)
+  shoe.change_foot(shape)
+  for move in lattice_solution(shape).split(' ') {
+    match move {
+      "pull" => tug.tug_both_ends(edit shoe)
+      "wiggle" => shoe.wiggle()
+      else => tug.tug(edit shoe, move.to_int() else panic("{move} isn't a move"))
+    }
+
+    settle(edit shoe)
+  }
+
+  expect is_happy(shoe)
+}
+
 test "following the advice gets an end that was drawn in tied again" {
   var shoe = tightened(0)
   shoe.tie(:untied)
