@@ -14,17 +14,29 @@ It's a page of HTML and SVG, written in Stet. Stet's pages are experimental, and
     stet prove          # proves the claims
     stet release        # writes the site to site/dist
 
+## Questions for the owner
+
+1. **Should the advice notice when it's getting nowhere?** It goes by the average squeeze, so it can repeat itself for ever, as told under "What the advice can't do". It could name a span to tug, or say that a lacing may never be snug.
+2. **Should a lacing of one's own be harder to lose?** There's no Redo, so holding Ctrl+Z takes it all out for good. A pattern replaces it without asking, and Undo brings it back only until a reload, or for 100 steps. The page could have Redo, and keep the last such lacing beside the patterns.
+3. **Should the fit outlast a reload?** The tightness and the knot are lost, even once all six rows are snug. They could be kept in the browser.
+4. **Should the keyboard have a gentle pull?** A drag can be as light as you like, but a key or a button always gives the same firm tug.
+
 ## Where the brief was silent
 
-- **Threading isn't pulling.** Each change of the threading, and *Loosen it all*, takes the lace out and lays it in again loosely, with even ends. *Undo* brings back an earlier shoe. Neither goes through the friction rule.
+- **Threading isn't pulling.** Each change of the threading, and *Loosen it all*, takes the lace out and lays it in again loosely, with even ends. *Undo* brings back an earlier shoe. Neither goes through the friction rule, and both let go of whatever is being dragged.
 - **A half knot holds the ends,** since one pointer can't hold both. It lets them be drawn out and keeps what's drawn. A shoe gets one when its last eyelet is threaded, if the ends are long enough. A bow holds in the same way, and pulling an end undoes it.
 - **No strand gets shorter than 15 mm,** so an end jams at its aglet and can't be pulled out.
 - **A row is snug** when it squeezes the foot with 8 to 25 N. Friction follows the capstan equation, but the numbers were chosen to feel right, and weren't measured from a shoe. Strands don't rub where they cross.
-- **The address** keeps the lacing and the foot's shape, and not how tight the lace is.
+- **The address** keeps the lacing and the foot's shape, and not how tight the lace is. Back doesn't undo a change to them.
+- **Of two fingers on one strand,** the first keeps it. On the leg, the second takes over.
 
 ## What the advice can't do
 
-**Following the advice doesn't make Lattice snug.** On each of the three feet, 25 moves of pulling both ends and wiggling as it says still leave a row loose or pinching, and it goes on saying to shake the leg. Whether some other play gets there isn't known. The other five patterns are snug within six moves on every foot. It hasn't been tried on lacings of your own.
+Pulling both ends and wiggling as it says makes five of the patterns snug within six moves, on every foot.
+
+**That isn't enough for Lattice.** After 25 such moves a row is still loose or pinching, and it goes on saying to shake the leg or tug a span. Tugging the right strands does get there on every foot, in 7 to 15 moves, but the advice doesn't say which.
+
+**Nor is it enough for most lacings of your own.** Of 300 random orders of all twelve eyelets, 104 were snug within 25 such moves. And with just L1 and R1 laced and knotted, it says "Keep pulling" while the top row pinches at 58 N.
 
 ## The rules, and how they're checked
 
@@ -34,7 +46,7 @@ These are proved for every input:
 2. **The lace slides through an eyelet only when the difference in tension beats the friction there.** It goes toward the tighter side, and it does slide then, unless the slacker strand is down to its last 15 mm or so. That holds for each step of the whole shoe. A tick of the page's clock is two such steps, and no pull, drag, knot, wiggle or change of foot moves the lace except through them.
 3. **Pulling never changes the order of the threading.** Nor does a knot, a wiggle, a change of foot or *Loosen it all*. That's proved of the functions that the buttons, shortcuts and drags call. Threading adds just the eyelet that was picked, *Back one* takes out just the last, and no eyelet is threaded twice.
 4. **The tensions, turns and grips given to the page are those that decided the latest step.** An eyelet counts as sliding exactly when lace passed it in that step, and as holding exactly when the difference was no more than its grip. Otherwise it jams.
-5. **The shoe doesn't stop early.** It never counts as settled while a hand is on it, lace is sliding, or the leather or foot is moving by more than a trace. Any change to it wakes it.
+5. **The shoe doesn't stop early.** It never counts as settled while a strand or the leg is held, lace is sliding, an eyelet is moving by half a millimeter a second, or a wiggle is still going on. Any change to it wakes it.
 6. **At the same tension, a sharper turn grips more.**
 7. **A row is loose below 8 N, pinching above 25 N, and otherwise snug,** by its reading in whole newtons. The gauges' words and the tally follow that. The foot says "just right" exactly when all six are snug, unless it's wiggling, or has a bow and says "Perfect". Any part that it complains of has that fault.
 8. **The advice calls a shoe snug** exactly when it's snug, laced, knotted and not wiggling. It says "Too tight" only if a row pinches, and "Keep pulling" only if one is loose.
@@ -43,18 +55,20 @@ The compiler also checks the whole page for other routes. A new shoe comes only 
 
 Where the proofs stop:
 
-- They take each strand's reach, each eyelet's turn and each row's squeeze as given.
+- They take each strand's reach, each eyelet's turn and speed, each row's squeeze and the vigor of a wiggle as given.
+- They don't say that a button or a drag does anything, only that it keeps the rules.
 - Laying the lace in afresh and Undo replace the shoe, so rule 2 doesn't cover them. Undo can bring back another order too.
-- A new method of Lace or Shoe has to keep the order, and only Shoe's step may move its lace. But bench.stet can replace the whole shoe, so a new function there needs its own claim, like its neighbors'.
+- A new method of Lace or Shoe has to keep the order, and only Shoe's step may move its lace. But bench.stet can replace the whole shoe, with the address's or a copy that it has kept, so a new function there needs its own claim, like its neighbors'.
 - They say nothing of a call that panics, and those about the page's state rest on Stet's experimental model of a page.
 
 These are only tested:
 
 - Measuring the reaches, turns and squeezes from the shoe, turning forces into newtons, and that the friction follows the capstan equation.
-- How the leather and the foot move. That includes the top tightening first, a wiggle evening it out, and the shoe coming to rest.
+- How the leather and the foot move. That includes the top tightening first, a wiggle evening it out, and the shoe coming to rest and staying there.
 - That the lace is long enough for every order. The test works out the longest.
-- Where following the advice leads, as above.
-- What Undo brings back, and what the address keeps.
+- Where following the advice leads on the six patterns. The figures for other lacings are from one trial, and no test keeps them.
+- What Undo brings back, that it ends a drag, and what the address keeps.
+- That the whole shoe shows in a window of any shape, and a pointer finds what's under it.
 - That the views draw the figures, words and colors that they're given, and that each pointer, key and button calls the right function.
 - That the click which ends a pull over an empty eyelet doesn't thread it.
 
