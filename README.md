@@ -68,7 +68,7 @@ These are only tested:
 - That the lace is long enough for every order. The test works out the longest.
 - Where following the advice leads on the six patterns. The figures for other lacings are from one trial, and no test keeps them.
 - What Undo brings back, that it ends a drag, and what the address keeps.
-- That the whole shoe shows in a window of any shape, and a pointer finds what's under it.
+- That the whole shoe shows, and a pointer finds what's under it, in fifteen shapes of window.
 - That the views draw the figures, words and colors that they're given, and that each pointer, key and button calls the right function.
 - That the click which ends a pull over an empty eyelet doesn't thread it.
 
