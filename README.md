@@ -14,20 +14,19 @@ It's a page of HTML and SVG, written in Stet. Stet's pages are experimental, and
     stet prove          # proves the claims
     stet release        # writes the site to site/dist
 
-## Questions for the owner
+## Limits
 
-1. **Should the advice notice when it's getting nowhere?** It goes by the average squeeze, so it can repeat itself for ever, as told under "What the advice can't do". It could name a span to tug, or say that a lacing may never be snug.
-2. **Should a lacing of one's own be harder to lose?** There's no Redo, so holding Ctrl+Z takes it all out for good. A pattern replaces it without asking, and Undo brings it back only until a reload, or for 100 steps. The page could have Redo, and keep the last such lacing beside the patterns.
-3. **Should the fit outlast a reload?** The tightness and the knot are lost, even once all six rows are snug. They could be kept in the browser.
-4. **Should the keyboard have a gentle pull?** A drag can be as light as you like, but a key or a button always gives the same firm tug.
+- **A reload keeps only what the address keeps:** the lacing and the foot's shape. The tightness, the knot, the advice's count of tries and the steps to undo or redo are lost.
+- **Undo goes back 100 steps.** A pattern replaces a lacing of your own without asking, and only Undo brings it back.
+- **The keyboard has no gentle pull.** A drag can be as light as you like, but a key or a button always gives the same firm tug.
 
 ## Where the brief was silent
 
-- **Threading isn't pulling.** Each change of the threading, and *Loosen it all*, takes the lace out and lays it in again loosely, with even ends. *Undo* brings back an earlier shoe. Neither goes through the friction rule, and both let go of whatever is being dragged.
+- **Threading isn't pulling.** Each change of the threading, and *Loosen it all*, takes the lace out and lays it in again loosely, with even ends. *Undo* (Ctrl+Z) brings back an earlier shoe, and *Redo* (Ctrl+Shift+Z) takes back the latest Undo, until a new move is made. None of these goes through the friction rule, and each lets go of whatever is being dragged.
 - **A half knot holds the ends,** since one pointer can't hold both. It lets them be drawn out and keeps what's drawn. A shoe gets one when its last eyelet is threaded, if the ends are long enough. A bow holds in the same way, and pulling an end undoes it.
 - **No strand gets shorter than 15 mm,** so an end jams at its aglet and can't be pulled out.
 - **A row is snug** when it squeezes the foot with 8 to 25 N. Friction follows the capstan equation, but the numbers were chosen to feel right, and weren't measured from a shoe. Strands don't rub where they cross.
-- **The address** keeps the lacing and the foot's shape, and not how tight the lace is. Back doesn't undo a change to them.
+- **The address** follows the lacing and the foot's shape. Back doesn't undo a change to them.
 - **Of two fingers on one strand,** the first keeps it. On the leg, the second takes over.
 
 ## What the advice can't do
