@@ -1,5 +1,5 @@
 import ./foot { Shape }
-import ./helpers { settle, threaded, tightened }
+import ./helpers { knotted, settle, threaded, tightened }
 import ./patterns { Pattern }
 import ./tug
 
@@ -15,6 +15,14 @@ test "the foot names the worst places" {
   expect remark([26, 9, 9, 40, 9, 9]) == "Ow! It pinches in the middle."
   expect remark([9, 1, 9, 9, 7, 9]) == "Better, but it's loose at the top."
   expect remark([9, 30, 0, 0, 0, 0]) == "It pinches at the top, and it's loose at the toe."
+}
+
+test "the foot names the rows when both of its complaints are about one part" {
+  shoe = knotted("L2-R3-L4-R5-L6-R6-L5-R4-L3-R2", 8)
+  expect squeezes(shoe) == [7, 55, 38, 25, 16, 11]
+  expect saying(shoe) == "Row 2 pinches, and row 1 is loose."
+  expect remark([9, 9, 30, 7, 9, 9]) == "Row 3 pinches, and row 4 is loose."
+  expect remark([30, 0, 9, 9, 0, 30]) == "Row 6 pinches, and row 5 is loose."
 }
 
 test "the advice follows the threading" {

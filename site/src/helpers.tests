@@ -19,7 +19,13 @@ pub fn settle(edit shoe: Shoe) {
 
 // A shoe in a half knot, whose ends have both been tugged this many times.
 pub fn tightened(pulls: Int, pattern: Pattern = :criss_cross) -> Shoe {
-  var shoe = Shoe(pattern.threading())
+  knotted(pattern.spelling, pulls)
+}
+
+// A lacing in a half knot, whose ends have both been tugged this many times.
+pub fn knotted(spelling: Str, pulls: Int) -> Shoe {
+  var shoe = Shoe(threaded(spelling))
+  shoe.tie(:half_knot)
   for _ in 0..pulls {
     tug.tug_both_ends(edit shoe)
     settle(edit shoe)
