@@ -92,6 +92,11 @@ pub fn remark(squeezes: [Int]) -> Text {
     }
   }
 
+  // It never says opposite things of one place.
+  claim every row in 0..row_count {
+    result != "It pinches {part(row)}, and it's loose {part(row)}."
+  }
+
   (tightest, loosest) = (place_of(squeezes, squeezes.max()), place_of(squeezes, squeezes.min()))
   match (rows_that_feel(squeezes, :loose), rows_that_feel(squeezes, :pinching)) {
     (0, 0) => "Ahh. That's just right."
