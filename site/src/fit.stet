@@ -51,13 +51,15 @@ pub fn is_snug(squeezes: [Int]) -> Bool {
   squeezes.all(squeeze => feel(squeeze) == :snug)
 }
 
-// Where the foot is squeezed by this much. Of equal rows, the one nearest the toe is named.
-fn place_of(squeezes: [Int], squeeze: Int?) -> Str {
-  match squeezes.find_last_where(other => other == squeeze) else 0 {
-    0 | 1 => "at the top"
-    2 | 3 => "in the middle"
-    else => "at the toe"
-  }
+// The row that squeezes by this much. Of equal rows, it's the one nearest the toe.
+fn row_with(squeezes: [Int], squeeze: Int?) -> Int {
+  squeezes.find_last_where(other => other == squeeze) else 0
+}
+
+table place_of(row: Int) -> Str {
+  0 or 1 => "at the top"
+  2 or 3 => "in the middle"
+  else   => "at the toe"
 }
 
 spec fn part(row: Int) -> Str {
@@ -87,7 +89,12 @@ pub fn remark(squeezes: [Int]) -> Text {
       any slack in 0..row_count {
         squeezes[tight] > 25
           and squeezes[slack] < 8
-          and result == "It pinches {part(tight)}, and it's loose {part(slack)}."
+          and result
+            == if part(tight) == part(slack) {
+              "Row {tight + 1} pinches, and row {slack + 1} is loose."
+            } else {
+              "It pinches {part(tight)}, and it's loose {part(slack)}."
+            }
       }
     }
   }
@@ -97,14 +104,16 @@ pub fn remark(squeezes: [Int]) -> Text {
     result != "It pinches {part(row)}, and it's loose {part(row)}."
   }
 
-  (tightest, loosest) = (place_of(squeezes, squeezes.max()), place_of(squeezes, squeezes.min()))
+  (tightest, loosest) = (row_with(squeezes, squeezes.max()), row_with(squeezes, squeezes.min()))
   match (rows_that_feel(squeezes, :loose), rows_that_feel(squeezes, :pinching)) {
     (0, 0) => "Ahh. That's just right."
     (threading.row_count, _) => "I'm swimming in here."
     (_, threading.row_count) => "I can't feel my toes!"
-    (0, _) => "Ow! It pinches {tightest}."
-    (_, 0) => "Better, but it's loose {loosest}."
-    else => "It pinches {tightest}, and it's loose {loosest}."
+    (0, _) => "Ow! It pinches {place_of(tightest)}."
+    (_, 0) => "Better, but it's loose {place_of(loosest)}."
+    _ if place_of(tightest) == place_of(loosest) =>
+      "Row {tightest + 1} pinches, and row {loosest + 1} is loose."
+    else => "It pinches {place_of(tightest)}, and it's loose {place_of(loosest)}."
   }
 }
 
