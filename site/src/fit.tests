@@ -32,6 +32,14 @@ test "the advice follows the threading" {
   expect advice(tightened(6)).starts_with("Too tight.")
 }
 
+test "a foot that hurts isn't told to keep pulling" {
+  (one_row, first_page) = (knotted("L1-R1", 2), tightened(2))
+  expect squeezes(one_row)[0] == 58 and squeezes(first_page)[0] == 29
+  expect not advice(one_row).starts_with("Keep pulling")
+  expect advice(first_page).starts_with("Shake the leg")
+  expect advice(tightened(1)).starts_with("Keep pulling")
+}
+
 // Wiggles or pulls both ends, as the advice says, until the shoe is snug or the moves run out.
 fn advised(pattern: Pattern, shape: Shape, moves: Int) -> Shoe {
   var shoe = tightened(0, pattern: pattern)
