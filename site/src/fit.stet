@@ -147,6 +147,11 @@ pub fn advice(shoe: Shoe) -> Str {
     has_loose_row(squeezes(shoe))
   }
 
+  // On a knotted shoe, nobody is told to pull while a row pinches.
+  claim if shoe.knot != :untied and has_pinching_row(squeezes(shoe)) {
+    not result.starts_with("Keep pulling") and not result.starts_with("Drag a loose end")
+  }
+
   if shoe.order().is_empty() { return "Pick any eyelet to start threading." }
   if shoe.is_wiggling() {
     return "Each wiggle lets a little slack creep past an eyelet."
