@@ -35,7 +35,7 @@ Pulling both ends and wiggling as it says makes five of the patterns snug within
 
 **That isn't enough for Lattice.** After 25 such moves a row is still loose or pinching, and it goes on saying to shake the leg or tug a span. Tugging the right strands does get there on every foot, in 7 to 15 moves, but the advice doesn't say which.
 
-**Nor is it enough for most lacings of your own.** Of 300 random orders of all twelve eyelets, 104 were snug within 25 such moves. And with just L1 and R1 laced and knotted, it says "Keep pulling" while the top row pinches at 58 N.
+**Nor is it enough for most lacings of your own.** Of 300 random orders of all twelve eyelets, 104 were snug within 25 such moves.
 
 ## The rules, and how they're checked
 
@@ -48,7 +48,7 @@ These are proved for every input:
 5. **The shoe doesn't stop early.** It never counts as settled while a strand or the leg is held, lace is sliding, an eyelet is moving by half a millimeter a second, or a wiggle is still going on. Any change to it wakes it.
 6. **At the same tension, a sharper turn grips more.**
 7. **A row is loose below 8 N, pinching above 25 N, and otherwise snug,** by its reading in whole newtons. The gauges' words and the tally follow that. The foot says "just right" exactly when all six are snug, unless it's wiggling, or has a bow and says "Perfect". Any part or row that it complains of has that fault, and it never calls one part both pinching and loose: it names the two rows instead.
-8. **The advice calls a shoe snug** exactly when it's snug, laced, knotted and not wiggling. It says "Too tight" only if a row pinches, and "Keep pulling" only if one is loose.
+8. **The advice calls a shoe snug** exactly when it's snug, laced, knotted and not wiggling. It says "Too tight" only if a row pinches, and "Keep pulling" only if one is loose. On a knotted shoe it never asks for a pull while any row pinches.
 
 The compiler also checks the whole page for other routes. A new shoe comes only from the address, the Lacing panel, an empty eyelet or *Loosen it all*, and only those, Undo and the clock step it.
 

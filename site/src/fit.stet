@@ -176,7 +176,7 @@ fn advice_on_fit(squeezes: [Int], has_bow: Bool) -> Str {
     }
   } else if rows_that_feel(squeezes, :loose) == row_count {
     "Drag a loose end, or any span. Can you get all six rows snug?"
-  } else if average <= least_snug + 2 {
+  } else if average <= least_snug + 2 and rows_that_feel(squeezes, :pinching) == 0 {
     "Keep pulling. Each eyelet holds a little back from the next."
   } else if average < most_snug - 2 {
     "Shake the leg, or tug a span, to move the slack around."
