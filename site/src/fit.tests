@@ -1,5 +1,5 @@
 import ./foot { Shape }
-import ./helpers { knotted, settle, threaded, tightened }
+import ./helpers { knotted, settle, threaded, tightened, wiggle_and_settle }
 import ./patterns { Pattern }
 import ./tug
 
@@ -35,9 +35,19 @@ test "the advice follows the threading" {
 test "a foot that hurts isn't told to keep pulling" {
   (one_row, first_page) = (knotted("L1-R1", 2), tightened(2))
   expect squeezes(one_row)[0] == 58 and squeezes(first_page)[0] == 29
-  expect not advice(one_row).starts_with("Keep pulling")
+  expect advice(one_row).starts_with("Too tight.")
   expect advice(first_page).starts_with("Shake the leg")
   expect advice(tightened(1)).starts_with("Keep pulling")
+}
+
+test "once the laced rows are snug, the advice names the loose ones that aren't laced" {
+  (spelling, pulls, tally, words) = each(
+    ("L1-R2-L3-R4-L5-R5-L4-R3-L2-R1", 2, 5, "Row 6 isn't laced, so it stays loose."),
+    ("L1-R2-L3-R3-L2-R1", 1, 3, "Rows 4, 5 and 6 aren't laced, so they stay loose."),
+  )
+  var shoe = knotted(spelling, pulls)
+  wiggle_and_settle(edit shoe)
+  expect rows_that_feel(squeezes(shoe), :snug) == tally and advice(shoe) == words
 }
 
 // Wiggles or pulls both ends, as the advice says, until the shoe is snug or the moves run out.
