@@ -21,6 +21,14 @@ spec fn has_pinching_row(squeezes: [Int]) -> Bool {
   any squeeze in squeezes { squeeze > 25 }
 }
 
+spec fn is_laced(shoe: Shoe, row: Int) -> Bool {
+  any eyelet in shoe.order() { eyelet.row == row }
+}
+
+spec fn asks_for_pull(words: Str) -> Bool {
+  words.starts_with("Keep pulling") or words.starts_with("Drag a loose end")
+}
+
 pub fn feel(squeeze: Int) -> Feel {
   claim (result == :loose) == (squeeze < 8) and (result == :pinching) == (squeeze > 25)
 
@@ -143,14 +151,17 @@ pub fn advice(shoe: Shoe) -> Str {
 
   // Nobody is told to loosen a shoe that pinches nowhere, or to tighten one that's loose nowhere.
   claim if result.starts_with("Too tight") { has_pinching_row(squeezes(shoe)) }
-  claim if result.starts_with("Keep pulling") or result.starts_with("Drag a loose end") {
-    has_loose_row(squeezes(shoe))
+  claim if asks_for_pull(result) {
+    any row, squeeze in squeezes(shoe) { is_laced(shoe, row) and squeeze < 8 }
+  }
+
+  // A shake is asked for only for the sake of a row that's laced.
+  claim if result.starts_with("Shake") {
+    any row, squeeze in squeezes(shoe) { is_laced(shoe, row) and not (8 <= squeeze <= 25) }
   }
 
   // On a knotted shoe, nobody is told to pull while a row pinches.
-  claim if shoe.knot != :untied and has_pinching_row(squeezes(shoe)) {
-    not result.starts_with("Keep pulling") and not result.starts_with("Drag a loose end")
-  }
+  claim if shoe.knot != :untied and has_pinching_row(squeezes(shoe)) { not asks_for_pull(result) }
 
   if shoe.order().is_empty() { return "Pick any eyelet to start threading." }
   if shoe.is_wiggling() {
