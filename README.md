@@ -26,6 +26,7 @@ It's a page of HTML and SVG, written in Stet. Stet's pages are experimental, and
 - **A half knot holds the ends,** since one pointer can't hold both. It lets them be drawn out and keeps what's drawn. A shoe gets one when its last eyelet is threaded, if the ends are long enough. A bow holds in the same way, and pulling an end undoes it.
 - **No strand gets shorter than 15 mm,** so an end jams at its aglet and can't be pulled out.
 - **A row is snug** when it squeezes the foot with 8 to 25 N. Friction follows the capstan equation, but the numbers were chosen to feel right, and weren't measured from a shoe. Strands don't rub where they cross.
+- **A row is laced** if either of its eyelets is threaded. The advice goes by those rows, and the gauges and the tally by all six.
 - **The address** follows the lacing and the foot's shape. Back doesn't undo a change to them.
 - **Of two fingers on one strand,** the first keeps it. On the leg, the second takes over.
 
@@ -48,7 +49,7 @@ These are proved for every input:
 5. **The shoe doesn't stop early.** It never counts as settled while a strand or the leg is held, lace is sliding, an eyelet is moving by half a millimeter a second, or a wiggle is still going on. Any change to it wakes it.
 6. **At the same tension, a sharper turn grips more.**
 7. **A row is loose below 8 N, pinching above 25 N, and otherwise snug,** by its reading in whole newtons. The gauges' words and the tally follow that. The foot says "just right" exactly when all six are snug, unless it's wiggling, or has a bow and says "Perfect". Any part or row that it complains of has that fault, and it never calls one part both pinching and loose: it names the two rows instead.
-8. **The advice calls a shoe snug** exactly when it's snug, laced, knotted and not wiggling. It says "Too tight" only if a row pinches, and "Keep pulling" only if one is loose. On a knotted shoe it never asks for a pull while any row pinches.
+8. **The advice calls a shoe snug** exactly when it's snug, laced, knotted and not wiggling. It says "Too tight" only if a row pinches, and "Keep pulling" only if one is loose. On a knotted shoe it never asks for a pull while any row pinches. It asks for a pull or a shake only if a laced row isn't snug, and blames the rows that aren't laced exactly when the laced ones are snug and another is loose.
 
 The compiler also checks the whole page for other routes. A new shoe comes only from the address, the Lacing panel, an empty eyelet or *Loosen it all*, and only those, Undo and the clock step it.
 

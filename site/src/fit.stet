@@ -1,10 +1,12 @@
 // How the shoe feels to the foot, what the foot says about it, and what to try next.
 import ./shoe { Shoe }
-import ./threading { row_count }
+import ./threading { Threading, row_count }
 
 // A row is snug between these two squeezes, which are in newtons.
 pub const least_snug = 8
 pub const most_snug = 25
+
+const rows = List.filled_by(row_count, row => row)
 
 pub type Feel = loose | snug | pinching
 
@@ -21,8 +23,16 @@ spec fn has_pinching_row(squeezes: [Int]) -> Bool {
   any squeeze in squeezes { squeeze > 25 }
 }
 
-spec fn is_laced(shoe: Shoe, row: Int) -> Bool {
-  any eyelet in shoe.order() { eyelet.row == row }
+spec fn is_laced(threading: Threading, row: Int) -> Bool {
+  any eyelet in threading.order { eyelet.row == row }
+}
+
+spec fn has_loose_laced_row(squeezes: [Int], threading: Threading) -> Bool {
+  any row, squeeze in squeezes { is_laced(threading, row) and squeeze < 8 }
+}
+
+spec fn has_laced_fault(squeezes: [Int], threading: Threading) -> Bool {
+  any row, squeeze in squeezes { is_laced(threading, row) and not (8 <= squeeze <= 25) }
 }
 
 spec fn asks_for_pull(words: Str) -> Bool {
@@ -144,21 +154,25 @@ pub fn saying(shoe: Shoe) -> Text {
   remark(squeezes(shoe))
 }
 
-pub fn advice(shoe: Shoe) -> Str {
+pub fn advice(shoe: Shoe) -> Text {
   // A laced and knotted shoe that's keeping still is called snug exactly when it is.
   claim (result.starts_with("Snug") or result.starts_with("Every row is snug"))
     == (is_happy(shoe) and shoe.knot != :untied and not shoe.order().is_empty())
 
   // Nobody is told to loosen a shoe that pinches nowhere, or to tighten one that's loose nowhere.
   claim if result.starts_with("Too tight") { has_pinching_row(squeezes(shoe)) }
-  claim if asks_for_pull(result) {
-    any row, squeeze in squeezes(shoe) { is_laced(shoe, row) and squeeze < 8 }
-  }
+  claim if asks_for_pull(result) { has_loose_laced_row(squeezes(shoe), shoe.lace.threading) }
 
   // A shake is asked for only for the sake of a row that's laced.
-  claim if result.starts_with("Shake") {
-    any row, squeeze in squeezes(shoe) { is_laced(shoe, row) and not (8 <= squeeze <= 25) }
-  }
+  claim if result.starts_with("Shake") { has_laced_fault(squeezes(shoe), shoe.lace.threading) }
+
+  // It blames the lacing exactly when the laced rows are snug and another is loose.
+  claim result.starts_with("Row")
+    == (shoe.knot != :untied
+      and not shoe.order().is_empty()
+      and not shoe.is_wiggling()
+      and has_loose_row(squeezes(shoe))
+      and not has_laced_fault(squeezes(shoe), shoe.lace.threading))
 
   // On a knotted shoe, nobody is told to pull while a row pinches.
   claim if shoe.knot != :untied and has_pinching_row(squeezes(shoe)) { not asks_for_pull(result) }
@@ -168,7 +182,7 @@ pub fn advice(shoe: Shoe) -> Str {
     return "Each wiggle lets a little slack creep past an eyelet."
   }
 
-  if shoe.knot != :untied { return advice_on_fit(squeezes(shoe), shoe.knot == :bow) }
+  if shoe.knot != :untied { return advice_on_fit(shoe) }
   match (shoe.lace.threading.is_full(), shoe.can_tie()) {
     (false, false) => "Pick the next eyelet. Any order will do."
     (false, true) => "Pick the next eyelet, or stop here and tie a half knot."
@@ -177,21 +191,74 @@ pub fn advice(shoe: Shoe) -> Str {
   }
 }
 
-fn advice_on_fit(squeezes: [Int], has_bow: Bool) -> Str {
-  average = squeezes.sum() / row_count
-  if is_snug(squeezes) {
-    if has_bow {
-      "Snug, and tied. Will it stay that way if the foot wiggles?"
-    } else {
-      "Every row is snug. Finish it with a bow."
-    }
-  } else if rows_that_feel(squeezes, :loose) == row_count {
-    "Drag a loose end, or any span. Can you get all six rows snug?"
-  } else if average <= least_snug + 2 and rows_that_feel(squeezes, :pinching) == 0 {
-    "Keep pulling. Each eyelet holds a little back from the next."
-  } else if average < most_snug - 2 {
-    "Shake the leg, or tug a span, to move the slack around."
-  } else {
-    "Too tight. Untie the ends for a moment to let some lace back in."
+// What a knotted shoe needs next.
+type Need = nothing | first_pull | pull | shake | loosening | more_eyelets
+
+// It goes by the laced rows, since no pull or shake can reach the others.
+fn need_of(squeezes: [Int], threading: Threading) -> Need {
+  require squeezes.size == row_count
+  claim (result == :nothing) == is_all_snug(squeezes)
+  claim (result == :more_eyelets)
+    == (has_loose_row(squeezes) and not has_laced_fault(squeezes, threading))
+  claim if result == :loosening { has_pinching_row(squeezes) }
+  claim if result == :shake { has_laced_fault(squeezes, threading) }
+  claim if result is :first_pull | :pull {
+    has_loose_laced_row(squeezes, threading) and not has_pinching_row(squeezes)
   }
+
+  laced = laced_only(squeezes, threading)
+  if is_snug(squeezes) { return :nothing }
+  if is_snug(laced) {
+    return if rows_that_feel(squeezes, :loose) > 0 { :more_eyelets } else { :loosening }
+  }
+
+  average = average_of(laced)
+  if average <= least_snug + 2 and rows_that_feel(squeezes, :pinching) == 0 {
+    if rows_that_feel(laced, :loose) == laced.size { :first_pull } else { :pull }
+  } else if average < most_snug - 2 {
+    :shake
+  } else {
+    :loosening
+  }
+}
+
+fn laced_only(squeezes: [Int], threading: Threading) -> List<Int> {
+  require squeezes.size == row_count
+  claim result.size <= row_count
+  claim is_all_snug(result) == not has_laced_fault(squeezes, threading)
+  claim has_loose_row(result) == has_loose_laced_row(squeezes, threading)
+  claim if has_pinching_row(result) { has_pinching_row(squeezes) }
+
+  rows.filter(row => threading.laces(row)).map(row => squeezes[row])
+}
+
+fn average_of(squeezes: [Int]) -> Int {
+  require 1 <= squeezes.size <= row_count
+
+  // Among so few rows, a loose one keeps the average down unless another pinches.
+  claim if has_loose_row(squeezes) and not has_pinching_row(squeezes) { result < 23 }
+
+  squeezes.sum() / squeezes.size
+}
+
+fn advice_on_fit(shoe: Shoe) -> Text {
+  readings = squeezes(shoe)
+  match need_of(readings, shoe.lace.threading) {
+    :nothing if shoe.knot == :bow => "Snug, and tied. Will it stay that way if the foot wiggles?"
+    :nothing => "Every row is snug. Finish it with a bow."
+    :first_pull => "Drag a loose end, or any span. Can you get all six rows snug?"
+    :pull => "Keep pulling. Each eyelet holds a little back from the next."
+    :shake => "Shake the leg, or tug a span, to move the slack around."
+    :loosening => "Too tight. Untie the ends for a moment to let some lace back in."
+    :more_eyelets => not_laced(rows.filter(row => feel(readings[row]) == :loose))
+  }
+}
+
+fn not_laced(loose_rows: [Int]) -> Text {
+  claim result.starts_with("Row")
+
+  names = loose_rows.map(row => "{row + 1}")
+  last = names.size - 1
+  if last == 0 { return "Row {names[0]} isn't laced, so it stays loose." }
+  "Rows {names[..last].join(", ")} and {names[last]} aren't laced, so they stay loose."
 }

@@ -50,6 +50,23 @@ test "once the laced rows are snug, the advice names the loose ones that aren't 
   expect rows_that_feel(squeezes(shoe), :snug) == tally and advice(shoe) == words
 }
 
+test "a row with one eyelet threaded is laced, and an empty row is named only if it's loose" {
+  expect need_of([9, 0, 0, 0, 0, 0], threaded("L1-R1-L2")) == :pull
+  expect need_of([9, 9, 0, 0, 0, 0], threaded("L1-R1-L2")) == :more_eyelets
+  expect need_of([0, 0, 9, 0, 0, 0], threaded("L1-R1-L2")) == :first_pull
+  expect need_of([0, 0, 26, 0, 0, 0], threaded("L1-R1-L2")) == :shake
+
+  // Its neighbors press row 3 on a high instep.
+  var shoe = knotted("L2-R2-R4-L4", 0)
+  shoe.change_foot(:high_instep)
+  tug.tug_both_ends(edit shoe)
+  settle(edit shoe)
+  wiggle_and_settle(edit shoe)
+  expect squeezes(shoe) == [1, 18, 9, 20, 1, 0]
+  expect advice(shoe) == "Rows 1, 5 and 6 aren't laced, so they stay loose."
+  expect not_laced([0, 5]) == "Rows 1 and 6 aren't laced, so they stay loose."
+}
+
 // Wiggles or pulls both ends, as the advice says, until the shoe is snug or the moves run out.
 fn advised(pattern: Pattern, shape: Shape, moves: Int) -> Shoe {
   var shoe = tightened(0, pattern: pattern)
