@@ -1,5 +1,5 @@
 // How the page tests read figures back from the page.
-import test_tabs { BrowserTab, css, open_tab }
+import test_tabs { BrowserTab, css, open_tab, role, wait }
 
 // The shoe moves just the same at ten frames a second, and the tests are much quicker.
 pub fn open_page(address: Str = "/") -> BrowserTab {
@@ -17,3 +17,21 @@ pub fn hue(tab: BrowserTab, strand: Int) -> F64 {
 }
 
 pub fn order(tab: BrowserTab) -> Text { tab.texts(css(".order li")).join(" ") }
+
+// The foot's remark is read out once the shoe has settled.
+pub fn wait_until_settled(tab: BrowserTab) {
+  for _ in 0..30 {
+    wait(1s)
+    if tab.texts(role(:status)).any(text => not text.is_empty()) { return }
+  }
+
+  panic("the shoe didn't settle in 30 seconds")
+}
+
+pub fn click_and_settle(tab: BrowserTab, button: Str) {
+  tab.click(button)
+  wait_until_settled(tab)
+}
+
+pub fn advice(tab: BrowserTab) -> Text { tab.texts(css(".advice")).join("") }
+pub fn gauges(tab: BrowserTab) -> Text { tab.texts(css(".gauge .number")).join(" ").replace(" N", "") }
