@@ -1,6 +1,7 @@
 import ./foot { Shape }
 import ./helpers { knotted, settle, threaded, tightened, wiggle_and_settle }
 import ./patterns { Pattern }
+import ./threading { Eyelet }
 import ./tug
 
 test "both limits count as snug" {
@@ -67,16 +68,15 @@ test "a row with one eyelet threaded is laced, and an empty row is named only if
   expect not_laced([0, 5]) == "Rows 1 and 6 aren't laced, so they stay loose."
 }
 
-// Wiggles or pulls both ends, as the advice says, until the shoe is snug or the moves run out.
-fn advised(pattern: Pattern, shape: Shape, moves: Int) -> Shoe {
-  var shoe = tightened(0, pattern: pattern)
+// Wiggles or pulls both ends, as the advice says, until it says otherwise or the moves run out.
+fn advised(spelling: Str, shape: Shape, moves: Int) -> Shoe {
+  var shoe = knotted(spelling, 0)
   shoe.change_foot(shape)
   for _ in 0..moves {
     match advice(shoe).cut(' ').0 {
-      "Every" => break
       "Shake" => shoe.wiggle()
       "Drag" | "Keep" => tug.tug_both_ends(edit shoe)
-      else => panic("it didn't expect to be told: {advice(shoe)}")
+      else => break
     }
 
     settle(edit shoe)
@@ -88,15 +88,32 @@ fn advised(pattern: Pattern, shape: Shape, moves: Int) -> Shoe {
 test "following the advice makes every pattern but Lattice snug on every foot" {
   set_time_limit(120s)
   for pattern in Pattern.all.filter(pattern => pattern != :lattice) {
-    for shape in Shape.all { expect is_snug(squeezes(advised(pattern, shape, 6))) }
+    for shape in Shape.all {
+      expect is_snug(squeezes(advised(pattern.spelling, shape, 6)))
+    }
   }
+}
+
+// There are seven tallies, and none gets more than five tries.
+test "whatever the lacing and the foot, following the advice comes to an end" (
+  picks: [Eyelet; 16],
+  shape: Shape,
+) {
+  set_time_limit(240s)
+  var threading = Threading()
+  for eyelet in picks { _ = threading.add(eyelet) }
+  if threading.order.size < 2 { return }
+
+  words = advice(advised(threading.spelled(), shape, 35))
+  endings = ["Every row is snug", "Too tight", "Row", "Pulling and wiggling aren't helping"]
+  expect endings.any(ending => words.starts_with(ending))
 }
 
 // This isn't a rule, but a limit that README.md gives. If Lattice gets snug, change both.
 test "25 moves of following the advice don't make Lattice snug on any foot" {
   set_time_limit(120s)
   for shape in Shape.all {
-    shoe = advised(:lattice, shape, 25)
+    shoe = advised(Pattern.lattice.spelling, shape, 25)
     expect not is_snug(squeezes(shoe)) and advice(shoe).starts_with("Shake")
   }
 }
