@@ -30,13 +30,18 @@ It's a page of HTML and SVG, written in Stet. Stet's pages are experimental, and
 - **The address** follows the lacing and the foot's shape. Back doesn't undo a change to them.
 - **Of two fingers on one strand,** the first keeps it. On the leg, the second takes over.
 
-## What the advice can't do
+## The advice
 
-Pulling both ends and wiggling as it says makes five of the patterns snug within six moves, on every foot.
+It asks for a pull or a shake until the shoe is snug, is too tight, or is loose only where it isn't laced. If that's getting nowhere, it gives up.
 
-**That isn't enough for Lattice.** After 25 such moves a row is still loose or pinching, and it goes on saying to shake the leg or tug a span. Tugging the right strands does get there on every foot, in 7 to 15 moves, but the advice doesn't say which.
+- **A try** is a pull of one end or both, or a wiggle, that the advice asked for. It's judged once the shoe settles, and tries made before then count as one, the last. Undo and Redo drop a try that's still to be judged.
+- **After a pull that changed no row by more than 1 N,** it asks for a shake in place of a pull, until the next try.
+- **After five tries in a row that don't beat the best tally,** it gives up, and names the laced row that's furthest from snug. Of equals, that's the one nearest the toe.
+- **A new best tally** restarts the count, whatever brought it about. A tug on a span, *Loosen it all*, or a change of knot, foot or lacing restarts the best too. A pull that undoes a bow is a change of knot. Undo and Redo bring the count and the best back with the shoe.
 
-**Nor is it enough for most lacings of your own.** Of 300 random orders of all twelve eyelets, 104 were snug within 25 such moves.
+Following it makes five of the patterns snug within six moves, on every foot. On Lattice it gives up within 20, and it does on many lacings of your own.
+
+**It doesn't find the right span to tug,** or know whether there is one. Tugging the right strands makes Lattice snug on every foot, in 7 to 15 moves, but the advice doesn't say which.
 
 ## The rules, and how they're checked
 

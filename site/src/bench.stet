@@ -2,10 +2,12 @@
 import router
 import extra/undo { History }
 import ./drape { Drape }
+import ./fit
 import ./foot { Foot, Shape }
 import ./patterns { Pattern }
 import ./shoe { Knot, Shoe, steps_per_second }
 import ./threading { Eyelet, Threading, eyelet_count }
+import ./tries { Move, Tries }
 import ./tug
 import ./vector { Vector }
 
@@ -14,7 +16,10 @@ const ticks_per_second = steps_per_second / 2
 
 pub var shoe = shoe_in_address()
 pub var drape = Drape(@shoe)
-pub var history = History<Shoe>.new(max_steps: 100)
+pub var tries = Tries()
+pub var history = History<Snapshot>.new(max_steps: 100)
+
+pub data Snapshot { shoe: Shoe, tries: Tries }
 
 // Whatever the address leaves out or gets wrong is as it is on a first visit.
 pub fn shoe_in_address() -> Shoe {
@@ -50,6 +55,7 @@ fn tick() {
   @shoe.step()
   @shoe.step()
   @drape.follow(@shoe)
+  if @shoe.is_settled() { @tries.judge(fit.squeezes(@shoe)) }
 }
 
 // This is for claims, which can't call a method that edits.
@@ -62,16 +68,31 @@ fn stepped(take shoe: Shoe) -> Shoe {
 pub fn remember() {
   claim @shoe.has_lace_and_forces_of(old @shoe)
 
-  @history.record(copy @shoe)
+  @history.record(snapshot())
 }
 
+fn snapshot() -> Snapshot { Snapshot { shoe: @shoe, tries: @tries } }
+
 pub fn undo() {
-  if not @history.undo(edit @shoe) { return }
+  var kept = snapshot()
+  if not @history.undo(edit kept) { return }
+  @shoe = kept.shoe
+  @tries = kept.tries
 
   // The shoe may have been remembered in the middle of a pull, whose hand has gone by now.
   @shoe.let_go()
+  @tries.abandon()
   @shoe.step()
   @drape = @drape.rethreaded(@shoe)
+}
+
+// Counts a move that's about to be made, if it's what the advice asks for.
+fn begin_try(move: Move) {
+  asked = fit.try_at(move, @shoe, @tries)
+
+  // Pulling an end undoes a bow, which is a change of knot.
+  if move == :pull and @shoe.knot == :bow { @tries = Tries() }
+  @tries.begin(asked)
 }
 
 pub fn pull_both_ends() {
@@ -79,6 +100,7 @@ pub fn pull_both_ends() {
 
   if @shoe.order().is_empty() { return }
   remember()
+  begin_try(:pull)
   tug.tug_both_ends(edit @shoe)
 }
 
@@ -86,6 +108,7 @@ pub fn tug_strand(strand: Int) {
   claim @shoe.has_lace_and_forces_of(old @shoe)
 
   remember()
+  if @shoe.end_at(strand) is none { @tries = Tries() } else { begin_try(:pull) }
   tug.tug(edit @shoe, strand)
 }
 
@@ -93,6 +116,7 @@ pub fn wiggle() {
   claim @shoe.has_lace_and_forces_of(old @shoe)
 
   remember()
+  begin_try(:wiggle)
   @shoe.wiggle()
 }
 
@@ -131,6 +155,7 @@ pub fn relace(threading: Threading) {
   claim @shoe.lace.threading == threading
 
   remember()
+  @tries = Tries()
   @shoe = Shoe(threading, foot: @shoe.foot, start: @shoe.leather)
   @drape = @drape.rethreaded(@shoe)
 }
@@ -157,6 +182,7 @@ pub fn tie(knot: Knot) {
 
   if knot == @shoe.knot or not @shoe.can_change_knot() { return }
   remember()
+  @tries = Tries()
   @shoe.tie(knot)
 }
 
@@ -165,6 +191,7 @@ pub fn change_foot(shape: Shape) {
 
   if shape == @shoe.foot.shape { return }
   remember()
+  @tries = Tries()
   @shoe.change_foot(shape)
 }
 

@@ -3,7 +3,7 @@ import ./bench
 import ./fit
 
 pub view Captions() {
-  live advice = fit.advice(bench.shoe)
+  live advice = fit.advice(bench.shoe, bench.tries)
 
   <p class="remark" class.happy={fit.is_happy(bench.shoe)}>{fit.saying(bench.shoe)}</p>
   <p class="advice">{@advice}</p>

@@ -1,5 +1,5 @@
-import test_tabs { BrowserTab }
-import ./reading { advice, click_and_settle, gauges, open_page }
+import test_tabs { BrowserTab, wait }
+import ./reading { advice, click_and_settle, gauges, open_page, wait_until_settled }
 
 with test_tabs
 
@@ -36,4 +36,63 @@ test "after a pull that changed nothing, the advice is to shake the leg" {
   expect gauges(tab) == "13 3 3 7 3 6"
   click_and_settle(tab, "Pull both ends")
   expect gauges(tab) == "13 3 3 7 3 6" and advice(tab).starts_with("Shake the leg")
+}
+
+fn has_given_up(tab: BrowserTab) -> Bool { advice(tab).starts_with("Pulling and wiggling") }
+
+// Its two rows are never drawn together, so no try makes either one snug.
+fn open_hopeless() -> BrowserTab {
+  tab = open_page("/?lacing=L1-L2")
+  click_and_settle(tab, "Half knot")
+  tab
+}
+
+test "wiggles that the advice never asked for aren't tries" {
+  set_time_limit(120s)
+  tab = open_page()
+  for _ in 0..6 { click_and_settle(tab, "Wiggle the foot") }
+  expect advice(tab).starts_with("Drag a loose end")
+}
+
+test "a try by key, or at one end, counts like any other, and only once the shoe has settled" {
+  set_time_limit(120s)
+  tab = open_hopeless()
+  tab.click("Tug the end at L1")
+  wait(1s)
+  expect advice(tab).starts_with("Drag a loose end")
+  wait_until_settled(tab)
+  for key in ["w", "p", "w", "p"] {
+    expect advice(tab).starts_with(if key == "w" { "Shake the leg" } else { "Drag a loose end" })
+    tab.press(key)
+    wait_until_settled(tab)
+  }
+
+  expect has_given_up(tab)
+}
+
+test "a span, a knot, a foot or a lacing gives the advice five more tries" {
+  set_time_limit(240s)
+  tab = open_hopeless()
+  follow_advice(tab, 5)
+  expect has_given_up(tab)
+  click_and_settle(
+    tab,
+    each("Tug the span L1 to L2", "Bow", "Wide toes", "Other end", "Loosen it all"),
+  )
+  if advice(tab).starts_with("Pick") { click_and_settle(tab, "Half knot") }
+  follow_advice(tab, 4)
+  expect not has_given_up(tab)
+  follow_advice(tab, 1)
+  expect has_given_up(tab)
+}
+
+test "loosening it all forgets the best tally too" {
+  set_time_limit(240s)
+  tab = open_page(lattice)
+  follow_advice(tab, 20)
+  click_and_settle(tab, "Loosen it all")
+  follow_advice(tab, 5)
+  expect not has_given_up(tab)
+  follow_advice(tab, 15)
+  expect has_given_up(tab)
 }

@@ -1,6 +1,7 @@
 // How the shoe feels to the foot, what the foot says about it, and what to try next.
 import ./shoe { Shoe }
 import ./threading { Threading, row_count }
+import ./tries { Move, Tries, Try }
 
 // A row is snug between these two squeezes, which are in newtons.
 pub const least_snug = 8
@@ -21,6 +22,10 @@ spec fn has_loose_row(squeezes: [Int]) -> Bool {
 
 spec fn has_pinching_row(squeezes: [Int]) -> Bool {
   any squeeze in squeezes { squeeze > 25 }
+}
+
+spec fn outside_snug(squeeze: Int) -> Int {
+  if squeeze < 8 { 8 - squeeze } else if squeeze > 25 { squeeze - 25 } else { 0 }
 }
 
 spec fn is_laced(threading: Threading, row: Int) -> Bool {
@@ -154,7 +159,7 @@ pub fn saying(shoe: Shoe) -> Text {
   remark(squeezes(shoe))
 }
 
-pub fn advice(shoe: Shoe) -> Text {
+pub fn advice(shoe: Shoe, tries: Tries) -> Text {
   // A laced and knotted shoe that's keeping still is called snug exactly when it is.
   claim (result.starts_with("Snug") or result.starts_with("Every row is snug"))
     == (is_happy(shoe) and shoe.knot != :untied and not shoe.order().is_empty())
@@ -177,12 +182,23 @@ pub fn advice(shoe: Shoe) -> Text {
   // On a knotted shoe, nobody is told to pull while a row pinches.
   claim if shoe.knot != :untied and has_pinching_row(squeezes(shoe)) { not asks_for_pull(result) }
 
+  // It doesn't ask again for a pull that did nothing, or for anything once five tries have missed.
+  // It gives up only then, and only over a laced row.
+  claim if tries.is_stalled { not asks_for_pull(result) }
+  claim if tries.misses >= 5 {
+    not asks_for_pull(result) and not result.starts_with("Shake")
+  }
+
+  claim if result.starts_with("Pulling and wiggling") {
+    tries.misses >= 5 and has_laced_fault(squeezes(shoe), shoe.lace.threading)
+  }
+
   if shoe.order().is_empty() { return "Pick any eyelet to start threading." }
   if shoe.is_wiggling() {
     return "Each wiggle lets a little slack creep past an eyelet."
   }
 
-  if shoe.knot != :untied { return advice_on_fit(shoe) }
+  if shoe.knot != :untied { return advice_on_fit(shoe, tries) }
   match (shoe.lace.threading.is_full(), shoe.can_tie()) {
     (false, false) => "Pick the next eyelet. Any order will do."
     (false, true) => "Pick the next eyelet, or stop here and tie a half knot."
@@ -191,13 +207,56 @@ pub fn advice(shoe: Shoe) -> Text {
   }
 }
 
+// The try that this move would be, or none if it's not what the advice asks for.
+pub fn try_at(move: Move, shoe: Shoe, tries: Tries) -> Try? {
+  claim (result is not none) == match move {
+    :pull => asks_for_pull(advice(shoe, tries))
+    :wiggle => advice(shoe, tries).starts_with("Shake")
+  }
+
+  claim if result is some(asked) { asked.move == move and asked.before == squeezes(shoe) }
+
+  if shoe.order().is_empty() or shoe.is_wiggling() or shoe.knot == :untied { return none }
+  before = squeezes(shoe)
+  asked: Move = match need_after(tries, need_of(before, shoe.lace.threading)) {
+    :first_pull | :pull => :pull
+    :shake => :wiggle
+    else => return none
+  }
+
+  if move == asked { Try { move, before } } else { none }
+}
+
+// Each move that's made as advised uses up a try, however the shoe then settles. So the advice asks
+// for 35 at most.
+pub proof fn advice_comes_to_an_end(shoe: Shoe, tries: Tries, move: Move, settled: Shoe) {
+  claim 0 <= tries.left() <= 35
+  claim judged(tries, none, settled).left() <= tries.left()
+  claim if try_at(move, shoe, tries) is some(asked) {
+    judged(tries, asked, settled).left() < tries.left()
+  }
+}
+
+// This is for claims, which can't call a method that edits.
+fn judged(take tries: Tries, asked: Try?, settled: Shoe) -> Tries {
+  tries.begin(asked)
+  tries.judge(squeezes(settled))
+  tries
+}
+
 // What a knotted shoe needs next.
-type Need = nothing | first_pull | pull | shake | loosening | more_eyelets
+type Need = nothing | first_pull | pull | shake | loosening | more_eyelets | something_else
+
+// What has been tried can replace only a pull or a shake.
+fn need_after(tries: Tries, need: Need) -> Need {
+  if need is not :first_pull | :pull | :shake { return need }
+  if tries.are_spent() { :something_else } else if tries.is_stalled { :shake } else { need }
+}
 
 // It goes by the laced rows, since no pull or shake can reach the others.
 fn need_of(squeezes: [Int], threading: Threading) -> Need {
   require squeezes.size == row_count
-  claim (result == :nothing) == is_all_snug(squeezes)
+  claim result != :something_else and (result == :nothing) == is_all_snug(squeezes)
   claim (result == :more_eyelets)
     == (has_loose_row(squeezes) and not has_laced_fault(squeezes, threading))
   claim if result == :loosening { has_pinching_row(squeezes) }
@@ -241,9 +300,9 @@ fn average_of(squeezes: [Int]) -> Int {
   squeezes.sum() / squeezes.size
 }
 
-fn advice_on_fit(shoe: Shoe) -> Text {
-  readings = squeezes(shoe)
-  match need_of(readings, shoe.lace.threading) {
+fn advice_on_fit(shoe: Shoe, tries: Tries) -> Text {
+  (readings, threading) = (squeezes(shoe), shoe.lace.threading)
+  match need_after(tries, need_of(readings, threading)) {
     :nothing if shoe.knot == :bow => "Snug, and tied. Will it stay that way if the foot wiggles?"
     :nothing => "Every row is snug. Finish it with a bow."
     :first_pull => "Drag a loose end, or any span. Can you get all six rows snug?"
@@ -251,7 +310,27 @@ fn advice_on_fit(shoe: Shoe) -> Text {
     :shake => "Shake the leg, or tug a span, to move the slack around."
     :loosening => "Too tight. Untie the ends for a moment to let some lace back in."
     :more_eyelets => not_laced(rows.filter(row => feel(readings[row]) == :loose))
+    :something_else => {
+      row = worst_row(readings, threading) else panic("no row is laced")
+      "Pulling and wiggling aren't helping row {row + 1}. Tug single spans, or try another lacing."
+    }
   }
+}
+
+// The laced row that's furthest from snug, and of equals the one nearest the toe.
+fn worst_row(squeezes: [Int], threading: Threading) -> Int? {
+  require squeezes.size == row_count
+  claim (result is none) == threading.order.is_empty()
+  claim if result is some(worst) {
+    0 <= worst < 6 and is_laced(threading, worst) and every row in 0..6 {
+      spec (off, worst_off) = (outside_snug(squeezes[row]), outside_snug(squeezes[worst]))
+      not is_laced(threading, row) or off < worst_off or (off == worst_off and row <= worst)
+    }
+  }
+
+  threading.order
+    .map(eyelet => Int(eyelet.row))
+    .max_by(row => ((squeezes[row] - squeezes[row].clamp(least_snug, most_snug)).abs(), row))
 }
 
 fn not_laced(loose_rows: [Int]) -> Text {

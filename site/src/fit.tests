@@ -27,18 +27,18 @@ test "the foot names the rows when both of its complaints are about one part" {
 }
 
 test "the advice follows the threading" {
-  expect advice(Shoe(threaded(""))).starts_with("Pick any")
-  expect advice(Shoe(threaded("L1"))).ends_with("Any order will do.")
-  expect advice(Shoe(threaded("L1-R1"))).ends_with("tie a half knot.")
-  expect advice(tightened(6)).starts_with("Too tight.")
+  expect advice(Shoe(threaded("")), Tries()).starts_with("Pick any")
+  expect advice(Shoe(threaded("L1")), Tries()).ends_with("Any order will do.")
+  expect advice(Shoe(threaded("L1-R1")), Tries()).ends_with("tie a half knot.")
+  expect advice(tightened(6), Tries()).starts_with("Too tight.")
 }
 
 test "a foot that hurts isn't told to keep pulling" {
   (one_row, first_page) = (knotted("L1-R1", 2), tightened(2))
   expect squeezes(one_row)[0] == 58 and squeezes(first_page)[0] == 29
-  expect advice(one_row).starts_with("Too tight.")
-  expect advice(first_page).starts_with("Shake the leg")
-  expect advice(tightened(1)).starts_with("Keep pulling")
+  expect advice(one_row, Tries()).starts_with("Too tight.")
+  expect advice(first_page, Tries()).starts_with("Shake the leg")
+  expect advice(tightened(1), Tries()).starts_with("Keep pulling")
 }
 
 test "once the laced rows are snug, the advice names the loose ones that aren't laced" {
@@ -48,7 +48,7 @@ test "once the laced rows are snug, the advice names the loose ones that aren't 
   )
   var shoe = knotted(spelling, pulls)
   wiggle_and_settle(edit shoe)
-  expect rows_that_feel(squeezes(shoe), :snug) == tally and advice(shoe) == words
+  expect rows_that_feel(squeezes(shoe), :snug) == tally and advice(shoe, Tries()) == words
 }
 
 test "a row with one eyelet threaded is laced, and an empty row is named only if it's loose" {
@@ -64,32 +64,43 @@ test "a row with one eyelet threaded is laced, and an empty row is named only if
   settle(edit shoe)
   wiggle_and_settle(edit shoe)
   expect squeezes(shoe) == [1, 18, 9, 20, 1, 0]
-  expect advice(shoe) == "Rows 1, 5 and 6 aren't laced, so they stay loose."
+  expect advice(shoe, Tries()) == "Rows 1, 5 and 6 aren't laced, so they stay loose."
   expect not_laced([0, 5]) == "Rows 1 and 6 aren't laced, so they stay loose."
 }
 
+test "the row that's given up on is the laced one furthest from snug, and of equals the lowest" {
+  full = Pattern.criss_cross.threading()
+  expect worst_row([30, 9, 2, 9, 9, 9], full) == 2 and worst_row([32, 9, 2, 9, 9, 9], full) == 0
+  expect worst_row([31, 9, 2, 9, 9, 9], full) == 2 and worst_row([2, 9, 9, 31, 9, 9], full) == 3
+  expect worst_row([9, 7, 0, 0, 0, 0], threaded("R2-L1")) == 1
+}
+
 // Wiggles or pulls both ends, as the advice says, until it says otherwise or the moves run out.
-fn advised(spelling: Str, shape: Shape, moves: Int) -> Shoe {
-  var shoe = knotted(spelling, 0)
+// Returns what it says then.
+fn advised(spelling: Str, shape: Shape, moves: Int) -> Text {
+  var shoe = knotted(spelling, 0), tries = Tries()
   shoe.change_foot(shape)
   for _ in 0..moves {
-    match advice(shoe).cut(' ').0 {
-      "Shake" => shoe.wiggle()
-      "Drag" | "Keep" => tug.tug_both_ends(edit shoe)
+    move: Move = match advice(shoe, tries).cut(' ').0 {
+      "Shake" => :wiggle
+      "Drag" | "Keep" => :pull
       else => break
     }
 
+    tries.begin(try_at(move, shoe, tries))
+    if move == :wiggle { shoe.wiggle() } else { tug.tug_both_ends(edit shoe) }
     settle(edit shoe)
+    tries.judge(squeezes(shoe))
   }
 
-  shoe
+  advice(shoe, tries)
 }
 
 test "following the advice makes every pattern but Lattice snug on every foot" {
   set_time_limit(120s)
   for pattern in Pattern.all.filter(pattern => pattern != :lattice) {
     for shape in Shape.all {
-      expect is_snug(squeezes(advised(pattern.spelling, shape, 6)))
+      expect advised(pattern.spelling, shape, 6).starts_with("Every row is snug")
     }
   }
 }
@@ -104,17 +115,16 @@ test "whatever the lacing and the foot, following the advice comes to an end" (
   for eyelet in picks { _ = threading.add(eyelet) }
   if threading.order.size < 2 { return }
 
-  words = advice(advised(threading.spelled(), shape, 35))
+  words = advised(threading.spelled(), shape, 35)
   endings = ["Every row is snug", "Too tight", "Row", "Pulling and wiggling aren't helping"]
   expect endings.any(ending => words.starts_with(ending))
 }
 
 // This isn't a rule, but a limit that README.md gives. If Lattice gets snug, change both.
-test "25 moves of following the advice don't make Lattice snug on any foot" {
+test "on Lattice, the advice gives up within 20 moves on every foot" {
   set_time_limit(120s)
   for shape in Shape.all {
-    shoe = advised(Pattern.lattice.spelling, shape, 25)
-    expect not is_snug(squeezes(shoe)) and advice(shoe).starts_with("Shake")
+    expect advised(Pattern.lattice.spelling, shape, 20).starts_with("Pulling and wiggling")
   }
 }
 
@@ -144,14 +154,14 @@ test "tugging single strands can make Lattice snug on every foot" (shape: Shape)
 test "following the advice gets an end that was drawn in tied again" {
   var shoe = tightened(0)
   shoe.tie(:untied)
-  expect advice(shoe).starts_with("Untied ends slip back.")
+  expect advice(shoe, Tries()).starts_with("Untied ends slip back.")
   for _ in 0..10 {
     if not shoe.can_tie() { break }
     tug.tug(edit shoe, 11)
     settle(edit shoe)
   }
 
-  expect advice(shoe) == "An end is too short to tie. Pull it out further."
+  expect advice(shoe, Tries()) == "An end is too short to tie. Pull it out further."
   tug.tug(edit shoe, 12)
   settle(edit shoe)
   shoe.tie(:half_knot)
