@@ -35,6 +35,7 @@ It's a page of HTML and SVG, written in Stet. Stet's pages are experimental, and
 It asks for a pull or a shake until the shoe is snug, is too tight, or is loose only where it isn't laced. If that's getting nowhere, it gives up.
 
 - **A try** is a pull of one end or both, or a wiggle, that the advice asked for. It's judged once the shoe settles, and tries made before then count as one, the last. Undo and Redo drop a try that's still to be judged.
+- **A drag counts only if it's firm:** it has to take an end 40 mm further from the knot, the leg 20 mm to one side, or a span 20 mm in any direction. The rows are 23 mm apart. A tap on the leg counts as a wiggle.
 - **After a pull that changed no row by more than 1 N,** it asks for a shake in place of a pull, until the next try.
 - **After five tries in a row that don't beat the best tally,** it gives up, and names the laced row that's furthest from snug. Of equals, that's the one nearest the toe.
 - **A new best tally** restarts the count, whatever brought it about. A tug on a span, *Loosen it all*, or a change of knot, foot or lacing restarts the best too. A pull that undoes a bow is a change of knot. Undo and Redo bring the count and the best back with the shoe.

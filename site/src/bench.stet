@@ -7,7 +7,7 @@ import ./foot { Foot, Shape }
 import ./patterns { Pattern }
 import ./shoe { Knot, Shoe, steps_per_second }
 import ./threading { Eyelet, Threading, eyelet_count }
-import ./tries { Move, Tries }
+import ./tries { Move, Tries, Try }
 import ./tug
 import ./vector { Vector }
 
@@ -86,21 +86,26 @@ pub fn undo() {
   @drape = @drape.rethreaded(@shoe)
 }
 
-// Counts a move that's about to be made, if it's what the advice asks for.
-fn begin_try(move: Move) {
+// Call this as a move is about to be made. It returns the try that the move would be, if any.
+pub fn start_move(move: Move) -> Try? {
+  claim identical(@shoe, old @shoe)
+
   asked = fit.try_at(move, @shoe, @tries)
 
   // Pulling an end undoes a bow, which is a change of knot.
-  if move == :pull and @shoe.knot == :bow { @tries = Tries() }
-  @tries.begin(asked)
+  if move == :pull and @shoe.knot == :bow { restart_tries() }
+  asked
 }
+
+pub fn count_try(asked: Try?) { @tries.begin(asked) }
+pub fn restart_tries() { @tries = Tries() }
 
 pub fn pull_both_ends() {
   claim @shoe.has_lace_and_forces_of(old @shoe)
 
   if @shoe.order().is_empty() { return }
   remember()
-  begin_try(:pull)
+  count_try(start_move(:pull))
   tug.tug_both_ends(edit @shoe)
 }
 
@@ -108,7 +113,7 @@ pub fn tug_strand(strand: Int) {
   claim @shoe.has_lace_and_forces_of(old @shoe)
 
   remember()
-  if @shoe.end_at(strand) is none { @tries = Tries() } else { begin_try(:pull) }
+  if @shoe.end_at(strand) is none { restart_tries() } else { count_try(start_move(:pull)) }
   tug.tug(edit @shoe, strand)
 }
 
@@ -116,7 +121,7 @@ pub fn wiggle() {
   claim @shoe.has_lace_and_forces_of(old @shoe)
 
   remember()
-  begin_try(:wiggle)
+  count_try(start_move(:wiggle))
   @shoe.wiggle()
 }
 
@@ -155,7 +160,7 @@ pub fn relace(threading: Threading) {
   claim @shoe.lace.threading == threading
 
   remember()
-  @tries = Tries()
+  restart_tries()
   @shoe = Shoe(threading, foot: @shoe.foot, start: @shoe.leather)
   @drape = @drape.rethreaded(@shoe)
 }
@@ -182,7 +187,7 @@ pub fn tie(knot: Knot) {
 
   if knot == @shoe.knot or not @shoe.can_change_knot() { return }
   remember()
-  @tries = Tries()
+  restart_tries()
   @shoe.tie(knot)
 }
 
@@ -191,7 +196,7 @@ pub fn change_foot(shape: Shape) {
 
   if shape == @shoe.foot.shape { return }
   remember()
-  @tries = Tries()
+  restart_tries()
   @shoe.change_foot(shape)
 }
 

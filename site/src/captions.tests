@@ -1,5 +1,5 @@
-import test_tabs { BrowserTab, wait }
-import ./reading { advice, click_and_settle, gauges, open_page, wait_until_settled }
+import test_tabs { BrowserTab, css, wait }
+import ./reading { advice, click_and_settle, gauges, open_page, stage, wait_until_settled }
 
 with test_tabs
 
@@ -40,9 +40,9 @@ test "after a pull that changed nothing, the advice is to shake the leg" {
 
 fn has_given_up(tab: BrowserTab) -> Bool { advice(tab).starts_with("Pulling and wiggling") }
 
-// Its two rows are never drawn together, so no try makes either one snug.
+// Nothing draws its two flaps together, so no try changes any row.
 fn open_hopeless() -> BrowserTab {
-  tab = open_page("/?lacing=L1-L2")
+  tab = open_page("/?lacing=L1-L6-L2")
   click_and_settle(tab, "Half knot")
   tab
 }
@@ -77,7 +77,7 @@ test "a span, a knot, a foot or a lacing gives the advice five more tries" {
   expect has_given_up(tab)
   click_and_settle(
     tab,
-    each("Tug the span L1 to L2", "Bow", "Wide toes", "Other end", "Loosen it all"),
+    each("Tug the span L1 to L6", "Bow", "Wide toes", "Other end", "Loosen it all"),
   )
   if advice(tab).starts_with("Pick") { click_and_settle(tab, "Half knot") }
   follow_advice(tab, 4)
@@ -94,5 +94,95 @@ test "loosening it all forgets the best tally too" {
   follow_advice(tab, 5)
   expect not has_given_up(tab)
   follow_advice(tab, 15)
+  expect has_given_up(tab)
+}
+
+// Places to take hold. The last two are on the shoe from `open_hopeless`.
+const leg = (0.0, 30.0)
+const right_end = (60.0, 79.0)
+const hopeless_end = (20.0, 92.0)
+const hopeless_span = (-37.0, 165.0)
+
+// Drags sideways from a place, and checks that it had hold of something.
+fn drag(tab: BrowserTab, from: (F64, F64), by: F64) {
+  tab.point_at(stage(), from.0, from.1)
+  tab.pointer_down()
+  tab.point_at(stage(), from.0 + by, from.1)
+  wait(1s)
+  expect tab.count(css(".fingertip")) == if from == leg { 0 } else { 1 }
+  tab.pointer_up()
+  wait_until_settled(tab)
+}
+
+test "light drags of an end aren't tries" {
+  set_time_limit(240s)
+  tab = open_page()
+  for _ in 0..6 { drag(tab, right_end, 5.0) }
+  expect advice(tab).starts_with("Drag a loose end")
+}
+
+test "firm drags of an end or the leg are tries, and one of a span starts them over" {
+  set_time_limit(240s)
+  tab = open_hopeless()
+  for _ in 0..2 {
+    drag(tab, hopeless_end, 35.0)
+    drag(tab, hopeless_end, -45.0)
+    expect advice(tab).starts_with("Drag a loose end")
+    drag(tab, hopeless_end, 45.0)
+    drag(tab, leg, 18.0)
+    expect advice(tab).starts_with("Shake the leg")
+    drag(tab, leg, -22.0)
+  }
+
+  drag(tab, hopeless_end, 45.0)
+  drag(tab, hopeless_span, -18.0)
+  expect tab.name_of(css(".picked")).starts_with("Tug the span")
+  expect has_given_up(tab)
+  drag(tab, hopeless_span, -22.0)
+  expect advice(tab).starts_with("Drag a loose end")
+}
+
+test "a slow drag is judged against the rows as they were when it began" {
+  set_time_limit(120s)
+  tab = open_page()
+  click_and_settle(tab, "Pull both ends")
+  tab.point_at(stage(), right_end.0, right_end.1)
+  tab.pointer_down()
+  for x in [99.0, 104.0, 106.0] {
+    tab.point_at(stage(), x, right_end.1)
+    wait(2s)
+  }
+
+  tab.pointer_up()
+  wait_until_settled(tab)
+  expect gauges(tab).starts_with("14 ") and advice(tab).starts_with("Keep pulling")
+}
+
+test "two fingers that pull at once make one try, and a drag that's undone makes none" {
+  set_time_limit(240s)
+  tab = open_hopeless()
+  follow_advice(tab, 2)
+  tab.point_at(stage(), hopeless_end.0, hopeless_end.1)
+  tab.pointer_down()
+  for x in [30.0, 120.0] {
+    tab.point_at(stage(), x, hopeless_end.1)
+    if x == 30.0 { tab.press("ctrl+z") }
+  }
+
+  tab.pointer_up()
+  wait_until_settled(tab)
+  expect advice(tab).starts_with("Drag a loose end")
+
+  tab.finger_down(stage(), hopeless_end.0, hopeless_end.1)
+  tab.finger_down(stage(), -80.0, 102.0, finger: 2)
+  tab.finger_move(stage(), 120.0, 90.0)
+  tab.finger_move(stage(), -150.0, 90.0, finger: 2)
+  wait(1s)
+  expect tab.count(css(".fingertip")) == 2
+  for finger in [1, 2] { tab.finger_up(finger: finger) }
+  wait_until_settled(tab)
+  follow_advice(tab, 1)
+  expect not has_given_up(tab)
+  follow_advice(tab, 1)
   expect has_given_up(tab)
 }

@@ -2,6 +2,7 @@
 // can pull two strands.
 import ./bench
 import ./outline
+import ./tries { Try }
 import ./vector { Vector, point }
 
 // The picture always shows this many millimeters from top to bottom, and as many across as fit.
@@ -12,9 +13,15 @@ pub const picture_height = 340.0
 const drag_threshold = 3.0
 const full_lean = 35.0
 
+// The advice takes no notice of a drag until it has drawn an end this much further out, or moved a
+// span or the leg this far. Any less hardly changes a loose shoe.
+const firm_pull = 40.0
+const firm_drag = 20.0
+
 pub type Target = strand(Int) | leg
 
-data Press { target: Target, start: Vector, is_dragging: Bool = false }
+// `asked` is the try that the drag will be if it gets firm, by the advice and the rows at its start.
+data Press { target: Target, start: Vector, is_dragging: Bool = false, asked: Try? = none }
 
 var presses = Map<Int, Press>()
 var has_dragged = false
@@ -62,8 +69,14 @@ pub fn move(event: PointerEvent) {
   (target, start, place) = (pressed.target, pressed.start, place_of(event))
   if not pressed.is_dragging {
     if place.distance_to(start) < drag_threshold { return }
-    @presses[event.id] = Press { target, start, is_dragging: true }
     bench.remember()
+    asked = match target {
+      :strand(strand) if bench.shoe.end_at(strand) is none => none
+      :strand(_) => bench.start_move(:pull)
+      :leg => bench.start_move(:wiggle)
+    }
+
+    @presses[event.id] = Press { target, start, is_dragging: true, asked }
     match target {
       :strand(strand) => bench.grab(event.id, strand, start)
       :leg => bench.grab_leg(event.id)
@@ -73,6 +86,24 @@ pub fn move(event: PointerEvent) {
   match target {
     :strand(_) => bench.move_hand(event.id, place)
     :leg => bench.lean(event.id, (place.x - start.x) / full_lean)
+  }
+
+  count_if_firm(event.id, place)
+}
+
+// This asks the shoe what the pointer holds, since a knot or an Undo may have made it let go.
+fn count_if_firm(pointer: Int, place: Vector) {
+  Press { start, asked, .. } = @presses.get(pointer) else return
+  if bench.shoe.leg_hold?.pointer == pointer and (place.x - start.x).abs() >= firm_drag {
+    bench.count_try(asked)
+  }
+
+  hand = bench.shoe.hands.first_where(held => held.owner == :pointer(pointer)) else return
+  if bench.shoe.end_at(hand.strand) is some(end) {
+    anchor = bench.shoe.anchor(end)
+    if anchor.distance_to(place) - anchor.distance_to(start) >= firm_pull { bench.count_try(asked) }
+  } else if place.distance_to(start) >= firm_drag {
+    bench.restart_tries()
   }
 }
 
