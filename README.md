@@ -56,6 +56,7 @@ These are proved for every input:
 6. **At the same tension, a sharper turn grips more.**
 7. **A row is loose below 8 N, pinching above 25 N, and otherwise snug,** by its reading in whole newtons. The gauges' words and the tally follow that. The foot says "just right" exactly when all six are snug, unless it's wiggling, or has a bow and says "Perfect". Any part or row that it complains of has that fault, and it never calls one part both pinching and loose: it names the two rows instead.
 8. **The advice calls a shoe snug** exactly when it's snug, laced, knotted and not wiggling. It says "Too tight" only if a row pinches, and "Keep pulling" only if one is loose. On a knotted shoe it never asks for a pull while any row pinches. It asks for a pull or a shake only if a laced row isn't snug, and blames the rows that aren't laced exactly when the laced ones are snug and another is loose.
+9. **The advice can't ask for ever.** After five misses it asks for neither a pull nor a shake, and it gives up only then, and only if a laced row isn't snug. Judging a try keeps the count and the best as told above, so 35 tries at most come between restarts. That the page counts each try, and that the shoe then settles, is only tested.
 
 The compiler also checks the whole page for other routes. A new shoe comes only from the address, the Lacing panel, an empty eyelet or *Loosen it all*, and only those, Undo and the clock step it.
 
@@ -72,7 +73,7 @@ These are only tested:
 - Measuring the reaches, turns and squeezes from the shoe, turning forces into newtons, and that the friction follows the capstan equation.
 - How the leather and the foot move. That includes the top tightening first, a wiggle evening it out, and the shoe coming to rest and staying there.
 - That the lace is long enough for every order. The test works out the longest.
-- Where following the advice leads on the six patterns. The figures for other lacings are from one trial, and no test keeps them.
+- Where following the advice leads, on the six patterns and on drawn lacings. Also which moves are tries, what restarts them, how firm a drag must be, and that the advice's words name the right rows.
 - What Undo brings back, that it ends a drag, and what the address keeps.
 - That the whole shoe shows, and a pointer finds what's under it, in fifteen shapes of window.
 - That the views draw the figures, words and colors that they're given, and that each pointer, key and button calls the right function.

@@ -198,7 +198,7 @@ pub fn advice(shoe: Shoe, tries: Tries) -> Text {
     return "Each wiggle lets a little slack creep past an eyelet."
   }
 
-  if shoe.knot != :untied { return advice_on_fit(shoe, tries) }
+  if shoe.knot != :untied { return advice_on_fit(shoe, next_need(shoe, tries)) }
   match (shoe.lace.threading.is_full(), shoe.can_tie()) {
     (false, false) => "Pick the next eyelet. Any order will do."
     (false, true) => "Pick the next eyelet, or stop here and tie a half knot."
@@ -217,14 +217,13 @@ pub fn try_at(move: Move, shoe: Shoe, tries: Tries) -> Try? {
   claim if result is some(asked) { asked.move == move and asked.before == squeezes(shoe) }
 
   if shoe.order().is_empty() or shoe.is_wiggling() or shoe.knot == :untied { return none }
-  before = squeezes(shoe)
-  asked: Move = match need_after(tries, need_of(before, shoe.lace.threading)) {
+  asked: Move = match next_need(shoe, tries) {
     :first_pull | :pull => :pull
     :shake => :wiggle
     else => return none
   }
 
-  if move == asked { Try { move, before } } else { none }
+  if move == asked { Try { move, before: squeezes(shoe) } } else { none }
 }
 
 // Each move that's made as advised uses up a try, however the shoe then settles. So the advice asks
@@ -248,7 +247,8 @@ fn judged(take tries: Tries, asked: Try?, settled: Shoe) -> Tries {
 type Need = nothing | first_pull | pull | shake | loosening | more_eyelets | something_else
 
 // What has been tried can replace only a pull or a shake.
-fn need_after(tries: Tries, need: Need) -> Need {
+fn next_need(shoe: Shoe, tries: Tries) -> Need {
+  need = need_of(squeezes(shoe), shoe.lace.threading)
   if need is not :first_pull | :pull | :shake { return need }
   if tries.are_spent() { :something_else } else if tries.is_stalled { :shake } else { need }
 }
@@ -300,9 +300,17 @@ fn average_of(squeezes: [Int]) -> Int {
   squeezes.sum() / squeezes.size
 }
 
-fn advice_on_fit(shoe: Shoe, tries: Tries) -> Text {
+fn advice_on_fit(shoe: Shoe, need: Need) -> Text {
+  claim (result.starts_with("Snug") or result.starts_with("Every row is snug"))
+    == (need == :nothing)
+  claim asks_for_pull(result) == (need is :first_pull | :pull)
+  claim result.starts_with("Shake") == (need == :shake)
+  claim result.starts_with("Too tight") == (need == :loosening)
+  claim result.starts_with("Row") == (need == :more_eyelets)
+  claim result.starts_with("Pulling and wiggling") == (need == :something_else)
+
   (readings, threading) = (squeezes(shoe), shoe.lace.threading)
-  match need_after(tries, need_of(readings, threading)) {
+  match need {
     :nothing if shoe.knot == :bow => "Snug, and tied. Will it stay that way if the foot wiggles?"
     :nothing => "Every row is snug. Finish it with a bow."
     :first_pull => "Drag a loose end, or any span. Can you get all six rows snug?"

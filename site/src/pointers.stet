@@ -20,7 +20,8 @@ const firm_drag = 20.0
 
 pub type Target = strand(Int) | leg
 
-// `asked` is the try that the drag will be if it gets firm, by the advice and the rows at its start.
+// `asked` is the try that the drag will be if it gets firm, by the advice and the rows at its
+// start.
 data Press { target: Target, start: Vector, is_dragging: Bool = false, asked: Try? = none }
 
 var presses = Map<Int, Press>()

@@ -34,4 +34,7 @@ pub fn click_and_settle(tab: BrowserTab, button: Str) {
 }
 
 pub fn advice(tab: BrowserTab) -> Text { tab.texts(css(".advice")).join("") }
-pub fn gauges(tab: BrowserTab) -> Text { tab.texts(css(".gauge .number")).join(" ").replace(" N", "") }
+
+pub fn gauges(tab: BrowserTab) -> Text {
+  tab.texts(css(".gauge .number")).join(" ").replace(" N", "")
+}
