@@ -57,14 +57,15 @@ These are proved for every input:
 7. **A row is loose below 8 N, pinching above 25 N, and otherwise snug,** by its reading in whole newtons. The gauges' words and the tally follow that. The foot says "just right" exactly when all six are snug, unless it's wiggling, or has a bow and says "Perfect". Any part or row that it complains of has that fault, and it never calls one part both pinching and loose: it names the two rows instead.
 8. **The advice calls a shoe snug** exactly when it's snug, laced, knotted and not wiggling. It says "Too tight" only if a row pinches, and "Keep pulling" only if one is loose. On a knotted shoe it never asks for a pull while any row pinches. It asks for a pull or a shake only if a laced row isn't snug, and blames the rows that aren't laced exactly when the laced ones are snug and another is loose.
 9. **The advice can't ask for ever.** After five misses it asks for neither a pull nor a shake, and it gives up only then, and only if a laced row isn't snug. Judging a try keeps the count and the best as told above, so 35 tries at most come between restarts. That the page counts each try, and that the shoe then settles, is only tested.
+10. **Redo gives back the shoe that Undo took away,** with the advice's count and best. It then lets go of it, and gives it one step.
 
-The compiler also checks the whole page for other routes. A new shoe comes only from the address, the Lacing panel, an empty eyelet or *Loosen it all*, and only those, Undo and the clock step it.
+The compiler also checks the whole page for other routes. A new shoe comes only from the address, the Lacing panel, an empty eyelet or *Loosen it all*, and only those, Undo, Redo and the clock step it.
 
 Where the proofs stop:
 
 - They take each strand's reach, each eyelet's turn and speed, each row's squeeze and the vigor of a wiggle as given.
 - They don't say that a button or a drag does anything, only that it keeps the rules.
-- Laying the lace in afresh and Undo replace the shoe, so rule 2 doesn't cover them. Undo can bring back another order too.
+- Laying the lace in afresh, Undo and Redo replace the shoe, so rule 2 doesn't cover them. Undo and Redo can bring back another order too.
 - A new method of Lace or Shoe has to keep the order, and only Shoe's step may move its lace. But bench.stet can replace the whole shoe, with the address's or a copy that it has kept, so a new function there needs its own claim, like its neighbors'.
 - They say nothing of a call that panics, and those about the page's state rest on Stet's experimental model of a page.
 
@@ -74,7 +75,7 @@ These are only tested:
 - How the leather and the foot move. That includes the top tightening first, a wiggle evening it out, and the shoe coming to rest and staying there.
 - That the lace is long enough for every order. The test works out the longest.
 - Where following the advice leads, on the six patterns and on drawn lacings. Also which moves are tries, what restarts them, how firm a drag must be, and that the advice's words name the right rows.
-- What Undo brings back, that it ends a drag, and what the address keeps.
+- What Undo brings back, several Redos in a row, that each ends a drag, that every move ends what could be redone, and what the address keeps.
 - That the whole shoe shows, and a pointer finds what's under it, in fifteen shapes of window.
 - That the views draw the figures, words and colors that they're given, and that each pointer, key and button calls the right function.
 - That the click which ends a pull over an empty eyelet doesn't thread it.

@@ -76,6 +76,7 @@ h2 {
 
 .segmented { display: flex; background: var(--well) }
 .segmented button { flex: 1 }
+.extras button { padding-inline: 0.3rem }
 
 /* On a phone it's one column, and the buttons come straight after the shoe. */
 @media (width < 56rem) {

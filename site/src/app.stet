@@ -11,12 +11,12 @@ import ./ribbon { Ribbon }
 import ./shoe { Shoe }
 import ./stage { Stage }
 
-// A new shoe comes only from the address or from lacing it afresh, and an old one only from Undo.
-// Otherwise only the clock moves the lace.
+// A new shoe comes only from the address or from lacing it afresh, and an old one only from Undo
+// or Redo. Otherwise only the clock moves the lace.
 claim never uses Shoe.new except [bench.shoe_in_address, bench.relace]
 claim never uses History.undo except [bench.undo]
-claim never uses History.redo
-claim never uses Shoe.step except [Shoe.new, bench.tick, bench.undo]
+claim never uses History.redo except [bench.redo]
+claim never uses Shoe.step except [Shoe.new, bench.tick, bench.undo, bench.redo]
 claim never uses bench.tick except [bench.simulate]
 
 // The lace is laid in afresh only from the Lacing panel, an empty eyelet or "Loosen it all".
@@ -24,6 +24,7 @@ claim never uses bench.relace except [LacingPicker, bench.thread, bench.loosen]
 claim never uses bench.thread except [EmptyEyelets]
 claim never uses bench.loosen except [Controls]
 claim never uses bench.undo except [Controls, keys.press]
+claim never uses bench.redo except [Controls, keys.press]
 
 view Page() {
   var shows_foot = false

@@ -64,9 +64,10 @@ fn stepped(take shoe: Shoe) -> Shoe {
   shoe
 }
 
-// Keeps the shoe as it is, for Undo to come back to.
+// Keeps the shoe as it is, for Undo to come back to. It ends what could be redone.
 pub fn remember() {
   claim @shoe.has_lace_and_forces_of(old @shoe)
+  claim not @history.can_redo()
 
   @history.record(snapshot())
 }
@@ -74,16 +75,48 @@ pub fn remember() {
 fn snapshot() -> Snapshot { Snapshot { shoe: @shoe, tries: @tries } }
 
 pub fn undo() {
-  var kept = snapshot()
-  if not @history.undo(edit kept) { return }
-  @shoe = kept.shoe
-  @tries = kept.tries
+  // What Undo takes away is what Redo would bring back.
+  claim if old @history.can_undo() {
+    spec kept = next_to_redo(@history, @shoe, @tries)
+    @history.can_redo() and identical(kept.shoe, old @shoe) and kept.tries == old @tries
+  }
 
-  // The shoe may have been remembered in the middle of a pull, whose hand has gone by now.
+  var kept = snapshot()
+  if @history.undo(edit kept) { bring_back(kept) }
+}
+
+pub fn redo() {
+  claim if old @history.can_redo() {
+    spec kept = next_to_redo(old @history, old @shoe, old @tries)
+    identical(@shoe, let_go_of(kept.shoe))
+      and @tries.misses == kept.tries.misses
+      and @tries.best_tally == kept.tries.best_tally
+  }
+
+  var kept = snapshot()
+  if @history.redo(edit kept) { bring_back(kept) }
+}
+
+// The shoe may have been remembered in the middle of a pull, whose hand has gone by now.
+fn bring_back(take kept: Snapshot) {
+  @shoe = kept.shoe
   @shoe.let_go()
-  @tries.abandon()
   @shoe.step()
   @drape = @drape.rethreaded(@shoe)
+  @tries = kept.tries
+  @tries.abandon()
+}
+
+// These two are for claims.
+fn next_to_redo(take steps: History<Snapshot>, shoe: Shoe, tries: Tries) -> Snapshot {
+  var now = Snapshot { shoe, tries }
+  steps.redo(edit now)
+  now
+}
+
+fn let_go_of(take shoe: Shoe) -> Shoe {
+  shoe.let_go()
+  stepped(shoe)
 }
 
 // Call this as a move is about to be made. It returns the try that the move would be, if any.

@@ -1,10 +1,10 @@
 import test_tabs { BrowserTab, css, role, wait }
-import ./reading { open_page, order }
+import ./reading { click_and_settle, open_page, order, wait_until_settled }
 
 with test_tabs
 
 fn figures(tab: BrowserTab) -> List<Text> {
-  tab.texts(css(".length, .gauge .number, .remark, [aria-pressed=true]"))
+  tab.texts(css(".length, .gauge .number, .remark, .advice, .order li, [aria-pressed=true]"))
 }
 
 test "Undo takes back a pull, and then a change of lacing" {
@@ -78,4 +78,74 @@ test "the keys do what their list says, and nothing to a bare shoe" {
   tab.press("b")
   tab.press("ctrl+z")
   expect tab.count(css(".strand")) == 13
+}
+
+test "Redo takes back each Undo, until a new move is made" {
+  tab = open_page()
+  expect tab.is_disabled("Redo")
+  tab.click("Thread your own")
+  for name in ["L6", "R6", "L5"] { tab.click("Thread {name}") }
+  for button in ["Undo", "Undo"] { tab.click(button) }
+  expect order(tab) == "L6"
+  for button in ["Redo", "Redo"] { tab.click(button) }
+  expect order(tab) == "L6 R6 L5" and tab.is_disabled("Redo")
+  expect tab.address() == "/?lacing=L6-R6-L5&foot=everyday"
+  tab.click("Undo")
+  expect tab.is_enabled("Redo")
+  tab.click("Thread R5")
+  expect order(tab) == "L6 R6 R5" and tab.is_disabled("Redo")
+}
+
+test "a lacing that's lost by holding Ctrl+Z comes back by holding Ctrl+Shift+Z" {
+  tab = open_page("/?lacing=")
+  for name in ["R3", "L1", "L4", "R2"] { tab.click("Thread {name}") }
+  for (modifier, wanted) in [("ctrl", ""), ("shift", "R3 L1 L4 R2")] {
+    tab.key_down(modifier)
+    tab.key_down("z")
+    for _ in 0..6 { tab.key_repeat("z") }
+    tab.key_up("z")
+    expect order(tab) == wanted
+  }
+}
+
+table Action | button: Str {
+  pull       | "Pull both ends"
+  wiggle     | "Wiggle the foot"
+  tug        | "Tug the span L1 to R2"
+  bow        | "Bow"
+  untie      | "Untied"
+  foot       | "Wide toes"
+  loosen     | "Loosen it all"
+  unthread   | "Back one"
+  pattern    | "Army"
+}
+
+test "every kind of move ends what could be redone" (move: Action) {
+  tab = open_page()
+  tab.click("High instep")
+  tab.click("Undo")
+  expect tab.is_enabled("Redo")
+  tab.click(move.button)
+  expect tab.is_disabled("Redo")
+}
+
+test "after every kind of move, Redo gives back each shoe that Undo took away" {
+  set_time_limit(240s)
+  tab = open_page()
+  for move in Action.all { click_and_settle(tab, move.button) }
+
+  var taken = List<List<Text>>()
+  while tab.is_enabled("Undo") {
+    taken.push(figures(tab))
+    click_and_settle(tab, "Undo")
+  }
+
+  expect taken.size == Action.all.size
+  for _, wanted in reverse taken {
+    tab.press("ctrl+shift+z")
+    wait_until_settled(tab)
+    expect figures(tab) == wanted
+  }
+
+  expect tab.is_disabled("Redo")
 }

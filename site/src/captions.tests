@@ -29,6 +29,19 @@ test "on Lattice the advice gives up, until a span is tugged, and Undo brings th
   expect advice(tab) == giving_up
 }
 
+test "Undo and Redo bring back the count, but not a try that they cut short" {
+  set_time_limit(120s)
+  tab = open_hopeless()
+  for button in ["Pull both ends", "Undo", "Redo"] { tab.click(button) }
+  wait_until_settled(tab)
+  expect advice(tab).starts_with("Drag a loose end")
+  follow_advice(tab, 5)
+  click_and_settle(tab, "Undo")
+  expect advice(tab).starts_with("Drag a loose end")
+  click_and_settle(tab, "Redo")
+  expect has_given_up(tab)
+}
+
 test "after a pull that changed nothing, the advice is to shake the leg" {
   set_time_limit(120s)
   tab = open_page(tangle)

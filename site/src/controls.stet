@@ -29,6 +29,9 @@ pub view Controls() {
       <button class="ghost small" disabled={not bench.history.can_undo()} on.click={bench.undo()}>
         <Icon name={icons.undo_2}/>"Undo"
       </button>
+      <button class="ghost small" disabled={not bench.history.can_redo()} on.click={bench.redo()}>
+        <Icon name={icons.redo_2}/>"Redo"
+      </button>
       <button class="ghost small" disabled={@shoe_is_bare} on.click={bench.loosen()}>
         <Icon name={icons.waves}/>"Loosen it all"
       </button>

@@ -2,13 +2,14 @@
 import widgets/shortcuts { Command, Listener }
 import ./bench
 
-type Shortcut = pull | wiggle | bow | undo
+type Shortcut = pull | wiggle | bow | undo | redo
 
 live commands: List<Command<Shortcut>> = [
   Command { id: Shortcut.pull, label: "Pull both ends", keys: "p" },
   Command { id: Shortcut.wiggle, label: "Wiggle the foot", keys: "w" },
   Command { id: Shortcut.bow, label: "Tie a bow", keys: "b" },
   Command { id: Shortcut.undo, label: "Undo", keys: "mod+z" },
+  Command { id: Shortcut.redo, label: "Redo", keys: "mod+shift+z" },
 ]
 
 var listener = Listener()
@@ -17,18 +18,19 @@ pub fn press(event: KeyEvent) {
   shortcut = @listener.press(event, @commands) else return
 
   // A key that's held down would fill the history with the same pull.
-  if event.repeat and shortcut != :undo { return }
+  if event.repeat and shortcut is not :undo | :redo { return }
   perform(shortcut)
 }
 
 fn perform(shortcut: Shortcut) {
-  claim shortcut == :undo or bench.shoe.has_lace_and_forces_of(old bench.shoe)
+  claim (shortcut is :undo | :redo) or bench.shoe.has_lace_and_forces_of(old bench.shoe)
 
   match shortcut {
     :pull => bench.pull_both_ends()
     :wiggle => bench.wiggle()
     :bow => bench.tie(:bow)
     :undo => bench.undo()
+    :redo => bench.redo()
   }
 }
 

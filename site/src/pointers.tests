@@ -1,5 +1,5 @@
 import test_tabs { BrowserTab, css, wait }
-import ./reading { hue, open_page, order, stage }
+import ./reading { hue, open_page, order, stage, wait_until_settled }
 
 with test_tabs
 
@@ -204,4 +204,24 @@ test "whatever is being dragged, the rest of the drag does nothing after an Undo
   if is_finger { tab.finger_up() } else { tab.pointer_up() }
   wait(500ms)
   expect tab.texts(figures) == before
+}
+
+test "Redo brings back a shoe from the middle of a drag, and the rest of the drag does nothing" {
+  set_time_limit(240s)
+  tab = open_page()
+  figures = css(".length, .gauge .number")
+  loose = tab.texts(figures)
+  (x, y) = each((60.0, 79.0), (0.0, 232.0), (0.0, 30.0))
+  tab.point_at(stage(), x, y)
+  tab.pointer_down()
+  tab.point_at(stage(), 150.0, y)
+  wait(500ms)
+  tab.press("ctrl+z")
+  tab.press("ctrl+shift+z")
+  wait_until_settled(tab)
+  redone = tab.texts(figures)
+  expect hands(tab) == 0 and (redone != loose or y == 30.0)
+  tab.point_at(stage(), -150.0, y)
+  wait(500ms)
+  expect tab.texts(figures) == redone and eyelet_x(tab, "R1") <= 36.0
 }
