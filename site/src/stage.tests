@@ -47,3 +47,13 @@ test "in a window of any shape, all of the shoe shows and a pointer finds what's
     }
   }
 }
+
+test "on an upright phone, the tally is on the first screen with the shoe" {
+  set_time_limit(120s)
+  tab = open_page()
+  tab.resize(390, 800)
+  screen = BoundingBox { x: 0.0, y: 0.0, width: 390.0, height: 800.0 }
+  expect tab.texts(css(".tally")) == ["0 of 6 rows snug"]
+  expect encloses(screen, tab.bounding_box(css(".sole")))
+  expect encloses(screen, tab.bounding_box(css(".tally")))
+}
