@@ -40,6 +40,13 @@ test "in a window of any shape, all of the shoe shows and a pointer finds what's
       expect encloses(floor, part)
     }
 
+    // The tally is level with the picture, so that they're seen together, and covers no caption.
+    tally = tab.bounding_box(css(".tally"))
+    expect floor.y <= tally.y and tally.y + tally.height <= floor.y + floor.height
+    for other in tab.bounding_boxes(css(".remark, .advice, .peek")) {
+      expect not tally.overlaps(other)
+    }
+
     expect not tab.overflows_horizontally(css(".remark, .advice"))
     for (x, y, name) in [(0.0, 232.0, "span R6 to L6"), (60.0, 79.0, "end at L1")] {
       tab.point_at(stage(), x, y)
