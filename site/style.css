@@ -89,6 +89,7 @@ h2 {
       "settings" auto
       / minmax(0, 1fr);
     height: auto;
+    position: relative;
   }
 
   .masthead { padding-block: 0.7rem }
@@ -97,4 +98,17 @@ h2 {
   .panel { display: contents }
   .controls { grid-area: controls; padding: 0.8rem 1rem 0.5rem }
   .settings { grid-area: settings; padding: 1rem }
+
+  /* The gauges are far below the shoe, so their tally lies on the floor, across from "See inside". */
+  .tally {
+    position: absolute;
+    grid-area: floor;
+    left: 0.5rem;
+    bottom: 0.7rem;
+    padding: 0.3rem 0.7rem;
+    border-radius: 2rem;
+    background: #0a2226cc;
+    color: var(--chalk);
+    pointer-events: none;
+  }
 }
