@@ -38,3 +38,23 @@ test "the nearest strand is the one that's picked" {
   expect drape.strand_near(shoe, point(-18, 104), 8.0) == 0
   expect drape.strand_near(shoe, point(0, 300), 8.0) is none
 }
+
+// How near the two loose ends come to each other, from middle to middle. A lace is 5.5 mm wide.
+fn gap_between_ends(shoe: Shoe) -> F64 {
+  cords = Drape(shoe).cords
+  (first, last) = (cords[0].points, cords[shoe.order().size].points)
+  var gap = 1000.0
+  for (one, other) in [(first, last), (last, first)] {
+    for place in one {
+      for at in 1..other.size {
+        gap = min(gap, distance_to_segment(place, other[at - 1], other[at]))
+      }
+    }
+  }
+
+  gap
+}
+
+test "two long ends that fall to one side don't lie on each other" {
+  expect gap_between_ends(Shoe(threaded("L6-R6-L5"))) > 8.0
+}

@@ -64,3 +64,17 @@ test "on an upright phone, the tally is on the first screen with the shoe" {
   expect encloses(screen, tab.bounding_box(css(".sole")))
   expect encloses(screen, tab.bounding_box(css(".tally")))
 }
+
+test "each of two long ends on one side has its own aglet in sight" {
+  set_time_limit(120s)
+  tab = open_page("/?lacing=L6-R6-L5")
+  for (width, height) in [(1280, 800), (390, 800)] {
+    tab.resize(width, height)
+    aglets = tab.bounding_boxes(css(".aglet"))
+    expect aglets.size == 2 and not aglets[0].overlaps(aglets[1])
+    for aglet in aglets {
+      expect encloses(tab.bounding_box(css(".floor")), aglet)
+      expect tab.bounding_boxes(css(".tally, .advice")).all(words => not words.overlaps(aglet))
+    }
+  }
+}
