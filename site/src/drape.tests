@@ -1,5 +1,6 @@
 import ./helpers { settle, threaded, tightened }
 import ./shoe { Knot }
+import ./threading { all_eyelets }
 import ./tug
 
 test "the lace that's drawn is as long as the lace" (knot: Knot) {
@@ -57,4 +58,16 @@ fn gap_between_ends(shoe: Shoe) -> F64 {
 
 test "two long ends that fall to one side don't lie on each other" {
   expect gap_between_ends(Shoe(threaded("L6-R6-L5"))) > 8.0
+}
+
+test "whichever eyelets they leave by, and however uneven they are, the ends lie apart" {
+  set_time_limit(120s)
+  (first, last) = (each(all_eyelets), each(all_eyelets))
+  if first == last { return }
+  var shoe = Shoe(threaded("{first.name()}-{last.name()}"))
+  for _ in 0..8 {
+    expect gap_between_ends(shoe) > 8.0
+    tug.tug(edit shoe, 0)
+    settle(edit shoe)
+  }
 }
