@@ -24,6 +24,7 @@ It's a page of HTML and SVG, written in Stet. Stet's pages are experimental, and
 
 - **Threading isn't pulling.** Each change of the threading, and *Loosen it all*, takes the lace out and lays it in again loosely, with even ends. *Undo* (Ctrl+Z) brings back an earlier shoe, and *Redo* (Ctrl+Shift+Z) takes back the latest Undo, until a new move is made. None of these goes through the friction rule, and each lets go of whatever is being dragged.
 - **A half knot holds the ends,** since one pointer can't hold both. It lets them be drawn out and keeps what's drawn. A shoe gets one when its last eyelet is threaded, if the ends are long enough. A bow holds in the same way, and pulling an end undoes it.
+- **Two untied ends on one side** are folded, one up the floor and one down it. That's only how they're drawn.
 - **No strand gets shorter than 15 mm,** so an end jams at its aglet and can't be pulled out.
 - **A row is snug** when it squeezes the foot with 8 to 25 N. Friction follows the capstan equation, but the numbers were chosen to feel right, and weren't measured from a shoe. Strands don't rub where they cross.
 - **A row is laced** if either of its eyelets is threaded. The advice goes by those rows, and the gauges and the tally by all six.
@@ -76,7 +77,8 @@ These are only tested:
 - That the lace is long enough for every order. The test works out the longest.
 - Where following the advice leads, on the six patterns and on drawn lacings. Also which moves are tries, what restarts them, how firm a drag must be, and that the advice's words name the right rows.
 - What Undo brings back, several Redos in a row, that each ends a drag, that every move ends what could be redone, and what the address keeps.
-- That the whole shoe shows, and a pointer finds what's under it, in fifteen shapes of window.
+- That the whole shoe shows, with the tally level with it, and a pointer finds what's under it, in fifteen shapes of window.
+- That two untied ends lie apart, for every pair of eyelets.
 - That the views draw the figures, words and colors that they're given, and that each pointer, key and button calls the right function.
 - That the click which ends a pull over an empty eyelet doesn't thread it.
 
@@ -87,7 +89,8 @@ It's all in site/src, and a file's tests and styles are beside it.
 | Part | Files |
 |-|-|
 | The rules, in whole numbers | threading, friction, lace |
-| The simulation | shoe, which joins leather, foot, hand, tug and course. Also patterns and fit |
+| The simulation | shoe, which joins leather, foot, hand, tug and course. Also patterns |
+| What the foot says, and the advice | fit, tries |
 | The shapes to draw | outline, drape, slack, curves, tints, vector |
 | The page's state | bench, pointers, keys, sharing |
 | The views | app, and the rest |

@@ -124,12 +124,34 @@ fn span_shape(shoe: Shoe, strand: Int, belly: Vector) -> (List<Vector>, Int) {
 }
 
 fn lying_end(shoe: Shoe, end: End) -> List<Vector> {
+  if shoe.falls_to(:first) == shoe.falls_to(:last) { return folded_end(shoe, end) }
   (anchor, side) = (shoe.anchor(end), shoe.falls_to(end))
 
-  // The ends lie a little differently, so that they part if they fall to the same side.
+  // The ends lie a little differently, as real ones would.
   (slope, clearance) = if end == :first { (-0.42, 121.0) } else { (-0.32, 109.0) }
   fall = Fall { side, slope, out: clearance - anchor.x * side, down: 290.0 - anchor.y }
   slack.trail(anchor, fall, shoe.free_length(end), end_segments)
+}
+
+// Two ends that fall to one side share it. The upper is folded up the floor from a line between
+// them, and the lower down it. The line moves to leave each enough room, clear of the captions.
+fn folded_end(shoe: Shoe, end: End) -> List<Vector> {
+  is_first_higher = shoe.eyelet_of(:first).row < shoe.eyelet_of(:last).row
+  (upper, lower) = if is_first_higher { (End.first, End.last) } else { (End.last, End.first) }
+  highest = 58.0 + slack.folded_height(shoe.free_length(upper))
+  lowest = 298.0 - slack.folded_height(shoe.free_length(lower))
+
+  // Any further from the eyelets, and the two would touch on their way to it.
+  line = min(max(shoe.knot_position().y, highest), lowest).clamp(70.0, 260.0)
+  way = if end == upper { -1.0 } else { 1.0 }
+  slack.folds(
+    shoe.root(end),
+    shoe.falls_to(end),
+    line + way * 10.0,
+    way,
+    shoe.free_length(end),
+    end_segments,
+  )
 }
 
 fn held_end(shoe: Shoe, end: End, fingers: Vector) -> (List<Vector>, Int) {

@@ -67,6 +67,12 @@ test "whichever eyelets they leave by, and however uneven they are, the ends lie
   var shoe = Shoe(threaded("{first.name()}-{last.name()}"))
   for _ in 0..8 {
     expect gap_between_ends(shoe) > 8.0
+
+    // Folded ends fit on a phone's floor.
+    expect first.side != last.side or Drape(shoe).cords.all(cord => {
+      cord.points.all(place => place.x.abs() < 150.0 and 15.0 < place.y < 325.0)
+    })
+
     tug.tug(edit shoe, 0)
     settle(edit shoe)
   }

@@ -67,6 +67,51 @@ pub fn trail(start: Vector, fall: Fall, length: F64, segments: Int) -> List<Vect
   points
 }
 
+// A folded end runs to and fro between these distances from the middle of the shoe, which fit
+// beside it on a phone, and turns by half circles.
+const inner_fold = 100.0
+const outer_fold = 140.0
+const turn_radius = 7.0
+const fold_length = outer_fold - inner_fold + pi * turn_radius
+
+// How much of the floor, from top to bottom, an end of this length takes up once it's folded. About
+// 60 mm of it goes in getting there.
+pub fn folded_height(length: F64) -> F64 {
+  max(length - 60.0, 0.0) / fold_length * 2.0 * turn_radius
+}
+
+// A loose end that's laid neatly, to take up little room. It runs out to one `side` and then lies
+// in folds, which start at `level` and go down the floor, or up it if `way` is -1.
+pub fn folds(
+  start: Vector,
+  side: F64,
+  level: F64,
+  way: F64,
+  length: F64,
+  segments: Int,
+) -> List<Vector> {
+  corner = point(side * inner_fold, level)
+  lead = start.distance_to(corner)
+  List.filled_by(segments + 1, at => {
+    along = length * F64(at) / F64(segments)
+    if along <= lead { return start.toward(corner, along / lead) }
+    place = along_folds(along - lead)
+    corner + point(side * place.x, way * place.y)
+  })
+}
+
+// Where this much lace gets to, from the start of the first fold.
+fn along_folds(length: F64) -> Vector {
+  (width, fold) = (outer_fold - inner_fold, (length / fold_length).floor())
+  rest = length - fold * fold_length
+  angle = max(rest - width, 0.0) / turn_radius
+  across = min(rest, width) + turn_radius * angle.sin()
+  point(
+    if fold % 2.0 == 0.0 { across } else { width - across },
+    turn_radius * (2.0 * fold + 1.0 - angle.cos()),
+  )
+}
+
 fn eased(share: F64) -> F64 {
   part = share.clamp(0.0, 1.0)
   part * part * (3.0 - 2.0 * part)

@@ -23,3 +23,11 @@ test "a bow's loop comes back to the knot" {
   points = bow_loop(point(5, 106), -1.0, 150.0, 20)
   expect points[20].distance_to(point(5, 106)) < 0.01 and length_of(points).is_near(150.0, 0.01)
 }
+
+test "folds start at the eyelet, and are as long as the lace in them" {
+  way = each(-1.0, 1.0)
+  for length in 15..1200 by 35 {
+    points = folds(point(-33, 198), -1.0, 180.0, way, F64(length), 1000)
+    expect points[0] == point(-33, 198) and length_of(points).is_near(F64(length), 1.0)
+  }
+}
