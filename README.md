@@ -57,7 +57,7 @@ These are proved for every input:
 6. **At the same tension, a sharper turn grips more.**
 7. **A row is loose below 8 N, pinching above 25 N, and otherwise snug,** by its reading in whole newtons. The gauges' words and the tally follow that. The foot says "just right" exactly when all six are snug, unless it's wiggling, or has a bow and says "Perfect". Any part or row that it complains of has that fault, and it never calls one part both pinching and loose: it names the two rows instead.
 8. **The advice calls a shoe snug** exactly when it's snug, laced, knotted and not wiggling. It says "Too tight" only if a row pinches, and "Keep pulling" only if one is loose. On a knotted shoe it never asks for a pull while any row pinches. It asks for a pull or a shake only if a laced row isn't snug, and blames the rows that aren't laced exactly when the laced ones are snug and another is loose.
-9. **The advice can't ask for ever.** After five misses it asks for neither a pull nor a shake, and it gives up only then, and only if a laced row isn't snug. Judging a try keeps the count and the best as told above, so 35 tries at most come between restarts. That the page counts each try, and that the shoe then settles, is only tested.
+9. **The advice can't ask for ever.** After five misses it asks for neither a pull nor a shake, and it gives up only then, and only if a laced row isn't snug. Judging a try keeps the count and the best as told above, so it asks for 35 tries at most, unless they're restarted or undone. That the page counts each try, and that the shoe then settles, is only tested.
 10. **Redo gives back the shoe that Undo took away,** with the advice's count and best. It then lets go of it, and gives it one step.
 
 The compiler also checks the whole page for other routes. A new shoe comes only from the address, the Lacing panel, an empty eyelet or *Loosen it all*, and only those, Undo, Redo and the clock step it.

@@ -130,8 +130,17 @@ pub fn start_move(move: Move) -> Try? {
   asked
 }
 
-pub fn count_try(asked: Try?) { @tries.begin(asked) }
-pub fn restart_tries() { @tries = Tries() }
+pub fn count_try(asked: Try?) {
+  claim identical(@shoe, old @shoe)
+
+  @tries.begin(asked)
+}
+
+pub fn restart_tries() {
+  claim identical(@shoe, old @shoe)
+
+  @tries = Tries()
+}
 
 pub fn pull_both_ends() {
   claim @shoe.has_lace_and_forces_of(old @shoe)

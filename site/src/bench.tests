@@ -108,6 +108,15 @@ test "a lacing that's lost by holding Ctrl+Z comes back by holding Ctrl+Shift+Z"
   }
 }
 
+test "Redo is beside Undo, and its keys work once a click has disabled Undo" {
+  tab = open_page()
+  expect tab.bounding_box("Redo").y == tab.bounding_box("Undo").y
+  tab.click("High instep")
+  tab.click("Undo")
+  tab.press("ctrl+shift+z")
+  expect tab.attribute("High instep", "aria-pressed") == "true"
+}
+
 table Action | button: Str {
   pull       | "Pull both ends"
   wiggle     | "Wiggle the foot"

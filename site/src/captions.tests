@@ -110,6 +110,21 @@ test "loosening it all forgets the best tally too" {
   expect has_given_up(tab)
 }
 
+test "a pull that wasn't asked for restarts nothing, unless it undoes a bow" {
+  set_time_limit(240s)
+  tab = open_page(lattice)
+  follow_advice(tab, 20)
+  click_and_settle(tab, "Pull both ends")
+  expect has_given_up(tab)
+  click_and_settle(tab, "Bow")
+
+  // The first of these makes a new best tally.
+  follow_advice(tab, 6)
+  expect has_given_up(tab) and tab.attribute("Bow", "aria-pressed") == "true"
+  click_and_settle(tab, "Pull both ends")
+  expect advice(tab).starts_with("Shake the leg")
+}
+
 // Places to take hold. The last two are on the shoe from `open_hopeless`.
 const leg = (0.0, 30.0)
 const right_end = (60.0, 79.0)
