@@ -33,10 +33,10 @@ It's a page of HTML and SVG, written in Stet. Stet's pages are experimental, and
 
 ## The advice
 
-It asks for a pull or a shake until the shoe is snug, is too tight, or is loose only where it isn't laced. If that's getting nowhere, it gives up.
+Once the ends are knotted, it asks for a pull or a shake until the shoe is snug, is too tight, or is loose only where it isn't laced. If that's getting nowhere, it gives up.
 
 - **A try** is a pull of one end or both, or a wiggle, that the advice asked for. It's judged once the shoe settles, and tries made before then count as one, the last. Undo and Redo drop a try that's still to be judged.
-- **A drag counts only if it's firm:** it has to take an end 40 mm further from the knot, the leg 20 mm to one side, or a span 20 mm in any direction. The rows are 23 mm apart. A tap on the leg counts as a wiggle.
+- **A drag counts only if it's firm:** it has to take an end 40 mm further from the knot, the leg 20 mm to one side, or a span 20 mm in any direction. For scale, the rows are 23 mm apart. A tap on the leg counts as a wiggle.
 - **After a pull that changed no row by more than 1 N,** it asks for a shake in place of a pull, until the next try.
 - **After five tries in a row that don't beat the best tally,** it gives up, and names the laced row that's furthest from snug. Of equals, that's the one nearest the toe.
 - **A new best tally** restarts the count, whatever brought it about. A tug on a span, *Loosen it all*, or a change of knot, foot or lacing restarts the best too. A pull that undoes a bow is a change of knot. Undo and Redo bring the count and the best back with the shoe.
@@ -56,8 +56,8 @@ These are proved for every input:
 5. **The shoe doesn't stop early.** It never counts as settled while a strand or the leg is held, lace is sliding, an eyelet is moving by half a millimeter a second, or a wiggle is still going on. Any change to it wakes it.
 6. **At the same tension, a sharper turn grips more.**
 7. **A row is loose below 8 N, pinching above 25 N, and otherwise snug,** by its reading in whole newtons. The gauges' words and the tally follow that. The foot says "just right" exactly when all six are snug, unless it's wiggling, or has a bow and says "Perfect". Any part or row that it complains of has that fault, and it never calls one part both pinching and loose: it names the two rows instead.
-8. **The advice calls a shoe snug** exactly when it's snug, laced, knotted and not wiggling. It says "Too tight" only if a row pinches, and "Keep pulling" only if one is loose. On a knotted shoe it never asks for a pull while any row pinches. It asks for a pull or a shake only if a laced row isn't snug, and blames the rows that aren't laced exactly when the laced ones are snug and another is loose.
-9. **The advice can't ask for ever.** After five misses it asks for neither a pull nor a shake, and it gives up only then, and only if a laced row isn't snug. Judging a try keeps the count and the best as told above, so it asks for 35 tries at most, unless they're restarted or undone. That the page counts each try, and that the shoe then settles, is only tested.
+8. **The advice calls a shoe snug** exactly when it's snug, laced, knotted and not wiggling. It says "Too tight" only if a row pinches, and "Keep pulling" only if one is loose. On a knotted shoe it never asks for a pull while any row pinches. There it asks for a pull or a shake only if a laced row isn't snug, and blames the rows that aren't laced exactly when the laced ones are snug and another is loose.
+9. **On a knotted shoe, the advice can't ask for ever.** After five misses it asks for neither a pull nor a shake, and it gives up only then, and only if a laced row isn't snug. Judging a try keeps the count and the best as told above, so it asks for 35 tries at most, unless they're restarted or undone. That the page counts each try, and that the shoe then settles, are only tested.
 10. **Redo gives back the shoe that Undo took away,** with the advice's count and best. It then lets go of it, and gives it one step.
 
 The compiler also checks the whole page for other routes. A new shoe comes only from the address, the Lacing panel, an empty eyelet or *Loosen it all*, and only those, Undo, Redo and the clock step it.
