@@ -4,6 +4,8 @@ Lace a floppy shoe any way you like, then pull one strand and watch the slack wo
 
 - **Pull** by dragging a loose end or any span. Two fingers can pull two strands. The color of a strand shows its tension, and an eyelet lights up while lace slides through it.
 - **Wiggle** by shaking the leg, and the slack creeps around until the shoe settles.
+- **Lock** a threaded eyelet by tapping it or its name, or a whole row by its padlock. No lace passes a lock, so the toe can stay roomy while the ankle is firm.
+- **Let out a little** to give 5 mm of each end back through the knot, without untying it.
 - **Lace it** in one of six patterns, or press *Thread your own* and pick eyelets in any order.
 - **Read** the lace laid out straight below the shoe. Point at a strand to see the forces at its eyelets, or press it there to tug it, which works from the keyboard too.
 
@@ -16,9 +18,26 @@ It's a page of HTML and SVG, written in Stet. Stet's pages are experimental, and
 
 ## Limits
 
-- **A reload keeps only what the address keeps:** the lacing and the foot's shape. The tightness, the knot, the advice's count of tries and the steps to undo or redo are lost.
+- **A reload keeps only what the address keeps:** the lacing, the foot's shape and the fit. The tightness, the knot, the locks, the advice's count of tries and the steps to undo or redo are lost.
 - **Undo goes back 100 steps.** A pattern replaces a lacing of your own without asking, and only Undo brings it back.
 - **The keyboard has no gentle pull.** A drag can be as light as you like, but a key or a button always gives the same firm tug.
+
+## Fits, locks and letting out
+
+A row is snug when it squeezes the foot within its fit's limits, which are included:
+
+| Fit | Rows 1, 2 | Rows 3, 4 | Rows 5, 6 |
+|-|-|-|-|
+| Even | 8–25 N | 8–25 N | 8–25 N |
+| Firm ankle | 26–50 N | 8–40 N | 8–20 N |
+| Easy ankle | 2–12 N | 4–20 N | 12–25 N |
+
+- **A fit** changes only how the rows are judged. An address that names none, or an unknown one, means Even.
+- **The lace between two locks keeps its length,** through any pull, wiggle, untying or letting out. With two or more, the page shows how much lies between the first and the last.
+- **Only a tap locks an eyelet,** and not a drag that starts or ends there. Locking doesn't end a drag. Rethreading and *Loosen it all* clear the locks.
+- **A row is locked in** if it's laced, and each of its threaded eyelets is locked or lies between two locks.
+- **Letting out** undoes a bow, and leaves friction to decide what slides. An end keeps the 20 mm that a knot needs, so near that it gives only the whole millimeters that it can spare.
+- **Each lock, padlock, letting out and change of fit** is one step to undo. Letting out is none if it has nothing to give and no bow to undo.
 
 ## Where the brief was silent
 
@@ -26,22 +45,25 @@ It's a page of HTML and SVG, written in Stet. Stet's pages are experimental, and
 - **A half knot holds the ends,** since one pointer can't hold both. It lets them be drawn out and keeps what's drawn. A shoe gets one when its last eyelet is threaded, if the ends are long enough. A bow holds in the same way, and pulling an end undoes it.
 - **Two untied ends on one side** are folded, one up the floor and one down it. That's only how they're drawn.
 - **No strand gets shorter than 15 mm,** so an end jams at its aglet and can't be pulled out.
-- **A row is snug** when it squeezes the foot with 8 to 25 N. Friction follows the capstan equation, but the numbers were chosen to feel right, and weren't measured from a shoe. Strands don't rub where they cross.
+- **Friction** follows the capstan equation, but the numbers were chosen to feel right, and weren't measured from a shoe. Strands don't rub where they cross.
 - **A row is laced** if either of its eyelets is threaded. The advice goes by those rows, and the gauges and the tally by all six.
-- **The address** follows the lacing and the foot's shape. Back doesn't undo a change to them.
+- **The address** follows the lacing, the foot's shape and the fit. Back doesn't undo a change to them.
 - **Of two fingers on one strand,** the first keeps it. On the leg, the second takes over.
 
 ## The advice
 
-Once the ends are knotted, it asks for a pull or a shake until the shoe is snug, is too tight, or is loose only where it isn't laced. If that's getting nowhere, it gives up.
+Once the ends are knotted, it asks you to pull, shake or let out, for the sake of the laced rows that aren't locked in. If that's getting nowhere, it gives up. Once those rows are snug, it names the locked-in row that's furthest from snug, or else the rows that aren't laced.
 
+- **It never asks for a pull while any row pinches,** even one that's locked in. Where the other rows need a pull, it asks you to open a lock first.
+- **In place of letting out,** it asks for a shake if both ends pull under 1 N, or neither has any to give. That shake is a try, and letting out isn't.
+- **On Firm ankle and Easy ankle,** a fully threaded shoe that has no lock and isn't yet snug is told to get the toe snug, and then to lock row 4. That suits Criss-cross, and won't suit every lacing.
 - **A try** is a pull of one end or both, or a wiggle, that the advice asked for. It's judged once the shoe settles, and tries made before then count as one, the last. Undo and Redo drop a try that's still to be judged.
 - **A drag counts only if it's firm:** it has to take an end 40 mm further from the knot, the leg 20 mm to one side, or a span 20 mm in any direction. For scale, the rows are 23 mm apart. A tap on the leg counts as a wiggle.
 - **After a pull that changed no row by more than 1 N,** it asks for a shake in place of a pull, until the next try.
-- **After five tries in a row that don't beat the best tally,** it gives up, and names the laced row that's furthest from snug. Of equals, that's the one nearest the toe.
-- **A new best tally** restarts the count, whatever brought it about. A tug on a span, *Loosen it all*, or a change of knot, foot or lacing restarts the best too. A pull that undoes a bow is a change of knot. Undo and Redo bring the count and the best back with the shoe.
+- **After five tries in a row that don't beat the best tally,** it gives up, and names the laced row that's furthest from snug and isn't locked in. Of equals, that's the one nearest the toe.
+- **A new best tally** restarts the count, whatever brought it about. A tug on a span, *Loosen it all*, or a change of knot, foot, fit, lock or lacing restarts the best too. Undoing a bow, by a pull or by letting out, is a change of knot. Undo and Redo bring the count and the best back with the shoe.
 
-Following it makes five of the patterns snug within six moves, on every foot. On Lattice it gives up within 20, and it does on many lacings of your own.
+On Even, following it makes five of the patterns snug within six moves, on every foot. On Lattice it gives up within 20, and it does on many lacings of your own.
 
 **It doesn't find the right span to tug,** or know whether there is one. Tugging the right strands makes Lattice snug on every foot, in 7 to 15 moves, but the advice doesn't say which.
 
