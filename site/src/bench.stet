@@ -1,8 +1,9 @@
 // The page's state: the shoe that's being played with, and the clock that moves it.
 import router
 import extra/undo { History }
+import ./bands { Fit }
 import ./drape { Drape }
-import ./fit
+import ./fit { squeezes, try_at }
 import ./foot { Foot, Shape }
 import ./patterns { Pattern }
 import ./shoe { Knot, Shoe, steps_per_second }
@@ -25,7 +26,8 @@ pub data Snapshot { shoe: Shoe, tries: Tries }
 pub fn shoe_in_address() -> Shoe {
   threading = Threading.parse(router.query("lacing") else Pattern.criss_cross.spelling)
   shape = Shape.from_name(router.query("foot") else "") else :everyday
-  Shoe(threading else Pattern.criss_cross.threading(), foot: Foot { shape })
+  fit = Fit.from_name(router.query("fit") else "") else :even
+  Shoe(threading else Pattern.criss_cross.threading(), foot: Foot { shape, fit })
 }
 
 // The simulation takes steps of a fixed length, so it's the same at any frame rate.
@@ -55,7 +57,7 @@ fn tick() {
   @shoe.step()
   @shoe.step()
   @drape.follow(@shoe)
-  if @shoe.is_settled() { @tries.judge(fit.squeezes(@shoe)) }
+  if @shoe.is_settled() { @tries.judge(squeezes(@shoe), @shoe.foot.fit) }
 }
 
 // This is for claims, which can't call a method that edits.
@@ -123,7 +125,7 @@ fn let_go_of(take shoe: Shoe) -> Shoe {
 pub fn start_move(move: Move) -> Try? {
   claim identical(@shoe, old @shoe)
 
-  asked = fit.try_at(move, @shoe, @tries)
+  asked = try_at(move, @shoe, @tries)
 
   // Pulling an end undoes a bow, which is a change of knot.
   if move == :pull and @shoe.knot == :bow { restart_tries() }
@@ -240,6 +242,15 @@ pub fn change_foot(shape: Shape) {
   remember()
   restart_tries()
   @shoe.change_foot(shape)
+}
+
+pub fn change_fit(fit: Fit) {
+  claim @shoe.has_lace_and_forces_of(old @shoe)
+
+  if fit == @shoe.foot.fit { return }
+  remember()
+  restart_tries()
+  @shoe.change_fit(fit)
 }
 
 pub fn loosen() {

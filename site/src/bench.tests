@@ -48,6 +48,7 @@ test "choosing what's already chosen leaves nothing to undo" {
   tab = open_page()
   tab.click("Half knot")
   tab.click("Everyday")
+  tab.click("Even")
   expect tab.is_disabled("Undo")
 }
 
@@ -124,6 +125,7 @@ table Action | button: Str {
   bow        | "Bow"
   untie      | "Untied"
   foot       | "Wide toes"
+  fit        | "Firm ankle"
   loosen     | "Loosen it all"
   unthread   | "Back one"
   pattern    | "Army"

@@ -10,6 +10,6 @@ pub view Captions() {
 
   // A screen reader hears the outcome once, and not each change along the way.
   <p class="sr-only" role="status">
-    if bench.shoe.is_settled() { "{fit.remark(fit.squeezes(bench.shoe))} {@advice}" }
+    if bench.shoe.is_settled() { "{fit.remark(fit.faults_of(bench.shoe))} {@advice}" }
   </p>
 }

@@ -1,53 +1,47 @@
 // How the shoe feels to the foot, what the foot says about it, and what to try next.
+//
+// It goes by each row's fault, which is how far its squeeze is above or below the fit's band.
+import ./bands { Fit, outside_snug }
 import ./shoe { Shoe }
 import ./threading { Threading, row_count }
 import ./tries { Move, Tries, Try }
-
-// A row is snug between these two squeezes, which are in newtons.
-pub const least_snug = 8
-pub const most_snug = 25
 
 const rows = List.filled_by(row_count, row => row)
 
 pub type Feel = loose | snug | pinching
 
-// The claims below spell the limits out, so that they share nothing with the code.
-spec fn is_all_snug(squeezes: [Int]) -> Bool {
-  every squeeze in squeezes { 8 <= squeeze <= 25 }
+spec fn is_all_snug(faults: [Int]) -> Bool {
+  every fault in faults { fault == 0 }
 }
 
-spec fn has_loose_row(squeezes: [Int]) -> Bool {
-  any squeeze in squeezes { squeeze < 8 }
+spec fn has_loose_row(faults: [Int]) -> Bool {
+  any fault in faults { fault < 0 }
 }
 
-spec fn has_pinching_row(squeezes: [Int]) -> Bool {
-  any squeeze in squeezes { squeeze > 25 }
-}
-
-spec fn outside_snug(squeeze: Int) -> Int {
-  if squeeze < 8 { 8 - squeeze } else if squeeze > 25 { squeeze - 25 } else { 0 }
+spec fn has_pinching_row(faults: [Int]) -> Bool {
+  any fault in faults { fault > 0 }
 }
 
 spec fn is_laced(threading: Threading, row: Int) -> Bool {
   any eyelet in threading.order { eyelet.row == row }
 }
 
-spec fn has_loose_laced_row(squeezes: [Int], threading: Threading) -> Bool {
-  any row, squeeze in squeezes { is_laced(threading, row) and squeeze < 8 }
+spec fn has_loose_laced_row(faults: [Int], threading: Threading) -> Bool {
+  any row, fault in faults { is_laced(threading, row) and fault < 0 }
 }
 
-spec fn has_laced_fault(squeezes: [Int], threading: Threading) -> Bool {
-  any row, squeeze in squeezes { is_laced(threading, row) and not (8 <= squeeze <= 25) }
+spec fn has_laced_fault(faults: [Int], threading: Threading) -> Bool {
+  any row, fault in faults { is_laced(threading, row) and fault != 0 }
 }
 
 spec fn asks_for_pull(words: Str) -> Bool {
   words.starts_with("Keep pulling") or words.starts_with("Drag a loose end")
 }
 
-pub fn feel(squeeze: Int) -> Feel {
-  claim (result == :loose) == (squeeze < 8) and (result == :pinching) == (squeeze > 25)
+pub fn feel(fault: Int) -> Feel {
+  claim (result == :loose) == (fault < 0) and (result == :pinching) == (fault > 0)
 
-  if squeeze < least_snug { :loose } else if squeeze <= most_snug { :snug } else { :pinching }
+  if fault < 0 { :loose } else if fault == 0 { :snug } else { :pinching }
 }
 
 // Each row's squeeze in whole newtons, as the page shows it.
@@ -57,26 +51,35 @@ pub fn squeezes(shoe: Shoe) -> List<Int> {
   List.filled_by(row_count, row => shoe.squeeze(row).round().to_int_clamped())
 }
 
-pub fn rows_that_feel(squeezes: [Int], wanted: Feel) -> Int {
-  claim result == match wanted {
-    :loose => squeezes.count(squeeze => squeeze < 8)
-    :snug => squeezes.count(squeeze => 8 <= squeeze <= 25)
-    :pinching => squeezes.count(squeeze => squeeze > 25)
+pub fn faults_of(shoe: Shoe) -> List<Int> {
+  claim result.size == row_count
+  claim every row, fault in result {
+    fault == outside_snug(shoe.foot.fit, row, squeezes(shoe)[row])
   }
 
-  squeezes.count(squeeze => feel(squeeze) == wanted)
+  shoe.foot.fit.faults(squeezes(shoe))
 }
 
-pub fn is_snug(squeezes: [Int]) -> Bool {
+pub fn rows_that_feel(faults: [Int], wanted: Feel) -> Int {
+  claim result == match wanted {
+    :loose => faults.count(fault => fault < 0)
+    :snug => faults.count(fault => fault == 0)
+    :pinching => faults.count(fault => fault > 0)
+  }
+
+  faults.count(fault => feel(fault) == wanted)
+}
+
+pub fn is_snug(faults: [Int]) -> Bool {
   // The foot never calls a shoe snug that's loose or pinches anywhere.
-  claim result == is_all_snug(squeezes)
+  claim result == is_all_snug(faults)
 
-  squeezes.all(squeeze => feel(squeeze) == :snug)
+  faults.all(fault => feel(fault) == :snug)
 }
 
-// The row that squeezes by this much. Of equal rows, it's the one nearest the toe.
-fn row_with(squeezes: [Int], squeeze: Int?) -> Int {
-  squeezes.find_last_where(other => other == squeeze) else 0
+// The row that has this fault. Of equal rows, it's the one nearest the toe.
+fn row_with(faults: [Int], fault: Int?) -> Int {
+  faults.find_last_where(other => other == fault) else 0
 }
 
 table place_of(row: Int) -> Str {
@@ -89,29 +92,29 @@ spec fn part(row: Int) -> Str {
   if row < 2 { "at the top" } else if row < 4 { "in the middle" } else { "at the toe" }
 }
 
-pub fn remark(squeezes: [Int]) -> Text {
-  require squeezes.size == row_count
-  claim (result == "Ahh. That's just right.") == is_all_snug(squeezes)
-  claim (result == "I'm swimming in here.") == (every squeeze in squeezes { squeeze < 8 })
-  claim (result == "I can't feel my toes!") == (every squeeze in squeezes { squeeze > 25 })
+pub fn remark(faults: [Int]) -> Text {
+  require faults.size == row_count
+  claim (result == "Ahh. That's just right.") == is_all_snug(faults)
+  claim (result == "I'm swimming in here.") == (every fault in faults { fault < 0 })
+  claim (result == "I can't feel my toes!") == (every fault in faults { fault > 0 })
 
   // Otherwise it has just the complaints that are due, and each names a part that has that fault.
-  claim if has_pinching_row(squeezes) and not has_loose_row(squeezes) {
+  claim if has_pinching_row(faults) and not has_loose_row(faults) {
     result == "I can't feel my toes!"
-      or any row, squeeze in squeezes { squeeze > 25 and result == "Ow! It pinches {part(row)}." }
+      or any row, fault in faults { fault > 0 and result == "Ow! It pinches {part(row)}." }
   }
 
-  claim if has_loose_row(squeezes) and not has_pinching_row(squeezes) {
-    result == "I'm swimming in here." or any row, squeeze in squeezes {
-      squeeze < 8 and result == "Better, but it's loose {part(row)}."
+  claim if has_loose_row(faults) and not has_pinching_row(faults) {
+    result == "I'm swimming in here." or any row, fault in faults {
+      fault < 0 and result == "Better, but it's loose {part(row)}."
     }
   }
 
-  claim if has_loose_row(squeezes) and has_pinching_row(squeezes) {
+  claim if has_loose_row(faults) and has_pinching_row(faults) {
     any tight in 0..row_count {
       any slack in 0..row_count {
-        squeezes[tight] > 25
-          and squeezes[slack] < 8
+        faults[tight] > 0
+          and faults[slack] < 0
           and result
             == if part(tight) == part(slack) {
               "Row {tight + 1} pinches, and row {slack + 1} is loose."
@@ -127,8 +130,8 @@ pub fn remark(squeezes: [Int]) -> Text {
     result != "It pinches {part(row)}, and it's loose {part(row)}."
   }
 
-  (tightest, loosest) = (row_with(squeezes, squeezes.max()), row_with(squeezes, squeezes.min()))
-  match (rows_that_feel(squeezes, :loose), rows_that_feel(squeezes, :pinching)) {
+  (tightest, loosest) = (row_with(faults, faults.max()), row_with(faults, faults.min()))
+  match (rows_that_feel(faults, :loose), rows_that_feel(faults, :pinching)) {
     (0, 0) => "Ahh. That's just right."
     (threading.row_count, _) => "I'm swimming in here."
     (_, threading.row_count) => "I can't feel my toes!"
@@ -141,9 +144,9 @@ pub fn remark(squeezes: [Int]) -> Text {
 }
 
 pub fn is_happy(shoe: Shoe) -> Bool {
-  claim result == (is_all_snug(squeezes(shoe)) and not shoe.is_wiggling())
+  claim result == (is_all_snug(faults_of(shoe)) and not shoe.is_wiggling())
 
-  is_snug(squeezes(shoe)) and not shoe.is_wiggling()
+  is_snug(faults_of(shoe)) and not shoe.is_wiggling()
 }
 
 // What's in the foot's speech bubble.
@@ -152,11 +155,11 @@ pub fn saying(shoe: Shoe) -> Text {
   claim (result == "Wiggle, wiggle…") == shoe.is_wiggling()
   claim shoe.is_wiggling()
     or (is_happy(shoe) and shoe.knot == :bow)
-    or result == remark(squeezes(shoe))
+    or result == remark(faults_of(shoe))
 
   if shoe.is_wiggling() { return "Wiggle, wiggle…" }
   if is_happy(shoe) and shoe.knot == :bow { return "Perfect. Let's go for a walk!" }
-  remark(squeezes(shoe))
+  remark(faults_of(shoe))
 }
 
 pub fn advice(shoe: Shoe, tries: Tries) -> Text {
@@ -165,22 +168,22 @@ pub fn advice(shoe: Shoe, tries: Tries) -> Text {
     == (is_happy(shoe) and shoe.knot != :untied and not shoe.order().is_empty())
 
   // Nobody is told to loosen a shoe that pinches nowhere, or to tighten one that's loose nowhere.
-  claim if result.starts_with("Too tight") { has_pinching_row(squeezes(shoe)) }
-  claim if asks_for_pull(result) { has_loose_laced_row(squeezes(shoe), shoe.lace.threading) }
+  claim if result.starts_with("Too tight") { has_pinching_row(faults_of(shoe)) }
+  claim if asks_for_pull(result) { has_loose_laced_row(faults_of(shoe), shoe.lace.threading) }
 
   // A shake is asked for only for the sake of a row that's laced.
-  claim if result.starts_with("Shake") { has_laced_fault(squeezes(shoe), shoe.lace.threading) }
+  claim if result.starts_with("Shake") { has_laced_fault(faults_of(shoe), shoe.lace.threading) }
 
   // It blames the lacing exactly when the laced rows are snug and another is loose.
   claim result.starts_with("Row")
     == (shoe.knot != :untied
       and not shoe.order().is_empty()
       and not shoe.is_wiggling()
-      and has_loose_row(squeezes(shoe))
-      and not has_laced_fault(squeezes(shoe), shoe.lace.threading))
+      and has_loose_row(faults_of(shoe))
+      and not has_laced_fault(faults_of(shoe), shoe.lace.threading))
 
   // On a knotted shoe, nobody is told to pull while a row pinches.
-  claim if shoe.knot != :untied and has_pinching_row(squeezes(shoe)) { not asks_for_pull(result) }
+  claim if shoe.knot != :untied and has_pinching_row(faults_of(shoe)) { not asks_for_pull(result) }
 
   // It doesn't ask again for a pull that did nothing, or for anything once five tries have missed.
   // It gives up only then, and only over a laced row.
@@ -190,7 +193,7 @@ pub fn advice(shoe: Shoe, tries: Tries) -> Text {
   }
 
   claim if result.starts_with("Pulling and wiggling") {
-    tries.misses >= 5 and has_laced_fault(squeezes(shoe), shoe.lace.threading)
+    tries.misses >= 5 and has_laced_fault(faults_of(shoe), shoe.lace.threading)
   }
 
   if shoe.order().is_empty() { return "Pick any eyelet to start threading." }
@@ -239,7 +242,7 @@ pub proof fn advice_comes_to_an_end(shoe: Shoe, tries: Tries, move: Move, settle
 // This is for claims, which can't call a method that edits.
 fn judged(take tries: Tries, asked: Try?, settled: Shoe) -> Tries {
   tries.begin(asked)
-  tries.judge(squeezes(settled))
+  tries.judge(squeezes(settled), settled.foot.fit)
   tries
 }
 
@@ -248,56 +251,41 @@ type Need = nothing | first_pull | pull | shake | loosening | more_eyelets | som
 
 // What has been tried can replace only a pull or a shake.
 fn next_need(shoe: Shoe, tries: Tries) -> Need {
-  need = need_of(squeezes(shoe), shoe.lace.threading)
+  need = need_of(squeezes(shoe), shoe.foot.fit, shoe.lace.threading)
   if need is not :first_pull | :pull | :shake { return need }
   if tries.are_spent() { :something_else } else if tries.is_stalled { :shake } else { need }
 }
 
 // It goes by the laced rows, since no pull or shake can reach the others.
-fn need_of(squeezes: [Int], threading: Threading) -> Need {
+fn need_of(squeezes: [Int], fit: Fit, threading: Threading) -> Need {
   require squeezes.size == row_count
-  claim result != :something_else and (result == :nothing) == is_all_snug(squeezes)
-  claim (result == :more_eyelets)
-    == (has_loose_row(squeezes) and not has_laced_fault(squeezes, threading))
-  claim if result == :loosening { has_pinching_row(squeezes) }
-  claim if result == :shake { has_laced_fault(squeezes, threading) }
+  spec off = fit.faults(squeezes)
+  claim result != :something_else and (result == :nothing) == is_all_snug(off)
+  claim (result == :more_eyelets) == (has_loose_row(off) and not has_laced_fault(off, threading))
+  claim if result == :loosening { has_pinching_row(off) }
+  claim if result == :shake { has_laced_fault(off, threading) }
   claim if result is :first_pull | :pull {
-    has_loose_laced_row(squeezes, threading) and not has_pinching_row(squeezes)
+    has_loose_laced_row(off, threading) and not has_pinching_row(off)
   }
 
-  laced = laced_only(squeezes, threading)
-  if is_snug(squeezes) { return :nothing }
-  if is_snug(laced) {
-    return if rows_that_feel(squeezes, :loose) > 0 { :more_eyelets } else { :loosening }
+  faults = fit.faults(squeezes)
+  laced = rows.filter(row => threading.laces(row))
+  if is_snug(faults) { return :nothing }
+  if laced.all(row => faults[row] == 0) {
+    return if rows_that_feel(faults, :loose) > 0 { :more_eyelets } else { :loosening }
   }
 
-  average = average_of(laced)
-  if average <= least_snug + 2 and rows_that_feel(squeezes, :pinching) == 0 {
-    if rows_that_feel(laced, :loose) == laced.size { :first_pull } else { :pull }
-  } else if average < most_snug - 2 {
-    :shake
-  } else {
+  // A shake evens the rows out, so it's enough only if their average would suit them all.
+  average = laced.sum(row => squeezes[row]) / laced.size
+  is_low = laced.any(row => average <= fit.band(row).least + 2)
+  is_high = laced.any(row => average >= fit.band(row).most - 2)
+  if is_low and rows_that_feel(faults, :pinching) == 0 {
+    if laced.all(row => faults[row] < 0) { :first_pull } else { :pull }
+  } else if is_high and laced.any(row => faults[row] > 0) {
     :loosening
+  } else {
+    :shake
   }
-}
-
-fn laced_only(squeezes: [Int], threading: Threading) -> List<Int> {
-  require squeezes.size == row_count
-  claim result.size <= row_count
-  claim is_all_snug(result) == not has_laced_fault(squeezes, threading)
-  claim has_loose_row(result) == has_loose_laced_row(squeezes, threading)
-  claim if has_pinching_row(result) { has_pinching_row(squeezes) }
-
-  rows.filter(row => threading.laces(row)).map(row => squeezes[row])
-}
-
-fn average_of(squeezes: [Int]) -> Int {
-  require 1 <= squeezes.size <= row_count
-
-  // Among so few rows, a loose one keeps the average down unless another pinches.
-  claim if has_loose_row(squeezes) and not has_pinching_row(squeezes) { result < 23 }
-
-  squeezes.sum() / squeezes.size
 }
 
 fn advice_on_fit(shoe: Shoe, need: Need) -> Text {
@@ -309,7 +297,7 @@ fn advice_on_fit(shoe: Shoe, need: Need) -> Text {
   claim result.starts_with("Row") == (need == :more_eyelets)
   claim result.starts_with("Pulling and wiggling") == (need == :something_else)
 
-  (readings, threading) = (squeezes(shoe), shoe.lace.threading)
+  (faults, threading) = (faults_of(shoe), shoe.lace.threading)
   match need {
     :nothing if shoe.knot == :bow => "Snug, and tied. Will it stay that way if the foot wiggles?"
     :nothing => "Every row is snug. Finish it with a bow."
@@ -317,28 +305,26 @@ fn advice_on_fit(shoe: Shoe, need: Need) -> Text {
     :pull => "Keep pulling. Each eyelet holds a little back from the next."
     :shake => "Shake the leg, or tug a span, to move the slack around."
     :loosening => "Too tight. Untie the ends for a moment to let some lace back in."
-    :more_eyelets => not_laced(rows.filter(row => feel(readings[row]) == :loose))
+    :more_eyelets => not_laced(rows.filter(row => feel(faults[row]) == :loose))
     :something_else => {
-      row = worst_row(readings, threading) else panic("no row is laced")
+      row = worst_row(faults, threading) else panic("no row is laced")
       "Pulling and wiggling aren't helping row {row + 1}. Tug single spans, or try another lacing."
     }
   }
 }
 
 // The laced row that's furthest from snug, and of equals the one nearest the toe.
-fn worst_row(squeezes: [Int], threading: Threading) -> Int? {
-  require squeezes.size == row_count
+fn worst_row(faults: [Int], threading: Threading) -> Int? {
+  require faults.size == row_count
   claim (result is none) == threading.order.is_empty()
   claim if result is some(worst) {
     0 <= worst < 6 and is_laced(threading, worst) and every row in 0..6 {
-      spec (off, worst_off) = (outside_snug(squeezes[row]), outside_snug(squeezes[worst]))
+      spec (off, worst_off) = (faults[row].abs(), faults[worst].abs())
       not is_laced(threading, row) or off < worst_off or (off == worst_off and row <= worst)
     }
   }
 
-  threading.order
-    .map(eyelet => Int(eyelet.row))
-    .max_by(row => ((squeezes[row] - squeezes[row].clamp(least_snug, most_snug)).abs(), row))
+  threading.order.map(eyelet => Int(eyelet.row)).max_by(row => (faults[row].abs(), row))
 }
 
 fn not_laced(loose_rows: [Int]) -> Text {

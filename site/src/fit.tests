@@ -4,26 +4,43 @@ import ./patterns { Pattern }
 import ./threading { Eyelet }
 import ./tug
 
+fn on_even(squeezes: [Int]) -> List<Int> { Fit.even.faults(squeezes) }
+
 test "both limits count as snug" {
-  expect [0, 7, 8, 25, 26].map(squeeze => feel(squeeze))
+  expect on_even([0, 7, 8, 25, 26]).map(fault => feel(fault))
     == [:loose, :loose, :snug, :snug, :pinching]
 }
 
 test "the foot names the worst places" {
-  expect remark([8, 25, 9, 9, 9, 9]) == "Ahh. That's just right."
-  expect remark([7, 0, 0, 0, 0, 0]) == "I'm swimming in here."
-  expect remark([26, 26, 26, 26, 26, 26]) == "I can't feel my toes!"
-  expect remark([26, 9, 9, 40, 9, 9]) == "Ow! It pinches in the middle."
-  expect remark([9, 1, 9, 9, 7, 9]) == "Better, but it's loose at the top."
-  expect remark([9, 30, 0, 0, 0, 0]) == "It pinches at the top, and it's loose at the toe."
+  expect remark(on_even([8, 25, 9, 9, 9, 9])) == "Ahh. That's just right."
+  expect remark(on_even([7, 0, 0, 0, 0, 0])) == "I'm swimming in here."
+  expect remark(on_even([26, 26, 26, 26, 26, 26])) == "I can't feel my toes!"
+  expect remark(on_even([26, 9, 9, 40, 9, 9])) == "Ow! It pinches in the middle."
+  expect remark(on_even([9, 1, 9, 9, 7, 9])) == "Better, but it's loose at the top."
+  expect remark(on_even([9, 30, 0, 0, 0, 0])) == "It pinches at the top, and it's loose at the toe."
+}
+
+test "the worst place is the one that's furthest from its own band" {
+  expect remark(Fit.firm_ankle.faults([52, 30, 9, 9, 9, 25])) == "Ow! It pinches at the toe."
+  expect remark(Fit.firm_ankle.faults([20, 30, 7, 9, 9, 9])) == "Better, but it's loose at the top."
+  expect remark(Fit.easy_ankle.faults([2, 2, 4, 4, 25, 25])) == "Ahh. That's just right."
+}
+
+test "a shake is asked for only if evening the rows out would suit them all" {
+  top = threaded("L1-R2-L3-R3-L2-R1")
+  expect need_of([25, 25, 20, 0, 0, 0], :firm_ankle, top) == :pull
+  expect need_of([52, 25, 20, 0, 0, 0], :firm_ankle, top) == :shake
+  expect need_of([13, 6, 3, 0, 0, 0], :easy_ankle, top) == :shake
+  expect need_of([13, 13, 13, 0, 0, 0], :easy_ankle, top) == :loosening
+  expect need_of([1, 12, 20, 0, 0, 0], :easy_ankle, top) == :shake
 }
 
 test "the foot names the rows when both of its complaints are about one part" {
   shoe = knotted("L2-R3-L4-R5-L6-R6-L5-R4-L3-R2", 8)
   expect squeezes(shoe) == [7, 55, 38, 25, 16, 11]
   expect saying(shoe) == "Row 2 pinches, and row 1 is loose."
-  expect remark([9, 9, 30, 7, 9, 9]) == "Row 3 pinches, and row 4 is loose."
-  expect remark([30, 0, 9, 9, 0, 30]) == "Row 6 pinches, and row 5 is loose."
+  expect remark(on_even([9, 9, 30, 7, 9, 9])) == "Row 3 pinches, and row 4 is loose."
+  expect remark(on_even([30, 0, 9, 9, 0, 30])) == "Row 6 pinches, and row 5 is loose."
 }
 
 test "the advice follows the threading" {
@@ -48,14 +65,14 @@ test "once the laced rows are snug, the advice names the loose ones that aren't 
   )
   var shoe = knotted(spelling, pulls)
   wiggle_and_settle(edit shoe)
-  expect rows_that_feel(squeezes(shoe), :snug) == tally and advice(shoe, Tries()) == words
+  expect rows_that_feel(faults_of(shoe), :snug) == tally and advice(shoe, Tries()) == words
 }
 
 test "a row with one eyelet threaded is laced, and an empty row is named only if it's loose" {
-  expect need_of([9, 0, 0, 0, 0, 0], threaded("L1-R1-L2")) == :pull
-  expect need_of([9, 9, 0, 0, 0, 0], threaded("L1-R1-L2")) == :more_eyelets
-  expect need_of([0, 0, 9, 0, 0, 0], threaded("L1-R1-L2")) == :first_pull
-  expect need_of([0, 0, 26, 0, 0, 0], threaded("L1-R1-L2")) == :shake
+  expect need_of([9, 0, 0, 0, 0, 0], :even, threaded("L1-R1-L2")) == :pull
+  expect need_of([9, 9, 0, 0, 0, 0], :even, threaded("L1-R1-L2")) == :more_eyelets
+  expect need_of([0, 0, 9, 0, 0, 0], :even, threaded("L1-R1-L2")) == :first_pull
+  expect need_of([0, 0, 26, 0, 0, 0], :even, threaded("L1-R1-L2")) == :shake
 
   // Its neighbors press row 3 on a high instep.
   var shoe = knotted("L2-R2-R4-L4", 0)
@@ -70,9 +87,11 @@ test "a row with one eyelet threaded is laced, and an empty row is named only if
 
 test "the row that's given up on is the laced one furthest from snug, and of equals the lowest" {
   full = Pattern.criss_cross.threading()
-  expect worst_row([30, 9, 2, 9, 9, 9], full) == 2 and worst_row([32, 9, 2, 9, 9, 9], full) == 0
-  expect worst_row([31, 9, 2, 9, 9, 9], full) == 2 and worst_row([2, 9, 9, 31, 9, 9], full) == 3
-  expect worst_row([9, 7, 0, 0, 0, 0], threaded("R2-L1")) == 1
+  expect worst_row(on_even([30, 9, 2, 9, 9, 9]), full) == 2
+    and worst_row(on_even([32, 9, 2, 9, 9, 9]), full) == 0
+  expect worst_row(on_even([31, 9, 2, 9, 9, 9]), full) == 2
+    and worst_row(on_even([2, 9, 9, 31, 9, 9]), full) == 3
+  expect worst_row(on_even([9, 7, 0, 0, 0, 0]), threaded("R2-L1")) == 1
 }
 
 // Wiggles or pulls both ends, as the advice says, until it says otherwise or the moves run out.
@@ -90,7 +109,7 @@ fn advised(spelling: Str, shape: Shape, moves: Int) -> Text {
     tries.begin(try_at(move, shoe, tries))
     if move == :wiggle { shoe.wiggle() } else { tug.tug_both_ends(edit shoe) }
     settle(edit shoe)
-    tries.judge(squeezes(shoe))
+    tries.judge(squeezes(shoe), shoe.foot.fit)
   }
 
   advice(shoe, tries)

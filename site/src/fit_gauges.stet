@@ -1,6 +1,7 @@
-// Shows how hard each row squeezes the foot, and lets the foot be changed.
+// Shows how hard each row squeezes the foot, and lets the foot and the fit be changed.
+import ./bands { Fit }
 import ./bench
-import ./fit { feel, least_snug, most_snug }
+import ./fit { feel }
 import ./foot { Shape }
 import ./threading { row_count }
 
@@ -11,29 +12,38 @@ fn percent(newtons: Int) -> Int { min(newtons * 100 / full_scale, 100) }
 
 pub view FitGauges() {
   live squeezes = fit.squeezes(bench.shoe)
+  live faults = fit.faults_of(bench.shoe)
 
   <section aria-labelledby="foot">
     <header>
       <h2 id="foot">"The foot"</h2>
-      <span class="tally">"{fit.rows_that_feel(@squeezes, :snug)} of {row_count} rows snug"</span>
+      <span class="tally">"{fit.rows_that_feel(@faults, :snug)} of {row_count} rows snug"</span>
     </header>
     <ol class="gauges">
       for row, squeeze in @squeezes key row {
-        <li class="gauge feels-{feel(squeeze).name}">
+        (band, feeling) = (bench.shoe.foot.fit.band(row), feel(@faults[row]))
+        <li class="gauge feels-{feeling.name}">
           <span>"Row {row + 1}"</span>
           <div class="track">
             <div
               class="snug-band"
-              style.left="{percent(least_snug)}%"
-              style.width="{percent(most_snug - least_snug)}%"
+              style.left="{percent(band.least)}%"
+              style.width="{percent(band.most - band.least)}%"
             ></div>
             <div class="fill" style.width="{percent(squeeze)}%"></div>
           </div>
           <span class="number">"{squeeze} N"</span>
-          <span class="word">{feel(squeeze).name}</span>
+          <span class="word">{feeling.name}</span>
         </li>
       }
     </ol>
+    <div class="segmented" role="group" aria-label="The fit">
+      for choice in Fit.all {
+        <button aria-pressed={bench.shoe.foot.fit == choice} on.click={bench.change_fit(choice)}>
+          {choice.label}
+        </button>
+      }
+    </div>
     <div class="segmented" role="group" aria-label="The foot's shape">
       for shape in Shape.all {
         <button aria-pressed={bench.shoe.foot.shape == shape} on.click={bench.change_foot(shape)}>

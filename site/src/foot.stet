@@ -1,4 +1,5 @@
 // The squashy foot: how hard it pushes back on each row of eyelets, and how it wiggles.
+import ./bands { Fit }
 import ./threading { Row, row_count }
 
 pub table Shape | label: Str {
@@ -21,8 +22,14 @@ const swell = 6.0
 const sway = 7.0
 
 // `lean` runs from -1 at the left to 1 at the right. Leaning sends a ripple along the foot, whose
-// strength is `vigor`, from 0 to 1.
-pub data Foot { shape: Shape = :everyday, lean: F64 = 0.0, vigor: F64 = 0.0, ripple: F64 = 0.0 }
+// strength is `vigor`, from 0 to 1. `fit` is how it likes to be laced, which moves nothing.
+pub data Foot {
+  shape: Shape = :everyday,
+  fit: Fit = :even,
+  lean: F64 = 0.0,
+  vigor: F64 = 0.0,
+  ripple: F64 = 0.0,
+}
 
 // Takes one step toward a lean.
 pub fn Foot.lean_toward(edit self, aim: F64) {

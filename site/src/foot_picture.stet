@@ -49,6 +49,7 @@ fn flank(shoe: Shoe, side: Side) -> List<Vector> {
 
 pub view FootPicture(shoe: Shoe) {
   live flesh = rounded(flank(shoe, :left) + flank(shoe, :right).reversed())
+  live faults = fit.faults_of(shoe)
 
   // The foot is outlined under its toes and filled over them, so that they join it without a seam.
   <g class="bare-foot">
@@ -60,7 +61,7 @@ pub view FootPicture(shoe: Shoe) {
       (left, right) =
         (edge(shoe, :left, row) + point(7.0, 0.0), edge(shoe, :right, row) - point(7.0, 0.0))
       <path
-        class="pressure feels-{feel(squeeze).name}"
+        class="pressure feels-{feel(@faults[row]).name}"
         d={flowing([left, left.toward(right, 0.5) + point(0.0, 3.0), right])}
         stroke-width={min(4.0 + F64(squeeze) * 0.3, 14.0)}
       />
@@ -74,7 +75,7 @@ view ToePicture(shoe: Shoe, toe: Toe) {
 
   <g
     class="toe"
-    class.pinched={feel(fit.squeezes(shoe)[row_count - 1]) == :pinching}
+    class.pinched={feel(fit.faults_of(shoe)[row_count - 1]) == :pinching}
     transform="translate({spot(point(toe.x, toe.y + @curl))})"
   >
     <ellipse class="flesh" rx={toe.radius} ry={toe.radius * 0.8 + 11.0}/>

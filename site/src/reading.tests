@@ -38,3 +38,17 @@ pub fn advice(tab: BrowserTab) -> Text { tab.texts(css(".advice")).join("") }
 pub fn gauges(tab: BrowserTab) -> Text {
   tab.texts(css(".gauge .number")).join(" ").replace(" N", "")
 }
+
+pub fn tally(tab: BrowserTab) -> Text { tab.texts(css(".tally")).join("") }
+
+// The ticket's "snug shoe".
+pub fn open_snug() -> BrowserTab {
+  tab = open_page()
+  for key in ["p", "p", "w", "p", "w"] {
+    tab.press(key)
+    wait_until_settled(tab)
+  }
+
+  expect gauges(tab) == "23 19 15 14 16 19"
+  tab
+}

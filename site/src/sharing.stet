@@ -1,19 +1,23 @@
-// Keeps the lacing and the foot in the page's address, so that they outlast a reload and can be
-// sent to a friend.
+// Keeps the lacing, the foot and the fit in the page's address, so that they outlast a reload and
+// can be sent to a friend.
 import browser
 import icons { Icon }
 import router
 import widgets/toasts
 import ./bench
+import ./shoe { Shoe }
 
 task keep_address {
-  restart on bench.shoe.lace.threading, bench.shoe.foot.shape, router.url
+  restart on bench.shoe.lace.threading, bench.shoe.foot.shape, bench.shoe.foot.fit, router.url
 
-  (threading, shape) = (bench.shoe.lace.threading, bench.shoe.foot.shape)
-  named = bench.shoe_in_address()
-  if threading != named.lace.threading or shape != named.foot.shape {
-    router.replace("?lacing={threading.spelled()}&foot={shape.name}")
-  }
+  wanted = address_of(bench.shoe)
+  if wanted != address_of(bench.shoe_in_address()) { router.replace(wanted) }
+}
+
+fn address_of(shoe: Shoe) -> Href {
+  (lacing, shape, fit) = (shoe.lace.threading.spelled(), shoe.foot.shape, shoe.foot.fit)
+  if fit == :even { return "?lacing={lacing}&foot={shape.name}" }
+  "?lacing={lacing}&foot={shape.name}&fit={fit.name}"
 }
 
 action copy_link() {

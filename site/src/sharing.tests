@@ -27,6 +27,18 @@ test "the link names the lacing and the foot, as they are after an Undo" {
   expect tab.is_visible("Copied a link to this lacing.")
 }
 
+test "the fit outlasts a reload and a new lacing, and an unknown one means Even" {
+  tab = open_page(each("/?lacing=L1-R1&foot=everyday", "/?lacing=L1-R1&fit=loose"))
+  expect tab.attribute("Even", "aria-pressed") == "true"
+  tab.click("Easy ankle")
+  tab.click("Back one")
+  expect tab.address() == "/?lacing=L1&foot=everyday&fit=easy_ankle"
+  tab.reload()
+  expect tab.attribute("Easy ankle", "aria-pressed") == "true"
+  tab.click("Even")
+  expect tab.address() == "/?lacing=L1&foot=everyday"
+}
+
 test "a damaged link opens the usual shoe" {
   tab = open_page(each("/?lacing=L1-L1&foot=hoof", "/?lacing=L9"))
   expect tab.attribute(role(:button, "Criss-cross"), "aria-pressed") == "true"
@@ -43,7 +55,7 @@ test "a lacing outlasts a reload after Back has gone to an older address" {
   expect order(tab) == "L1 R4"
 }
 
-type Step = unthread | change_foot | undo | jump | jump_back
+type Step = unthread | change_foot | change_fit | undo | jump | jump_back
 
 test "whatever moves the shoe or the address, the link opens the shoe that's on the screen" (
   steps: [Step; 8],
@@ -55,6 +67,7 @@ test "whatever moves the shoe or the address, the link opens the shoe that's on 
     match step {
       :unthread => tab.click("Back one")
       :change_foot => tab.click(if at % 2 == 0 { "Wide toes" } else { "High instep" })
+      :change_fit => tab.click(if at % 2 == 0 { "Firm ankle" } else { "Even" })
       :undo => tab.press("ctrl+z")
       :jump => {
         tab.visit("{tab.address().cut('#').0}#part{at}")

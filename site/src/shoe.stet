@@ -1,4 +1,5 @@
 // The whole simulation: a lace, the leather that it pulls on, the foot inside, and the hands.
+import ./bands { Fit }
 import ./course { Course, in_millimeters, in_newtons }
 import ./foot { Foot, Shape }
 import ./friction { Contest }
@@ -232,6 +233,11 @@ pub fn Shoe.lean(edit self, pointer: Int, aim: F64) {
 
 pub fn Shoe.change_foot(edit self, shape: Shape) {
   @foot.shape = shape
+  @calm_steps = 0
+}
+
+pub fn Shoe.change_fit(edit self, fit: Fit) {
+  @foot.fit = fit
   @calm_steps = 0
 }
 

@@ -1,5 +1,6 @@
 // What has come of following the advice so far, so that it doesn't lead anyone in circles.
-import ./fit
+import ./bands { Fit }
+import ./fit { rows_that_feel }
 import ./threading { row_count }
 
 // The advice gives up after this many tries in a row that don't beat the best tally.
@@ -46,9 +47,9 @@ pub fn Tries.abandon(edit self) {
 }
 
 // Takes note of a shoe that has settled with these squeezes, whatever it was that moved it.
-pub fn Tries.judge(edit self, squeezes: [Int]) {
+pub fn Tries.judge(edit self, squeezes: [Int], fit: Fit) {
   require squeezes.size == row_count
-  spec snug_rows = squeezes.count(squeeze => 8 <= squeeze <= 25)
+  spec snug_rows = fit.faults(squeezes).count(fault => fault == 0)
   claim @unjudged is none and @best_tally == max(old @best_tally, snug_rows)
   claim @misses
     == if snug_rows > old @best_tally {
@@ -70,7 +71,7 @@ pub fn Tries.judge(edit self, squeezes: [Int]) {
     @is_stalled = tried.move == :pull and are_alike(tried.before, squeezes)
   }
 
-  tally = fit.rows_that_feel(squeezes, :snug)
+  tally = rows_that_feel(fit.faults(squeezes), :snug)
   if tally > @best_tally {
     @best_tally = tally
     @misses = 0
