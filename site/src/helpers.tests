@@ -34,6 +34,12 @@ pub fn knotted(spelling: Str, pulls: Int) -> Shoe {
   shoe
 }
 
+// The eyelets are spelled as an order is.
+pub fn lock_and_settle(edit shoe: Shoe, eyelets: Str) {
+  shoe.set_locks(threaded(eyelets).order, true)
+  settle(edit shoe)
+}
+
 pub fn wiggle_and_settle(edit shoe: Shoe) {
   shoe.wiggle()
   settle(edit shoe)

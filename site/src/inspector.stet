@@ -38,9 +38,14 @@ view Grip(at: Int) {
 
   <p class="grip">
     <b>{bench.shoe.order()[at].name()}</b>
-    " turns it {@contest.turn}° and grips " <Force amount={@contest.friction()}/>
-    ". The difference is " <Force amount={@contest.difference()}/> ", so it "
-    <b>{bench.shoe.outcome(at).name}</b>
+    if bench.shoe.outcome(at) == :locked {
+      " is locked, so it " <b>"holds"</b>
+      ". The difference is " <Force amount={@contest.difference()}/>
+    } else {
+      " turns it {@contest.turn}° and grips " <Force amount={@contest.friction()}/>
+      ". The difference is " <Force amount={@contest.difference()}/> ", so it "
+      <b>{bench.shoe.outcome(at).name}</b>
+    }
     "."
   </p>
 }

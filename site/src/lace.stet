@@ -3,7 +3,7 @@
 // A strand is a span between two eyelets, or one of the two loose ends. The eyelet at position `at`
 // in the threading has strand `at` before it and strand `at + 1` after it.
 import ./friction { Contest, Tension, Turn }
-import ./threading { Threading, eyelet_count }
+import ./threading { Eyelet, Threading, eyelet_count }
 
 pub const millimeter = 100
 pub const total_length = 1200 * millimeter
@@ -27,9 +27,14 @@ pub type Reach = Int where 0 <= it <= 10 * total_length
 pub data Route { reaches: List<Reach>, turns: List<Turn> } where reaches.size == turns.size + 1
 
 // The marks say how far along the lace each strand starts, and then where the last one stops. So
-// the lace has slid through the eyelet at `at` exactly when mark `at + 1` has changed.
-pub type Lace { pub readonly threading: Threading, pub readonly marks: List<Int> }
-  claim @marks.size == @threading.order.size + 2
+// the lace has slid through the eyelet at `at` exactly when mark `at + 1` has changed. That eyelet
+// is locked if `locks[at]` is true.
+pub type Lace {
+  pub readonly threading: Threading,
+  pub readonly marks: List<Int>,
+  pub readonly locks: List<Bool>,
+}
+  claim @marks.size == @threading.order.size + 2 and @locks.size == @threading.order.size
   claim @marks[0] == 0 and @marks[@marks.size - 1] == total_length
   claim every mark in @marks { 0 <= mark <= total_length }
   // No strand vanishes, so no eyelet passes another or comes off the end.
@@ -38,12 +43,17 @@ pub type Lace { pub readonly threading: Threading, pub readonly marks: List<Int>
   }
   // Nothing that's done to a lace changes its threading. Another order takes another Lace.
   claim every method { @threading == old @threading }
+  // No lace passes a locked eyelet.
+  claim every method {
+    every at, is_locked in old @locks { not is_locked or @marks[at + 1] == old @marks[at + 1] }
+  }
+  claim every method except [set_locks] { @locks == old @locks }
 
 // Lays a lace in with the spans that are asked for, and shares the rest between the two ends. If
 // they're too long in all, the last ones are cut short.
 pub fn Lace.new(threading: Threading, spans: [Reach]) -> Lace {
   require spans.size == max(threading.order.size - 1, 0)
-  claim result.threading == threading
+  claim result.threading == threading and not result.locks.has(true)
 
   count = threading.order.size
   var marks: List<Int> = [0]
@@ -54,7 +64,7 @@ pub fn Lace.new(threading: Threading, spans: [Reach]) -> Lace {
   }
 
   marks.push(total_length)
-  Lace { threading, marks }
+  Lace { threading, marks, locks: List.filled(count, false) }
 }
 
 pub fn Lace.strand_count(self) -> Int { @marks.size - 1 }
@@ -92,6 +102,45 @@ pub fn Lace.whole_millimeters(self) -> List<Int> {
 
 fn rounded(mark: Int) -> Int { (mark + millimeter / 2) / millimeter }
 
+// Locks or unlocks those of these eyelets that are threaded.
+pub fn Lace.set_locks(edit self, eyelets: [Eyelet], is_locked: Bool) {
+  claim @marks == old @marks
+  claim every at, eyelet in @threading.order {
+    @locks[at] == if eyelets.has(eyelet) { is_locked } else { old @locks[at] }
+  }
+
+  @locks = List.filled_by(@locks.size, at => {
+    if eyelets.has(@threading.order[at]) { is_locked } else { @locks[at] }
+  })
+}
+
+pub fn Lace.is_locked(self, eyelet: Eyelet) -> Bool {
+  @threading.order.find(eyelet) is some(at) and @locks[at]
+}
+
+// The whole millimeters between the first lock and the last, if there are two or more.
+pub fn Lace.length_locked_in(self) -> Int? {
+  claim (result is not none) == any last in 0..@locks.size {
+    any first in 0..last { @locks[first] and @locks[last] }
+  }
+
+  claim every last in 0..@locks.size {
+    every first in 0..last {
+      spec are_outermost = @locks[first]
+        and @locks[last]
+        and every at, is_locked in @locks { not is_locked or first <= at <= last }
+
+      if are_outermost {
+        result is some(length)
+          and (length * millimeter - (@marks[last + 1] - @marks[first + 1])).abs() < millimeter
+      }
+    }
+  }
+
+  (first, last) = (try @locks.find(true), try @locks.find_last_where(is_locked => is_locked))
+  if first == last { none } else { rounded(@marks[last + 1]) - rounded(@marks[first + 1]) }
+}
+
 // A strand pulls in proportion to its stretch, and a slack one doesn't push.
 pub fn Lace.tension(self, route: Route, strand: Int) -> Tension {
   claim (result > 0) == (route.reaches[strand] > @marks[strand + 1] - @marks[strand])
@@ -119,11 +168,12 @@ pub fn Lace.slide(edit self, route: Route) {
     if @marks[at + 1] != old @marks[at + 1] { (old self).contest(route, at).slips() }
   }
 
-  // Then it does slide, unless the strand that would give has no lace left to spare.
+  // Then it does slide, unless it's locked, or the strand that would give has no lace left to
+  // spare.
   claim every at in 0..route.turns.size {
     spec contest = (old self).contest(route, at)
     spec slacker = if contest.before < contest.after { at } else { at + 1 }
-    if contest.slips() and (old self).length(slacker) >= shortest_strand + 2 {
+    if contest.slips() and not @locks[at] and (old self).length(slacker) >= shortest_strand + 2 {
       @marks[at + 1] != old @marks[at + 1]
     }
   }
@@ -145,7 +195,7 @@ pub fn Lace.slide(edit self, route: Route) {
 // How far an eyelet's mark moves. The more that friction is beaten by, the faster the lace runs.
 fn Lace.shift(self, route: Route, at: Int) -> Int {
   contest = @contest(route, at)
-  if not contest.slips() { return 0 }
+  if @locks[at] or not contest.slips() { return 0 }
 
   // Half of this would end the contest in one step. A strand has two eyelets to feed it, and the
   // leather gives too, so going slower keeps the lace from overshooting.

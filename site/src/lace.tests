@@ -43,3 +43,21 @@ test "a lace under any steady pull comes to rest" (stretches: [u8; 4], turns: [T
   for _ in 0..1000 { lace.slide(route) }
   for at in 0..3 { expect not lace.contest(route, at).slips() }
 }
+
+test "a lock holds against any pull, while the next eyelet slides" {
+  var lace = short_lace()
+  lace.set_locks([lace.threading.order[0]], true)
+  lace.slide(Route { reaches: [0, 10 * total_length, 0, 0], turns: [0, 0, 0] })
+  expect lace.lengths() == [53_000, 6100, 7900, 53_000]
+}
+
+test "the length that's locked in runs from the first lock to the last" {
+  var lace = short_lace()
+  order = copy lace.threading.order
+  lace.set_locks([order[1], Eyelet { side: :right, row: 5 }], true)
+  expect lace.locks == [false, true, false] and lace.length_locked_in() is none
+  lace.set_locks(order, true)
+  expect lace.length_locked_in() == 140
+  lace.set_locks([order[0]], false)
+  expect lace.length_locked_in() == 80
+}

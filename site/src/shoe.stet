@@ -28,7 +28,7 @@ pub table Knot | label: Str {
 pub type End = first | last
 
 // What the lace did at an eyelet. It jams if it beat the friction, but there was no more to come.
-pub type Outcome = holds | slides | jams
+pub type Outcome = holds | slides | jams | locked
 
 // A pointer that has hold of the leg, and the lean that it asks for.
 pub data LegHold { pointer: Int, aim: F64 = 0.0 }
@@ -58,7 +58,10 @@ pub type Shoe {
     }
   }
   // Only a step moves the lace, or changes the forces on show.
-  claim every method except [step] { @has_lace_and_forces_of(old self) }
+  claim every method except [step] { @has_lengths_and_forces_of(old self) }
+  // The lace between two locks keeps its length, and only `set_locks` opens one.
+  claim every method { @keeps_what_was_locked_in(old self) }
+  claim every method except [set_locks] { @lace.locks == old @lace.locks }
   // The page stops stepping a settled shoe, so whatever changes the shoe has to wake it.
   claim every pub method except [step] {
     if @is_settled() { identical(self, old self) }
@@ -66,14 +69,33 @@ pub type Shoe {
   claim @calm_steps == 0 or (@hands.is_empty() and @leg_hold is none)
 
 // The lace is in the same order and hasn't slid, and the same tensions and grips are on show.
+pub spec fn Shoe.has_lengths_and_forces_of(self, other: Shoe) -> Bool {
+  @lace.threading == other.lace.threading
+    and @lace.marks == other.lace.marks
+    and @lace_before == other.lace_before
+    and @route == other.route
+}
+
+// It has the same locks too.
 pub spec fn Shoe.has_lace_and_forces_of(self, other: Shoe) -> Bool {
-  @lace == other.lace and @lace_before == other.lace_before and @route == other.route
+  @has_lengths_and_forces_of(other) and @lace.locks == other.lace.locks
+}
+
+pub spec fn Shoe.keeps_what_was_locked_in(self, before: Shoe) -> Bool {
+  (marks, was) = (@lace.marks, before.lace)
+  every last in 0..was.locks.size {
+    every first in 0..last {
+      if was.locks[first] and was.locks[last] {
+        marks[last + 1] - marks[first + 1] == was.marks[last + 1] - was.marks[first + 1]
+      }
+    }
+  }
 }
 
 // Laces a shoe loosely, with a half knot if every eyelet is used. Given the leather as it was, it
 // springs open from there.
 pub fn Shoe.new(threading: Threading, foot: Foot = Foot {}, start: Leather = Leather()) -> Shoe {
-  claim result.lace.threading == threading
+  claim result.lace.threading == threading and not result.lace.locks.has(true)
 
   order = threading.order
   spans = List.filled_by(
@@ -112,6 +134,7 @@ pub fn Shoe.is_wiggling(self) -> Bool {
 }
 
 pub fn Shoe.outcome(self, at: Int) -> Outcome {
+  if @lace_before.locks[at] { return :locked }
   if @is_sliding(at) { :slides } else if @contest(at).slips() { :jams } else { :holds }
 }
 
@@ -231,6 +254,17 @@ pub fn Shoe.lean(edit self, pointer: Int, aim: F64) {
   @wiggle_steps_left = 0
 }
 
+// Whatever is being held stays held, so a strand can be drawn tight and locked there.
+pub fn Shoe.set_locks(edit self, eyelets: [Eyelet], is_locked: Bool) {
+  claim identical(@hands, old @hands) and identical(@leg_hold, old @leg_hold)
+  claim every at, eyelet in @order() {
+    @lace.locks[at] == if eyelets.has(eyelet) { is_locked } else { old @lace.locks[at] }
+  }
+
+  @lace.set_locks(eyelets, is_locked)
+  @calm_steps = 0
+}
+
 pub fn Shoe.change_foot(edit self, shape: Shape) {
   @foot.shape = shape
   @calm_steps = 0
@@ -255,13 +289,13 @@ pub fn Shoe.step(edit self) {
     @is_sliding(at) == (@lace.marks[at + 1] != old @lace.marks[at + 1])
   }
 
-  // By those forces, lace passes an eyelet exactly when the friction there is beaten, unless the
-  // slacker strand has none to spare. It goes toward the tighter one.
+  // By those forces, lace passes an eyelet exactly when the friction there is beaten, unless it's
+  // locked or the slacker strand has none to spare. It goes toward the tighter one.
   claim every at in 0..@order().size {
     spec contest = @contest(at)
     spec drawn_back = @lace.marks[at + 1] - old @lace.marks[at + 1]
     spec slacker = if contest.before < contest.after { at } else { at + 1 }
-    if not contest.slips() {
+    if @lace.locks[at] or not contest.slips() {
       drawn_back == 0
     } else if drawn_back == 0 {
       (old @lace).length(slacker) < shortest_strand + 2
@@ -273,7 +307,9 @@ pub fn Shoe.step(edit self) {
   // What the page says of an eyelet agrees with the two figures beside it, and with what happened.
   claim every at in 0..@order().size {
     spec has_moved = @lace.marks[at + 1] != old @lace.marks[at + 1]
-    (@outcome(at) == :holds) == (@contest(at).difference() <= @contest(at).friction())
+    spec grips = @contest(at).difference() <= @contest(at).friction()
+    (@outcome(at) == :locked) == @lace.locks[at]
+      and (@outcome(at) == :holds) == (grips and not @lace.locks[at])
       and (@outcome(at) == :slides) == has_moved
   }
 

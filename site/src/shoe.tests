@@ -1,4 +1,4 @@
-import ./helpers { settle, threaded, tightened, wiggle_and_settle }
+import ./helpers { lock_and_settle, settle, threaded, tightened, wiggle_and_settle }
 import ./patterns { Pattern }
 import ./threading { all_eyelets, row_count }
 import ./tug
@@ -152,6 +152,33 @@ test "the leg follows the last pointer to take it, until that one lets go" {
   expect shoe.foot.lean.is_near(0.0, 0.001)
 }
 
+test "a span that's held tight and locked at both eyelets keeps what was drawn into it" {
+  var shoe = tightened(0)
+  shoe.grab(:pointer(1), 6, point(0, 232), point(0, 300))
+  for _ in 0..steps_per_second { shoe.step() }
+  shoe.set_locks(threaded("R6-L6").order, true)
+  drawn = shoe.length(6)
+  expect drawn > 100.0 and shoe.hands.size == 1
+  shoe.release(1)
+  for _ in 0..4 {
+    tug.tug_both_ends(edit shoe)
+    wiggle_and_settle(edit shoe)
+  }
+
+  expect shoe.length(6) == drawn and shoe.tension(5) > 5.0 and shoe.tension(6) == 0.0
+}
+
+test "a lock that's opened lets the lace slide again" {
+  var shoe = tightened(2)
+  lock_and_settle(edit shoe, "L1-R1")
+  shoe.tie(:untied)
+  settle(edit shoe)
+  expect shoe.outcome(0) == :locked and shoe.tension(1) > 5.0
+  shoe.set_locks(all_eyelets, false)
+  settle(edit shoe)
+  expect shoe.outcome(0) == :holds and shoe.tension(1) < 2.0
+}
+
 type Finger = Int where 0 <= it < 3
 type Strand = Int where 0 <= it <= 12
 
@@ -163,6 +190,7 @@ type Move =
   | pull_ends
   | tie(Knot)
   | change_foot(Shape)
+  | lock(eyelets: [Eyelet; 3], is_locked: Bool)
   | wiggle
 
 fn play(edit shoe: Shoe, move: Move) {
@@ -178,6 +206,7 @@ fn play(edit shoe: Shoe, move: Move) {
     :pull_ends => tug.tug_both_ends(edit shoe)
     :tie(knot) => shoe.tie(knot)
     :change_foot(shape) => shoe.change_foot(shape)
+    :lock(eyelets, is_locked) => shoe.set_locks(eyelets, is_locked)
     :wiggle => shoe.wiggle()
   }
 }
