@@ -235,6 +235,17 @@ pub fn tie(knot: Knot) {
   @shoe.tie(knot)
 }
 
+// Locks these threaded eyelets, or unlocks them if they're all locked.
+pub fn toggle_locks(eyelets: [Eyelet]) {
+  claim @shoe.has_lengths_and_forces_of(old @shoe)
+  claim identical(@shoe.hands, old @shoe.hands) and identical(@shoe.leg_hold, old @shoe.leg_hold)
+
+  remember()
+  restart_tries()
+  are_locked = eyelets.all(eyelet => @shoe.lace.is_locked(eyelet))
+  @shoe.set_locks(eyelets, not are_locked)
+}
+
 pub fn change_foot(shape: Shape) {
   claim @shoe.has_lace_and_forces_of(old @shoe)
 

@@ -4,7 +4,9 @@ import ./reading { click_and_settle, open_page, order, wait_until_settled }
 with test_tabs
 
 fn figures(tab: BrowserTab) -> List<Text> {
-  tab.texts(css(".length, .gauge .number, .remark, .advice, .order li, [aria-pressed=true]"))
+  tab.texts(
+    css(".length, .gauge .number, .remark, .advice, .order li, .locked-in, [aria-pressed=true]")
+  )
 }
 
 test "Undo takes back a pull, and then a change of lacing" {
@@ -126,6 +128,8 @@ table Action | button: Str {
   untie      | "Untied"
   foot       | "Wide toes"
   fit        | "Firm ankle"
+  row_lock   | "Lock row 4"
+  lock       | "Lock R2"
   loosen     | "Loosen it all"
   unthread   | "Back one"
   pattern    | "Army"

@@ -1,11 +1,12 @@
 header { display: flex; align-items: baseline; justify-content: space-between }
 .tally { font-size: 0.85rem; font-weight: 600 }
+.locked-in { font-size: 0.8rem; line-height: 1; color: var(--primary-text) }
 
-.gauges { display: grid; gap: 0.15rem; margin: 0; padding: 0; list-style: none }
+.gauges { display: grid; gap: 1px; margin: 0; padding: 0; list-style: none }
 
 .gauge {
   display: grid;
-  grid-template-columns: 2.6rem 1fr 2.4rem 3.6rem;
+  grid-template-columns: 2.6rem 1fr 2.4rem 3.6rem 2rem;
   align-items: center;
   gap: 0.45rem;
   margin: 0;
@@ -23,3 +24,8 @@ header { display: flex; align-items: baseline; justify-content: space-between }
 
 .number { text-align: end }
 .word { font-weight: 600; color: var(--feel) }
+
+.padlock { display: grid; place-items: center; height: 1.5rem; padding: 0; border-radius: 6px; background: var(--well) }
+.padlock[aria-pressed=mixed] { color: var(--primary-text); box-shadow: inset 0 0 0 1.5px }
+.padlock[aria-pressed=true] { background: var(--primary); color: var(--primary-foreground) }
+.padlock:disabled { opacity: 0.35 }

@@ -1,4 +1,5 @@
 // Shows how hard each row squeezes the foot, and lets the foot and the fit be changed.
+import icons { Icon }
 import ./bands { Fit }
 import ./bench
 import ./fit { feel }
@@ -17,6 +18,9 @@ pub view FitGauges() {
   <section aria-labelledby="foot">
     <header>
       <h2 id="foot">"The foot"</h2>
+      if bench.shoe.lace.length_locked_in() is some(length) {
+        <span class="locked-in">"{length} mm locked in"</span>
+      }
       <span class="tally">"{fit.rows_that_feel(@faults, :snug)} of {row_count} rows snug"</span>
     </header>
     <ol class="gauges">
@@ -34,6 +38,7 @@ pub view FitGauges() {
           </div>
           <span class="number">"{squeeze} N"</span>
           <span class="word">{feeling.name}</span>
+          <Padlock row={row}/>
         </li>
       }
     </ol>
@@ -52,4 +57,20 @@ pub view FitGauges() {
       }
     </div>
   </section>
+}
+
+view Padlock(row: Int) {
+  live eyelets = bench.shoe.lace.threading.eyelets_in(row)
+  live locked = @eyelets.count(eyelet => bench.shoe.lace.is_locked(eyelet))
+  live is_shut = @locked > 0 and @locked == @eyelets.size
+
+  <button
+    class="plain padlock"
+    aria-label="Lock row {row + 1}"
+    aria-pressed={if @is_shut { "true" } else if @locked > 0 { "mixed" } else { "false" }}
+    disabled={@eyelets.is_empty()}
+    on.click={bench.toggle_locks(@eyelets)}
+  >
+    <Icon name={if @is_shut { icons.lock } else { icons.lock_open }}/>
+  </button>
 }

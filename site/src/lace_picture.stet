@@ -14,6 +14,9 @@ pub view LacePicture(shoe: Shoe, drape: Drape) {
   for strand, cord in drape.cords key strand {
     if shoe.end_at(strand) is not none { <LooseEnd shoe={shoe} strand={strand} cord={cord}/> }
   }
+  for at, eyelet in shoe.order() key eyelet.index() {
+    if shoe.lace.locks[at] { <LockPicture shoe={shoe} at={at}/> }
+  }
   if shoe.knot != :untied { <KnotPicture shoe={shoe}/> }
 }
 
@@ -78,6 +81,21 @@ view Aglet(tip: Vector, behind: Vector) {
   >
     <rect x="-3" y="-2" width="15" height="4" rx="1.6"/>
     <path d="M -1 -0.8 H 10"/>
+  </g>
+}
+
+// A lock is one turn of lace round its eyelet, which laps over itself.
+const lock_turn = "M 3 -5.7 A 6.4 6.4 0 1 1 -6.4 0 C -6.4 -6 1 -8.6 6.5 -6"
+
+view LockPicture(shoe: Shoe, at: Int) {
+  live eyelet = shoe.order()[at]
+
+  <g
+    class="lock"
+    data-eyelet={@eyelet.name()}
+    transform="translate({spot(shoe.eyelet_position(at))}) scale({-0.9 * @eyelet.side.outward} 0.9)"
+  >
+    <Braid path={lock_turn} tension={max(shoe.tension(at), shoe.tension(at + 1))} shift={0.0}/>
   </g>
 }
 

@@ -24,7 +24,7 @@ circle { fill: currentColor }
 .order {
   display: grid;
   grid-template-columns: repeat(12, 1fr);
-  height: 1.45rem;
+  height: 1.6rem;
   margin: 0;
   padding: 0;
   border-radius: 6px;
@@ -32,7 +32,10 @@ circle { fill: currentColor }
   list-style: none;
 }
 
-.order li { margin: 0; font-size: 0.75rem; line-height: 1.45rem; text-align: center }
+.order li { display: grid; margin: 0 }
+.order button { display: block; padding: 0; border-radius: 6px; font-size: 0.75rem; text-align: center }
+.order button:hover { box-shadow: inset 0 0 0 1.5px }
+.order button[aria-pressed=true] { background: var(--primary); color: var(--primary-foreground) }
 
 .tools { display: flex; gap: 0.4rem }
 .tools button { flex: auto }

@@ -30,7 +30,18 @@ pub view LacingPicker() {
       }
     </div>
     <ol class="order" aria-label="The order of the threading">
-      for eyelet in @threading.order key eyelet.index() { <li>{eyelet.name()}</li> }
+      for eyelet in @threading.order key eyelet.index() {
+        <li>
+          <button
+            class="plain"
+            aria-label="Lock {eyelet.name()}"
+            aria-pressed={bench.shoe.lace.is_locked(eyelet)}
+            on.click={bench.toggle_locks([eyelet])}
+          >
+            {eyelet.name()}
+          </button>
+        </li>
+      }
     </ol>
     <div class="tools">
       <button

@@ -1,5 +1,5 @@
 import test_tabs { css, wait }
-import ./reading { hue, open_page, order }
+import ./reading { hue, locks, open_page, order }
 
 with test_tabs
 
@@ -46,4 +46,19 @@ test "pulling and wiggling leave the order as it was" {
     wait(2s)
     expect order(tab) == "L1 R4 R5 L2 L3 R6 L6 R3 R2 L5 L4 R1"
   }
+}
+
+test "rethreading, loosening and reloading clear the locks" {
+  tab = open_page("/?lacing=L1-R1-L2&fit=easy_ankle")
+  for button in ["Army", "Back one", "Thread R6", "Other end", "Loosen it all"] {
+    tab.click("Lock row 1")
+    expect tab.count(css(".lock")) > 0
+    tab.click(button)
+    expect locks(tab) == "" and tab.count(css(".lock")) == 0
+    for _ in 0..2 { tab.click("Undo") }
+  }
+
+  tab.click("Lock row 1")
+  tab.reload()
+  expect locks(tab) == "" and tab.attribute("Easy ankle", "aria-pressed") == "true"
 }

@@ -52,3 +52,21 @@ pub fn open_snug() -> BrowserTab {
   expect gauges(tab) == "23 19 15 14 16 19"
   tab
 }
+
+// The names of the locked eyelets, in the order of the threading.
+pub fn locks(tab: BrowserTab) -> Text { tab.texts(css(".order [aria-pressed=true]")).join(" ") }
+
+pub fn locked_in(tab: BrowserTab) -> Text { tab.texts(css(".locked-in")).join("") }
+
+pub fn squeezes(tab: BrowserTab) -> List<Int> {
+  gauges(tab).split(' ').list().map(text => text.to_int() else panic("{text} isn't a whole number"))
+}
+
+pub fn gauges_are_about(tab: BrowserTab, wanted: [Int]) -> Bool {
+  shown = squeezes(tab)
+  for row, squeeze in wanted {
+    if (shown[row] - squeeze).abs() > 2 { return false }
+  }
+
+  true
+}

@@ -59,6 +59,17 @@ p { margin: 0 }
 }
 
 .eyelet.sliding { background: #fff; transition-duration: 0s }
+
+/* A lock is a turn of lace round the eyelet, as it is on the shoe. */
+.locked::before {
+  content: "";
+  position: absolute;
+  inset: -2px -5px;
+  border: 3px solid var(--chalk);
+  border-radius: 7px;
+  box-shadow: 0 0 0 1px #0a2226, inset 0 0 0 1px #0a2226;
+}
+
 .eyelet span { position: absolute; top: 100%; left: 50%; translate: -50%; color: #e2bd6b }
 
 /* A label is left out where there's no room for it. A container query on each strand would be

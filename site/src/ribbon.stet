@@ -60,7 +60,11 @@ view Strand(strand: Int, millimeters: Int) {
     ></span>
     <span class="cord"><span class="length">"{millimeters}"</span></span>
     if bench.shoe.order().get(strand) is some(eyelet) {
-      <span class="eyelet" class.sliding={bench.shoe.is_sliding(strand)}>
+      <span
+        class="eyelet"
+        class.sliding={bench.shoe.is_sliding(strand)}
+        class.locked={bench.shoe.lace.locks[strand]}
+      >
         <span>{eyelet.name()}</span>
       </span>
     }

@@ -1,6 +1,7 @@
 import test_tabs { BrowserTab, css, wait }
-import ./helpers { tightened }
+import ./helpers { settle, tightened }
 import ./reading { hue, open_page }
+import ./tug
 
 with test_tabs
 
@@ -140,4 +141,25 @@ test "an end that's drawn in as far as its aglet jams" {
 
   expect tab.texts(css(".sum")) == ["end 1185 + spans 0 + end 15 = 1200 mm"]
   expect tab.texts(css(".grip b")) == ["L1", "jams"]
+}
+
+test "a lock is drawn on the shoe and on the straight lace, and its figures give the difference" {
+  set_time_limit(120s)
+  tab = open_page()
+  tab.click("Lock L1")
+  expect tab.texts(css(".eyelet.locked")) == ["L1"] and tab.count(css(".lock")) == 1
+  expect tab.count(css(".lock[data-eyelet=L1]")) == 1
+  tab.click("Pull both ends")
+  wait(8s)
+  expect lengths(tab)[0] == 187 and 240 <= lengths(tab)[12] <= 250
+
+  var shoe = tightened(0)
+  shoe.set_locks([shoe.lace.threading.order[0]], true)
+  tug.tug_both_ends(edit shoe)
+  settle(edit shoe)
+  difference = shoe.tension(0) - shoe.tension(1)
+  tab.focus("Tug the end at L1")
+  expect difference > 10.0
+    and tab.texts(css(".grip"))
+      == ["L1 is locked, so it holds. The difference is {difference.to_fixed(1)} N."]
 }

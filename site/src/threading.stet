@@ -39,6 +39,10 @@ pub fn Threading.is_full(self) -> Bool { @order.size == eyelet_count }
 // A row is laced if either of its eyelets is threaded.
 pub fn Threading.laces(self, row: Int) -> Bool { @order.any(eyelet => eyelet.row == row) }
 
+pub fn Threading.eyelets_in(self, row: Int) -> List<Eyelet> {
+  @order.filter(eyelet => eyelet.row == row)
+}
+
 // Any empty eyelet may come next. Returns false for one that's taken.
 pub fn Threading.add(edit self, eyelet: Eyelet) -> Bool {
   claim result == not (old @order.has(eyelet) or old @is_full())
