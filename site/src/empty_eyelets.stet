@@ -39,7 +39,7 @@ view EmptyEyelet(eyelet: Eyelet) {
     on.keydown.space.prevent={bench.thread(eyelet)}
   >
     <g transform="translate({spot(@center)})">
-      <circle class="target" r="11.5"/>
+      <circle class="target" r={pointers.eyelet_radius}/>
       <circle class="halo" r="7.6"/>
       <text x={eyelet.side.outward * 18.0} y="2.4">{eyelet.name()}</text>
     </g>

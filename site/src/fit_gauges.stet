@@ -4,6 +4,7 @@ import ./bands { Fit }
 import ./bench
 import ./fit { feel }
 import ./foot { Shape }
+import ./lock_button { LockButton }
 import ./threading { row_count }
 
 // A gauge is full at this many newtons.
@@ -61,16 +62,10 @@ pub view FitGauges() {
 
 view Padlock(row: Int) {
   live eyelets = bench.shoe.lace.threading.eyelets_in(row)
-  live locked = @eyelets.count(eyelet => bench.shoe.lace.is_locked(eyelet))
-  live is_shut = @locked > 0 and @locked == @eyelets.size
+  live is_shut =
+    not @eyelets.is_empty() and @eyelets.all(eyelet => bench.shoe.lace.is_locked(eyelet))
 
-  <button
-    class="plain padlock"
-    aria-label="Lock row {row + 1}"
-    aria-pressed={if @is_shut { "true" } else if @locked > 0 { "mixed" } else { "false" }}
-    disabled={@eyelets.is_empty()}
-    on.click={bench.toggle_locks(@eyelets)}
-  >
+  <LockButton class="plain padlock" aria-label="Lock row {row + 1}" eyelets={@eyelets}>
     <Icon name={if @is_shut { icons.lock } else { icons.lock_open }}/>
-  </button>
+  </LockButton>
 }

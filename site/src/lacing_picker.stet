@@ -2,6 +2,7 @@
 import ./bench
 import ./curves { jointed }
 import ./leather { home }
+import ./lock_button { LockButton }
 import ./patterns { Pattern, recognize }
 import ./threading { Threading, all_eyelets }
 
@@ -32,14 +33,9 @@ pub view LacingPicker() {
     <ol class="order" aria-label="The order of the threading">
       for eyelet in @threading.order key eyelet.index() {
         <li>
-          <button
-            class="plain"
-            aria-label="Lock {eyelet.name()}"
-            aria-pressed={bench.shoe.lace.is_locked(eyelet)}
-            on.click={bench.toggle_locks([eyelet])}
-          >
+          <LockButton class="plain" aria-label="Lock {eyelet.name()}" eyelets={[eyelet]}>
             {eyelet.name()}
-          </button>
+          </LockButton>
         </li>
       }
     </ol>

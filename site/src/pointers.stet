@@ -2,6 +2,7 @@
 // can pull two strands.
 import ./bench
 import ./outline
+import ./threading { Eyelet, all_eyelets }
 import ./tries { Try }
 import ./vector { Vector, point }
 
@@ -24,7 +25,11 @@ pub type Target = strand(Int) | leg
 // start.
 data Press { target: Target, start: Vector, is_dragging: Bool = false, asked: Try? = none }
 
+// A press on a threaded eyelet, until it moves. It may be a press on a strand there too.
+data Tap { eyelet: Eyelet, start: Vector }
+
 var presses = Map<Int, Press>()
+var taps = Map<Int, Tap>()
 var has_dragged = false
 pub var hovered: Target? = none
 
@@ -48,12 +53,26 @@ fn target_of(event: PointerEvent) -> Target? {
   if outline.is_on_leg(bench.shoe, place) { :leg } else { none }
 }
 
+// An empty eyelet's button has this radius too, and where the two overlap it gets the press.
+pub const eyelet_radius = 11.5
+
+fn threaded_eyelet_under(event: PointerEvent) -> Eyelet? {
+  (place, leather, order) = (place_of(event), bench.shoe.leather, bench.shoe.order())
+  near = all_eyelets.filter(eyelet => leather.position(eyelet).distance_to(place) <= eyelet_radius)
+  if near.any(eyelet => not order.has(eyelet)) { return none }
+  near.min_by(eyelet => leather.position(eyelet).distance_to(place))
+}
+
 pub fn press(event: PointerEvent) {
   claim bench.shoe.has_lace_and_forces_of(old bench.shoe)
 
   if event.button != 0 { return }
   cancel(event.id)
   @has_dragged = false
+  if threaded_eyelet_under(event) is some(eyelet) {
+    @taps[event.id] = Tap { eyelet, start: place_of(event) }
+  }
+
   target = target_of(event) else return
   @presses[event.id] = Press { target, start: place_of(event) }
   if target is :strand(strand) { @picked = strand }
@@ -61,6 +80,10 @@ pub fn press(event: PointerEvent) {
 
 pub fn move(event: PointerEvent) {
   claim bench.shoe.has_lace_and_forces_of(old bench.shoe)
+
+  if @taps.get(event.id) is some(tap) and place_of(event).distance_to(tap.start) >= drag_threshold {
+    _ = @taps.swap_remove(event.id)
+  }
 
   pressed = @presses.get(event.id) else {
     if not event.touch { hover(target_of(event)) }
@@ -108,18 +131,27 @@ fn count_if_firm(pointer: Int, place: Vector) {
   }
 }
 
-// A tap on the leg tickles it.
+// A tap on a threaded eyelet locks or unlocks it, and one on the leg tickles it. This doesn't wait
+// for a click, since a browser sends none for a finger that taps while another is down.
 pub fn lift(event: PointerEvent) {
-  claim bench.shoe.has_lace_and_forces_of(old bench.shoe)
+  claim bench.shoe.has_lengths_and_forces_of(old bench.shoe)
+  claim (old @taps).has(event.id) or bench.shoe.has_lace_and_forces_of(old bench.shoe)
 
+  tap = @taps.swap_remove(event.id)
   is_tickle = @presses.get(event.id) is some(Press { target: :leg, is_dragging: false, .. })
   cancel(event.id)
-  if is_tickle { bench.wiggle() }
+  if tap is some(Tap { eyelet, .. }) {
+    // An Undo may have unthreaded it meanwhile.
+    if bench.shoe.order().has(eyelet) { bench.toggle_locks([eyelet]) }
+  } else if is_tickle {
+    bench.wiggle()
+  }
 }
 
 pub fn cancel(pointer: Int) {
   claim bench.shoe.has_lace_and_forces_of(old bench.shoe)
 
+  _ = @taps.swap_remove(pointer)
   pressed = @presses.swap_remove(pointer) else return
   @hovered = none
   if not pressed.is_dragging { return }
@@ -141,6 +173,7 @@ pub fn hover(target: Target?) {
 task let_go_when_away {
   loop {
     await Window.wait_for(["blur"])
+    @taps.clear()
     for pointer in @presses.keys() { cancel(pointer) }
   }
 }

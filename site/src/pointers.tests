@@ -1,5 +1,7 @@
 import test_tabs { BrowserTab, css, wait }
-import ./reading { hue, open_page, order, stage, wait_until_settled }
+import ./reading {
+  click_and_settle, hue, locked_in, locks, open_page, order, stage, wait_until_settled,
+}
 
 with test_tabs
 
@@ -224,4 +226,112 @@ test "Redo brings back a shoe from the middle of a drag, and the rest of the dra
   tab.point_at(stage(), -150.0, y)
   wait(500ms)
   expect tab.texts(figures) == redone and eyelet_x(tab, "R1") <= 36.0
+}
+
+const l1 = (-36.0, 106.0)
+
+test "a tap on a threaded eyelet locks just that one, and another unlocks it" {
+  set_time_limit(120s)
+  tab = open_page()
+  is_finger = each(false, true)
+  for wanted in ["L1", "", "L1"] {
+    if is_finger {
+      tab.finger_down(stage(), l1.0 - 9.0, l1.1)
+      tab.finger_up()
+    } else {
+      tab.point_at(stage(), l1.0, l1.1)
+      tab.pointer_down()
+      tab.point_at(stage(), l1.0 + 2.0, l1.1)
+      tab.pointer_up()
+    }
+
+    expect locks(tab) == wanted and locked_in(tab) == ""
+  }
+
+  click_and_settle(tab, "Pull both ends")
+  expect tab.texts(css(".length"))[0] == "187"
+  tab.click("Loosen it all")
+  expect locks(tab) == ""
+  tab.click("Lock row 1")
+  expect locked_in(tab) == "826 mm locked in"
+}
+
+test "a drag that starts or ends on a threaded eyelet doesn't lock it" {
+  set_time_limit(120s)
+  tab = open_page()
+  beside = (l1.0 - 10.0, l1.1)
+  floor = (-150.0, 300.0)
+  for way in [
+    [l1, floor, l1],
+    [beside, floor, beside],
+    [floor, floor, l1],
+    [(0.0, 232.0), l1, l1],
+  ] {
+    for at, (x, y) in way {
+      tab.point_at(stage(), x, y)
+      if at == 0 { tab.pointer_down() }
+    }
+
+    tab.pointer_up()
+    expect locks(tab) == ""
+  }
+}
+
+test "a tap that's interrupted locks nothing, and nor does one that threads an eyelet" {
+  set_time_limit(120s)
+  tab = open_page("/?lacing=L1")
+  tab.finger_down(stage(), l1.0, l1.1)
+  tab.cancel_touch()
+  tab.tap("Thread L2")
+  expect order(tab) == "L1 L2" and locks(tab) == ""
+}
+
+test "one finger holds a strand tight while another locks it" {
+  set_time_limit(120s)
+  tab = open_page()
+  tab.finger_down(stage(), 60.0, 79.0)
+  tab.finger_move(stage(), 150.0, 60.0)
+  wait(2s)
+  tab.finger_down(stage(), eyelet_x(tab, "L1"), l1.1, finger: 2)
+  tab.finger_up(finger: 2)
+  wait(200ms)
+  expect locks(tab) == "L1" and hands(tab) == 1
+  (held, force) = (tab.texts(css(".length"))[0], tab.texts(css(".force span"))[0])
+  tab.finger_move(stage(), 200.0, 60.0)
+  wait(1s)
+  expect tab.texts(css(".length"))[0] == held and tab.texts(css(".force span"))[0] != force
+  tab.finger_up()
+  expect locks(tab) == "L1" and hands(tab) == 0
+}
+
+test "a second finger can press a padlock or a name while the first holds a strand" {
+  set_time_limit(120s)
+  tab = open_page()
+  tab.resize(1280, 800)
+  tab.finger_down(stage(), 60.0, 79.0)
+  tab.finger_move(stage(), 150.0, 60.0)
+  wait(1s)
+  for (button, wanted) in [("Lock row 1", "L1 R1"), ("Lock R1", "L1")] {
+    tab.finger_down(button, 10.0, 10.0, finger: 2)
+    tab.finger_up(finger: 2)
+    wait(500ms)
+    expect locks(tab) == wanted and hands(tab) == 1
+  }
+
+  tab.finger_up()
+  tab.tap("Lock R2")
+  wait(500ms)
+  expect locks(tab) == "L1 R2"
+}
+
+test "a finger's tap on a padlock counts once while the mouse holds a strand" {
+  set_time_limit(120s)
+  tab = open_page()
+  tab.resize(1280, 800)
+  haul_right(tab)
+  wait(200ms)
+  tab.finger_down("Lock row 4", 10.0, 10.0)
+  tab.finger_up()
+  wait(500ms)
+  expect locks(tab) == "R4 L4" and hands(tab) == 1
 }
