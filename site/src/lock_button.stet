@@ -10,8 +10,11 @@ pub view LockButton(eyelets: [Eyelet], children: view(), ...button) {
   // A browser sends no click for a finger that taps while another holds the lace. It does if the
   // mouse holds it, and then that click has to be ignored.
   fn lift(finger: PointerEvent) {
-    is_inside = 0.0 <= finger.x <= finger.width and 0.0 <= finger.y <= finger.height
-    @has_toggled = finger.touch and is_inside and pointers.is_pressed and not eyelets.is_empty()
+    @has_toggled = finger.touch
+      and pointers.is_pressed
+      and not eyelets.is_empty()
+      and 0.0 <= finger.x <= finger.width
+      and 0.0 <= finger.y <= finger.height
     if @has_toggled { bench.toggle_locks(eyelets) }
   }
 
