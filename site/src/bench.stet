@@ -169,6 +169,17 @@ pub fn wiggle() {
   @shoe.wiggle()
 }
 
+// This isn't a try, but undoing a bow is a change of knot.
+pub fn let_out() {
+  claim @shoe.has_lace_and_forces_of(old @shoe)
+  claim old @shoe.knot == :bow or @tries == old @tries
+
+  if @shoe.knot != :bow and not @shoe.has_any_to_let_out() { return }
+  remember()
+  if @shoe.knot == :bow { restart_tries() }
+  @shoe.let_out()
+}
+
 pub fn grab(pointer: Int, strand: Int, place: Vector) {
   claim @shoe.has_lace_and_forces_of(old @shoe)
 

@@ -123,6 +123,7 @@ test "Redo is beside Undo, and its keys work once a click has disabled Undo" {
 table Action | button: Str {
   pull       | "Pull both ends"
   wiggle     | "Wiggle the foot"
+  let_out    | "Let out a little"
   tug        | "Tug the span L1 to R2"
   bow        | "Bow"
   untie      | "Untied"

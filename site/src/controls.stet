@@ -1,4 +1,4 @@
-// The buttons that pull, wiggle and tie.
+// The buttons that pull, wiggle, let out and tie.
 import icons { Icon }
 import ./bench
 import ./sharing { CopyLink }
@@ -13,6 +13,9 @@ pub view Controls() {
         <Icon name={icons.move_horizontal}/>"Pull both ends"
       </button>
       <button on.click={bench.wiggle()}><Icon name={icons.footprints}/>"Wiggle the foot"</button>
+      <button disabled={bench.shoe.knot == :untied} on.click={bench.let_out()}>
+        <Icon name={icons.fold_horizontal}/>"Let out a little"
+      </button>
     </div>
     <div class="segmented" role="group" aria-label="The knot">
       for knot in Knot.all {

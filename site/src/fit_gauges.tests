@@ -63,7 +63,7 @@ test "what's locked in stays tight when the shoe is untied" {
 
   rows = squeezes(tab)
   expect rows[..2] == [0, 0] and (rows[4] - 17).abs() <= 2 and (rows[5] - 20).abs() <= 2
-  expect locked_in(tab) == "233 mm locked in"
+  expect locked_in(tab) == "233 mm locked in" and tab.is_disabled("Let out a little")
 }
 
 test "a padlock locks its row's threaded eyelets, unless they're all locked" {

@@ -2,9 +2,9 @@
 import ./bands { Fit }
 import ./course { Course, in_millimeters, in_newtons }
 import ./foot { Foot, Shape }
-import ./friction { Contest }
+import ./friction { Contest, Tension }
 import ./hand { Hand, Owner }
-import ./lace { Lace, Route, shortest_strand }
+import ./lace { Lace, Route, shortest_strand, stiffness }
 import ./leather { Leather }
 import ./threading { Eyelet, Row, Threading, eyelet_count }
 import ./vector { Vector, point }
@@ -16,6 +16,9 @@ const settling_steps = 200
 
 // A knot needs this many millimeters of each end, beyond what it takes to get there.
 const shortest_tail = 20.0
+
+// Letting out gives back this many millimeters of each end.
+const let_out_length = 5
 
 // A half knot lets the ends be drawn out, and holds them when they're let go. So does a bow.
 pub table Knot | label: Str {
@@ -189,6 +192,33 @@ pub fn Shoe.tie(edit self, knot: Knot) {
 
   @knot = knot
   @hands.clear()
+  @calm_steps = 0
+}
+
+// How many millimeters of this end would be let out. It has to be long enough for a knot even
+// without its stretch, and it may come to be stretched as much as the tighter end is now.
+pub fn Shoe.to_let_out(self, end: End) -> Int {
+  claim 0 <= result <= 5 and (@knot != :untied or result == 0)
+
+  if @knot == :untied { return 0 }
+  stretch = in_millimeters(@pull_on_knot() / stiffness)
+  (@tails[Int(end)] - stretch - shortest_tail).floor().to_int_clamped(0, let_out_length)
+}
+
+// The tension in the tighter of the two ends.
+pub fn Shoe.pull_on_knot(self) -> Tension {
+  max(@lace_before.tension(@route, 0), @lace_before.tension(@route, @order().size))
+}
+
+pub fn Shoe.has_any_to_let_out(self) -> Bool { @to_let_out(:first) + @to_let_out(:last) > 0 }
+
+// Gives a little of each end back through the knot. It's the steps that then move the lace.
+pub fn Shoe.let_out(edit self) {
+  claim @knot == if old @knot == :untied { Knot.untied } else { Knot.half_knot }
+
+  if @knot == :untied { return }
+  @tails = [@tails[0] - F64(@to_let_out(:first)), @tails[1] - F64(@to_let_out(:last))]
+  @knot = :half_knot
   @calm_steps = 0
 }
 

@@ -179,6 +179,54 @@ test "a lock that's opened lets the lace slide again" {
   expect shoe.outcome(0) == :holds and shoe.tension(1) < 2.0
 }
 
+test "letting out gives 5 mm of each end back through the knot, and slides nothing itself" {
+  var shoe = tightened(2)
+  before = copy shoe
+  shoe.let_out()
+  expect shoe.lace == before.lace and not shoe.is_settled()
+  shoe.step()
+  for strand in [0, 12] {
+    expect shoe.courses[strand].reach.is_near(before.courses[strand].reach - 5.0, 0.01)
+  }
+}
+
+// One end has been drawn in until it has about 35 mm to tie with, and the other pulled tight.
+fn short_ended() -> Shoe {
+  var shoe = Shoe(threaded("L1-R1"))
+  shoe.grab(:pointer(1), 0, point(-60, 106), point(-2000, 106))
+  while shoe.length(2) > 65.0 { shoe.step() }
+  shoe.release(1)
+  shoe.tie(:half_knot)
+  for _ in 0..2 {
+    tug.tug(edit shoe, 0)
+    settle(edit shoe)
+  }
+
+  shoe
+}
+
+test "however often it's let out, a tight shoe's short end keeps what a knot needs" {
+  var shoe = short_ended()
+  expect shoe.tension(2) > 10.0 and 25.0 < shoe.free_length(:last) < 45.0
+  for _ in 0..20 {
+    shoe.let_out()
+    settle(edit shoe)
+    expect shoe.free_length(:last) >= 20.0 and shoe.can_tie()
+  }
+
+  expect shoe.to_let_out(:last) == 0 and shoe.to_let_out(:first) == 5 and shoe.squeeze(0) < 2.0
+}
+
+test "slack ends stop being let out at 20 mm, and an untied shoe isn't let out at all" {
+  var shoe = tightened(0)
+  for _ in 0..40 { shoe.let_out() }
+  expect not shoe.has_any_to_let_out() and shoe.tails.all(tail => 20.0 <= tail < 21.0)
+  shoe.tie(:untied)
+  before = copy shoe
+  shoe.let_out()
+  expect shoe == before
+}
+
 type Finger = Int where 0 <= it < 3
 type Strand = Int where 0 <= it <= 12
 
@@ -191,6 +239,7 @@ type Move =
   | tie(Knot)
   | change_foot(Shape)
   | lock(eyelets: [Eyelet; 3], is_locked: Bool)
+  | let_out
   | wiggle
 
 fn play(edit shoe: Shoe, move: Move) {
@@ -207,6 +256,7 @@ fn play(edit shoe: Shoe, move: Move) {
     :tie(knot) => shoe.tie(knot)
     :change_foot(shape) => shoe.change_foot(shape)
     :lock(eyelets, is_locked) => shoe.set_locks(eyelets, is_locked)
+    :let_out => shoe.let_out()
     :wiggle => shoe.wiggle()
   }
 }
