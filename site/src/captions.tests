@@ -1,5 +1,7 @@
 import test_tabs { BrowserTab, css, wait }
-import ./reading { advice, click_and_settle, gauges, open_page, stage, wait_until_settled }
+import ./reading {
+  advice, click_and_settle, gauges, open_page, open_snug, stage, wait_until_settled,
+}
 
 with test_tabs
 
@@ -99,6 +101,61 @@ test "a span, a knot, a foot or a lacing gives the advice five more tries" {
   expect has_given_up(tab)
 }
 
+test "a change of lock or fit gives the advice five more tries, and Undo takes them back" {
+  set_time_limit(240s)
+  tab = open_hopeless()
+  follow_advice(tab, 5)
+  click_and_settle(tab, each("Lock L6", "Lock row 6", "Firm ankle"))
+  follow_advice(tab, 4)
+  expect not has_given_up(tab)
+  follow_advice(tab, 1)
+  expect has_given_up(tab)
+  for _ in 0..5 { tab.click("Undo") }
+  expect not has_given_up(tab)
+  click_and_settle(tab, "Undo")
+  expect has_given_up(tab)
+}
+
+test "letting out isn't a try, and restarts nothing unless it undoes a bow" {
+  set_time_limit(240s)
+  var tab = open_hopeless()
+  for _ in 0..5 {
+    expect not has_given_up(tab)
+    follow_advice(tab, 1)
+    click_and_settle(tab, "Let out a little")
+  }
+
+  expect has_given_up(tab)
+  tab = open_page(lattice)
+  follow_advice(tab, 20)
+  click_and_settle(tab, "Bow")
+  follow_advice(tab, 6)
+  expect has_given_up(tab) and tab.attribute("Bow", "aria-pressed") == "true"
+  click_and_settle(tab, "Let out a little")
+  expect advice(tab).starts_with("Keep pulling")
+}
+
+test "the advice blames the locked-in row that's furthest from snug" {
+  set_time_limit(120s)
+  blame = "Row 6 is locked in, and isn't snug. Open a lock to change it."
+  fresh = open_page()
+  click_and_settle(fresh, "Lock row 1")
+  expect advice(fresh) == blame
+  snug = open_snug()
+  for button in ["Lock row 4", "Wide toes"] { click_and_settle(snug, button) }
+  expect advice(snug) == blame
+}
+
+test "on a new fit, a fresh shoe is told to start with the toe" {
+  tab = open_page()
+  tab.click("Easy ankle")
+  expect advice(tab) == "Get the toe snug first, and then lock it in."
+  tab.click("Lock row 4")
+  expect advice(tab).starts_with("Drag a loose end")
+  tab.reload()
+  expect advice(tab) == "Get the toe snug first, and then lock it in."
+}
+
 test "loosening it all forgets the best tally too" {
   set_time_limit(240s)
   tab = open_page(lattice)
@@ -168,6 +225,22 @@ test "firm drags of an end or the leg are tries, and one of a span starts them o
   expect has_given_up(tab)
   drag(tab, hopeless_span, -22.0)
   expect advice(tab).starts_with("Drag a loose end")
+}
+
+test "a firm drag that's locked before it's let go doesn't count against the new tries" {
+  set_time_limit(240s)
+  tab = open_hopeless()
+  tab.point_at(stage(), hopeless_end.0, hopeless_end.1)
+  tab.pointer_down()
+  tab.point_at(stage(), hopeless_end.0 + 45.0, hopeless_end.1)
+  tab.press_in("Lock L6", "enter")
+  tab.point_at(stage(), hopeless_end.0 + 46.0, hopeless_end.1)
+  wait(1s)
+  expect tab.count(css(".fingertip")) == 1 and tab.count(css(".lock")) == 1
+  tab.pointer_up()
+  wait_until_settled(tab)
+  follow_advice(tab, 4)
+  expect not has_given_up(tab)
 }
 
 test "a slow drag is judged against the rows as they were when it began" {

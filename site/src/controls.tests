@@ -1,6 +1,6 @@
 import test_tabs { css }
 import ./reading {
-  click_and_settle, gauges, gauges_are_about, open_page, open_snug, squeezes, tally,
+  advice, click_and_settle, gauges, gauges_are_about, open_page, open_snug, squeezes, tally,
   wait_until_settled,
 }
 
@@ -27,6 +27,7 @@ test "with row 4 locked, letting out five times makes an easy ankle that outlast
   set_time_limit(240s)
   tab = open_snug()
   for button in ["Lock row 4", "Easy ankle"] { click_and_settle(tab, button) }
+  expect advice(tab) == "Too tight. Let out a little."
   for _ in 0..5 { click_and_settle(tab, "Let out a little") }
   expect gauges_are_about(tab, [4, 7, 12, 15, 15, 19]) and tally(tab) == "6 of 6 rows snug"
   for _ in 0..3 {

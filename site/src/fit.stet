@@ -2,8 +2,10 @@
 //
 // It goes by each row's fault, which is how far its squeeze is above or below the fit's band.
 import ./bands { Fit, outside_snug }
+import ./friction { newton }
+import ./lace { Lace, Standing }
 import ./shoe { Shoe }
-import ./threading { Threading, row_count }
+import ./threading { row_count }
 import ./tries { Move, Tries, Try }
 
 const rows = List.filled_by(row_count, row => row)
@@ -22,21 +24,27 @@ spec fn has_pinching_row(faults: [Int]) -> Bool {
   any fault in faults { fault > 0 }
 }
 
-spec fn is_laced(threading: Threading, row: Int) -> Bool {
-  any eyelet in threading.order { eyelet.row == row }
+spec fn has_fault(faults: [Int], lace: Lace, standing: Standing) -> Bool {
+  any row, fault in faults { lace.standing(row) == standing and fault != 0 }
 }
 
-spec fn has_loose_laced_row(faults: [Int], threading: Threading) -> Bool {
-  any row, fault in faults { is_laced(threading, row) and fault < 0 }
+spec fn has_loose(faults: [Int], lace: Lace, standing: Standing) -> Bool {
+  any row, fault in faults { lace.standing(row) == standing and fault < 0 }
 }
 
-spec fn has_laced_fault(faults: [Int], threading: Threading) -> Bool {
-  any row, fault in faults { is_laced(threading, row) and fault != 0 }
+spec fn has_pinch(faults: [Int], lace: Lace, standing: Standing) -> Bool {
+  any row, fault in faults { lace.standing(row) == standing and fault > 0 }
 }
 
 spec fn asks_for_pull(words: Str) -> Bool {
   words.starts_with("Keep pulling") or words.starts_with("Drag a loose end")
 }
+
+spec fn asks_for_move(words: Str) -> Bool {
+  asks_for_pull(words) or words.starts_with("Shake") or words.starts_with("Too tight")
+}
+
+spec fn blames_a_lock(words: Str) -> Bool { words.ends_with("Open a lock to change it.") }
 
 pub fn feel(fault: Int) -> Feel {
   claim (result == :loose) == (fault < 0) and (result == :pinching) == (fault > 0)
@@ -163,38 +171,57 @@ pub fn saying(shoe: Shoe) -> Text {
 }
 
 pub fn advice(shoe: Shoe, tries: Tries) -> Text {
+  spec faults = faults_of(shoe)
+  spec is_judged = shoe.knot != :untied and not shoe.order().is_empty() and not shoe.is_wiggling()
+  spec has_open_fault = has_fault(faults, shoe.lace, :open)
+  spec has_locked_fault = has_fault(faults, shoe.lace, :locked_in)
+
   // A laced and knotted shoe that's keeping still is called snug exactly when it is.
   claim (result.starts_with("Snug") or result.starts_with("Every row is snug"))
     == (is_happy(shoe) and shoe.knot != :untied and not shoe.order().is_empty())
 
-  // Nobody is told to loosen a shoe that pinches nowhere, or to tighten one that's loose nowhere.
-  claim if result.starts_with("Too tight") { has_pinching_row(faults_of(shoe)) }
-  claim if asks_for_pull(result) { has_loose_laced_row(faults_of(shoe), shoe.lace.threading) }
+  // A move is asked for only for the sake of a row that's laced, and isn't locked in. Nobody is
+  // told to let out unless such a row pinches, or to pull unless one is loose.
+  claim if asks_for_move(result) { has_open_fault }
+  claim if result.starts_with("Too tight") { has_pinch(faults, shoe.lace, :open) }
+  claim if asks_for_pull(result) { has_loose(faults, shoe.lace, :open) }
 
-  // A shake is asked for only for the sake of a row that's laced.
-  claim if result.starts_with("Shake") { has_laced_fault(faults_of(shoe), shoe.lace.threading) }
+  // Nor is anyone told to let out ends that are slack, or that have nothing to give.
+  claim if result.starts_with("Too tight") {
+    shoe.pull_on_knot() >= 1000 and shoe.has_any_to_let_out()
+  }
 
-  // It blames the lacing exactly when the laced rows are snug and another is loose.
-  claim result.starts_with("Row")
-    == (shoe.knot != :untied
-      and not shoe.order().is_empty()
-      and not shoe.is_wiggling()
-      and has_loose_row(faults_of(shoe))
-      and not has_laced_fault(faults_of(shoe), shoe.lace.threading))
+  // It blames a lock when the only laced rows at fault are locked in. Otherwise it does so only if
+  // one of those pinches.
+  claim if is_judged and has_locked_fault and not has_open_fault { blames_a_lock(result) }
+  claim if blames_a_lock(result) {
+    has_locked_fault and (not has_open_fault or has_pinch(faults, shoe.lace, :locked_in))
+  }
 
-  // On a knotted shoe, nobody is told to pull while a row pinches.
-  claim if shoe.knot != :untied and has_pinching_row(faults_of(shoe)) { not asks_for_pull(result) }
+  // It blames the lacing exactly when the laced rows are snug and another isn't.
+  claim (result.starts_with("Row") and not blames_a_lock(result))
+    == (is_judged and not is_all_snug(faults) and not has_open_fault and not has_locked_fault)
 
-  // It doesn't ask again for a pull that did nothing, or for anything once five tries have missed.
-  // It gives up only then, and only over a laced row.
+  // On a knotted shoe, nobody is told to pull while a row pinches, even one that's locked in.
+  claim if shoe.knot != :untied and has_pinching_row(faults) { not asks_for_pull(result) }
+
+  // A fit in zones starts with the toe and a lock, in place of any move.
+  spec lacks_a_lock =
+    shoe.foot.fit != :even and shoe.order().size == 12 and not shoe.lace.locks.has(true)
+  claim if lacks_a_lock { not asks_for_move(result) }
+  claim (result.starts_with("Get the toe") or result.starts_with("The toe is snug"))
+    == (lacks_a_lock and is_judged and has_open_fault)
+  claim if result.starts_with("Get the toe") { faults[4] != 0 or faults[5] != 0 }
+  claim if result.starts_with("The toe is snug") { faults[4] == 0 and faults[5] == 0 }
+
+  // It doesn't ask again for a pull that did nothing, or for any try once five have missed. It
+  // gives up only then, and only over a row that's laced and isn't locked in.
   claim if tries.is_stalled { not asks_for_pull(result) }
   claim if tries.misses >= 5 {
     not asks_for_pull(result) and not result.starts_with("Shake")
   }
 
-  claim if result.starts_with("Pulling and wiggling") {
-    tries.misses >= 5 and has_laced_fault(faults_of(shoe), shoe.lace.threading)
-  }
+  claim if result.starts_with("Pulling and wiggling") { tries.misses >= 5 and has_open_fault }
 
   if shoe.order().is_empty() { return "Pick any eyelet to start threading." }
   if shoe.is_wiggling() {
@@ -205,6 +232,8 @@ pub fn advice(shoe: Shoe, tries: Tries) -> Text {
   match (shoe.lace.threading.is_full(), shoe.can_tie()) {
     (false, false) => "Pick the next eyelet. Any order will do."
     (false, true) => "Pick the next eyelet, or stop here and tie a half knot."
+    (true, false) if shoe.lace.has_locks() =>
+      "An end is too short to tie. Open any lock that holds it, and pull it out."
     (true, false) => "An end is too short to tie. Pull it out further."
     (true, true) => "Untied ends slip back. A half knot keeps what you pull."
   }
@@ -229,8 +258,8 @@ pub fn try_at(move: Move, shoe: Shoe, tries: Tries) -> Try? {
   if move == asked { Try { move, before: squeezes(shoe) } } else { none }
 }
 
-// Each move that's made as advised uses up a try, however the shoe then settles. So the advice asks
-// for 35 at most.
+// Each pull or shake that's made as advised uses up a try, however the shoe then settles. So the
+// advice asks for 35 at most. In between, each letting out uses up some of an end.
 pub proof fn advice_comes_to_an_end(shoe: Shoe, tries: Tries, move: Move, settled: Shoe) {
   claim 0 <= tries.left() <= 35
   claim judged(tries, none, settled).left() <= tries.left()
@@ -247,45 +276,80 @@ fn judged(take tries: Tries, asked: Try?, settled: Shoe) -> Tries {
 }
 
 // What a knotted shoe needs next.
-type Need = nothing | first_pull | pull | shake | loosening | more_eyelets | something_else
+type Need =
+  | nothing
+  | first_pull
+  | pull
+  | shake
+  | loosening
+  | snug_toe
+  | locked_toe
+  | opened_lock
+  | more_eyelets
+  | something_else
 
-// What has been tried can replace only a pull or a shake.
+// What the rows need, unless it's a move that's no use now.
 fn next_need(shoe: Shoe, tries: Tries) -> Need {
-  need = need_of(squeezes(shoe), shoe.foot.fit, shoe.lace.threading)
-  if need is not :first_pull | :pull | :shake { return need }
-  if tries.are_spent() { :something_else } else if tries.is_stalled { :shake } else { need }
+  (faults, lace) = (faults_of(shoe), shoe.lace)
+  need = need_of(squeezes(shoe), shoe.foot.fit, lace)
+  if need is not :first_pull | :pull | :shake | :loosening { return need }
+
+  // Without a lock, a wiggle would even the zones out.
+  if shoe.foot.fit != :even and lace.threading.is_full() and not lace.has_locks() {
+    return if faults[4] == 0 and faults[5] == 0 { :locked_toe } else { :snug_toe }
+  }
+
+  if need == :loosening and shoe.pull_on_knot() >= newton and shoe.has_any_to_let_out() {
+    return need
+  }
+
+  if tries.are_spent() { return :something_else }
+  if tries.is_stalled or need is :shake | :loosening { return :shake }
+
+  // A foot that hurts is never told to pull, and by now only a locked-in row can be pinching.
+  if rows_that_feel(faults, :pinching) > 0 { :opened_lock } else { need }
 }
 
-// It goes by the laced rows, since no pull or shake can reach the others.
-fn need_of(squeezes: [Int], fit: Fit, threading: Threading) -> Need {
+// It goes by the open rows first, since no move can reach the others.
+fn need_of(squeezes: [Int], fit: Fit, lace: Lace) -> Need {
   require squeezes.size == row_count
   spec off = fit.faults(squeezes)
-  claim result != :something_else and (result == :nothing) == is_all_snug(off)
-  claim (result == :more_eyelets) == (has_loose_row(off) and not has_laced_fault(off, threading))
-  claim if result == :loosening { has_pinching_row(off) }
-  claim if result == :shake { has_laced_fault(off, threading) }
+  claim result is not :snug_toe | :locked_toe | :something_else
+  claim (result == :nothing) == is_all_snug(off)
+  claim (result is :first_pull | :pull | :shake | :loosening) == has_fault(off, lace, :open)
+  claim (result == :opened_lock)
+    == (has_fault(off, lace, :locked_in) and not has_fault(off, lace, :open))
+  claim if result == :loosening { has_pinch(off, lace, :open) }
   claim if result is :first_pull | :pull {
-    has_loose_laced_row(off, threading) and not has_pinching_row(off)
+    has_loose(off, lace, :open)
+      and not has_pinch(off, lace, :open)
+      and not has_pinch(off, lace, :unlaced)
   }
 
   faults = fit.faults(squeezes)
-  laced = rows.filter(row => threading.laces(row))
   if is_snug(faults) { return :nothing }
-  if laced.all(row => faults[row] == 0) {
-    return if rows_that_feel(faults, :loose) > 0 { :more_eyelets } else { :loosening }
+  open = rows_standing(lace, :open)
+  if open.all(row => faults[row] == 0) {
+    is_lock_at_fault = rows_standing(lace, :locked_in).any(row => faults[row] != 0)
+    return if is_lock_at_fault { :opened_lock } else { :more_eyelets }
   }
 
   // A shake evens the rows out, so it's enough only if their average would suit them all.
-  average = laced.sum(row => squeezes[row]) / laced.size
-  is_low = laced.any(row => average <= fit.band(row).least + 2)
-  is_high = laced.any(row => average >= fit.band(row).most - 2)
-  if is_low and rows_that_feel(faults, :pinching) == 0 {
-    if laced.all(row => faults[row] < 0) { :first_pull } else { :pull }
-  } else if is_high and laced.any(row => faults[row] > 0) {
-    :loosening
-  } else {
-    :shake
+  average = open.sum(row => squeezes[row]) / open.size
+  if open.any(row => faults[row] > 0) {
+    return if open.any(row => average >= fit.band(row).most - 2) { :loosening } else { :shake }
   }
+
+  is_low = open.any(row => average <= fit.band(row).least + 2)
+  if not is_low or rows_standing(lace, :unlaced).any(row => faults[row] > 0) { return :shake }
+  if open.all(row => faults[row] < 0) { :first_pull } else { :pull }
+}
+
+fn rows_standing(lace: Lace, standing: Standing) -> List<Int> {
+  claim every row in result { 0 <= row < row_count and lace.standing(row) == standing }
+  claim every row in 0..row_count { lace.standing(row) != standing or result.has(row) }
+
+  rows.filter(row => lace.standing(row) == standing)
 }
 
 fn advice_on_fit(shoe: Shoe, need: Need) -> Text {
@@ -294,43 +358,57 @@ fn advice_on_fit(shoe: Shoe, need: Need) -> Text {
   claim asks_for_pull(result) == (need is :first_pull | :pull)
   claim result.starts_with("Shake") == (need == :shake)
   claim result.starts_with("Too tight") == (need == :loosening)
-  claim result.starts_with("Row") == (need == :more_eyelets)
+  claim result.starts_with("Get the toe") == (need == :snug_toe)
+  claim result.starts_with("The toe is snug") == (need == :locked_toe)
+  claim blames_a_lock(result) == (need == :opened_lock)
+  claim result.starts_with("Row") == (need is :opened_lock | :more_eyelets)
   claim result.starts_with("Pulling and wiggling") == (need == :something_else)
 
-  (faults, threading) = (faults_of(shoe), shoe.lace.threading)
+  faults = faults_of(shoe)
   match need {
     :nothing if shoe.knot == :bow => "Snug, and tied. Will it stay that way if the foot wiggles?"
     :nothing => "Every row is snug. Finish it with a bow."
     :first_pull => "Drag a loose end, or any span. Can you get all six rows snug?"
     :pull => "Keep pulling. Each eyelet holds a little back from the next."
     :shake => "Shake the leg, or tug a span, to move the slack around."
-    :loosening => "Too tight. Untie the ends for a moment to let some lace back in."
-    :more_eyelets => not_laced(rows.filter(row => feel(faults[row]) == :loose))
+    :loosening => "Too tight. Let out a little."
+    :snug_toe => "Get the toe snug first, and then lock it in."
+    :locked_toe => "The toe is snug. Lock row 4 to keep it so."
+    :opened_lock => {
+      row = worst_row(faults, shoe.lace, :locked_in) else panic("no row is locked in")
+      "Row {row + 1} is locked in, and isn't snug. Open a lock to change it."
+    }
+    :more_eyelets => not_laced(faults, shoe.lace)
     :something_else => {
-      row = worst_row(faults, threading) else panic("no row is laced")
+      row = worst_row(faults, shoe.lace, :open) else panic("no row is open")
       "Pulling and wiggling aren't helping row {row + 1}. Tug single spans, or try another lacing."
     }
   }
 }
 
-// The laced row that's furthest from snug, and of equals the one nearest the toe.
-fn worst_row(faults: [Int], threading: Threading) -> Int? {
+// The row of this standing that's furthest from snug, and of equals the one nearest the toe.
+fn worst_row(faults: [Int], lace: Lace, standing: Standing) -> Int? {
   require faults.size == row_count
-  claim (result is none) == threading.order.is_empty()
+  claim (result is none) == every row in 0..6 { lace.standing(row) != standing }
   claim if result is some(worst) {
-    0 <= worst < 6 and is_laced(threading, worst) and every row in 0..6 {
+    0 <= worst < 6 and lace.standing(worst) == standing and every row in 0..6 {
       spec (off, worst_off) = (faults[row].abs(), faults[worst].abs())
-      not is_laced(threading, row) or off < worst_off or (off == worst_off and row <= worst)
+      lace.standing(row) != standing or off < worst_off or (off == worst_off and row <= worst)
     }
   }
 
-  threading.order.map(eyelet => Int(eyelet.row)).max_by(row => (faults[row].abs(), row))
+  rows_standing(lace, standing).max_by(row => (faults[row].abs(), row))
 }
 
-fn not_laced(loose_rows: [Int]) -> Text {
-  claim result.starts_with("Row")
+fn not_laced(faults: [Int], lace: Lace) -> Text {
+  claim result.starts_with("Row") and not blames_a_lock(result)
 
-  names = loose_rows.map(row => "{row + 1}")
+  names = rows.filter(row => faults[row] < 0).map(row => "{row + 1}")
+  if names.is_empty() {
+    row = worst_row(faults, lace, :unlaced) else panic("every row is laced")
+    return "Row {row + 1} isn't laced, but its neighbors make it pinch."
+  }
+
   last = names.size - 1
   if last == 0 { return "Row {names[0]} isn't laced, so it stays loose." }
   "Rows {names[..last].join(", ")} and {names[last]} aren't laced, so they stay loose."

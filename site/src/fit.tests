@@ -1,10 +1,17 @@
 import ./foot { Shape }
-import ./helpers { knotted, settle, threaded, tightened, wiggle_and_settle }
+import ./helpers { knotted, lock_and_settle, settle, threaded, tightened, wiggle_and_settle }
 import ./patterns { Pattern }
-import ./threading { Eyelet }
+import ./shoe { Knot }
+import ./threading { Eyelet, Threading }
 import ./tug
 
 fn on_even(squeezes: [Int]) -> List<Int> { Fit.even.faults(squeezes) }
+
+fn laced(spelling: Str, locks: Str = "") -> Lace {
+  var lace = copy Shoe(threaded(spelling)).lace
+  lace.set_locks(threaded(locks).order, true)
+  lace
+}
 
 test "both limits count as snug" {
   expect on_even([0, 7, 8, 25, 26]).map(fault => feel(fault))
@@ -27,7 +34,7 @@ test "the worst place is the one that's furthest from its own band" {
 }
 
 test "a shake is asked for only if evening the rows out would suit them all" {
-  top = threaded("L1-R2-L3-R3-L2-R1")
+  top = laced("L1-R2-L3-R3-L2-R1")
   expect need_of([25, 25, 20, 0, 0, 0], :firm_ankle, top) == :pull
   expect need_of([52, 25, 20, 0, 0, 0], :firm_ankle, top) == :shake
   expect need_of([13, 6, 3, 0, 0, 0], :easy_ankle, top) == :shake
@@ -69,10 +76,10 @@ test "once the laced rows are snug, the advice names the loose ones that aren't 
 }
 
 test "a row with one eyelet threaded is laced, and an empty row is named only if it's loose" {
-  expect need_of([9, 0, 0, 0, 0, 0], :even, threaded("L1-R1-L2")) == :pull
-  expect need_of([9, 9, 0, 0, 0, 0], :even, threaded("L1-R1-L2")) == :more_eyelets
-  expect need_of([0, 0, 9, 0, 0, 0], :even, threaded("L1-R1-L2")) == :first_pull
-  expect need_of([0, 0, 26, 0, 0, 0], :even, threaded("L1-R1-L2")) == :shake
+  expect need_of([9, 0, 0, 0, 0, 0], :even, laced("L1-R1-L2")) == :pull
+  expect need_of([9, 9, 0, 0, 0, 0], :even, laced("L1-R1-L2")) == :more_eyelets
+  expect need_of([0, 0, 9, 0, 0, 0], :even, laced("L1-R1-L2")) == :first_pull
+  expect need_of([0, 0, 26, 0, 0, 0], :even, laced("L1-R1-L2")) == :shake
 
   // Its neighbors press row 3 on a high instep.
   var shoe = knotted("L2-R2-R4-L4", 0)
@@ -82,37 +89,114 @@ test "a row with one eyelet threaded is laced, and an empty row is named only if
   wiggle_and_settle(edit shoe)
   expect squeezes(shoe) == [1, 18, 9, 20, 1, 0]
   expect advice(shoe, Tries()) == "Rows 1, 5 and 6 aren't laced, so they stay loose."
-  expect not_laced([0, 5]) == "Rows 1 and 6 aren't laced, so they stay loose."
+  expect not_laced([-1, 0, 0, 0, 0, -1], laced("L2-L3-L4-L5"))
+    == "Rows 1 and 6 aren't laced, so they stay loose."
 }
 
 test "the row that's given up on is the laced one furthest from snug, and of equals the lowest" {
-  full = Pattern.criss_cross.threading()
-  expect worst_row(on_even([30, 9, 2, 9, 9, 9]), full) == 2
-    and worst_row(on_even([32, 9, 2, 9, 9, 9]), full) == 0
-  expect worst_row(on_even([31, 9, 2, 9, 9, 9]), full) == 2
-    and worst_row(on_even([2, 9, 9, 31, 9, 9]), full) == 3
-  expect worst_row(on_even([9, 7, 0, 0, 0, 0]), threaded("R2-L1")) == 1
+  full = laced(Pattern.criss_cross.spelling)
+  expect worst_row(on_even([30, 9, 2, 9, 9, 9]), full, :open) == 2
+    and worst_row(on_even([32, 9, 2, 9, 9, 9]), full, :open) == 0
+  expect worst_row(on_even([31, 9, 2, 9, 9, 9]), full, :open) == 2
+    and worst_row(on_even([2, 9, 9, 31, 9, 9]), full, :open) == 3
+  expect worst_row(on_even([9, 7, 0, 0, 0, 0]), laced("R2-L1"), :open) == 1
 }
 
-// Wiggles or pulls both ends, as the advice says, until it says otherwise or the moves run out.
+test "the moves are chosen by the rows that aren't locked in, and then a lock is blamed" {
+  lace = laced(Pattern.criss_cross.spelling, locks: "R4-L4")
+  expect need_of([30, 30, 30, 0, 0, 0], :even, lace) == :loosening
+  expect need_of([7, 9, 9, 25, 25, 25], :even, lace) == :pull
+  expect need_of([9, 9, 9, 9, 7, 9], :even, lace) == :opened_lock
+  expect worst_row(on_even([0, 9, 9, 2, 31, 9]), lace, :locked_in) == 4
+  expect worst_row(on_even([7, 9, 9, 0, 0, 0]), lace, :open) == 0
+
+  // A lock is blamed before the lacing is.
+  expect need_of([7, 0, 0, 0, 0, 0], :even, laced("L1-R1", locks: "L1-R1")) == :opened_lock
+}
+
+test "a row that isn't laced is no reason to let out" {
+  lace = laced("L1-L2-L4-L5-L6")
+  expect need_of([9, 9, 26, 9, 9, 9], :even, lace) == :more_eyelets
+  expect not_laced([0, 0, 1, 0, 0, 0], lace)
+    == "Row 3 isn't laced, but its neighbors make it pinch."
+}
+
+test "a foot that a locked-in row pinches isn't told to pull, though the ankle is loose" {
+  var shoe = tightened(5)
+  wiggle_and_settle(edit shoe)
+  lock_and_settle(edit shoe, "R4-L4")
+  shoe.change_foot(:wide_toes)
+  for knot in [Knot.untied, Knot.half_knot] {
+    shoe.tie(knot)
+    wiggle_and_settle(edit shoe)
+  }
+
+  expect need_of(squeezes(shoe), :even, shoe.lace) is :first_pull | :pull
+  expect faults_of(shoe)[5] > 0 and try_at(:pull, shoe, Tries()) is none
+  expect advice(shoe, Tries()) == "Row 6 is locked in, and isn't snug. Open a lock to change it."
+}
+
+test "a shake is asked for in place of letting out ends that are slack or spent, and it's a try" {
+  var shoe = tightened(6)
+  shoe.change_fit(:easy_ankle)
+  lock_and_settle(edit shoe, "R4-L4")
+  expect advice(shoe, Tries()) == "Too tight. Let out a little."
+  expect try_at(:pull, shoe, Tries()) is none and try_at(:wiggle, shoe, Tries()) is none
+
+  // Either way, the rows haven't yet had time to ease.
+  if each(false, true) {
+    for _ in 0..3 { shoe.let_out() }
+    shoe.step()
+    expect shoe.tension(0) < 1.0 and shoe.tension(12) < 1.0 and shoe.has_any_to_let_out()
+  } else {
+    for _ in 0..100 { shoe.let_out() }
+    expect shoe.tension(0) > 1.0 and not shoe.has_any_to_let_out()
+  }
+
+  expect need_of(squeezes(shoe), :easy_ankle, shoe.lace) == :loosening
+  expect advice(shoe, Tries()).starts_with("Shake") and try_at(:wiggle, shoe, Tries()) is not none
+}
+
+test "a fit in zones starts with the toe, unless it has a lock or an empty eyelet" {
+  fit = each(Fit.firm_ankle, Fit.easy_ankle)
+  var shoe = tightened(each(0, 2)), partial = knotted("L1-R2-L3-R4-L5-R6-L6-R5-L4-R3-L2", 0)
+  shoe.change_fit(fit)
+  partial.change_fit(fit)
+  expect advice(shoe, Tries()) == "Get the toe snug first, and then lock it in."
+  expect advice(partial, Tries()).starts_with("Drag a loose end")
+  lock_and_settle(edit shoe, "L6")
+  expect not advice(shoe, Tries()).contains("toe")
+}
+
+// Wiggles, pulls or lets out as the advice says, until it says otherwise or the moves run out.
 // Returns what it says then.
-fn advised(spelling: Str, shape: Shape, moves: Int) -> Text {
-  var shoe = knotted(spelling, 0), tries = Tries()
-  shoe.change_foot(shape)
+fn follow(edit shoe: Shoe, moves: Int) -> Text {
+  var tries = Tries()
   for _ in 0..moves {
-    move: Move = match advice(shoe, tries).cut(' ').0 {
-      "Shake" => :wiggle
-      "Drag" | "Keep" => :pull
+    match advice(shoe, tries).cut(' ').0 {
+      "Shake" => {
+        tries.begin(try_at(:wiggle, shoe, tries))
+        shoe.wiggle()
+      }
+      "Drag" | "Keep" => {
+        tries.begin(try_at(:pull, shoe, tries))
+        tug.tug_both_ends(edit shoe)
+      }
+      "Too" => shoe.let_out()
       else => break
     }
 
-    tries.begin(try_at(move, shoe, tries))
-    if move == :wiggle { shoe.wiggle() } else { tug.tug_both_ends(edit shoe) }
     settle(edit shoe)
     tries.judge(squeezes(shoe), shoe.foot.fit)
   }
 
   advice(shoe, tries)
+}
+
+fn advised(spelling: Str, shape: Shape, moves: Int) -> Text {
+  var shoe = knotted(spelling, 0)
+  shoe.change_foot(shape)
+  follow(edit shoe, moves)
 }
 
 test "following the advice makes every pattern but Lattice snug on every foot" {
@@ -135,8 +219,45 @@ test "whatever the lacing and the foot, following the advice comes to an end" (
   if threading.order.size < 2 { return }
 
   words = advised(threading.spelled(), shape, 35)
-  endings = ["Every row is snug", "Too tight", "Row", "Pulling and wiggling aren't helping"]
+  endings = ["Every row is snug", "Row", "Pulling and wiggling aren't helping"]
   expect endings.any(ending => words.starts_with(ending))
+}
+
+type Few = Int where 0 <= it <= 4
+
+// A drawn order is used if there's no pattern.
+data Start { pattern: Pattern?, pulls: Few, lock_count: Few, has_bow: Bool }
+
+test "whatever the fit and the locks, following the advice comes to an end" (
+  picks: [Eyelet; 24],
+  locks: [Eyelet; 4],
+  shape: Shape,
+  fit: Fit,
+  start: Start,
+) {
+  set_time_limit(240s)
+  var threading = Threading()
+  for eyelet in picks { _ = threading.add(eyelet) }
+  if threading.order.size < 2 { return }
+
+  var shoe = knotted(start.pattern?.spelling else threading.spelled(), start.pulls)
+  shoe.set_locks(locks[..start.lock_count], true)
+  shoe.change_foot(shape)
+  shoe.change_fit(fit)
+  if start.has_bow { shoe.tie(:bow) }
+  settle(edit shoe)
+  words = follow(edit shoe, 300)
+  endings = ["Every row", "Snug", "Row", "Get the toe", "The toe is", "Pulling and wiggling"]
+  expect endings.any(ending => words.starts_with(ending))
+}
+
+test "on Criss-cross, locking row 4 of a snug shoe and following the advice gets either new fit" {
+  var shoe = tightened(0)
+  _ = follow(edit shoe, 6)
+  shoe.change_fit(each(Fit.firm_ankle, Fit.easy_ankle))
+  expect advice(shoe, Tries()) == "The toe is snug. Lock row 4 to keep it so."
+  lock_and_settle(edit shoe, "R4-L4")
+  expect follow(edit shoe, 8).starts_with("Every row is snug")
 }
 
 // This isn't a rule, but a limit that README.md gives. If Lattice gets snug, change both.
@@ -168,6 +289,20 @@ test "tugging single strands can make Lattice snug on every foot" (shape: Shape)
   }
 
   expect is_happy(shoe)
+}
+
+test "an end that's too short to tie isn't just to be pulled while it's locked" {
+  var shoe = Shoe(Pattern.criss_cross.threading())
+  shoe.tie(:untied)
+  for _ in 0..10 {
+    if not shoe.can_tie() { break }
+    tug.tug(edit shoe, 11)
+    settle(edit shoe)
+  }
+
+  lock_and_settle(edit shoe, "R1")
+  expect advice(shoe, Tries())
+    == "An end is too short to tie. Open any lock that holds it, and pull it out."
 }
 
 test "following the advice gets an end that was drawn in tied again" {

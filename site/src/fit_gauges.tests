@@ -1,7 +1,7 @@
 import test_tabs { css }
 import ./reading {
-  click_and_settle, gauges, gauges_are_about, locked_in, locks, open_page, open_snug, squeezes,
-  tally,
+  advice, click_and_settle, gauges, gauges_are_about, locked_in, locks, open_page, open_snug,
+  squeezes, tally,
 }
 
 with test_tabs
@@ -17,6 +17,7 @@ test "a fit moves no lace, and the gauges, the tally and the foot follow it" {
   expect tab.texts(css(".gauge .word")) == ["loose", "loose", "snug", "snug", "snug", "snug"]
   expect tally(tab) == "4 of 6 rows snug" and tab.count(css(".pressure.feels-loose")) == 2
   expect tab.texts(css(".remark")) == ["Better, but it's loose at the top."]
+  expect advice(tab) == "The toe is snug. Lock row 4 to keep it so."
   tab.click("Easy ankle")
   expect tab.texts(css(".remark")) == ["Ow! It pinches at the top."]
   tab.click("Undo")

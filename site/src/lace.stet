@@ -118,6 +118,29 @@ pub fn Lace.is_locked(self, eyelet: Eyelet) -> Bool {
   @threading.order.find(eyelet) is some(at) and @locks[at]
 }
 
+pub fn Lace.has_locks(self) -> Bool { @locks.has(true) }
+
+// A laced row is locked in if each of its threaded eyelets is locked or lies between two locks.
+// Otherwise it's open, and lace can reach it from an end.
+pub type Standing = unlaced | open | locked_in
+
+pub fn Lace.standing(self, row: Int) -> Standing {
+  claim (result == :unlaced) == every eyelet in @threading.order { eyelet.row != row }
+  claim (result == :open) == any at, eyelet in @threading.order {
+    spec has_lock_before = any other in 0..at { @locks[other] }
+    spec has_lock_after = any other in at + 1..@locks.size { @locks[other] }
+    eyelet.row == row and not @locks[at] and not (has_lock_before and has_lock_after)
+  }
+
+  if not @threading.laces(row) { return :unlaced }
+  for at, eyelet in @threading.order {
+    is_shut_in = @locks[..at + 1].has(true) and @locks[at..].has(true)
+    if eyelet.row == row and not is_shut_in { return :open }
+  }
+
+  :locked_in
+}
+
 // The whole millimeters between the first lock and the last, if there are two or more.
 pub fn Lace.length_locked_in(self) -> Int? {
   claim (result is not none) == any last in 0..@locks.size {

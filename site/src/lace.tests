@@ -61,3 +61,17 @@ test "the length that's locked in runs from the first lock to the last" {
   lace.set_locks([order[0]], false)
   expect lace.length_locked_in() == 80
 }
+
+test "a row is locked in only if each of its eyelets is at a lock or between two" {
+  threading = Threading.parse("L1-R2-L3-R3-L2-R4") else panic("it's a valid order")
+  (locks, standings) = each(
+    ("", "open open open open unlaced"),
+    ("L1", "locked_in open open open unlaced"),
+    ("L3", "open open open open unlaced"),
+    ("R2-L2", "open locked_in locked_in open unlaced"),
+    ("L1-R3", "locked_in open locked_in open unlaced"),
+  )
+  var lace = Lace(threading, [6000; 5])
+  lace.set_locks((Threading.parse(locks) else panic("it's a valid order")).order, true)
+  expect List.filled_by(5, row => lace.standing(row).name).join(" ") == standings
+}

@@ -117,18 +117,23 @@ pub fn move(event: PointerEvent) {
 
 // This asks the shoe what the pointer holds, since a knot or an Undo may have made it let go.
 fn count_if_firm(pointer: Int, place: Vector) {
-  Press { start, asked, .. } = @presses.get(pointer) else return
+  Press { start, .. } = @presses.get(pointer) else return
   if bench.shoe.leg_hold?.pointer == pointer and (place.x - start.x).abs() >= firm_drag {
-    bench.count_try(asked)
+    count_once(pointer)
   }
 
   hand = bench.shoe.hands.first_where(held => held.owner == :pointer(pointer)) else return
   if bench.shoe.end_at(hand.strand) is some(end) {
     anchor = bench.shoe.anchor(end)
-    if anchor.distance_to(place) - anchor.distance_to(start) >= firm_pull { bench.count_try(asked) }
+    if anchor.distance_to(place) - anchor.distance_to(start) >= firm_pull { count_once(pointer) }
   } else if place.distance_to(start) >= firm_drag {
     bench.restart_tries()
   }
+}
+
+// A drag can outlast a restart of the count, as when its strand is locked, and isn't counted again.
+fn count_once(pointer: Int) {
+  if edit @presses.get(pointer) is some(pressed) { bench.count_try(pressed.asked.take()) }
 }
 
 // A tap on a threaded eyelet locks or unlocks it, and one on the leg tickles it. This doesn't wait
