@@ -7,6 +7,8 @@ import ./empty_eyelets { EmptyEyelets }
 import ./fit_gauges { FitGauges }
 import ./keys
 import ./lacing_picker { LacingPicker }
+import ./lock_button { LockButton }
+import ./pointers
 import ./ribbon { Ribbon }
 import ./shoe { Shoe }
 import ./stage { Stage }
@@ -25,6 +27,10 @@ claim never uses bench.thread except [EmptyEyelets]
 claim never uses bench.loosen except [Controls]
 claim never uses bench.undo except [Controls, keys.press]
 claim never uses bench.redo except [Controls, keys.press]
+
+// A lock is shut or opened only by its button, or by a tap.
+claim never uses Shoe.set_locks except [bench.toggle_locks]
+claim never uses bench.toggle_locks except [LockButton, pointers.lift]
 
 view Page() {
   var shows_foot = false

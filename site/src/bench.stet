@@ -53,6 +53,7 @@ fn tick() {
   // All that time does to the shoe is done by its steps, which keep the rules.
   claim identical(@shoe, stepped(stepped(old @shoe)))
   claim @shoe.order() == old @shoe.order()
+  claim @shoe.lace.locks == old @shoe.lace.locks
 
   @shoe.step()
   @shoe.step()
@@ -212,7 +213,7 @@ pub fn lean(pointer: Int, aim: F64) {
 
 // To change the threading, the lace is taken out and laid in again loosely.
 pub fn relace(threading: Threading) {
-  claim @shoe.lace.threading == threading
+  claim @shoe.lace.threading == threading and not @shoe.lace.locks.has(true)
 
   remember()
   restart_tries()
@@ -250,6 +251,7 @@ pub fn tie(knot: Knot) {
 pub fn toggle_locks(eyelets: [Eyelet]) {
   claim @shoe.has_lengths_and_forces_of(old @shoe)
   claim identical(@shoe.hands, old @shoe.hands) and identical(@shoe.leg_hold, old @shoe.leg_hold)
+  claim @tries == Tries()
 
   remember()
   restart_tries()
@@ -268,6 +270,7 @@ pub fn change_foot(shape: Shape) {
 
 pub fn change_fit(fit: Fit) {
   claim @shoe.has_lace_and_forces_of(old @shoe)
+  claim @shoe.foot.fit == fit and (old @shoe.foot.fit == fit or @tries == Tries())
 
   if fit == @shoe.foot.fit { return }
   remember()

@@ -44,7 +44,7 @@ spec fn asks_for_move(words: Str) -> Bool {
   asks_for_pull(words) or words.starts_with("Shake") or words.starts_with("Too tight")
 }
 
-spec fn blames_a_lock(words: Str) -> Bool { words.ends_with("Open a lock to change it.") }
+spec fn blames_a_lock(words: Str) -> Bool { words.ends_with(" to change it.") }
 
 pub fn feel(fault: Int) -> Feel {
   claim (result == :loose) == (fault < 0) and (result == :pinching) == (fault > 0)

@@ -63,7 +63,17 @@ pub type Shoe {
   // Only a step moves the lace, or changes the forces on show.
   claim every method except [step] { @has_lengths_and_forces_of(old self) }
   // The lace between two locks keeps its length, and only `set_locks` opens one.
-  claim every method { @keeps_what_was_locked_in(old self) }
+  claim every method {
+    spec was = old @lace
+    every last in 0..was.locks.size {
+      every first in 0..last {
+        if was.locks[first] and was.locks[last] {
+          @lace.marks[last + 1] - @lace.marks[first + 1]
+            == was.marks[last + 1] - was.marks[first + 1]
+        }
+      }
+    }
+  }
   claim every method except [set_locks] { @lace.locks == old @lace.locks }
   // The page stops stepping a settled shoe, so whatever changes the shoe has to wake it.
   claim every pub method except [step] {
@@ -82,17 +92,6 @@ pub spec fn Shoe.has_lengths_and_forces_of(self, other: Shoe) -> Bool {
 // It has the same locks too.
 pub spec fn Shoe.has_lace_and_forces_of(self, other: Shoe) -> Bool {
   @has_lengths_and_forces_of(other) and @lace.locks == other.lace.locks
-}
-
-pub spec fn Shoe.keeps_what_was_locked_in(self, before: Shoe) -> Bool {
-  (marks, was) = (@lace.marks, before.lace)
-  every last in 0..was.locks.size {
-    every first in 0..last {
-      if was.locks[first] and was.locks[last] {
-        marks[last + 1] - marks[first + 1] == was.marks[last + 1] - was.marks[first + 1]
-      }
-    }
-  }
 }
 
 // Laces a shoe loosely, with a half knot if every eyelet is used. Given the leather as it was, it
@@ -200,6 +199,11 @@ pub fn Shoe.tie(edit self, knot: Knot) {
 pub fn Shoe.to_let_out(self, end: End) -> Int {
   claim 0 <= result <= 5 and (@knot != :untied or result == 0)
 
+  // It leaves 20 mm, and gives all 5 unless it's near that. A newton stretches it by 1/6 mm.
+  spec tail = @tails[Int(end)]
+  claim if result > 0 and tail.abs() <= 1e6 { tail - F64(result) >= 19.999 }
+  claim if @knot != :untied and 45.0 <= tail <= 1e6 and @pull_on_knot() <= 100_000 { result == 5 }
+
   if @knot == :untied { return 0 }
   stretch = in_millimeters(@pull_on_knot() / stiffness)
   (@tails[Int(end)] - stretch - shortest_tail).floor().to_int_clamped(0, let_out_length)
@@ -207,6 +211,10 @@ pub fn Shoe.to_let_out(self, end: End) -> Int {
 
 // The tension in the tighter of the two ends.
 pub fn Shoe.pull_on_knot(self) -> Tension {
+  claim if not @order().is_empty() {
+    result == max(@contest(0).before, @contest(@order().size - 1).after)
+  }
+
   max(@lace_before.tension(@route, 0), @lace_before.tension(@route, @order().size))
 }
 
@@ -215,6 +223,11 @@ pub fn Shoe.has_any_to_let_out(self) -> Bool { @to_let_out(:first) + @to_let_out
 // Gives a little of each end back through the knot. It's the steps that then move the lace.
 pub fn Shoe.let_out(edit self) {
   claim @knot == if old @knot == :untied { Knot.untied } else { Knot.half_knot }
+  claim if old @knot != :untied {
+    every end: End {
+      identical(@tails[Int(end)], old @tails[Int(end)] - F64((old self).to_let_out(end)))
+    }
+  }
 
   if @knot == :untied { return }
   @tails = [@tails[0] - F64(@to_let_out(:first)), @tails[1] - F64(@to_let_out(:last))]
@@ -301,6 +314,8 @@ pub fn Shoe.change_foot(edit self, shape: Shape) {
 }
 
 pub fn Shoe.change_fit(edit self, fit: Fit) {
+  claim identical(self, Shoe { ..old self, foot: Foot { ..old @foot, fit }, calm_steps: 0 })
+
   @foot.fit = fit
   @calm_steps = 0
 }
