@@ -34,7 +34,7 @@ main {
   grid-area: floor;
   position: relative;
   container-type: size;
-  --picture-height: min(100cqh, 112cqw); /* Any taller, and the loose ends would be cut off. */
+  --picture-height: min(100cqh, 105cqw); /* Any taller, and the loose ends would be cut off. */
   overflow: hidden;
   color: var(--chalk);
   background:
@@ -83,7 +83,7 @@ h2 {
   main {
     grid-template:
       "masthead" auto
-      "floor" clamp(18rem, 66svh, 112vw)
+      "floor" clamp(18rem, 66svh, 105vw)
       "controls" auto
       "ribbon" auto
       "settings" auto

@@ -7,6 +7,9 @@ import ./vector { Vector, point }
 const span_segments = 12
 const end_segments = 48
 
+// Folds stop this far down the floor, above a phone's tally.
+const lowest_fold = 298.0
+
 // A span's points run from eyelet to eyelet, and an end's from its anchor out to its aglet. An end
 // that's in a hand is drawn out straight as far as the point `held`.
 pub data Cord { points: List<Vector>, speeds: List<Vector>, held: Int = 0, belly: Vector? = none }
@@ -101,8 +104,7 @@ fn distance_to_segment(place: Vector, start: Vector, stop: Vector) -> F64 {
 // The points that a strand should have, and which of them is in a hand.
 fn shape(shoe: Shoe, strand: Int, belly: Vector?) -> (List<Vector>, Int) {
   if shoe.order().is_empty() {
-    fall = Fall { side: -1.0, slope: 0.3, out: 20.0, down: 200.0 }
-    return (slack.trail(point(-105.0, 70.0), fall, shoe.length(0), end_segments), 0)
+    return (slack.folds(point(-84.0, 44.0), -1.0, 44.0, 1.0, shoe.length(0), end_segments), 0)
   }
 
   end = shoe.end_at(strand) else return span_shape(shoe, strand, belly else shoe.slack_side(strand))
@@ -130,7 +132,14 @@ fn lying_end(shoe: Shoe, end: End) -> List<Vector> {
   // The ends lie a little differently, as real ones would.
   (slope, clearance) = if end == :first { (-0.42, 121.0) } else { (-0.32, 109.0) }
   fall = Fall { side, slope, out: clearance - anchor.x * side, down: 290.0 - anchor.y }
-  slack.trail(anchor, fall, shoe.free_length(end), end_segments)
+  resting(anchor, fall, shoe.free_length(end), end_segments)
+}
+
+// An end that's too long to wind down the floor of a phone is folded instead.
+fn resting(start: Vector, fall: Fall, length: F64, segments: Int) -> List<Vector> {
+  if length <= fall.out + 2.4 * fall.down { return slack.trail(start, fall, length, segments) }
+  level = min(start.y, lowest_fold - slack.folded_height(length))
+  slack.folds(start, fall.side, level, 1.0, length, segments)
 }
 
 // Two ends that fall to one side share it. The upper is folded up the floor from a line between
@@ -139,10 +148,10 @@ fn folded_end(shoe: Shoe, end: End) -> List<Vector> {
   is_first_higher = shoe.eyelet_of(:first).row < shoe.eyelet_of(:last).row
   (upper, lower) = if is_first_higher { (End.first, End.last) } else { (End.last, End.first) }
   highest = 58.0 + slack.folded_height(shoe.free_length(upper))
-  lowest = 298.0 - slack.folded_height(shoe.free_length(lower))
+  lowest = lowest_fold - slack.folded_height(shoe.free_length(lower))
 
   // Any further from the eyelets, and the two would touch on their way to it.
-  line = min(max(shoe.knot_position().y, highest), lowest).clamp(70.0, 260.0)
+  line = min(max(shoe.knot_position().y, highest), lowest).clamp(70.0, 265.0)
   way = if end == upper { -1.0 } else { 1.0 }
   slack.folds(
     shoe.root(end),
@@ -174,6 +183,6 @@ fn bowed_end(shoe: Shoe, end: End) -> List<Vector> {
   (knot, side, length) = (shoe.anchor(end), shoe.falls_to(end), max(shoe.free_length(end), 1.0))
   looped = min(length * 0.58, 210.0)
   half = end_segments / 2
-  fall = Fall { side: -side, slope: 0.32, out: 104.0, down: 260.0 - knot.y }
-  slack.bow_loop(knot, side, looped, half) + slack.trail(knot, fall, length - looped, half)[1..]
+  fall = Fall { side: -side, slope: 0.32, out: 104.0 + knot.x * side, down: 260.0 - knot.y }
+  slack.bow_loop(knot, side, looped, half) + resting(knot, fall, length - looped, half)[1..]
 }

@@ -1,4 +1,5 @@
 import ./helpers { settle, threaded, tightened }
+import ./patterns { Pattern }
 import ./shoe { Knot }
 import ./threading { all_eyelets }
 import ./tug
@@ -75,5 +76,49 @@ test "whichever eyelets they leave by, and however uneven they are, the ends lie
 
     tug.tug(edit shoe, 0)
     settle(edit shoe)
+  }
+}
+
+// An upright phone shows about 162 mm to each side, and 340 mm from top to bottom. An aglet reaches
+// 12 mm past the tip, and the lace's edge 3 mm further.
+fn is_on_a_phone(cord: Cord) -> Bool {
+  (tip, behind) = (cord.points[cord.points.size - 1], cord.points[cord.points.size - 2])
+  places = cord.points + [tip + behind.direction_to(tip) * 12.0]
+  places.all(place => place.x.abs() < 159.0 and 3.0 < place.y < 337.0)
+}
+
+test "wherever they leave the shoe, and however long and tied, resting ends fit on a phone" {
+  set_time_limit(240s)
+  (first, last) = (each(all_eyelets), each(all_eyelets))
+  var shoe =
+    Shoe(threaded(if first == last { first.name() } else { "{first.name()}-{last.name()}" }))
+  shoe.grab(:pointer(1), 0, shoe.root(:first), point(-2000, 100))
+  for _ in 0..30 {
+    for knot in Knot.all {
+      var resting = copy shoe
+      resting.let_go()
+      resting.tie(knot)
+      resting.step()
+      expect Drape(resting).cords.all(cord => is_on_a_phone(cord))
+    }
+
+    length = shoe.length(0)
+    for _ in 0..200 {
+      if shoe.length(0) < length + 20.0 { shoe.step() }
+    }
+  }
+
+  expect shoe.length(shoe.order().size) < 16.0
+}
+
+test "so do the ends of each pattern as it's tightened, and a lace that isn't threaded" (
+  pattern: Pattern,
+) {
+  expect is_on_a_phone(Drape(Shoe(threaded(""))).cords[0])
+  var shoe = tightened(each(0..6), pattern: pattern)
+  for _, knot in reverse Knot.all {
+    shoe.tie(knot)
+    settle(edit shoe)
+    expect Drape(shoe).cords.all(cord => is_on_a_phone(cord))
   }
 }

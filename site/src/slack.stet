@@ -48,11 +48,13 @@ fn half_angle_for(chord_share: F64) -> F64 {
 // turned down the floor after about `out` millimeters, and then has room for `down` more.
 pub data Fall { side: F64, slope: F64, out: F64, down: F64 }
 
-// A loose end, which winds like a river by as much as it takes to fit its length into the room.
+const wavelength = 125.0
+
+// A loose end, which winds like a river by as much as it takes to fit its length into the room. It
+// winds back toward the shoe, so that a longer one reaches no further out.
 pub fn trail(start: Vector, fall: Fall, length: F64, segments: Int) -> List<Vector> {
   winding_length = max(length - fall.out, 1.0)
   winding = (2.83 * (1.0 - min(fall.down / winding_length, 0.93).sqrt()).sqrt()).clamp(0.0, 2.05)
-  wavelength = 110.0 + winding_length / 12.0
   stride = length / F64(segments)
 
   var points: List<Vector> = [start]
@@ -60,7 +62,7 @@ pub fn trail(start: Vector, fall: Fall, length: F64, segments: Int) -> List<Vect
     past_bend = (F64(at) + 0.5) * stride - fall.out
     turned = eased((past_bend + 45.0) / 90.0)
     wander = winding * eased((past_bend + 30.0) / 70.0) * (past_bend * tau / wavelength).sin()
-    angle = fall.slope + (pi / 2.0 - fall.slope) * turned - wander
+    angle = fall.slope + (pi / 2.0 - fall.slope) * turned + wander
     points.push(points[at] + point(fall.side * angle.cos(), angle.sin()) * stride)
   }
 

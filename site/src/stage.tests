@@ -1,5 +1,5 @@
 import test_tabs { BoundingBox, css, wait }
-import ./reading { open_page, stage }
+import ./reading { click_and_settle, open_page, stage }
 
 with test_tabs
 
@@ -63,6 +63,28 @@ test "on an upright phone, the tally is on the first screen with the shoe" {
   expect tab.texts(css(".tally")) == ["0 of 6 rows snug"]
   expect encloses(screen, tab.bounding_box(css(".sole")))
   expect encloses(screen, tab.bounding_box(css(".tally")))
+}
+
+test "on an upright phone, both ends of a tight Straight bar are on the first screen" {
+  set_time_limit(120s)
+  tab = open_page("/?lacing=L1-L2-R2-R4-L4-L6-R6-R5-L5-L3-R3-R1")
+  tab.resize(390, 800)
+  for _ in 0..2 { click_and_settle(tab, "Pull both ends") }
+  screen = BoundingBox { x: 0.0, y: 0.0, width: 390.0, height: 800.0 }
+  parts = tab.bounding_boxes(css("[data-strand='0'], [data-strand='12'], .sole, .tally, h1"))
+  expect parts.size == 5 and parts.all(part => encloses(screen, part))
+  expect encloses(screen, tab.bounding_box("Let out a little"))
+}
+
+// drape.tests takes this width as given.
+test "a window of any shape shows about 162 mm of floor to each side of the shoe" {
+  set_time_limit(120s)
+  tab = open_page()
+  for (width, height) in [(320, 640), (390, 800), (430, 930), (900, 2100)] {
+    tab.resize(width, height)
+    picture = tab.bounding_box(stage())
+    expect picture.width / 2.0 * 340.0 / picture.height > 161.8
+  }
 }
 
 test "each of two long ends on one side has its own aglet in sight" {
