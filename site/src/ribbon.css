@@ -38,6 +38,7 @@ p { margin: 0 }
 .strand:hover, .picked { background: #ffffff14 }
 .strand:focus-visible { outline: 2px solid #fff }
 
+.force { display: flex; justify-content: center; white-space: nowrap }
 .bar { margin-inline: 1px; border-radius: 3px 3px 0 0; background: currentColor; opacity: 0.5 }
 .cord { height: 1rem; background: currentColor }
 .strand:first-child .cord { border-radius: 1rem 0 0 1rem }
@@ -84,5 +85,7 @@ p { margin: 0 }
 @media (width < 40rem) {
   .strand:not(.ample) .length, .eyelet span { display: none }
   .strand:not(.ample) .force span::after { content: none }
+  .crowded { display: none }
+  .force { font-size: min(0.7rem, (100vw - 2.5rem) * 0.03) } /* ribbon.stet goes by this size. */
   .strands { margin-bottom: 0.7rem }
 }

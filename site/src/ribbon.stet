@@ -9,8 +9,15 @@ import ./tints { tint }
 // A strand's bar is at its full height at this many newtons.
 const full_scale = 45.0
 
+// On a phone, a digit is no wider than this many millimeters of the lace. A strand has its force's
+// unit there too if it's ample.
+const digit_width = 24
+const ample_length = 100
+
 pub view Ribbon() {
   live lengths = bench.shoe.lace.whole_millimeters()
+  live forces = List.filled_by(@lengths.size, strand => force_figure(bench.shoe.tension(strand)))
+  live crowded = crowded_figures(@lengths, @forces)
 
   <section class="ribbon" aria-labelledby="ribbon">
     <header>
@@ -19,7 +26,14 @@ pub view Ribbon() {
       <Legend/>
     </header>
     <div class="strands">
-      for strand, length in @lengths key strand { <Strand strand={strand} millimeters={length}/> }
+      for strand, length in @lengths key strand {
+        <Strand
+          strand={strand}
+          millimeters={length}
+          force={@forces[strand]}
+          is_crowded={@crowded[strand]}
+        />
+      }
     </div>
     <Inspector/>
   </section>
@@ -31,7 +45,26 @@ fn sum_of(lengths: [Int]) -> Text {
   "end {lengths[0]} + spans {lengths[1..last].sum()} + end {lengths[last]} = {lengths.sum()} mm"
 }
 
-view Strand(strand: Int, millimeters: Int) {
+fn force_figure(tension: F64) -> Text {
+  if tension >= 0.5 { tension.to_fixed(0) } else { "" }
+}
+
+// Which forces a phone has to leave out, since each would run into the last one that's shown.
+fn crowded_figures(lengths: [Int], forces: [Text]) -> List<Bool> {
+  var crowded = List<Bool>(), start = 0, taken_to: Int? = none
+  for strand, length in lengths {
+    digits = forces[strand].size + if length >= ample_length { 2 } else { 0 }
+    left = start + (length - digits * digit_width) / 2
+    is_crowded = taken_to is some(edge) and left < edge
+    if not is_crowded and not forces[strand].is_empty() { taken_to = left + digits * digit_width }
+    crowded.push(is_crowded)
+    start += length
+  }
+
+  crowded
+}
+
+view Strand(strand: Int, millimeters: Int, force: Str, is_crowded: Bool) {
   live tension = bench.shoe.tension(strand)
   live color = tint(@tension)
 
@@ -39,7 +72,7 @@ view Strand(strand: Int, millimeters: Int) {
     class="plain strand"
     class.cramped={millimeters < 24}
     class.roomy={millimeters >= 44}
-    class.ample={millimeters >= 100}
+    class.ample={millimeters >= ample_length}
     class.picked={pointers.picked == strand}
     aria-label="Tug {strand_name(bench.shoe, strand)}"
     disabled={bench.shoe.order().is_empty()}
@@ -51,8 +84,8 @@ view Strand(strand: Int, millimeters: Int) {
     on.blur={pointers.hover(none)}
     on.click={bench.tug_strand(strand)}
   >
-    <span class="force">
-      if @tension >= 0.5 { <span>{@tension.to_fixed(0)}</span> }
+    <span class="force" class.crowded={is_crowded}>
+      if not force.is_empty() { <span>{force}</span> }
     </span>
     <span
       class="bar"

@@ -1,6 +1,6 @@
 import test_tabs { BrowserTab, css, wait }
 import ./helpers { settle, tightened }
-import ./reading { hue, open_page }
+import ./reading { click_and_settle, hue, open_page }
 import ./tug
 
 with test_tabs
@@ -162,4 +162,26 @@ test "a lock is drawn on the shoe and on the straight lace, and its figures give
   expect difference > 10.0
     and tab.texts(css(".grip"))
       == ["L1 is locked, so it holds. The difference is {difference.to_fixed(1)} N."]
+}
+
+test "a force is left out on a phone only if it would run into the one before" {
+  // The figures take 48 mm each, and the second's reaches 12 mm past its strand.
+  expect crowded_figures([500, 24, 48, 48, 580], ["", "19", "14", "10", "30"])
+    == [false, false, true, false, false]
+  expect crowded_figures([500, 24, 24, 24, 628], ["35", "5", "", "14", "30"]).count(it => it) == 0
+}
+
+test "on an upright phone, no two figures on the straight lace overlap" {
+  set_time_limit(240s)
+  tab = open_page()
+  tab.click(each("Straight bar", "Army", "Criss-cross"))
+  for _ in 0..2 { click_and_settle(tab, "Pull both ends") }
+  for width in [320, 390, 430, 630] {
+    tab.resize(width, 800)
+    figures = tab.bounding_boxes(css(".force span, .length, .eyelet span"))
+    expect figures.size >= 10
+    for later, figure in figures {
+      expect figures[..later].all(other => not other.overlaps(figure))
+    }
+  }
 }
