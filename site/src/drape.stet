@@ -104,7 +104,7 @@ fn distance_to_segment(place: Vector, start: Vector, stop: Vector) -> F64 {
 // The points that a strand should have, and which of them is in a hand.
 fn shape(shoe: Shoe, strand: Int, belly: Vector?) -> (List<Vector>, Int) {
   if shoe.order().is_empty() {
-    return (slack.folds(point(-84.0, 44.0), -1.0, 44.0, 1.0, shoe.length(0), end_segments), 0)
+    return (slack.folds(point(-70.0, 38.0), -1.0, 38.0, 1.0, shoe.length(0), end_segments), 0)
   }
 
   end = shoe.end_at(strand) else return span_shape(shoe, strand, belly else shoe.slack_side(strand))
