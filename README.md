@@ -21,6 +21,7 @@ It's a page of HTML and SVG, written in Stet. Stet's pages are experimental, and
 - **A reload keeps only what the address keeps:** the lacing, the foot's shape and the fit. The tightness, the knot, the locks, the advice's count of tries and the steps to undo or redo are lost.
 - **Undo goes back 100 steps.** A pattern replaces a lacing of your own without asking, and only Undo brings it back.
 - **The keyboard has no gentle pull.** A drag can be as light as you like, but a key or a button always gives the same firm tug.
+- **A phone leaves out a force** on the straight lace where it would run into its neighbor. Tap that strand on the shoe, away from its eyelets, to read it.
 
 ## Fits, locks and letting out
 
@@ -36,14 +37,14 @@ A row is snug when it squeezes the foot within its fit's limits, which are inclu
 - **The lace between two locks keeps its length,** through any pull, wiggle, untying or letting out. With two or more, the page shows how much lies between the first and the last.
 - **Only a tap locks an eyelet,** and not a drag that starts or ends there. Locking doesn't end a drag. Rethreading and *Loosen it all* clear the locks.
 - **A row is locked in** if it's laced, and each of its threaded eyelets is locked or lies between two locks.
-- **Letting out** undoes a bow, and leaves friction to decide what slides. An end keeps the 20 mm that a knot needs, so near that it gives only the whole millimeters that it can spare.
+- **Letting out** undoes a bow, and leaves friction to decide what slides. An end keeps the 20 mm that a knot needs, and a few more for its stretch while the knot is tight. Near that, it gives only the whole millimeters that it can spare.
 - **Each lock, padlock, letting out and change of fit** is one step to undo. Letting out is none if it has nothing to give and no bow to undo.
 
 ## Where the brief was silent
 
 - **Threading isn't pulling.** Each change of the threading, and *Loosen it all*, takes the lace out and lays it in again loosely, with even ends. *Undo* (Ctrl+Z) brings back an earlier shoe, and *Redo* (Ctrl+Shift+Z) takes back the latest Undo, until a new move is made. None of these goes through the friction rule, and each lets go of whatever is being dragged.
 - **A half knot holds the ends,** since one pointer can't hold both. It lets them be drawn out and keeps what's drawn. A shoe gets one when its last eyelet is threaded, if the ends are long enough. A bow holds in the same way, and pulling an end undoes it.
-- **Two untied ends on one side** are folded, one up the floor and one down it. That's only how they're drawn.
+- **Two untied ends on one side** are folded, one up the floor and one down it. So is any end that's too long to wind down a phone's floor. That's only how they're drawn.
 - **No strand gets shorter than 15 mm,** so an end jams at its aglet and can't be pulled out.
 - **Friction** follows the capstan equation, but the numbers were chosen to feel right, and weren't measured from a shoe. Strands don't rub where they cross.
 - **A row is laced** if either of its eyelets is threaded. The advice goes by those rows, and the gauges and the tally by all six.
@@ -54,9 +55,10 @@ A row is snug when it squeezes the foot within its fit's limits, which are inclu
 
 Once the ends are knotted, it asks you to pull, shake or let out, for the sake of the laced rows that aren't locked in. If that's getting nowhere, it gives up. Once those rows are snug, it names the locked-in row that's furthest from snug, or else the rows that aren't laced.
 
-- **It never asks for a pull while any row pinches,** even one that's locked in. Where the other rows need a pull, it asks you to open a lock first.
+- **It never asks for a pull while any row pinches,** even one that's locked in. That rule is older than the locks, and outranks going by the other rows alone. Where they need a pull, it asks you to open a lock first.
 - **In place of letting out,** it asks for a shake if both ends pull under 1 N, or neither has any to give. That shake is a try, and letting out isn't.
 - **On Firm ankle and Easy ankle,** a fully threaded shoe that has no lock and isn't yet snug is told to get the toe snug, and then to lock row 4. That suits Criss-cross, and won't suit every lacing.
+- **An untied end that's too short to tie** may be held by a lock, so on a shoe with locks the advice says to open any that holds it.
 - **A try** is a pull of one end or both, or a wiggle, that the advice asked for. It's judged once the shoe settles, and tries made before then count as one, the last. Undo and Redo drop a try that's still to be judged.
 - **A drag counts only if it's firm:** it has to take an end 40 mm further from the knot, the leg 20 mm to one side, or a span 20 mm in any direction. For scale, the rows are 23 mm apart. A tap on the leg counts as a wiggle.
 - **After a pull that changed no row by more than 1 N,** it asks for a shake in place of a pull, until the next try.
@@ -72,23 +74,29 @@ On Even, following it makes five of the patterns snug within six moves, on every
 These are proved for every input:
 
 1. **The spans and loose ends always add up to the same whole number:** 120,000 hundredths of a millimeter. None is shorter than 15 mm. The lengths rounded to whole millimeters add up to 1,200, and each is within 1 mm of the truth.
-2. **The lace slides through an eyelet only when the difference in tension beats the friction there.** It goes toward the tighter side, and it does slide then, unless the slacker strand is down to its last 15 mm or so. That holds for each step of the whole shoe. A tick of the page's clock is two such steps, and no pull, drag, knot, wiggle or change of foot moves the lace except through them.
-3. **Pulling never changes the order of the threading.** Nor does a knot, a wiggle, a change of foot or *Loosen it all*. That's proved of the functions that the buttons, shortcuts and drags call. Threading adds just the eyelet that was picked, *Back one* takes out just the last, and no eyelet is threaded twice.
-4. **The tensions, turns and grips given to the page are those that decided the latest step.** An eyelet counts as sliding exactly when lace passed it in that step, and as holding exactly when the difference was no more than its grip. Otherwise it jams.
+2. **The lace slides through an eyelet only when the difference in tension beats the friction there.** It goes toward the tighter side, and it does slide then, unless the eyelet is locked or the slacker strand is down to its last 15 mm or so. That holds for each step of the whole shoe. A tick of the page's clock is two such steps, and no pull, drag, knot, wiggle, lock, letting out or change of foot or fit moves the lace except through them.
+3. **Pulling never changes the order of the threading.** Nor does a knot, a wiggle, a lock, letting out, a change of foot or fit, or *Loosen it all*. That's proved of the functions that the buttons, shortcuts and drags call. Threading adds just the eyelet that was picked, *Back one* takes out just the last, and no eyelet is threaded twice.
+4. **The tensions, turns and grips given to the page are those that decided the latest step.** An eyelet counts as sliding exactly when lace passed it in that step, and as locked exactly when it was. If it's neither, it holds exactly when the difference was no more than its grip. Otherwise it jams.
 5. **The shoe doesn't stop early.** It never counts as settled while a strand or the leg is held, lace is sliding, an eyelet is moving by half a millimeter a second, or a wiggle is still going on. Any change to it wakes it.
 6. **At the same tension, a sharper turn grips more.**
-7. **A row is loose below 8 N, pinching above 25 N, and otherwise snug,** by its reading in whole newtons. The gauges' words and the tally follow that. The foot says "just right" exactly when all six are snug, unless it's wiggling, or has a bow and says "Perfect". Any part or row that it complains of has that fault, and it never calls one part both pinching and loose: it names the two rows instead.
-8. **The advice calls a shoe snug** exactly when it's snug, laced, knotted and not wiggling. It says "Too tight" only if a row pinches, and "Keep pulling" only if one is loose. On a knotted shoe it never asks for a pull while any row pinches. There it asks for a pull or a shake only if a laced row isn't snug, and blames the rows that aren't laced exactly when the laced ones are snug and another is loose.
-9. **On a knotted shoe, the advice can't ask for ever.** After five misses it asks for neither a pull nor a shake, and it gives up only then, and only if a laced row isn't snug. Judging a try keeps the count and the best as told above, so it asks for 35 tries at most, unless they're restarted or undone. That the page counts each try, and that the shoe then settles, are only tested.
+7. **A row is loose below its fit's limits, pinching above them, and otherwise snug,** by its reading in whole newtons. The gauges' words and the tally follow that. The foot says "just right" exactly when all six are snug, unless it's wiggling, or has a bow and says "Perfect". Any part or row that it complains of has that fault, and it never calls one part both pinching and loose: it names the two rows instead.
+8. **The advice calls a shoe snug** exactly when it's snug, laced, knotted and not wiggling. The rest is about a knotted shoe, where an *open* row is one that's laced and isn't locked in.
+   - It asks for a pull only if an open row is loose and no row at all pinches, and for a shake only if an open row isn't snug.
+   - It says "Too tight" only if an open row pinches, an end pulls 1 N or more, and an end has some to give.
+   - It blames a lock whenever the only laced rows at fault are locked in, and otherwise only if one of those pinches. It blames the rows that aren't laced exactly when the laced ones are snug and another isn't.
+   - On the two ankle fits, a fully threaded shoe with no lock is never asked for a move. It's told about the toe exactly when an open row isn't snug, and that the toe is snug only if rows 5 and 6 are.
+9. **On a knotted shoe, the advice can't ask for ever.** After five misses it asks for neither a pull nor a shake, and it gives up only then, and only if an open row isn't snug. Judging a try keeps the count and the best as told above, so on any fit and with any locks it asks for 35 tries at most, unless they're restarted or undone. Each letting out that it asks for takes at least 1 mm from what the knot holds, and restarts nothing unless it undoes a bow. That only a pull adds to what the knot holds, that the page counts each try, and that the shoe then settles, are only tested.
 10. **Redo gives back the shoe that Undo took away,** with the advice's count and best. It then lets go of it, and gives it one step.
+11. **No lace passes a locked eyelet, so the lace between two locks keeps its length,** whatever is done to the shoe. Locking changes only the eyelets that were named, and lets go of nothing. A lace that's laid in afresh has no locks. The length that's shown as locked in is within 1 mm of that between the first lock and the last.
+12. **Letting out gives back at most 5 mm of an end, and leaves the knot holding at least 20 mm of any end that gave.** That's its stretched length. That a tight shoe's end is still long enough to tie again is only tested.
 
-The compiler also checks the whole page for other routes. A new shoe comes only from the address, the Lacing panel, an empty eyelet or *Loosen it all*, and only those, Undo, Redo and the clock step it.
+The compiler also checks the whole page for other routes. A new shoe comes only from the address, the Lacing panel, an empty eyelet or *Loosen it all*, and only those, Undo, Redo and the clock step it. Only a padlock, a name in the order or a tap locks or unlocks it.
 
 Where the proofs stop:
 
 - They take each strand's reach, each eyelet's turn and speed, each row's squeeze and the vigor of a wiggle as given.
 - They don't say that a button or a drag does anything, only that it keeps the rules.
-- Laying the lace in afresh, Undo and Redo replace the shoe, so rule 2 doesn't cover them. Undo and Redo can bring back another order too.
+- Laying the lace in afresh, Undo and Redo replace the shoe, so rules 2 and 11 don't cover them. Undo and Redo can bring back another order too.
 - A new method of Lace or Shoe has to keep the order, and only Shoe's step may move its lace. But bench.stet can replace the whole shoe, with the address's or a copy that it has kept, so a new function there needs its own claim, like its neighbors'.
 - They say nothing of a call that panics, and those about the page's state rest on Stet's experimental model of a page.
 
@@ -97,10 +105,11 @@ These are only tested:
 - Measuring the reaches, turns and squeezes from the shoe, turning forces into newtons, and that the friction follows the capstan equation.
 - How the leather and the foot move. That includes the top tightening first, a wiggle evening it out, and the shoe coming to rest and staying there.
 - That the lace is long enough for every order. The test works out the longest.
-- Where following the advice leads, on the six patterns and on drawn lacings. Also which moves are tries, what restarts them, how firm a drag must be, and that the advice's words name the right rows.
+- Where following the advice leads, on the six patterns and on drawn lacings, fits and locks. Also which moves are tries, what restarts them, how firm a drag must be, and that the advice's words name the right rows.
 - What Undo brings back, several Redos in a row, that each ends a drag, that every move ends what could be redone, and what the address keeps.
 - That the whole shoe shows, with the tally level with it, and a pointer finds what's under it, in fifteen shapes of window.
-- That two untied ends lie apart, for every pair of eyelets.
+- That two untied ends lie apart, and that resting ends fit on an upright phone, for every pair of eyelets. Also that a phone's figures don't overlap.
+- That a tap locks the eyelet under it and a drag doesn't, and that a second finger can lock while the first holds a strand.
 - That the views draw the figures, words and colors that they're given, and that each pointer, key and button calls the right function.
 - That the click which ends a pull over an empty eyelet doesn't thread it.
 
@@ -112,7 +121,7 @@ It's all in site/src, and a file's tests and styles are beside it.
 |-|-|
 | The rules, in whole numbers | threading, friction, lace |
 | The simulation | shoe, which joins leather, foot, hand, tug and course. Also patterns |
-| What the foot says, and the advice | fit, tries |
+| What the foot says, and the advice | bands, fit, tries |
 | The shapes to draw | outline, drape, slack, curves, tints, vector |
 | The page's state | bench, pointers, keys, sharing |
 | The views | app, and the rest |
