@@ -135,10 +135,11 @@ fn lying_end(shoe: Shoe, end: End) -> List<Vector> {
   resting(anchor, fall, shoe.free_length(end), end_segments)
 }
 
-// An end that's too long to wind down the floor of a phone is folded instead.
+// An end that's too long to wind down the floor of a phone is folded instead. It sets off the same
+// way, if that leaves room for the folds.
 fn resting(start: Vector, fall: Fall, length: F64, segments: Int) -> List<Vector> {
   if length <= fall.out + 2.4 * fall.down { return slack.trail(start, fall, length, segments) }
-  level = min(start.y, lowest_fold - slack.folded_height(length))
+  level = min(start.y + fall.out * fall.slope.sin(), lowest_fold - slack.folded_height(length))
   slack.folds(start, fall.side, level, 1.0, length, segments)
 }
 
