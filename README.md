@@ -6,6 +6,7 @@ Lace a floppy shoe any way you like, then pull one strand and watch the slack wo
 - **Wiggle** by shaking the leg, and the slack creeps around until the shoe settles.
 - **Lock** a threaded eyelet by tapping it or its name, or a whole row by its padlock. No lace passes a lock, so the toe can stay roomy while the ankle is firm.
 - **Let out a little** to give 5 mm of each end back through the knot, without untying it.
+- **Even the ends** to draw the shorter one out to the length of the longer.
 - **Lace it** in one of six patterns, or press *Thread your own* and pick eyelets in any order.
 - **Read** the lace laid out straight below the shoe. Point at a strand to see the forces at its eyelets, or press it there to tug it, which works from the keyboard too.
 
@@ -39,6 +40,18 @@ A row is snug when it squeezes the foot within its fit's limits, which are inclu
 - **A row is locked in** if it's laced, and each of its threaded eyelets is locked or lies between two locks.
 - **Letting out** undoes a bow, and leaves friction to decide what slides. An end keeps the 20 mm that a knot needs, and a few more for its stretch while the knot is tight. Near that, it gives only the whole millimeters that it can spare.
 - **Each lock, padlock, letting out and change of fit** is one step to undo. Letting out is none if it has nothing to give and no bow to undo.
+
+## Evening the ends
+
+The ends are even when their lengths, as shown over the straight lace, differ by 5 mm or less. *Even the ends*, or E, needs a knot.
+
+- **A press draws the shorter end out** to the length of the longer, which may tighten the shoe. The pulling is over within six seconds.
+- **It pulls no harder than any other hand,** and opens no lock. So a tight shoe, a lock or a lacing with little slack can leave the ends apart.
+- **Once the shoe has settled, a message says how the ends stand:** "The ends are even." or, say, "The ends are 14 mm apart." Until then, a second press does nothing.
+- **If they're even already, it only says so.** A bow stays tied, and there's no step to undo. If the shoe is still moving, that message waits too, and goes by the ends as they come to rest.
+- **Otherwise it undoes a bow, and is one step to undo.** It isn't a try, and it restarts the advice's count and best.
+- **Undo, Redo or any other step to undo cuts it short,** with no message. A key that has nothing to do, such as Redo's with nothing to redo, doesn't.
+- **It doesn't take an end from a pointer** that's holding it.
 
 ## Where the brief was silent
 
