@@ -20,6 +20,10 @@ const shortest_tail = 20.0
 // Letting out gives back this many millimeters of each end.
 const let_out_length = 5
 
+// Evening leaves its last millimeters until a tug or a wiggle is over, since the flaps then spring
+// back, and can lengthen a knotted end by about this many.
+const spring_back = 15.0
+
 // A half knot lets the ends be drawn out, and holds them when they're let go. So does a bow.
 pub table Knot | label: Str {
   untied       | "Untied"
@@ -29,6 +33,8 @@ pub table Knot | label: Str {
 
 // The two loose ends. The last is the one that's threaded through new eyelets.
 pub type End = first | last
+
+fn End.other(self) -> End { if self == :first { :last } else { :first } }
 
 // What the lace did at an eyelet. It jams if it beat the friction, but there was no more to come.
 pub type Outcome = holds | slides | jams | locked
@@ -163,6 +169,11 @@ pub fn Shoe.anchor(self, end: End) -> Vector {
 
 pub fn Shoe.free_length(self, end: End) -> F64 {
   @length(@strand_of(end)) - @root(end).distance_to(@anchor(end))
+}
+
+// How much shorter this end is than the other.
+pub fn Shoe.shortfall(self, end: End) -> F64 {
+  @length(@strand_of(end.other())) - @length(@strand_of(end))
 }
 
 // The side that an end falls to, as a sign of x. In a knot the two ends cross over.
@@ -384,7 +395,7 @@ pub fn Shoe.step(edit self) {
 
 fn Shoe.move_hands_and_foot(edit self) {
   @hands.retain(hand => not hand.has_let_go())
-  for edit hand in @hands { hand.glide() }
+  @hands = @hands.map(hand => @moved(hand))
 
   if @wiggle_steps_left > 0 {
     @wiggle_steps_left -= 1
@@ -392,6 +403,22 @@ fn Shoe.move_hands_and_foot(edit self) {
   } else {
     @foot.lean_toward(@leg_hold?.aim else 0.0)
   }
+}
+
+fn Shoe.moved(self, take hand: Hand) -> Hand {
+  if hand.is_evening() and @end_at(hand.strand) is some(end) {
+    is_disturbed = @wiggle_steps_left > 0 or @hands.any(other => other.owner is :tug(_))
+    wanted = @shortfall(end) - if is_disturbed { spring_back } else { 0.0 }
+    has_drawn_enough = hand.draw_out(@anchor(end), @free_length(end), wanted)
+
+    // Another hand or a wiggle may yet move an end.
+    is_left_alone = @hands.size == 1 and @leg_hold is none and not @is_wiggling()
+    if has_drawn_enough and is_left_alone { hand.owner = :evening(0) }
+  } else {
+    hand.glide()
+  }
+
+  hand
 }
 
 fn Shoe.course(self, strand: Int) -> Course {
@@ -413,6 +440,12 @@ fn Shoe.take_up_tails(edit self) {
   if @knot == :untied { return }
   for end in End.all {
     @tails[Int(end)] = @courses[@strand_of(end)].reach - @root(end).distance_to(@knot_position())
+
+    // The longer end is given no slack while the other is drawn out to match it. Otherwise it would
+    // creep in as the flaps close, and finish as the shorter one.
+    if @holder(@strand_of(end.other()))?.owner is some(:evening(_)) {
+      @tails[Int(end)] = max(@tails[Int(end)], @tail_if_tied(end))
+    }
   }
 }
 

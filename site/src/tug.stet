@@ -1,8 +1,9 @@
-// The one firm pull that a button gives a strand, in place of a drag.
-import ./shoe { End, Shoe }
+// The pulls that a button gives a strand, in place of a drag.
+import ./shoe { End, Shoe, steps_per_second }
 import ./vector { Vector, point }
 
 const tug_steps = 320
+const evening_steps = 5 * steps_per_second
 
 // How far a tug hauls an end, and how much more than its slack it asks of a span, in millimeters.
 const end_stroke = 90.0
@@ -27,6 +28,15 @@ pub fn tug_both_ends(edit shoe: Shoe) {
   claim shoe.has_lace_and_forces_of(old shoe)
 
   for end in End.all { tug(edit shoe, shoe.strand_of(end)) }
+}
+
+// Puts a hand on a knotted shoe's shorter end, to draw it out until it matches the longer.
+pub fn even_the_ends(edit shoe: Shoe) {
+  claim shoe.has_lace_and_forces_of(old shoe)
+
+  shorter: End = if shoe.shortfall(:first) > 0.0 { :first } else { :last }
+  (place, travel) = sideways(shoe, shorter)
+  shoe.grab(:evening(evening_steps), shoe.strand_of(shorter), place, place + travel)
 }
 
 // Each of these says where the tug starts, and how it travels.
