@@ -1,8 +1,10 @@
 // The page's state: the shoe that's being played with, and the clock that moves it.
 import router
 import extra/undo { History }
+import widgets/toasts
 import ./bands { Fit }
 import ./drape { Drape }
+import ./ends
 import ./fit { squeezes, try_at }
 import ./foot { Foot, Shape }
 import ./patterns { Pattern }
@@ -19,6 +21,9 @@ pub var shoe = shoe_in_address()
 pub var drape = Drape(@shoe)
 pub var tries = Tries()
 pub var history = History<Snapshot>.new(max_steps: 100)
+
+// "Even the ends" has been pressed, and its message is still to come.
+var is_evening = false
 
 pub data Snapshot { shoe: Shoe, tries: Tries }
 
@@ -46,6 +51,9 @@ task simulate {
       tick()
       ticks_due -= 1.0
     }
+
+    // This comes after the frame's last tick, so that it goes by the lengths that are then drawn.
+    report_ends()
   }
 }
 
@@ -160,6 +168,27 @@ pub fn tug_strand(strand: Int) {
   remember()
   if @shoe.end_at(strand) is none { restart_tries() } else { count_try(start_move(:pull)) }
   tug.tug(edit @shoe, strand)
+}
+
+// This isn't a try. If the ends are even already, it only has that said.
+pub fn even_the_ends() {
+  claim @shoe.has_lace_and_forces_of(old @shoe)
+
+  if @shoe.knot == :untied or @is_evening { return }
+  if not ends.are_even(@shoe.lace) {
+    remember()
+    restart_tries()
+    tug.even_the_ends(edit @shoe)
+  }
+
+  @is_evening = true
+  report_ends()
+}
+
+fn report_ends() {
+  if not @is_evening or not @shoe.is_settled() { return }
+  @is_evening = false
+  toasts.show(ends.message(@shoe.lace))
 }
 
 pub fn wiggle() {

@@ -135,6 +135,24 @@ test "letting out isn't a try, and restarts nothing unless it undoes a bow" {
   expect advice(tab).starts_with("Keep pulling")
 }
 
+test "evening the ends isn't a try, and restarts the count unless they're even already" {
+  set_time_limit(240s)
+  var tab = open_hopeless()
+  follow_advice(tab, 5)
+  click_and_settle(tab, "Even the ends")
+  expect has_given_up(tab) and tab.is_visible("The ends are even.")
+
+  tab = open_hopeless()
+  for _ in 0..5 { click_and_settle(tab, "Tug the end at L1") }
+  follow_advice(tab, 5)
+  expect has_given_up(tab)
+  click_and_settle(tab, "Even the ends")
+  follow_advice(tab, 4)
+  expect not has_given_up(tab)
+  follow_advice(tab, 1)
+  expect has_given_up(tab)
+}
+
 test "the advice blames the locked-in row that's furthest from snug" {
   set_time_limit(120s)
   blame = "Row 6 is locked in, and isn't snug. Open a lock to change it."

@@ -1,4 +1,3 @@
 .actions { display: grid; grid-template-columns: 1fr 1fr; gap: 0.5rem }
 .actions button { min-height: 2.4rem }
-.actions .primary { grid-column: 1 / -1 }
 .extras { display: flex; flex-wrap: wrap; justify-content: space-between }

@@ -1,4 +1,4 @@
-// The buttons that pull, wiggle, let out and tie.
+// The buttons that pull, wiggle, let out, even the ends and tie.
 import icons { Icon }
 import ./bench
 import ./sharing { CopyLink }
@@ -15,6 +15,9 @@ pub view Controls() {
       <button on.click={bench.wiggle()}><Icon name={icons.footprints}/>"Wiggle the foot"</button>
       <button disabled={bench.shoe.knot == :untied} on.click={bench.let_out()}>
         <Icon name={icons.fold_horizontal}/>"Let out a little"
+      </button>
+      <button disabled={bench.shoe.knot == :untied} on.click={bench.even_the_ends()}>
+        <Icon name={icons.equal}/>"Even the ends"
       </button>
     </div>
     <div class="segmented" role="group" aria-label="The knot">

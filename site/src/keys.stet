@@ -2,12 +2,13 @@
 import widgets/shortcuts { Command, Listener }
 import ./bench
 
-type Shortcut = pull | wiggle | let_out | bow | undo | redo
+type Shortcut = pull | wiggle | let_out | even | bow | undo | redo
 
 live commands: List<Command<Shortcut>> = [
   Command { id: Shortcut.pull, label: "Pull both ends", keys: "p" },
   Command { id: Shortcut.wiggle, label: "Wiggle the foot", keys: "w" },
   Command { id: Shortcut.let_out, label: "Let out a little", keys: "l" },
+  Command { id: Shortcut.even, label: "Even the ends", keys: "e" },
   Command { id: Shortcut.bow, label: "Tie a bow", keys: "b" },
   Command { id: Shortcut.undo, label: "Undo", keys: "mod+z" },
   Command { id: Shortcut.redo, label: "Redo", keys: "mod+shift+z" },
@@ -30,6 +31,7 @@ fn perform(shortcut: Shortcut) {
     :pull => bench.pull_both_ends()
     :wiggle => bench.wiggle()
     :let_out => bench.let_out()
+    :even => bench.even_the_ends()
     :bow => bench.tie(:bow)
     :undo => bench.undo()
     :redo => bench.redo()

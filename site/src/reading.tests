@@ -18,6 +18,11 @@ pub fn hue(tab: BrowserTab, strand: Int) -> F64 {
 
 pub fn order(tab: BrowserTab) -> Text { tab.texts(css(".order li")).join(" ") }
 
+pub fn lengths(tab: BrowserTab) -> List<Int> {
+  tab.texts(css(".ribbon .length"))
+    .map(text => text.to_int() else panic("{text} isn't a whole number"))
+}
+
 // The foot's remark is read out once the shoe has settled.
 pub fn wait_until_settled(tab: BrowserTab) {
   for _ in 0..30 {

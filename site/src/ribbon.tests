@@ -1,14 +1,9 @@
 import test_tabs { BrowserTab, css, wait }
 import ./helpers { settle, tightened }
-import ./reading { click_and_settle, hue, open_page }
+import ./reading { click_and_settle, hue, lengths, open_page }
 import ./tug
 
 with test_tabs
-
-fn lengths(tab: BrowserTab) -> List<Int> {
-  tab.texts(css(".ribbon .length"))
-    .map(text => text.to_int() else panic("{text} isn't a whole number"))
-}
 
 test "a new lacing's lengths, worked out by hand" {
   // L1 and R1 are 72 mm apart, and R1 and R2 are 23.01 mm. Each span gets 4 mm of slack, so the

@@ -34,7 +34,9 @@ pub table Knot | label: Str {
 // The two loose ends. The last is the one that's threaded through new eyelets.
 pub type End = first | last
 
-fn End.other(self) -> End { if self == :first { :last } else { :first } }
+fn End.other(self) -> End {
+  if self == :first { :last } else { :first }
+}
 
 // What the lace did at an eyelet. It jams if it beat the friction, but there was no more to come.
 pub type Outcome = holds | slides | jams | locked

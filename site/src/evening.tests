@@ -1,0 +1,124 @@
+// "Even the ends", on the page.
+import test_tabs { BrowserTab, css, wait }
+import ./reading {
+  click_and_settle, gauges, lengths, open_page, open_snug, order, wait_until_settled,
+}
+
+with test_tabs
+
+fn ends(tab: BrowserTab) -> (Int, Int) {
+  shown = lengths(tab)
+  (shown[0], shown[shown.size - 1])
+}
+
+fn are_even_within(tab: BrowserTab, low: Int, high: Int) -> Bool {
+  (first, last) = ends(tab)
+  low <= first <= high and low <= last <= high and (first - last).abs() <= 5
+}
+
+fn messages(tab: BrowserTab) -> List<Text> {
+  tab.texts(css(".toast")).map(text => text.replace("×", "").trim())
+}
+
+fn open_tugged(end: Str, tugs: Int, pattern: Str = "Criss-cross") -> BrowserTab {
+  tab = open_page()
+  if pattern != "Criss-cross" { click_and_settle(tab, pattern) }
+  for _ in 0..tugs { click_and_settle(tab, "Tug the end at {end}") }
+  tab
+}
+
+test "a press brings the shorter end out by degrees, and says so once the shoe has settled" {
+  set_time_limit(120s)
+  tab = open_tugged("L1", 1)
+  threaded = order(tab)
+  expect ends(tab) == (242, 187)
+  tab.click("Even the ends")
+  wait(500ms)
+  expect 190 < ends(tab).1 < 236 and tab.count(css(".fingertip")) == 1 and messages(tab).is_empty()
+  wait_until_settled(tab)
+  expect are_even_within(tab, 236, 248) and messages(tab) == ["The ends are even."]
+  expect lengths(tab).sum() == 1200 and order(tab) == threaded
+  wait(6s)
+  expect messages(tab).is_empty()
+}
+
+test "E evens the ends in one step to undo and redo" {
+  set_time_limit(120s)
+  tab = open_tugged("R1", 3)
+  expect ends(tab) == (187, 308)
+  tab.press("e")
+  wait_until_settled(tab)
+  expect are_even_within(tab, 300, 314)
+  evened = ends(tab)
+  click_and_settle(tab, "Undo")
+  expect ends(tab) == (187, 308)
+  click_and_settle(tab, "Redo")
+  expect ends(tab) == evened
+}
+
+test "evening the ends undoes a bow" {
+  set_time_limit(120s)
+  tab = open_tugged("L1", 2, pattern: "Shoe shop")
+  expect ends(tab) == (258, 164)
+  for button in ["Bow", "Even the ends"] { click_and_settle(tab, button) }
+  expect tab.attribute("Half knot", "aria-pressed") == "true" and are_even_within(tab, 250, 264)
+}
+
+test "if the ends are even already, it only says so" {
+  set_time_limit(120s)
+  tab = open_snug()
+  click_and_settle(tab, "Bow")
+  before = lengths(tab)
+  expect ends(tab) == (329, 329)
+  tab.click("Even the ends")
+  expect messages(tab) == ["The ends are even."]
+  wait(2s)
+  expect tab.attribute("Bow", "aria-pressed") == "true"
+  expect gauges(tab) == "23 19 15 14 16 19" and lengths(tab) == before
+  tab.click("Undo")
+  expect tab.attribute("Half knot", "aria-pressed") == "true" and ends(tab) == (329, 329)
+}
+
+test "ends that are even only for now are reported as they come to rest" {
+  set_time_limit(120s)
+  tab = open_page()
+  for button in ["Tug the end at L1", "Even the ends"] { tab.click(button) }
+  expect messages(tab).is_empty()
+  wait_until_settled(tab)
+  expect ends(tab) == (242, 187) and messages(tab) == ["The ends are 55 mm apart."]
+}
+
+test "ends that can't be evened are let go in six seconds, and said to be as far apart as they show" {
+  set_time_limit(120s)
+  tab = open_tugged("L1", 5)
+  if each(false, true) { click_and_settle(tab, "Lock R1") }
+  tab.click("Even the ends")
+  wait(6s)
+  expect tab.count(css(".fingertip")) == 0
+  while messages(tab).is_empty() { wait(100ms) }
+  (first, last) = ends(tab)
+  expect first - last > 5 and messages(tab) == ["The ends are {first - last} mm apart."]
+}
+
+test "an untied shoe's ends can't be evened" {
+  set_time_limit(120s)
+  tab = open_tugged("L1", 1)
+  click_and_settle(tab, "Untied")
+  before = lengths(tab)
+  expect tab.is_disabled("Even the ends")
+  tab.press("e")
+  wait(3s)
+  expect lengths(tab) == before and messages(tab).is_empty()
+  tab.click("Half knot")
+  expect tab.is_enabled("Even the ends")
+
+  // E left no step between the untying and the knot.
+  for _ in 0..2 { tab.click("Undo") }
+  expect tab.attribute("Half knot", "aria-pressed") == "true"
+}
+
+test "E is in the list of shortcuts" {
+  tab = open_page()
+  tab.click("Keyboard shortcuts")
+  expect tab.texts(css(".shortcuts")).join("").contains("Even the ends E")
+}
