@@ -75,11 +75,14 @@ fn stepped(take shoe: Shoe) -> Shoe {
   shoe
 }
 
-// Keeps the shoe as it is, for Undo to come back to. It ends what could be redone.
+// Keeps the shoe as it is, for Undo to come back to. It ends what could be redone, and cuts short
+// any evening of the ends.
 pub fn remember() {
   claim @shoe.has_lace_and_forces_of(old @shoe)
   claim not @history.can_redo()
 
+  @is_evening = false
+  @shoe.stop_evening()
   @history.record(snapshot())
 }
 
@@ -110,6 +113,7 @@ pub fn redo() {
 
 // The shoe may have been remembered in the middle of a pull, whose hand has gone by now.
 fn bring_back(take kept: Snapshot) {
+  @is_evening = false
   @shoe = kept.shoe
   @shoe.let_go()
   @shoe.step()
@@ -279,7 +283,8 @@ pub fn tie(knot: Knot) {
 // Locks these threaded eyelets, or unlocks them if they're all locked.
 pub fn toggle_locks(eyelets: [Eyelet]) {
   claim @shoe.has_lengths_and_forces_of(old @shoe)
-  claim identical(@shoe.hands, old @shoe.hands) and identical(@shoe.leg_hold, old @shoe.leg_hold)
+  claim identical(@shoe.hands, (old @shoe).hands_but_for_evening())
+  claim identical(@shoe.leg_hold, old @shoe.leg_hold)
   claim @tries == Tries()
 
   remember()

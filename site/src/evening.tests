@@ -1,7 +1,7 @@
 // "Even the ends", on the page.
 import test_tabs { BrowserTab, css, wait }
 import ./reading {
-  click_and_settle, gauges, lengths, open_page, open_snug, order, wait_until_settled,
+  click_and_settle, gauges, lengths, open_page, open_snug, order, stage, wait_until_settled,
 }
 
 with test_tabs
@@ -98,6 +98,86 @@ test "ends that can't be evened are let go in six seconds, and said to be as far
   while messages(tab).is_empty() { wait(100ms) }
   (first, last) = ends(tab)
   expect first - last > 5 and messages(tab) == ["The ends are {first - last} mm apart."]
+}
+
+test "Undo cuts it short, and a second press does nothing" {
+  set_time_limit(120s)
+  tab = open_tugged("L1", 3)
+  tab.press("e")
+  wait(500ms)
+  expect ends(tab).1 > 187
+  tab.click("Undo")
+  for _ in 0..10 {
+    expect ends(tab) == (308, 187) and messages(tab).is_empty()
+    wait(1s)
+  }
+
+  tab.press("e")
+  wait(500ms)
+  tab.press("e")
+  wait_until_settled(tab)
+  expect messages(tab) == ["The ends are even."] and tab.count(css(".toast")) == 1
+  tab.click("Undo")
+  expect ends(tab) == (308, 187)
+}
+
+test "Redo cuts short a message that's waiting for the shoe to settle" {
+  tab = open_page()
+  for button in ["High instep", "Undo", "Even the ends", "Redo"] { tab.click(button) }
+  wait_until_settled(tab)
+  expect messages(tab).is_empty() and tab.attribute("High instep", "aria-pressed") == "true"
+}
+
+test "any other step to undo cuts it short, with no message" {
+  set_time_limit(240s)
+  tab = open_tugged("L1", 2)
+  tab.press("e")
+  wait(300ms)
+  expect tab.count(css(".fingertip")) == 1
+  (button, hands) = each(
+    ("Pull both ends", 2),
+    ("Tug the span L1 to R2", 1),
+    ("Wiggle the foot", 0),
+    ("Let out a little", 0),
+    ("Bow", 0),
+    ("Wide toes", 0),
+    ("Firm ankle", 0),
+    ("Lock row 4", 0),
+    ("Loosen it all", 0),
+  )
+  tab.click(button)
+  wait(200ms)
+  expect tab.count(css(".fingertip")) == hands
+  wait_until_settled(tab)
+  expect messages(tab).is_empty()
+}
+
+test "a drag cuts it short, and can itself go on while the ends are evened" {
+  set_time_limit(120s)
+  tab = open_tugged("L1", 1)
+  tab.press("e")
+  wait(200ms)
+  tab.point_at(stage(), 0.0, 232.0)
+  tab.pointer_down()
+  tab.point_at(stage(), 0.0, 240.0)
+  wait(1s)
+  expect tab.count(css(".fingertip")) == 1 and ends(tab).1 < 220
+  tab.press("e")
+  wait(7s)
+  expect tab.count(css(".fingertip")) == 1 and messages(tab).is_empty()
+  tab.pointer_up()
+  wait_until_settled(tab)
+  expect messages(tab) == ["The ends are even."]
+}
+
+test "a press that's no step to undo lets it finish" {
+  set_time_limit(120s)
+  tab = open_tugged("L1", 1)
+  tab.press("e")
+  for button in ["Half knot", "Everyday", "See inside"] { tab.click(button) }
+  tab.press("ctrl+shift+z")
+  wait_until_settled(tab)
+  expect messages(tab) == ["The ends are even."]
 }
 
 test "an untied shoe's ends can't be evened" {

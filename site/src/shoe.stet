@@ -276,6 +276,16 @@ pub fn Shoe.release(edit self, pointer: Int) {
   if @leg_hold?.pointer == pointer { @leg_hold = none }
 }
 
+pub fn Shoe.stop_evening(edit self) {
+  claim identical(@hands, (old self).hands_but_for_evening())
+
+  @hands.retain(hand => not hand.is_evening())
+}
+
+pub spec fn Shoe.hands_but_for_evening(self) -> [Hand] {
+  @hands.filter(hand => hand.owner is not :evening(_))
+}
+
 // Lets go of the lace and the foot.
 pub fn Shoe.let_go(edit self) {
   @hands.clear()
