@@ -76,6 +76,26 @@ test "on an upright phone, both ends of a tight Straight bar are on the first sc
   expect encloses(screen, tab.bounding_box("Let out a little"))
 }
 
+test "Even the ends is on the first screen, and its messages cover no button" {
+  set_time_limit(120s)
+  tab = open_page()
+
+  // No more than three toasts show at once.
+  (width, height, presses) = each((390, 800, 3), (1280, 800, 2))
+  tab.resize(width, height)
+  screen = BoundingBox { x: 0.0, y: 0.0, width: F64(width), height: F64(height) }
+  for part in [css(".sole"), css(".tally"), "Let out a little", "Even the ends"] {
+    expect encloses(screen, tab.bounding_box(part))
+  }
+
+  for _ in 0..presses { click_and_settle(tab, "Even the ends") }
+  messages = tab.bounding_boxes(css(".toast"))
+  expect messages.size == presses and messages.all(message => encloses(screen, message))
+  for button in tab.bounding_boxes(css("button:not(.toast *), summary, .peek")) {
+    expect messages.all(message => not message.overlaps(button))
+  }
+}
+
 // drape.tests takes this width as given.
 test "a window of any shape shows about 162 mm of floor to each side of the shoe" {
   set_time_limit(120s)
