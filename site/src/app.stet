@@ -4,6 +4,7 @@ import ./bench
 import ./captions { Captions }
 import ./controls { Controls }
 import ./empty_eyelets { EmptyEyelets }
+import ./ends
 import ./fit_gauges { FitGauges }
 import ./keys
 import ./lacing_picker { LacingPicker }
@@ -31,6 +32,9 @@ claim never uses bench.redo except [Controls, keys.press]
 // A lock is shut or opened only by its button, or by a tap.
 claim never uses Shoe.set_locks except [bench.toggle_locks]
 claim never uses bench.toggle_locks except [LockButton, pointers.lift]
+
+// The message about the ends comes only from the one function that claims it's true.
+claim never uses ends.message except [bench.report_ends]
 
 view Page() {
   var shows_foot = false

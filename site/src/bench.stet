@@ -51,9 +51,6 @@ task simulate {
       tick()
       ticks_due -= 1.0
     }
-
-    // This comes after the frame's last tick, so that it goes by the lengths that are then drawn.
-    report_ends()
   }
 }
 
@@ -80,6 +77,7 @@ fn stepped(take shoe: Shoe) -> Shoe {
 pub fn remember() {
   claim @shoe.has_lace_and_forces_of(old @shoe)
   claim not @history.can_redo()
+  claim not @is_evening and every hand in @shoe.hands { hand.owner is not :evening(_) }
 
   @is_evening = false
   @shoe.stop_evening()
@@ -177,6 +175,11 @@ pub fn tug_strand(strand: Int) {
 // This isn't a try. If the ends are even already, it only has that said.
 pub fn even_the_ends() {
   claim @shoe.has_lace_and_forces_of(old @shoe)
+  spec is_needed =
+    old @shoe.knot != :untied and not old @is_evening and ends.gap(old @shoe.lace) > 5
+  claim is_needed or (identical(@shoe, old @shoe) and @tries == old @tries)
+  claim is_needed or identical(@history, old @history)
+  claim if is_needed { @tries == Tries() }
 
   if @shoe.knot == :untied or @is_evening { return }
   if not ends.are_even(@shoe.lace) {
@@ -186,11 +189,14 @@ pub fn even_the_ends() {
   }
 
   @is_evening = true
-  report_ends()
 }
 
-fn report_ends() {
-  if not @is_evening or not @shoe.is_settled() { return }
+// A task starts after a frame's last tick, so this goes by the lengths that are then drawn.
+task report_ends {
+  run while @is_evening and @shoe.is_settled()
+
+  claim before toasts.show(text, _, _) { text == ends.message(@shoe.lace) }
+
   @is_evening = false
   toasts.show(ends.message(@shoe.lace))
 }

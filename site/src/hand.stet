@@ -23,15 +23,17 @@ pub data Hand { owner: Owner, strand: Int, aim: Vector, goal: Vector, dangling: 
 pub fn Hand.glide(edit self) {
   fastest = if @owner is :tug(_) { tug_speed } else { 6.0 }
   @aim += ((@goal - @aim) * 0.15).limited_to(fastest)
+}
+
+pub fn Hand.count_down(edit self) {
   if @owner is :tug(steps_left) { @owner = :tug(steps_left - 1) }
+  if @owner is :evening(steps_left) { @owner = :evening(steps_left - 1) }
 }
 
 // Draws out an end that's `shortfall` millimeters short of the other, and has `length` of them
 // beyond its anchor. The knot keeps all that's drawn, so this eases off as the gap closes.
 // It returns true once it has, since the stretch in the end will draw out the rest.
 pub fn Hand.draw_out(edit self, anchor: Vector, length: F64, shortfall: F64) -> Bool {
-  if @owner is :evening(steps_left) { @owner = :evening(steps_left - 1) }
-
   overreach = anchor.distance_to(@aim) + @dangling - length
   travel = min((shortfall * keenness).clamp(0.0, strength / eagerness) - overreach, tug_speed)
 

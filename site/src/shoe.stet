@@ -381,6 +381,13 @@ pub fn Shoe.step(edit self) {
       and (@outcome(at) == :slides) == has_moved
   }
 
+  // Each step uses up some of the time that evening has left, and it lets go when there's none.
+  claim every hand in @hands {
+    if hand.owner is :evening(left) {
+      any was in old @hands { was.owner is :evening(had) and 0 <= left < had }
+    }
+  }
+
   // The shoe never comes to rest while a hand is on it, or the lace, leather or foot is moving.
   claim if @is_settled() {
     @hands.is_empty()
@@ -418,6 +425,7 @@ fn Shoe.move_hands_and_foot(edit self) {
 }
 
 fn Shoe.moved(self, take hand: Hand) -> Hand {
+  hand.count_down()
   if hand.is_evening() and @end_at(hand.strand) is some(end) {
     is_disturbed = @wiggle_steps_left > 0 or @hands.any(other => other.owner is :tug(_))
     wanted = @shortfall(end) - if is_disturbed { spring_back } else { 0.0 }

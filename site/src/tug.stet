@@ -34,6 +34,11 @@ pub fn tug_both_ends(edit shoe: Shoe) {
 pub fn even_the_ends(edit shoe: Shoe) {
   claim shoe.has_lace_and_forces_of(old shoe)
 
+  // It has five seconds, at 240 steps a second.
+  claim every hand in shoe.hands {
+    hand.owner == :evening(1200) or any was in old shoe.hands { identical(hand, was) }
+  }
+
   shorter: End = if shoe.shortfall(:first) > 0.0 { :first } else { :last }
   (place, travel) = sideways(shoe, shorter)
   shoe.grab(:evening(evening_steps), shoe.strand_of(shorter), place, place + travel)
