@@ -21,7 +21,7 @@ It's a page of HTML and SVG, written in Stet. Stet's pages are experimental, and
 
 - **A reload keeps only what the address keeps:** the lacing, the foot's shape and the fit. The tightness, the knot, the locks, the advice's count of tries and the steps to undo or redo are lost.
 - **Undo goes back 100 steps.** A pattern replaces a lacing of your own without asking, and only Undo brings it back.
-- **The keyboard has no gentle pull.** A drag can be as light as you like, but a key or a button always gives the same firm tug.
+- **The keyboard has no gentle pull.** A drag can be as light as you like, but a key or a button always gives the same firm tug, except in evening the ends.
 - **A phone leaves out a force** on the straight lace where it would run into its neighbor. Tap that strand on the shoe, away from its eyelets, to read it.
 
 ## Fits, locks and letting out
@@ -46,12 +46,13 @@ A row is snug when it squeezes the foot within its fit's limits, which are inclu
 The ends are even when their lengths, as shown over the straight lace, differ by 5 mm or less. *Even the ends*, or E, needs a knot.
 
 - **A press draws the shorter end out** to the length of the longer, which may tighten the shoe. The pulling is over within six seconds.
-- **It pulls no harder than any other hand,** and opens no lock. So a tight shoe, a lock or a lacing with little slack can leave the ends apart.
+- **It pulls no harder than any other hand,** and opens no lock. So a tight shoe, a lock or a lacing with little slack can leave the ends apart, and it then lets go after five seconds. The knot holds the longer end meanwhile, even if that had been let out.
 - **Once the shoe has settled, a message says how the ends stand:** "The ends are even." or, say, "The ends are 14 mm apart." Until then, a second press does nothing.
 - **If they're even already, it only says so.** A bow stays tied, and there's no step to undo. If the shoe is still moving, that message waits too, and goes by the ends as they come to rest.
 - **Otherwise it undoes a bow, and is one step to undo.** It isn't a try, and it restarts the advice's count and best.
 - **Undo, Redo or any other step to undo cuts it short,** with no message. A key that has nothing to do, such as Redo's with nothing to redo, doesn't.
-- **It doesn't take an end from a pointer** that's holding it.
+- **It doesn't take an end from a pointer** that's holding it, or stop a tug or a wiggle that's under way.
+- **The message lies over the title,** where there are no buttons. On a phone that's scrolled far down, it lies over whatever is at the top.
 
 ## Where the brief was silent
 
@@ -76,7 +77,7 @@ Once the ends are knotted, it asks you to pull, shake or let out, for the sake o
 - **A drag counts only if it's firm:** it has to take an end 40 mm further from the knot, the leg 20 mm to one side, or a span 20 mm in any direction. For scale, the rows are 23 mm apart. A tap on the leg counts as a wiggle.
 - **After a pull that changed no row by more than 1 N,** it asks for a shake in place of a pull, until the next try.
 - **After five tries in a row that don't beat the best tally,** it gives up, and names the laced row that's furthest from snug and isn't locked in. Of equals, that's the one nearest the toe.
-- **A new best tally** restarts the count, whatever brought it about. A tug on a span, *Loosen it all*, or a change of knot, foot, fit, lock or lacing restarts the best too. Undoing a bow, by a pull or by letting out, is a change of knot. Undo and Redo bring the count and the best back with the shoe.
+- **A new best tally** restarts the count, whatever brought it about. A tug on a span, evening the ends, *Loosen it all*, or a change of knot, foot, fit, lock or lacing restarts the best too. Undoing a bow, by a pull or by letting out, is a change of knot. Undo and Redo bring the count and the best back with the shoe.
 
 On Even, following it makes five of the patterns snug within six moves, on every foot. On Lattice it gives up within 20, and it does on many lacings of your own.
 
@@ -87,8 +88,8 @@ On Even, following it makes five of the patterns snug within six moves, on every
 These are proved for every input:
 
 1. **The spans and loose ends always add up to the same whole number:** 120,000 hundredths of a millimeter. None is shorter than 15 mm. The lengths rounded to whole millimeters add up to 1,200, and each is within 1 mm of the truth.
-2. **The lace slides through an eyelet only when the difference in tension beats the friction there.** It goes toward the tighter side, and it does slide then, unless the eyelet is locked or the slacker strand is down to its last 15 mm or so. That holds for each step of the whole shoe. A tick of the page's clock is two such steps, and no pull, drag, knot, wiggle, lock, letting out or change of foot or fit moves the lace except through them.
-3. **Pulling never changes the order of the threading.** Nor does a knot, a wiggle, a lock, letting out, a change of foot or fit, or *Loosen it all*. That's proved of the functions that the buttons, shortcuts and drags call. Threading adds just the eyelet that was picked, *Back one* takes out just the last, and no eyelet is threaded twice.
+2. **The lace slides through an eyelet only when the difference in tension beats the friction there.** It goes toward the tighter side, and it does slide then, unless the eyelet is locked or the slacker strand is down to its last 15 mm or so. That holds for each step of the whole shoe. A tick of the page's clock is two such steps, and no pull, drag, knot, wiggle, lock, letting out, evening or change of foot or fit moves the lace except through them.
+3. **Pulling never changes the order of the threading.** Nor does a knot, a wiggle, a lock, letting out, evening the ends, a change of foot or fit, or *Loosen it all*. That's proved of the functions that the buttons, shortcuts and drags call. Threading adds just the eyelet that was picked, *Back one* takes out just the last, and no eyelet is threaded twice.
 4. **The tensions, turns and grips given to the page are those that decided the latest step.** An eyelet counts as sliding exactly when lace passed it in that step, and as locked exactly when it was. If it's neither, it holds exactly when the difference was no more than its grip. Otherwise it jams.
 5. **The shoe doesn't stop early.** It never counts as settled while a strand or the leg is held, lace is sliding, an eyelet is moving by half a millimeter a second, or a wiggle is still going on. Any change to it wakes it.
 6. **At the same tension, a sharper turn grips more.**
@@ -98,10 +99,12 @@ These are proved for every input:
    - It says "Too tight" only if an open row pinches, an end pulls 1 N or more, and an end has some to give.
    - It blames a lock whenever the only laced rows at fault are locked in, and otherwise only if one of those pinches. It blames the rows that aren't laced exactly when the laced ones are snug and another isn't.
    - On the two ankle fits, a fully threaded shoe with no lock is never asked for a move. It's told about the toe exactly when an open row isn't snug, and that the toe is snug only if rows 5 and 6 are.
-9. **On a knotted shoe, the advice can't ask for ever.** After five misses it asks for neither a pull nor a shake, and it gives up only then, and only if an open row isn't snug. Judging a try keeps the count and the best as told above, so on any fit and with any locks it asks for 35 tries at most, unless they're restarted or undone. Each letting out that it asks for takes at least 1 mm from what the knot holds, and restarts nothing unless it undoes a bow. That only a pull adds to what the knot holds, that the page counts each try, and that the shoe then settles, are only tested.
+9. **On a knotted shoe, the advice can't ask for ever.** After five misses it asks for neither a pull nor a shake, and it gives up only then, and only if an open row isn't snug. Judging a try keeps the count and the best as told above, so on any fit and with any locks it asks for 35 tries at most, unless they're restarted or undone. Each letting out that it asks for takes at least 1 mm from what the knot holds, and restarts nothing unless it undoes a bow. That only a pull or evening adds to what the knot holds, that the page counts each try, and that the shoe then settles, are only tested.
 10. **Redo gives back the shoe that Undo took away,** with the advice's count and best. It then lets go of it, and gives it one step.
-11. **No lace passes a locked eyelet, so the lace between two locks keeps its length,** whatever is done to the shoe. Locking changes only the eyelets that were named, and lets go of nothing. A lace that's laid in afresh has no locks. The length that's shown as locked in is within 1 mm of that between the first lock and the last.
+11. **No lace passes a locked eyelet, so the lace between two locks keeps its length,** whatever is done to the shoe. Locking changes only the eyelets that were named, and lets go of nothing but an end that's being evened. A lace that's laid in afresh has no locks. The length that's shown as locked in is within 1 mm of that between the first lock and the last.
 12. **Letting out gives back at most 5 mm of an end, and leaves the knot holding at least 20 mm of any end that gave.** That's its stretched length. That a tight shoe's end is still long enough to tie again is only tested.
+13. **The message about the ends agrees with the two whole-millimeter lengths** that the straight lace is given at that moment. It says "even" exactly when they differ by 5 mm or less, and otherwise gives their difference. Ends that are truly 7 mm apart are never called even.
+14. **Evening the ends keeps the lace's length and order,** and its hand lets go within five seconds' worth of steps. On an untied shoe, on even ends, or before the last press's message, a press leaves the shoe, the advice's count and the steps to undo as they were. Otherwise it restarts the count and the best. Recording a step to undo takes its hand off, and cancels its message.
 
 The compiler also checks the whole page for other routes. A new shoe comes only from the address, the Lacing panel, an empty eyelet or *Loosen it all*, and only those, Undo, Redo and the clock step it. Only a padlock, a name in the order or a tap locks or unlocks it.
 
@@ -119,6 +122,7 @@ These are only tested:
 - How the leather and the foot move. That includes the top tightening first, a wiggle evening it out, and the shoe coming to rest and staying there.
 - That the lace is long enough for every order. The test works out the longest.
 - Where following the advice leads, on the six patterns and on drawn lacings, fits and locks. Also which moves are tries, what restarts them, how firm a drag must be, and that the advice's words name the right rows.
+- That evening gets the ends even, or else was pulling its hardest when time ran out. Also that it undoes a bow, that it's one step to undo, that its message waits for the shoe to settle and covers no button, and that Undo and Redo cancel it.
 - What Undo brings back, several Redos in a row, that each ends a drag, that every move ends what could be redone, and what the address keeps.
 - That the whole shoe shows, with the tally level with it, and a pointer finds what's under it, in fifteen shapes of window.
 - That two untied ends lie apart, and that resting ends fit on an upright phone, for every pair of eyelets. Also that a phone's figures don't overlap.
@@ -128,11 +132,11 @@ These are only tested:
 
 ## The code
 
-It's all in site/src, and a file's tests and styles are beside it.
+It's all in site/src, and a file's tests and styles are beside it. evening.tests has the page's tests of *Even the ends*.
 
 | Part | Files |
 |-|-|
-| The rules, in whole numbers | threading, friction, lace |
+| The rules, in whole numbers | threading, friction, lace, ends |
 | The simulation | shoe, which joins leather, foot, hand, tug and course. Also patterns |
 | What the foot says, and the advice | bands, fit, tries |
 | The shapes to draw | outline, drape, slack, curves, tints, vector |
