@@ -32,7 +32,7 @@ pub fn Hand.count_down(edit self) {
 
 // Draws out an end that's `shortfall` millimeters short of the other, and has `length` of them
 // beyond its anchor. The knot keeps all that's drawn, so this eases off as the gap closes.
-// It returns true once it has, since the stretch in the end will draw out the rest.
+// It returns true once it's easing off, since the stretch in the end will then draw out the rest.
 pub fn Hand.draw_out(edit self, anchor: Vector, length: F64, shortfall: F64) -> Bool {
   overreach = anchor.distance_to(@aim) + @dangling - length
   travel = min((shortfall * keenness).clamp(0.0, strength / eagerness) - overreach, tug_speed)
