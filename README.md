@@ -85,26 +85,31 @@ On Even, following it makes five of the patterns snug within six moves, on every
 
 ## The rules, and how they're checked
 
-These are proved for every input:
+The page moves the shoe in *steps*, 240 to a second. These rules are proved for every input, apart from any part that's called only tested:
 
 1. **The spans and loose ends always add up to the same whole number:** 120,000 hundredths of a millimeter. None is shorter than 15 mm. The lengths rounded to whole millimeters add up to 1,200, and each is within 1 mm of the truth.
-2. **The lace slides through an eyelet only when the difference in tension beats the friction there.** It goes toward the tighter side, and it does slide then, unless the eyelet is locked or the slacker strand is down to its last 15 mm or so. That holds for each step of the whole shoe. A tick of the page's clock is two such steps, and no pull, drag, knot, wiggle, lock, letting out, evening or change of foot or fit moves the lace except through them.
+2. **The lace slides through an eyelet only when the difference in tension beats the friction there.** It goes toward the tighter side, and it does slide then, unless the eyelet is locked or the slacker strand is down to its last 15 mm or so. That holds at every step, and no pull, drag, knot, wiggle, lock, letting out, evening or change of foot or fit moves the lace in any other way.
 3. **Pulling never changes the order of the threading.** Nor does a knot, a wiggle, a lock, letting out, evening the ends, a change of foot or fit, or *Loosen it all*. That's proved of the functions that the buttons, shortcuts and drags call. Threading adds just the eyelet that was picked, *Back one* takes out just the last, and no eyelet is threaded twice.
 4. **The tensions, turns and grips given to the page are those that decided the latest step.** An eyelet counts as sliding exactly when lace passed it in that step, and as locked exactly when it was. If it's neither, it holds exactly when the difference was no more than its grip. Otherwise it jams.
-5. **The shoe doesn't stop early.** It never counts as settled while a strand or the leg is held, lace is sliding, an eyelet is moving by half a millimeter a second, or a wiggle is still going on. Any change to it wakes it.
+5. **The shoe doesn't stop early.** It never counts as settled while a strand or the leg is held, lace is sliding, an eyelet is moving by half a millimeter a second, or a wiggle is still going on. Any change to it wakes it. That it does settle in the end is only tested, and REVIEWS.md has a rare case where it doesn't.
 6. **At the same tension, a sharper turn grips more.**
 7. **A row is loose below its fit's limits, pinching above them, and otherwise snug,** by its reading in whole newtons. The gauges' words and the tally follow that. The foot says "just right" exactly when all six are snug, unless it's wiggling, or has a bow and says "Perfect". Any part or row that it complains of has that fault, and it never calls one part both pinching and loose: it names the two rows instead.
-8. **The advice calls a shoe snug** exactly when it's snug, laced, knotted and not wiggling. The rest is about a knotted shoe, where an *open* row is one that's laced and isn't locked in.
+8. **The advice calls a shoe snug** exactly when it's snug, laced, knotted and not wiggling. The rest is about a knotted shoe that isn't wiggling, where an *open* row is one that's laced and isn't locked in.
    - It asks for a pull only if an open row is loose and no row at all pinches, and for a shake only if an open row isn't snug.
    - It says "Too tight" only if an open row pinches, an end pulls 1 N or more, and an end has some to give.
    - It blames a lock whenever the only laced rows at fault are locked in, and otherwise only if one of those pinches. It blames the rows that aren't laced exactly when the laced ones are snug and another isn't.
    - On the two ankle fits, a fully threaded shoe with no lock is never asked for a move. It's told about the toe exactly when an open row isn't snug, and that the toe is snug only if rows 5 and 6 are.
-9. **On a knotted shoe, the advice can't ask for ever.** After five misses it asks for neither a pull nor a shake, and it gives up only then, and only if an open row isn't snug. Judging a try keeps the count and the best as told above, so on any fit and with any locks it asks for 35 tries at most, unless they're restarted or undone. Each letting out that it asks for takes at least 1 mm from what the knot holds, and restarts nothing unless it undoes a bow. That only a pull or evening adds to what the knot holds, that the page counts each try, and that the shoe then settles, are only tested.
-10. **Redo gives back the shoe that Undo took away,** with the advice's count and best. It then lets go of it, and gives it one step.
-11. **No lace passes a locked eyelet, so the lace between two locks keeps its length,** whatever is done to the shoe. Locking changes only the eyelets that were named, and lets go of nothing but an end that's being evened. A lace that's laid in afresh has no locks. The length that's shown as locked in is within 1 mm of that between the first lock and the last.
-12. **Letting out gives back at most 5 mm of an end, and leaves the knot holding at least 20 mm of any end that gave.** That's its stretched length. That a tight shoe's end is still long enough to tie again is only tested.
-13. **The message about the ends agrees with the two whole-millimeter lengths** that the straight lace is given at that moment. It says "even" exactly when they differ by 5 mm or less, and otherwise gives their difference. Ends that are truly 7 mm apart are never called even.
-14. **Evening the ends keeps the lace's length and order,** and its hand lets go within five seconds' worth of steps. On an untied shoe, on even ends, or before the last press's message, a press leaves the shoe, the advice's count and the steps to undo as they were. Otherwise it restarts the count and the best. Recording a step to undo takes its hand off, and cancels its message.
+9. **On a knotted shoe, the advice can't ask for ever,** as long as the page counts each try and the shoe then settles. Those two are only tested.
+   - After five tries in a row that don't beat the best tally, it asks for neither a pull nor a shake. It gives up only then, and only if an open row isn't snug.
+   - On any fit and with any locks, it asks for 35 tries at most, unless the count is restarted or undone.
+   - Each letting out that it asks for takes at least 1 mm from what the knot holds, and restarts nothing unless it undoes a bow.
+10. **Redo gives back the shoe that Undo took away,** with the advice's count and best. Any hand that was on it is let go, and it moves on by one step.
+11. **No lace passes a locked eyelet, so the lace between two locks keeps its length,** whatever is done to the shoe. Locking lets go of nothing but an end that's being evened. A lace that's laid in afresh has no locks. The length that's shown as locked in is within 1 mm of that between the first lock and the last. That a tap or a padlock locks the right eyelets, and no others, is only tested.
+12. **Letting out gives back at most 5 mm of an end, and leaves the knot holding at least 20 mm of any end that gave.** That's proved of the length that the knot is set to hold, which includes the end's stretch. That a tight shoe's end is still long enough to tie again is only tested.
+13. **The message about the ends agrees with the two whole-millimeter lengths** that the straight lace is given at that moment. It says "even" exactly when they differ by 5 mm or less, and otherwise gives their difference. Whatever the rounding, ends that are 7 mm apart or more are never called even.
+14. **Evening the ends keeps the lace's length and order,** and stops pulling within five seconds' worth of steps. That it brings the ends any closer is only tested.
+    - A press leaves the shoe, the advice's count and Undo as they were if the shoe is untied, the ends are even, or the last press's message is still to come. Otherwise it restarts the count and the best.
+    - Saving a move for Undo stops the pulling, and cancels the message. That each move is saved is only tested.
 
 The compiler also checks the whole page for other routes. A new shoe comes only from the address, the Lacing panel, an empty eyelet or *Loosen it all*, and only those, Undo, Redo and the clock step it. Only a padlock, a name in the order or a tap locks or unlocks it.
 
@@ -112,6 +117,7 @@ Where the proofs stop:
 
 - They take each strand's reach, each eyelet's turn and speed, each row's squeeze and the vigor of a wiggle as given.
 - They don't say that a button or a drag does anything, only that it keeps the rules.
+- They don't say that a knot goes on holding an end, or that only a pull or evening adds to what it holds. Rules 9 and 12 rely on that, and it's only tested.
 - Laying the lace in afresh, Undo and Redo replace the shoe, so rules 2 and 11 don't cover them. Undo and Redo can bring back another order too.
 - A new method of Lace or Shoe has to keep the order, and only Shoe's step may move its lace. But bench.stet can replace the whole shoe, with the address's or a copy that it has kept, so a new function there needs its own claim, like its neighbors'.
 - They say nothing of a call that panics, and those about the page's state rest on Stet's experimental model of a page.
@@ -119,10 +125,11 @@ Where the proofs stop:
 These are only tested:
 
 - Measuring the reaches, turns and squeezes from the shoe, turning forces into newtons, and that the friction follows the capstan equation.
-- How the leather and the foot move. That includes the top tightening first, a wiggle evening it out, and the shoe coming to rest and staying there.
+- How the leather and the foot move. That includes the top tightening first, a wiggle evening it out, and a settled shoe staying at rest.
 - That the lace is long enough for every order. The test works out the longest.
 - Where following the advice leads, on the six patterns and on drawn lacings, fits and locks. Also which moves are tries, what restarts them, how firm a drag must be, and that the advice's words name the right rows.
-- That evening gets the ends even, or else was pulling its hardest when time ran out. Also that it undoes a bow, that it's one step to undo, that its message waits for the shoe to settle and covers no button, and that Undo and Redo cancel it.
+- That evening gets the ends even, or else was pulling its hardest when time ran out. Also that it undoes a bow, that it's one step to undo, that its message waits for the shoe to settle, and that Undo and Redo cancel it.
+- That the message covers no button on the first screen, with up to three showing on a phone and two on a wide window. A third there does cover two buttons (see REVIEWS.md).
 - What Undo brings back, several Redos in a row, that each ends a drag, that every move ends what could be redone, and what the address keeps.
 - That the whole shoe shows, with the tally level with it, and a pointer finds what's under it, in fifteen shapes of window.
 - That two untied ends lie apart, and that resting ends fit on an upright phone, for every pair of eyelets. Also that a phone's figures don't overlap.
