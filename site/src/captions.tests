@@ -1,6 +1,7 @@
 import test_tabs { BrowserTab, css, wait }
 import ./reading {
-  advice, click_and_settle, gauges, open_page, open_snug, stage, wait_until_settled,
+  advice, click_and_settle, gauges, gauges_are_about, open_page, open_snug, stage, tally,
+  wait_until_settled,
 }
 
 with test_tabs
@@ -172,6 +173,48 @@ test "on a new fit, a fresh shoe is told to start with the toe" {
   expect advice(tab).starts_with("Drag a loose end")
   tab.reload()
   expect advice(tab) == "Get the toe snug first, and then lock it in."
+}
+
+test "row 4 isn't to be locked until it's snug, and locking it then leads to a snug shoe" {
+  set_time_limit(120s)
+  tab = open_page()
+  click_and_settle(tab, "Easy ankle")
+  for _ in 0..4 { click_and_settle(tab, "Pull both ends") }
+  click_and_settle(tab, "Wiggle the foot")
+  expect gauges_are_about(tab, [27, 21, 22, 23, 20, 17])
+  expect advice(tab) == "Get row 4 snug before you lock the toe in."
+
+  click_and_settle(tab, "Lock row 4")
+  for _ in 0..5 { click_and_settle(tab, "Let out a little") }
+  expect advice(tab) == "Row 4 is locked in, and isn't snug. Open a lock to change it."
+  click_and_settle(tab, "Lock row 4")
+  expect advice(tab) == "Get row 4 snug before you lock the toe in."
+
+  click_and_settle(tab, "Wiggle the foot")
+  expect gauges_are_about(tab, [17, 15, 13, 12, 15, 18])
+  expect advice(tab) == "The toe is snug. Lock row 4 to keep it so."
+  click_and_settle(tab, "Lock row 4")
+  for _ in 0..2 { click_and_settle(tab, "Let out a little") }
+  expect tally(tab) == "6 of 6 rows snug"
+}
+
+test "on Lattice, where row 4's locks would shut in row 2, that has to be snug first" {
+  set_time_limit(120s)
+  tab = open_page("/?lacing=L1-R4-R5-L2-L3-R6-L6-R3-R2-L5-L4-R1&foot=wide_toes&fit=firm_ankle")
+  for _ in 0..2 { click_and_settle(tab, "Pull both ends") }
+  expect gauges_are_about(tab, [36, 8, 4, 7, 10, 9])
+  expect advice(tab) == "Get row 2 snug before you lock the toe in."
+}
+
+test "a row that would stay open is no reason to put off locking the toe in" {
+  set_time_limit(120s)
+  tab = open_snug()
+  click_and_settle(tab, "Firm ankle")
+  expect gauges(tab) == "23 19 15 14 16 19"
+  expect advice(tab) == "The toe is snug. Lock row 4 to keep it so."
+  fresh = open_page()
+  fresh.click("Firm ankle")
+  expect advice(fresh) == "Get the toe snug first, and then lock it in."
 }
 
 test "loosening it all forgets the best tally too" {
