@@ -5,7 +5,7 @@ import ./bands { Fit, outside_snug }
 import ./friction { newton }
 import ./lace { Lace, Standing }
 import ./shoe { Shoe }
-import ./threading { row_count }
+import ./threading { Eyelet, row_count }
 import ./tries { Move, Tries, Try }
 
 const rows = List.filled_by(row_count, row => row)
@@ -214,6 +214,11 @@ pub fn advice(shoe: Shoe, tries: Tries) -> Text {
   claim if result.starts_with("Get the toe") { faults[4] != 0 or faults[5] != 0 }
   claim if result.starts_with("The toe is snug") { faults[4] == 0 and faults[5] == 0 }
 
+  // Nobody is told to lock in a row that isn't snug.
+  claim if result.starts_with("The toe is snug") {
+    not has_fault(faults, with_row_4_locked(shoe.lace), :locked_in)
+  }
+
   // It doesn't ask again for a pull that did nothing, or for any try once five have missed. It
   // gives up only then, and only over a row that's laced and isn't locked in.
   claim if tries.is_stalled { not asks_for_pull(result) }
@@ -273,6 +278,26 @@ fn judged(take tries: Tries, asked: Try?, settled: Shoe) -> Tries {
   tries.begin(asked)
   tries.judge(squeezes(settled), settled.foot.fit)
   tries
+}
+
+// Whoever locks row 4 as advised isn't told to open it again while the rows stay as they are.
+pub proof fn advice_stands_by_its_lock(shoe: Shoe, tries: Tries, locked: Shoe, later: Tries) {
+  claim if advice(shoe, tries).starts_with("The toe is snug")
+      and locked.lace == with_row_4_locked(shoe.lace)
+      and faults_of(locked) == faults_of(shoe) {
+    not blames_a_lock(advice(locked, later))
+  }
+}
+
+fn with_row_4_locked(take lace: Lace) -> Lace {
+  spec was = old lace
+  claim result.threading == was.threading
+  claim every at, eyelet in was.threading.order {
+    result.locks[at] == (was.locks[at] or eyelet.row == 3)
+  }
+
+  lace.set_locks([Eyelet { side: :left, row: 3 }, Eyelet { side: :right, row: 3 }], true)
+  lace
 }
 
 // What a knotted shoe needs next.

@@ -2,7 +2,7 @@ import ./foot { Shape }
 import ./helpers { knotted, lock_and_settle, settle, threaded, tightened, wiggle_and_settle }
 import ./patterns { Pattern }
 import ./shoe { Knot }
-import ./threading { Eyelet, Threading }
+import ./threading { Eyelet, Threading, all_eyelets }
 import ./tug
 
 fn on_even(squeezes: [Int]) -> List<Int> { Fit.even.faults(squeezes) }
@@ -168,12 +168,13 @@ test "a fit in zones starts with the toe, unless it has a lock or an empty eyele
   expect not advice(shoe, Tries()).contains("toe")
 }
 
-// Wiggles, pulls or lets out as the advice says, until it says otherwise or the moves run out.
-// Returns what it says then.
+// Wiggles, pulls, lets out, locks or unlocks as the advice says, until it says otherwise or the
+// moves run out. Returns what it says then.
 fn follow(edit shoe: Shoe, moves: Int) -> Text {
   var tries = Tries()
   for _ in 0..moves {
-    match advice(shoe, tries).cut(' ').0 {
+    words = advice(shoe, tries)
+    match words.cut(' ').0 {
       "Shake" => {
         tries.begin(try_at(:wiggle, shoe, tries))
         shoe.wiggle()
@@ -183,6 +184,15 @@ fn follow(edit shoe: Shoe, moves: Int) -> Text {
         tug.tug_both_ends(edit shoe)
       }
       "Too" => shoe.let_out()
+      "The" => {
+        tries = Tries()
+        shoe.set_locks(shoe.lace.threading.eyelets_in(3), true)
+      }
+      "Row" if words.ends_with("Open a lock to change it.") => {
+        tries = Tries()
+        first = shoe.lace.locks.find(true) else panic("there's no lock to open")
+        shoe.set_locks(shoe.lace.threading.eyelets_in(shoe.order()[first].row), false)
+      }
       else => break
     }
 
@@ -246,9 +256,41 @@ test "whatever the fit and the locks, following the advice comes to an end" (
   shoe.change_fit(fit)
   if start.has_bow { shoe.tie(:bow) }
   settle(edit shoe)
-  words = follow(edit shoe, 300)
-  endings = ["Every row", "Snug", "Row", "Get the toe", "The toe is", "Pulling and wiggling"]
-  expect endings.any(ending => words.starts_with(ending))
+  expect is_an_ending(follow(edit shoe, 300))
+}
+
+fn is_an_ending(words: Str) -> Bool {
+  ["Every row", "Snug", "Get ", "Pulling and wiggling"].any(ending => words.starts_with(ending))
+    or words.contains("n't laced")
+}
+
+// Few of the shoes above have a snug toe, so few are ever told to lock it in.
+test "once the toe is snug, following the advice comes to an end, locks included" (
+  picks: [Eyelet; 12],
+  pattern: Pattern?,
+  shape: Shape,
+  is_firm: Bool,
+  extra_pulls: Few,
+) {
+  set_time_limit(240s)
+  var threading = Threading()
+  for eyelet in picks { _ = threading.add(eyelet) }
+  for eyelet in all_eyelets { _ = threading.add(eyelet) }
+
+  var shoe = knotted(pattern?.spelling else threading.spelled(), 0)
+  shoe.change_foot(shape)
+  shoe.change_fit(if is_firm { :firm_ankle } else { :easy_ankle })
+  for _ in 0..6 {
+    if not advice(shoe, Tries()).starts_with("Get the toe") { break }
+    for _ in 0..=extra_pulls {
+      tug.tug_both_ends(edit shoe)
+      settle(edit shoe)
+    }
+
+    wiggle_and_settle(edit shoe)
+  }
+
+  expect is_an_ending(follow(edit shoe, 300))
 }
 
 test "on Criss-cross, locking row 4 of a snug shoe and following the advice gets either new fit" {
