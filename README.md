@@ -72,6 +72,7 @@ Once the ends are knotted, it asks you to pull, shake or let out, for the sake o
 - **It never asks for a pull while any row pinches,** even one that's locked in. That rule is older than the locks, and outranks going by the other rows alone. Where they need a pull, it asks you to open a lock first.
 - **In place of letting out,** it asks for a shake if both ends pull under 1 N, or neither has any to give. That shake is a try, and letting out isn't.
 - **On Firm ankle and Easy ankle,** a fully threaded shoe that has no lock and isn't yet snug is told to get the toe snug, and then to lock row 4. That suits Criss-cross, and won't suit every lacing.
+- **It asks for that lock only if every row that it would lock in is snug.** Otherwise it says, say, "Get row 4 snug before you lock the toe in." That's whichever of those rows is furthest from snug, and of equals the one nearest the toe. It doesn't say how.
 - **An untied end that's too short to tie** may be held by a lock, so on a shoe with locks the advice says to open any that holds it.
 - **A try** is a pull of one end or both, or a wiggle, that the advice asked for. It's judged once the shoe settles, and tries made before then count as one, the last. Undo and Redo drop a try that's still to be judged.
 - **A drag counts only if it's firm:** it has to take an end 40 mm further from the knot, the leg 20 mm to one side, or a span 20 mm in any direction. For scale, the rows are 23 mm apart. A tap on the leg counts as a wiggle.
@@ -98,8 +99,9 @@ The page moves the shoe in *steps*, 240 to a second. These rules are proved for 
    - It asks for a pull only if an open row is loose and no row at all pinches, and for a shake only if an open row isn't snug.
    - It says "Too tight" only if an open row pinches, an end pulls 1 N or more, and an end has some to give.
    - It blames a lock whenever the only laced rows at fault are locked in, and otherwise only if one of those pinches. It blames the rows that aren't laced exactly when the laced ones are snug and another isn't.
-   - On the two ankle fits, a fully threaded shoe with no lock is never asked for a move. It's told about the toe exactly when an open row isn't snug, and that the toe is snug only if rows 5 and 6 are.
-9. **On a knotted shoe, the advice can't ask for ever,** as long as the page counts each try and the shoe then settles. Those two are only tested.
+   - On the two ankle fits, a fully threaded shoe with no lock is never asked for a move. It's told about the toe exactly when an open row isn't snug, and about locking it in only if rows 5 and 6 are.
+   - It says to lock row 4 only if every row that this would lock in is snug, and to get a row snug first only if one isn't. It doesn't blame that lock while the rows stay as they are.
+9. **On a knotted shoe whose locks stay as they are, the advice can't ask for moves for ever,** as long as the page counts each try and the shoe then settles. Those two are only tested. So is that following it comes to an end with locks included: a move can put a locked-in row out, and it may then ask to open the lock, and later to shut it again.
    - After five tries in a row that don't beat the best tally, it asks for neither a pull nor a shake. It gives up only then, and only if an open row isn't snug.
    - On any fit and with any locks, it asks for 35 tries at most, unless the count is restarted or undone.
    - Each letting out that it asks for takes at least 1 mm from what the knot holds, and restarts nothing unless it undoes a bow.

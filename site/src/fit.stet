@@ -44,6 +44,10 @@ spec fn asks_for_move(words: Str) -> Bool {
   asks_for_pull(words) or words.starts_with("Shake") or words.starts_with("Too tight")
 }
 
+spec fn is_about_locking(words: Str) -> Bool {
+  words.starts_with("The toe is snug") or words.starts_with("Get row")
+}
+
 spec fn blames_a_lock(words: Str) -> Bool { words.ends_with(" to change it.") }
 
 pub fn feel(fault: Int) -> Feel {
@@ -209,15 +213,15 @@ pub fn advice(shoe: Shoe, tries: Tries) -> Text {
   spec lacks_a_lock =
     shoe.foot.fit != :even and shoe.order().size == 12 and not shoe.lace.locks.has(true)
   claim if lacks_a_lock { not asks_for_move(result) }
-  claim (result.starts_with("Get the toe") or result.starts_with("The toe is snug"))
+  claim (result.starts_with("Get the toe") or is_about_locking(result))
     == (lacks_a_lock and is_judged and has_open_fault)
   claim if result.starts_with("Get the toe") { faults[4] != 0 or faults[5] != 0 }
-  claim if result.starts_with("The toe is snug") { faults[4] == 0 and faults[5] == 0 }
+  claim if is_about_locking(result) { faults[4] == 0 and faults[5] == 0 }
 
-  // Nobody is told to lock in a row that isn't snug.
-  claim if result.starts_with("The toe is snug") {
-    not has_fault(faults, with_row_4_locked(shoe.lace), :locked_in)
-  }
+  // Nobody is told to lock in a row that isn't snug, or to put the lock off if there's no such row.
+  spec would_lock_in_a_fault = has_fault(faults, with_row_4_locked(shoe.lace), :locked_in)
+  claim if result.starts_with("The toe is snug") { not would_lock_in_a_fault }
+  claim if result.starts_with("Get row") { would_lock_in_a_fault }
 
   // It doesn't ask again for a pull that did nothing, or for any try once five have missed. It
   // gives up only then, and only over a row that's laced and isn't locked in.
@@ -308,6 +312,7 @@ type Need =
   | shake
   | loosening
   | snug_toe
+  | snug_row
   | locked_toe
   | opened_lock
   | more_eyelets
@@ -321,7 +326,9 @@ fn next_need(shoe: Shoe, tries: Tries) -> Need {
 
   // Without a lock, a wiggle would even the zones out.
   if shoe.foot.fit != :even and lace.threading.is_full() and not lace.has_locks() {
-    return if faults[4] == 0 and faults[5] == 0 { :locked_toe } else { :snug_toe }
+    if faults[4] != 0 or faults[5] != 0 { return :snug_toe }
+    shut_in = rows_standing(with_row_4_locked(lace), :locked_in)
+    return if shut_in.all(row => faults[row] == 0) { :locked_toe } else { :snug_row }
   }
 
   if need == :loosening and shoe.pull_on_knot() >= newton and shoe.has_any_to_let_out() {
@@ -339,7 +346,7 @@ fn next_need(shoe: Shoe, tries: Tries) -> Need {
 fn need_of(squeezes: [Int], fit: Fit, lace: Lace) -> Need {
   require squeezes.size == row_count
   spec off = fit.faults(squeezes)
-  claim result is not :snug_toe | :locked_toe | :something_else
+  claim result is not :snug_toe | :snug_row | :locked_toe | :something_else
   claim (result == :nothing) == is_all_snug(off)
   claim (result is :first_pull | :pull | :shake | :loosening) == has_fault(off, lace, :open)
   claim (result == :opened_lock)
@@ -384,6 +391,7 @@ fn advice_on_fit(shoe: Shoe, need: Need) -> Text {
   claim result.starts_with("Shake") == (need == :shake)
   claim result.starts_with("Too tight") == (need == :loosening)
   claim result.starts_with("Get the toe") == (need == :snug_toe)
+  claim result.starts_with("Get row") == (need == :snug_row)
   claim result.starts_with("The toe is snug") == (need == :locked_toe)
   claim blames_a_lock(result) == (need == :opened_lock)
   claim result.starts_with("Row") == (need is :opened_lock | :more_eyelets)
@@ -398,6 +406,11 @@ fn advice_on_fit(shoe: Shoe, need: Need) -> Text {
     :shake => "Shake the leg, or tug a span, to move the slack around."
     :loosening => "Too tight. Let out a little."
     :snug_toe => "Get the toe snug first, and then lock it in."
+    :snug_row => {
+      row = worst_row(faults, with_row_4_locked(shoe.lace), :locked_in)
+        else panic("no row would be locked in")
+      "Get row {row + 1} snug before you lock the toe in."
+    }
     :locked_toe => "The toe is snug. Lock row 4 to keep it so."
     :opened_lock => {
       row = worst_row(faults, shoe.lace, :locked_in) else panic("no row is locked in")

@@ -114,6 +114,14 @@ test "the moves are chosen by the rows that aren't locked in, and then a lock is
   expect need_of([7, 0, 0, 0, 0, 0], :even, laced("L1-R1", locks: "L1-R1")) == :opened_lock
 }
 
+test "of the rows that row 4's locks would shut in, the one to get snug is the furthest from it" {
+  (criss_cross, lattice) = (laced(Pattern.criss_cross.spelling), laced(Pattern.lattice.spelling))
+  expect rows_standing(with_row_4_locked(criss_cross), :locked_in) == [3, 4, 5]
+  expect rows_standing(with_row_4_locked(lattice), :locked_in) == [1, 2, 3, 4, 5]
+  expect worst_row([9, -3, 2, 1, 0, 0], with_row_4_locked(lattice), :locked_in) == 1
+  expect worst_row([9, -3, 3, 1, 0, 0], with_row_4_locked(lattice), :locked_in) == 2
+}
+
 test "a row that isn't laced is no reason to let out" {
   lace = laced("L1-L2-L4-L5-L6")
   expect need_of([9, 9, 26, 9, 9, 9], :even, lace) == :more_eyelets
