@@ -1,6 +1,7 @@
 import test_tabs { BrowserTab, css, wait }
 import ./reading {
-  click_and_settle, hue, locked_in, locks, open_page, order, stage, wait_until_settled,
+  click_and_settle, gauges, hue, locked_in, locks, open_page, open_phone, order, stage,
+  wait_until_settled,
 }
 
 with test_tabs
@@ -284,6 +285,32 @@ test "a tap that's interrupted locks nothing, and nor does one that threads an e
   tab.cancel_touch()
   tab.tap("Thread L2")
   expect order(tab) == "L1 L2" and locks(tab) == ""
+}
+
+// A browser may aim a finger's click at a button that's only near it.
+fn tap_at(tab: BrowserTab, x: F64, y: F64) {
+  tab.finger_down(stage(), x, y)
+  tab.finger_up()
+  wait(500ms)
+}
+
+test "a tap on an eyelet's rim locks or unlocks it, and doesn't thread its empty neighbor" {
+  set_time_limit(120s)
+  tab = open_phone(390, 800, address: "/?lacing=L1-R2-L3-R3-L2-R1")
+  for button in ["Half knot", "Pull both ends", "Wiggle the foot"] { click_and_settle(tab, button) }
+  expect gauges(tab) == "13 11 11 1 0 0"
+
+  // This is 8 px below L3's center.
+  for wanted in ["L3", "", "L3"] {
+    tap_at(tab, -25.2, 158.0)
+    expect locks(tab) == wanted and order(tab) == "L1 R2 L3 R3 L2 R1"
+    expect gauges(tab) == "13 11 11 1 0 0" and tab.attribute("Half knot", "aria-pressed") == "true"
+  }
+
+  tab.click("Undo")
+  expect locks(tab) == "" and gauges(tab) == "13 11 11 1 0 0"
+  tap_at(tab, -29.3, 174.9)
+  expect order(tab) == "L1 R2 L3 R3 L2 R1 L4"
 }
 
 test "one finger holds a strand tight while another locks it" {

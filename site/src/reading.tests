@@ -1,10 +1,20 @@
 // How the page tests read figures back from the page.
-import test_tabs { BrowserTab, css, open_tab, role, wait }
+import test_tabs { BrowserTab, css, open_blank_tab, open_tab, role, wait }
 
 // The shoe moves just the same at ten frames a second, and the tests are much quicker.
 pub fn open_page(address: Str = "/") -> BrowserTab {
   tab = open_tab(address)
   tab.set_frame_rate(10)
+  tab
+}
+
+// The page on a touch screen of this size.
+pub fn open_phone(width: Int, height: Int, address: Str = "/") -> BrowserTab {
+  tab = open_blank_tab()
+  tab.add_touch_screen()
+  tab.visit(address)
+  tab.set_frame_rate(10)
+  tab.resize(width, height)
   tab
 }
 
