@@ -313,6 +313,22 @@ test "a tap on an eyelet's rim locks or unlocks it, and doesn't thread its empty
   expect order(tab) == "L1 R2 L3 R3 L2 R1 L4"
 }
 
+// The taps go down the leg, and then past each way that threaded and empty eyelets can lie.
+test "wherever a finger taps, one Undo takes back all that it did" {
+  set_time_limit(240s)
+  (width, height) = each((390, 800), (568, 260))
+  tab = open_phone(width, height, address: "/?lacing=L2-R1-L3")
+  var steps = 0
+  for y in 72..180 by 4 {
+    tap_at(tab, -35.0, F64(y))
+    if tab.is_enabled("Undo") { steps += 1 }
+    tab.press("ctrl+z")
+    expect tab.is_disabled("Undo") and order(tab) == "L2 R1 L3" and locks(tab) == ""
+  }
+
+  expect steps >= 23
+}
+
 test "one finger holds a strand tight while another locks it" {
   set_time_limit(120s)
   tab = open_page()
