@@ -37,6 +37,7 @@ A row is snug when it squeezes the foot within its fit's limits, which are inclu
 - **A fit** changes only how the rows are judged. An address that names none, or an unknown one, means Even.
 - **The lace between two locks keeps its length,** through any pull, wiggle, untying or letting out. With two or more, the page shows how much lies between the first and the last.
 - **Only a tap locks an eyelet,** and not a drag that starts or ends there. Locking doesn't end a drag. Rethreading and *Loosen it all* clear the locks.
+- **A tap does one thing,** and is at most one step to undo. One that locks or unlocks an eyelet, or wiggles the leg, threads none.
 - **A row is locked in** if it's laced, and each of its threaded eyelets is locked or lies between two locks.
 - **Letting out** undoes a bow, and leaves friction to decide what slides. An end keeps the 20 mm that a knot needs, and a few more for its stretch while the knot is tight. Near that, it gives only the whole millimeters that it can spare.
 - **Each lock, padlock, letting out and change of fit** is one step to undo. Letting out is none if it has nothing to give and no bow to undo.
@@ -137,7 +138,7 @@ These are only tested:
 - That two untied ends lie apart, and that resting ends fit on an upright phone, for every pair of eyelets. Also that a phone's figures don't overlap.
 - That a tap locks the eyelet under it and a drag doesn't, and that a second finger can lock while the first holds a strand.
 - That the views draw the figures, words and colors that they're given, and that each pointer, key and button calls the right function.
-- That the click which ends a pull over an empty eyelet doesn't thread it.
+- That the click which ends a pull, a lock or a tap on the leg doesn't thread an empty eyelet, and that one Undo takes back any tap.
 
 ## The code
 

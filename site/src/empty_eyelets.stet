@@ -34,7 +34,7 @@ view EmptyEyelet(eyelet: Eyelet) {
     aria-label="Thread {eyelet.name()}"
     on.pointerdown={}
     on.pointermove={}
-    on.click={if not pointers.ends_a_drag(event) { bench.thread(eyelet) }}
+    on.click={if not pointers.is_spent(event) { bench.thread(eyelet) }}
     on.keydown.enter.prevent={bench.thread(eyelet)}
     on.keydown.space.prevent={bench.thread(eyelet)}
   >

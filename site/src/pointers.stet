@@ -30,8 +30,10 @@ data Tap { eyelet: Eyelet, start: Vector }
 
 var presses = Map<Int, Press>()
 var taps = Map<Int, Tap>()
-var has_dragged = false
 pub var hovered: Target? = none
+
+// The latest press has dragged, locked or tickled, so the click that follows it must do nothing.
+var is_click_spent = false
 
 // The strand that was last pointed at or pressed, whose figures stay on show.
 pub var picked: Int? = none
@@ -68,7 +70,7 @@ pub fn press(event: PointerEvent) {
 
   if event.button != 0 { return }
   cancel(event.id)
-  @has_dragged = false
+  @is_click_spent = false
   if threaded_eyelet_under(event) is some(eyelet) {
     @taps[event.id] = Tap { eyelet, start: place_of(event) }
   }
@@ -145,6 +147,7 @@ pub fn lift(event: PointerEvent) {
   tap = @taps.swap_remove(event.id)
   is_tickle = @presses.get(event.id) is some(Press { target: :leg, is_dragging: false, .. })
   cancel(event.id)
+  if tap is not none or is_tickle { @is_click_spent = true }
   if tap is some(Tap { eyelet, .. }) {
     // An Undo may have unthreaded it meanwhile.
     if bench.shoe.order().has(eyelet) { bench.toggle_locks([eyelet]) }
@@ -162,12 +165,13 @@ pub fn cancel(pointer: Int) {
   if not pressed.is_dragging { return }
 
   // This waits for the drag's end, since another pointer's press would have cleared it by now.
-  @has_dragged = true
+  @is_click_spent = true
   bench.release(pointer)
 }
 
-// A browser sends a click at the end of a drag too. One from a screen reader has a count of 0.
-pub fn ends_a_drag(click: PointerEvent) -> Bool { @has_dragged and click.click_count > 0 }
+// A browser sends a click at the end of a drag too, and aims a finger's at any button that's near.
+// One from a screen reader has a count of 0.
+pub fn is_spent(click: PointerEvent) -> Bool { @is_click_spent and click.click_count > 0 }
 
 pub fn hover(target: Target?) {
   @hovered = target
