@@ -1,5 +1,5 @@
-import test_tabs { BoundingBox, css, wait }
-import ./reading { click_and_settle, open_page, stage }
+import test_tabs { BoundingBox, BrowserTab, css, wait }
+import ./reading { click_and_settle, lengths, open_page, stage }
 
 with test_tabs
 
@@ -94,6 +94,29 @@ test "Even the ends is on the first screen, and its messages cover no button" {
   for button in tab.bounding_boxes(css("button:not(.toast *), summary, .peek")) {
     expect messages.all(message => not message.overlaps(button))
   }
+}
+
+fn expect_message_clear_of_buttons(tab: BrowserTab, latest: Str) {
+  expect tab.texts(css(".toast")).any(text => text.starts_with(latest))
+  messages = tab.bounding_boxes(css(".toast"))
+  for button in tab.bounding_boxes(css("button:not(.toast *), summary, .peek")) {
+    expect messages.all(message => not message.overlaps(button))
+  }
+}
+
+test "after a run of messages, the latest shows, and Pull both ends can still be clicked" {
+  set_time_limit(120s)
+  tab = open_page()
+  tab.resize(1280, 800)
+  wait(1s)
+  for press in 0..7 {
+    tab.click(if press < 5 { "Even the ends" } else { "Copy link" })
+    wait(500ms)
+    expect_message_clear_of_buttons(tab, if press < 5 { "The ends are even." } else { "Copied" })
+  }
+
+  click_and_settle(tab, "Pull both ends")
+  expect [0, 12].all(end => (lengths(tab)[end] - 245).abs() <= 3)
 }
 
 // drape.tests takes this width as given.
