@@ -119,6 +119,26 @@ test "after a run of messages, the latest shows, and Pull both ends can still be
   expect [0, 12].all(end => (lengths(tab)[end] - 245).abs() <= 3)
 }
 
+// The toasts keep three at once, so these are all the runs that matter. The keys scroll nothing.
+test "in any window, no run of messages covers a button on the first screen" {
+  set_time_limit(240s)
+  tab = open_page()
+  (width, height) = each((320, 568), (390, 800), (800, 280), (900, 600), (1280, 800))
+  tab.resize(width, height)
+  wait(1s)
+
+  // Every order of three is in the first run, and each kind also comes by itself.
+  for run in ["eeececccee", "c"] {
+    for letter in run.chars {
+      if letter == 'e' { tab.press("e") } else { tab.fire_event("Copy link", "click") }
+      wait(500ms)
+      expect_message_clear_of_buttons(tab, if letter == 'e' { "The ends" } else { "Copied" })
+    }
+
+    wait(6s)
+  }
+}
+
 // drape.tests takes this width as given.
 test "a window of any shape shows about 162 mm of floor to each side of the shoe" {
   set_time_limit(120s)
