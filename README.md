@@ -22,6 +22,7 @@ It's a page of HTML and SVG, written in Stet. Stet's pages are experimental, and
 - **A reload keeps only what the address keeps:** the lacing, the foot's shape and the fit. The tightness, the knot, the locks, the advice's count of tries and the steps to undo or redo are lost.
 - **Undo goes back 100 steps.** A pattern replaces a lacing of your own without asking, and only Undo brings it back.
 - **The keyboard has no gentle pull.** A drag can be as light as you like, but a key or a button always gives the same firm tug, except in evening the ends.
+- **A message may cover buttons on a phone that's scrolled down,** since it stays at the top of the window.
 - **A phone leaves out a force** on the straight lace where it would run into its neighbor. Tap that strand on the shoe, away from its eyelets, to read it.
 
 ## Fits, locks and letting out
@@ -53,7 +54,7 @@ The ends are even when their lengths, as shown over the straight lace, differ by
 - **Otherwise it undoes a bow, and is one step to undo.** It isn't a try, and it restarts the advice's count and best.
 - **Undo, Redo or any other step to undo cuts it short,** with no message. A key that has nothing to do, such as Redo's with nothing to redo, doesn't.
 - **It doesn't take an end from a pointer** that's holding it, or stop a tug or a wiggle that's under way.
-- **The message lies over the title,** where there are no buttons. On a phone that's scrolled far down, it lies over whatever is at the top.
+- **Only the latest message shows,** whether it's this one or *Copy link*'s. It lies over the title, where there are no buttons. Dismissing it shows the one before, if that hasn't timed out.
 
 ## Where the brief was silent
 
@@ -132,7 +133,7 @@ These are only tested:
 - That the lace is long enough for every order. The test works out the longest.
 - Where following the advice leads, on the six patterns and on drawn lacings, fits and locks. Also which moves are tries, what restarts them, how firm a drag must be, and that the advice's words name the right rows.
 - That evening gets the ends even, or else was pulling its hardest when time ran out. Also that it undoes a bow, that it's one step to undo, that its message waits for the shoe to settle, and that Undo and Redo cancel it.
-- That the message covers no button on the first screen, with up to three showing on a phone and two on a wide window. A third there does cover two buttons (see REVIEWS.md).
+- That the latest message shows, and that no run of them covers a button on the first screen, in five shapes of window.
 - What Undo brings back, several Redos in a row, that each ends a drag, that every move ends what could be redone, and what the address keeps.
 - That the whole shoe shows, with the tally level with it, and a pointer finds what's under it, in fifteen shapes of window.
 - That two untied ends lie apart, and that resting ends fit on an upright phone, for every pair of eyelets. Also that a phone's figures don't overlap.

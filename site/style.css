@@ -78,8 +78,10 @@ h2 {
 .segmented button { flex: 1 }
 .extras button { padding-inline: 0.3rem }
 
-/* The message about the ends lies over the title, since there are buttons where toasts usually go. */
-.toasts:has([data-kind=info]) { --toasts-inset: 0.5rem 1rem auto auto }
+/* Messages lie over the title, since there are buttons where toasts usually go. There's room there
+   for just the latest, which comes first. */
+.toasts { --toasts-inset: 0.5rem 1rem auto auto }
+.toast ~ .toast { display: none }
 
 /* On a phone it's one column, and the buttons come straight after the shoe. */
 @media (width < 56rem) {

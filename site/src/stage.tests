@@ -76,24 +76,19 @@ test "on an upright phone, both ends of a tight Straight bar are on the first sc
   expect encloses(screen, tab.bounding_box("Let out a little"))
 }
 
-test "Even the ends is on the first screen, and its messages cover no button" {
+test "Even the ends is on the first screen, and so is its latest message" {
   set_time_limit(120s)
   tab = open_page()
-
-  // No more than three toasts show at once.
-  (width, height, presses) = each((390, 800, 3), (1280, 800, 2))
+  (width, height) = each((390, 800), (1280, 800))
   tab.resize(width, height)
   screen = BoundingBox { x: 0.0, y: 0.0, width: F64(width), height: F64(height) }
   for part in [css(".sole"), css(".tally"), "Let out a little", "Even the ends"] {
     expect encloses(screen, tab.bounding_box(part))
   }
 
-  for _ in 0..presses { click_and_settle(tab, "Even the ends") }
-  messages = tab.bounding_boxes(css(".toast"))
-  expect messages.size == presses and messages.all(message => encloses(screen, message))
-  for button in tab.bounding_boxes(css("button:not(.toast *), summary, .peek")) {
-    expect messages.all(message => not message.overlaps(button))
-  }
+  for _ in 0..3 { click_and_settle(tab, "Even the ends") }
+  expect encloses(screen, tab.bounding_box(css(".toast")))
+  expect_message_clear_of_buttons(tab, "The ends are even.")
 }
 
 fn expect_message_clear_of_buttons(tab: BrowserTab, latest: Str) {
