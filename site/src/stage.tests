@@ -1,5 +1,5 @@
 import test_tabs { BoundingBox, BrowserTab, css, wait }
-import ./reading { click_and_settle, lengths, open_page, stage }
+import ./reading { click_and_settle, lengths, open_page, open_phone, stage }
 
 with test_tabs
 
@@ -52,6 +52,42 @@ test "in a window of any shape, all of the shoe shows and a pointer finds what's
       tab.point_at(stage(), x, y)
       expect tab.attribute(css(".picked"), "aria-label") == "Tug the {name}"
     }
+  }
+}
+
+// Slides a finger straight up the window from a height in it.
+fn swipe_up(tab: BrowserTab, from: F64, by: F64) {
+  y = from - tab.bounding_box(css("main")).y
+  tab.finger_down(css("main"), 200.0, y)
+  tab.finger_move(css("main"), 200.0, y - by)
+  tab.finger_up()
+  wait(500ms)
+}
+
+test "on a phone that's on its side, a swipe below the shoe brings the buttons back" {
+  set_time_limit(120s)
+  (width, height) = each((800, 280), (568, 260))
+  tab = open_phone(width, height)
+  screen = BoundingBox { x: 0.0, y: 0.0, width: F64(width), height: F64(height) }
+  tab.tap("Army")
+  wait(1s)
+  floor = tab.bounding_box(css(".floor"))
+  expect encloses(screen, tab.bounding_box(css(".sole")))
+  expect floor.y + floor.height <= screen.height - 44.0
+
+  // Dragging an end or the leg scrolls nothing.
+  for (x, y, hands) in [(60.0, 79.0, 1), (0.0, 30.0, 0)] {
+    tab.finger_down(stage(), x, y)
+    tab.finger_move(stage(), x + 20.0, y + 200.0)
+    wait(1s)
+    expect tab.count(css(".fingertip")) == hands and tab.bounding_box(css(".floor")) == floor
+    tab.finger_up()
+  }
+
+  expect lengths(tab)[0] > lengths(tab)[12] + 20
+  swipe_up(tab, screen.height - 22.0, 200.0)
+  for button in ["Pull both ends", "Bow", "Undo"] {
+    expect encloses(screen, tab.bounding_box(button))
   }
 }
 
