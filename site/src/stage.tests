@@ -91,6 +91,18 @@ test "on a phone that's on its side, a swipe below the shoe brings the buttons b
   }
 }
 
+// A swipe on the picture doesn't scroll, so there has to be somewhere else to swipe.
+test "in any window from 260 px high, the picture leaves 44 px of its height" {
+  set_time_limit(240s)
+  tab = open_page()
+  for width in [320, 568, 895, 896, 1000, 1200, 2560] {
+    for height in [260, 300, 331, 400, 447, 464, 576, 900] {
+      tab.resize(width, height)
+      expect tab.bounding_box(stage()).height <= F64(height - 44)
+    }
+  }
+}
+
 test "on an upright phone, the tally is on the first screen with the shoe" {
   set_time_limit(120s)
   tab = open_page()
