@@ -65,6 +65,7 @@ The ends are even when their lengths, as shown over the straight lace, differ by
 - **Friction** follows the capstan equation, but the numbers were chosen to feel right, and weren't measured from a shoe. Strands don't rub where they cross.
 - **A row is laced** if either of its eyelets is threaded. The advice goes by those rows, and the gauges and the tally by all six.
 - **The address** follows the lacing, the foot's shape and the fit. Back doesn't undo a change to them.
+- **A swipe on the picture never scrolls,** so the picture leaves at least 44 px of the window's height to swipe on, in windows from 260 px high.
 - **Of two fingers on one strand,** the first keeps it. On the leg, the second takes over.
 
 ## The advice
@@ -135,7 +136,7 @@ These are only tested:
 - That evening gets the ends even, or else was pulling its hardest when time ran out. Also that it undoes a bow, that it's one step to undo, that its message waits for the shoe to settle, and that Undo and Redo cancel it.
 - That the latest message shows, and that no run of them covers a button on the first screen, in five shapes of window.
 - What Undo brings back, several Redos in a row, that each ends a drag, that every move ends what could be redone, and what the address keeps.
-- That the whole shoe shows, with the tally level with it, and a pointer finds what's under it, in fifteen shapes of window.
+- That the whole shoe shows, with the tally level with it, and a pointer finds what's under it, in fifteen shapes of window. Also that the picture leaves 44 px of the window's height, and that a swipe there scrolls while a drag doesn't.
 - That two untied ends lie apart, and that resting ends fit on an upright phone, for every pair of eyelets. Also that a phone's figures don't overlap.
 - That a tap locks the eyelet under it and a drag doesn't, and that a second finger can lock while the first holds a strand.
 - That the views draw the figures, words and colors that they're given, and that each pointer, key and button calls the right function.

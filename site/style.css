@@ -9,6 +9,7 @@
   --well: light-dark(#efe4cf, #332a23);
   --secondary: var(--well);
   --floor: #0f3439;
+  --tallest-floor: calc(100svh - 48px); /* A swipe on the picture doesn't scroll, so it leaves a strip. */
   --chalk: #f3ecdc;
 }
 
@@ -83,12 +84,19 @@ h2 {
 .toasts { --toasts-inset: 0.5rem 1rem auto auto }
 .toast ~ .toast { display: none }
 
+/* In a wide window that's this low, the page's least height would make the floor too tall. */
+@media (width >= 56rem) and (height < 28.5rem) {
+  main { height: auto; min-height: 0 }
+  .floor { height: var(--tallest-floor) }
+  .panel { contain: size }
+}
+
 /* On a phone it's one column, and the buttons come straight after the shoe. */
 @media (width < 56rem) {
   main {
     grid-template:
       "masthead" auto
-      "floor" clamp(18rem, 66svh, 105vw)
+      "floor" min(clamp(18rem, 66svh, 105vw), var(--tallest-floor))
       "controls" auto
       "ribbon" auto
       "settings" auto

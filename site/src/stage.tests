@@ -84,7 +84,8 @@ test "on a phone that's on its side, a swipe below the shoe brings the buttons b
     tab.finger_up()
   }
 
-  expect lengths(tab)[0] > lengths(tab)[12] + 20
+  shown = lengths(tab)
+  expect shown[0] > shown[shown.size - 1] + 20
   swipe_up(tab, screen.height - 22.0, 200.0)
   for button in ["Pull both ends", "Bow", "Undo"] {
     expect encloses(screen, tab.bounding_box(button))
@@ -96,7 +97,7 @@ test "in any window from 260 px high, the picture leaves 44 px of its height" {
   set_time_limit(240s)
   tab = open_page()
   for width in [320, 568, 895, 896, 1000, 1200, 2560] {
-    for height in [260, 300, 331, 400, 447, 464, 576, 900] {
+    for height in [260, 300, 331, 400, 455, 456, 576, 900] {
       tab.resize(width, height)
       expect tab.bounding_box(stage()).height <= F64(height - 44)
     }
