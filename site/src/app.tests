@@ -1,6 +1,6 @@
 import test_tabs { BrowserTab, css, role, wait }
 import ./helpers { tightened }
-import ./reading { hue, open_page }
+import ./reading { click_and_settle, hue, lengths, open_page, order }
 
 with test_tabs
 
@@ -80,6 +80,26 @@ test "untying lets the top go, and a bare shoe can't be pulled or tied" {
   expect tab.is_disabled("Bow")
     and tab.is_disabled("Half knot")
     and tab.is_disabled("Pull both ends")
+}
+
+test "a very tight shoe that can creep loose by just one end still settles within 15 seconds" {
+  set_time_limit(240s)
+  tab = open_page("/?lacing=L1-L2-R2-R4-L4-L6-R6-R5-L5-L3-R3-R1")
+  for _ in 0..10 {
+    for key in ["p", "w"] { tab.press(key) }
+    wait(3s)
+  }
+
+  click_and_settle(tab, "Lock R1")
+  tab.click("Untied")
+  wait(10s)
+  (creeping, threaded) = (lengths(tab), order(tab))
+  expect tab.texts(role(:status)).all(text => text.is_empty())
+  wait(5s)
+  expect tab.texts(role(:status)).any(text => not text.is_empty())
+  rested = lengths(tab)
+  expect rested[0] < creeping[0] - 3 and rested[12] == creeping[12]
+  expect rested.sum() == 1200 and order(tab) == threaded
 }
 
 test "the foot keeps its shape when the lacing changes" {
