@@ -8,13 +8,14 @@ pub fn threaded(spelling: Str) -> Threading {
   Threading.parse(spelling) else panic("{spelling} isn't an order")
 }
 
+// So every test that settles a shoe checks that it takes no more than 15 seconds.
 pub fn settle(edit shoe: Shoe) {
-  for _ in 0..30 * steps_per_second {
+  for _ in 0..15 * steps_per_second {
     if shoe.is_settled() { return }
     shoe.step()
   }
 
-  panic("the shoe didn't settle in 30 seconds")
+  panic("the shoe didn't settle in 15 seconds")
 }
 
 // A shoe in a half knot, whose ends have both been tugged this many times.

@@ -35,12 +35,12 @@ pub fn lengths(tab: BrowserTab) -> List<Int> {
 
 // The foot's remark is read out once the shoe has settled.
 pub fn wait_until_settled(tab: BrowserTab) {
-  for _ in 0..30 {
+  for _ in 0..15 {
     wait(1s)
     if tab.texts(role(:status)).any(text => not text.is_empty()) { return }
   }
 
-  panic("the shoe didn't settle in 30 seconds")
+  panic("the shoe didn't settle in 15 seconds")
 }
 
 pub fn click_and_settle(tab: BrowserTab, button: Str) {

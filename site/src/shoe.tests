@@ -1,4 +1,4 @@
-import ./helpers { lock_and_settle, settle, threaded, tightened, wiggle_and_settle }
+import ./helpers { knotted, lock_and_settle, settle, threaded, tightened, wiggle_and_settle }
 import ./patterns { Pattern }
 import ./threading { all_eyelets, row_count }
 import ./tug
@@ -276,6 +276,53 @@ test "any lacing, mauled by several hands at once, stays in shape and then settl
   }
 
   shoe.let_go()
+  settle(edit shoe)
+}
+
+// A tremble that's too slow to keep this shoe awake could be fast enough in another.
+test "any lacing that's left alone stops dead in the end, close to where it settled" (
+  eyelets: [Eyelet; 24],
+  moves: [Move; 3],
+) {
+  set_time_limit(240s)
+  var threading = Threading()
+  for eyelet in eyelets { _ = threading.add(eyelet) }
+  var shoe = knotted(threading.spelled(), 2)
+  for move in moves {
+    play(edit shoe, move)
+    for _ in 0..60 { shoe.step() }
+  }
+
+  shoe.let_go()
+  settle(edit shoe)
+  settled = copy shoe.leather
+  for _ in 0..20 * steps_per_second { shoe.step() }
+  stopped = copy shoe.leather
+  for _ in 0..10 {
+    shoe.step()
+    for eyelet in all_eyelets {
+      expect shoe.leather.position(eyelet).distance_to(stopped.position(eyelet)) < 1e-5
+      expect shoe.leather.position(eyelet).distance_to(settled.position(eyelet)) < 0.25
+    }
+  }
+}
+
+// Nothing creeps for longer, since all the slack may have to come in by one end.
+test "a very tight shoe that's untied settles in time, whatever is locked" (
+  pattern: Pattern,
+  shape: Shape,
+  lock: Eyelet,
+) {
+  set_time_limit(240s)
+  var shoe = Shoe(pattern.threading(), foot: Foot { shape })
+  for _ in 0..10 {
+    tug.tug_both_ends(edit shoe)
+    shoe.wiggle()
+    for _ in 0..3 * steps_per_second { shoe.step() }
+  }
+
+  shoe.set_locks([lock], true)
+  shoe.tie(:untied)
   settle(edit shoe)
 }
 
