@@ -61,6 +61,7 @@ The ends are even when their lengths, as shown over the straight lace, differ by
 - **Threading isn't pulling.** Each change of the threading, and *Loosen it all*, takes the lace out and lays it in again loosely, with even ends. *Undo* (Ctrl+Z) brings back an earlier shoe, and *Redo* (Ctrl+Shift+Z) takes back the latest Undo, until a new move is made. None of these goes through the friction rule, and each lets go of whatever is being dragged.
 - **A half knot holds the ends,** since one pointer can't hold both. It lets them be drawn out and keeps what's drawn. A shoe gets one when its last eyelet is threaded, if the ends are long enough. A bow holds in the same way, and pulling an end undoes it.
 - **Two untied ends on one side** are folded, one up the floor and one down it. So is any end that's too long to wind down a phone's floor. That's only how they're drawn.
+- **A shoe that's left alone settles within 15 seconds.** One that's still moving after ten is *overdue*: it's stepped six times as fast, and its leather feels the tensions without their rounding, which stops any tremble. The lace slides by the same rule.
 - **No strand gets shorter than 15 mm,** so an end jams at its aglet and can't be pulled out.
 - **Friction** follows the capstan equation, but the numbers were chosen to feel right, and weren't measured from a shoe. Strands don't rub where they cross.
 - **A row is laced** if either of its eyelets is threaded. The advice goes by those rows, and the gauges and the tally by all six.
@@ -89,13 +90,13 @@ On Even, following it makes five of the patterns snug within six moves, on every
 
 ## The rules, and how they're checked
 
-The page moves the shoe in *steps*, 240 to a second. These rules are proved for every input, apart from any part that's called only tested:
+The page moves the shoe in *steps*, 240 to a second unless it's overdue. These rules are proved for every input, apart from any part that's called only tested:
 
 1. **The spans and loose ends always add up to the same whole number:** 120,000 hundredths of a millimeter. None is shorter than 15 mm. The lengths rounded to whole millimeters add up to 1,200, and each is within 1 mm of the truth.
 2. **The lace slides through an eyelet only when the difference in tension beats the friction there.** It goes toward the tighter side, and it does slide then, unless the eyelet is locked or the slacker strand is down to its last 15 mm or so. That holds at every step, and no pull, drag, knot, wiggle, lock, letting out, evening or change of foot or fit moves the lace in any other way.
 3. **Pulling never changes the order of the threading.** Nor does a knot, a wiggle, a lock, letting out, evening the ends, a change of foot or fit, or *Loosen it all*. That's proved of the functions that the buttons, shortcuts and drags call. Threading adds just the eyelet that was picked, *Back one* takes out just the last, and no eyelet is threaded twice.
 4. **The tensions, turns and grips given to the page are those that decided the latest step.** An eyelet counts as sliding exactly when lace passed it in that step, and as locked exactly when it was. If it's neither, it holds exactly when the difference was no more than its grip. Otherwise it jams.
-5. **The shoe doesn't stop early.** It never counts as settled while a strand or the leg is held, lace is sliding, an eyelet is moving by half a millimeter a second, or a wiggle is still going on. Any change to it wakes it. That it does settle in the end is only tested, and REVIEWS.md has a rare case where it doesn't.
+5. **The shoe doesn't stop early.** It never counts as settled while a strand or the leg is held, lace is sliding, an eyelet is moving by half a millimeter a second, or a wiggle is still going on. Any change to it wakes it. That it does settle, within 15 seconds of being left alone, is only tested.
 6. **At the same tension, a sharper turn grips more.**
 7. **A row is loose below its fit's limits, pinching above them, and otherwise snug,** by its reading in whole newtons. The gauges' words and the tally follow that. The foot says "just right" exactly when all six are snug, unless it's wiggling, or has a bow and says "Perfect". Any part or row that it complains of has that fault, and it never calls one part both pinching and loose: it names the two rows instead.
 8. **The advice calls a shoe snug** exactly when it's snug, laced, knotted and not wiggling. The rest is about a knotted shoe that isn't wiggling, where an *open* row is one that's laced and isn't locked in.
@@ -130,7 +131,7 @@ Where the proofs stop:
 These are only tested:
 
 - Measuring the reaches, turns and squeezes from the shoe, turning forces into newtons, and that the friction follows the capstan equation.
-- How the leather and the foot move. That includes the top tightening first, a wiggle evening it out, and a settled shoe staying at rest.
+- How the leather and the foot move. That includes the top tightening first, a wiggle evening it out, a shoe settling in time, and a settled one staying at rest.
 - That the lace is long enough for every order. The test works out the longest.
 - Where following the advice leads, on the six patterns and on drawn lacings, fits and locks. Also which moves are tries, what restarts them, how firm a drag must be, and that the advice's words name the right rows.
 - That evening gets the ends even, or else was pulling its hardest when time ran out. Also that it undoes a bow, that it's one step to undo, that its message waits for the shoe to settle, and that Undo and Redo cancel it.

@@ -98,8 +98,8 @@ test "a very tight shoe that can creep loose by just one end still settles withi
   wait(5s)
   expect tab.texts(role(:status)).any(text => not text.is_empty())
   rested = lengths(tab)
-  expect rested[0] < creeping[0] - 3 and rested[12] == creeping[12]
-  expect rested.sum() == 1200 and order(tab) == threaded
+  expect rested[0] < creeping[0] - 3 and rested.last() == creeping.last()
+  expect tab.has_text(css(".sum"), "= 1200 mm") and order(tab) == threaded
 }
 
 test "the foot keeps its shape when the lacing changes" {

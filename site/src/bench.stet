@@ -45,7 +45,7 @@ task simulate {
     now = await Window.next_frame()
 
     // A hidden tab gets no frames, so a long gap counts as a short one.
-    ticks_due += min(now - last_frame, 100.0) / 1000.0 * F64(ticks_per_second)
+    ticks_due += min(now - last_frame, 100.0) / 1000.0 * F64(ticks_per_second * @shoe.pace())
     last_frame = now
     while ticks_due >= 1.0 {
       tick()

@@ -26,6 +26,11 @@ fn stretch(overreach: F64) -> F64 {
   hand.pull(overreach) * F64(newton) / F64(stiffness * millimeter)
 }
 
+// The newtons in a strand of this length that has to reach this far.
+pub fn unrounded_tension(reach: F64, length: F64) -> F64 {
+  max(reach - length, 0.0) * F64(stiffness * millimeter) / F64(newton)
+}
+
 // A span runs straight from one eyelet to the next, unless a finger has hooked it.
 pub fn span(start: Vector, stop: Vector, length: F64, holder: Hand?) -> Course {
   chord = start.distance_to(stop)

@@ -11,8 +11,10 @@ pub fn threaded(spelling: Str) -> Threading {
 // So every test that settles a shoe checks that it takes no more than 15 seconds.
 pub fn settle(edit shoe: Shoe) {
   for _ in 0..15 * steps_per_second {
-    if shoe.is_settled() { return }
-    shoe.step()
+    for _ in 0..shoe.pace() {
+      if shoe.is_settled() { return }
+      shoe.step()
+    }
   }
 
   panic("the shoe didn't settle in 15 seconds")

@@ -14,6 +14,13 @@ pub const steps_per_second = 240
 const wiggle_steps = 3 * steps_per_second
 const settling_steps = 200
 
+// A shoe that's still moving this long after it was left alone is overdue, and is helped to settle.
+const overdue_steps = 10 * steps_per_second
+
+// The slowest creep that's been found takes about 30 seconds' worth of steps. At this pace, there's
+// time for 40 within 15 seconds.
+const overdue_pace = 6
+
 // A knot needs this many millimeters of each end, beyond what it takes to get there.
 const shortest_tail = 20.0
 
@@ -58,6 +65,7 @@ pub type Shoe {
   tails: [F64; 2] = [0.0, 0.0],
   wiggle_steps_left: Int = 0,
   calm_steps: Int = 0,
+  steps_alone: Int = 0,
 }
   claim @route.turns.size == @lace.threading.order.size
   // No pull, knot or wiggle changes the order of the threading.
@@ -136,6 +144,18 @@ pub fn Shoe.eyelet_position(self, at: Int) -> Vector { @leather.position(@order(
 pub fn Shoe.holder(self, strand: Int) -> Hand? { @hands.first_where(hand => hand.strand == strand) }
 pub fn Shoe.is_settled(self) -> Bool { @calm_steps >= settling_steps }
 
+fn Shoe.is_overdue(self) -> Bool { @steps_alone >= overdue_steps }
+
+// How many times faster than usual the steps should come.
+pub fn Shoe.pace(self) -> Int {
+  if @is_overdue() { overdue_pace } else { 1 }
+}
+
+fn Shoe.wake(edit self) {
+  @calm_steps = 0
+  @steps_alone = 0
+}
+
 pub fn Shoe.is_wiggling(self) -> Bool {
   // A wiggle isn't over until it has been played out, and its ripple has all but died away.
   claim result or (@wiggle_steps_left <= 0 and @foot.vigor < 0.002)
@@ -204,7 +224,7 @@ pub fn Shoe.tie(edit self, knot: Knot) {
 
   @knot = knot
   @hands.clear()
-  @calm_steps = 0
+  @wake()
 }
 
 // How many millimeters of this end would be let out. It has to be long enough for a knot even
@@ -245,7 +265,7 @@ pub fn Shoe.let_out(edit self) {
   if @knot == :untied { return }
   @tails = [@tails[0] - F64(@to_let_out(:first)), @tails[1] - F64(@to_let_out(:last))]
   @knot = :half_knot
-  @calm_steps = 0
+  @wake()
 }
 
 // Takes hold of a strand at `place` and heads for `goal`, unless a pointer has it. A tug gives way.
@@ -261,8 +281,8 @@ pub fn Shoe.grab(edit self, owner: Owner, strand: Int, place: Vector, goal: Vect
     if @knot == :bow { @knot = :half_knot }
   }
 
+  @wake()
   @hands.push(hand)
-  @calm_steps = 0
 }
 
 pub fn Shoe.move_hand(edit self, pointer: Int, goal: Vector) {
@@ -291,7 +311,7 @@ pub fn Shoe.let_go(edit self) {
   @hands.clear()
   @leg_hold = none
   @wiggle_steps_left = 0
-  @calm_steps = 0
+  @wake()
 }
 
 // The way that a span's slack falls: toward the toe, or outward if it runs along one flap.
@@ -304,13 +324,13 @@ pub fn Shoe.slack_side(self, strand: Int) -> Vector {
 
 pub fn Shoe.wiggle(edit self) {
   @wiggle_steps_left = wiggle_steps
-  @calm_steps = 0
+  @wake()
 }
 
 // Takes hold of the leg, from any other pointer that has it.
 pub fn Shoe.grab_leg(edit self, pointer: Int) {
+  @wake()
   @leg_hold = LegHold { pointer }
-  @calm_steps = 0
 }
 
 // Leans the foot, from -1 at the left to 1 at the right, if this pointer has hold of it.
@@ -328,19 +348,20 @@ pub fn Shoe.set_locks(edit self, eyelets: [Eyelet], is_locked: Bool) {
   }
 
   @lace.set_locks(eyelets, is_locked)
-  @calm_steps = 0
+  @wake()
 }
 
 pub fn Shoe.change_foot(edit self, shape: Shape) {
   @foot.shape = shape
-  @calm_steps = 0
+  @wake()
 }
 
 pub fn Shoe.change_fit(edit self, fit: Fit) {
-  claim identical(self, Shoe { ..old self, foot: Foot { ..old @foot, fit }, calm_steps: 0 })
+  spec foot = Foot { ..old @foot, fit }
+  claim identical(self, Shoe { ..old self, foot, calm_steps: 0, steps_alone: 0 })
 
   @foot.fit = fit
-  @calm_steps = 0
+  @wake()
 }
 
 pub fn Shoe.step(edit self) {
@@ -410,6 +431,8 @@ pub fn Shoe.step(edit self) {
     and @leg_hold is none
     and not @is_wiggling()
   @calm_steps = if is_calm { min(@calm_steps + 1, settling_steps) } else { 0 }
+  is_held = @leg_hold is not none or @hands.any(hand => hand.owner is :pointer(_))
+  @steps_alone = if is_held { 0 } else { min(@steps_alone + 1, overdue_steps) }
 }
 
 fn Shoe.move_hands_and_foot(edit self) {
@@ -474,9 +497,16 @@ fn Shoe.pulls(self) -> [Vector; eyelet_count] {
   var pulls = [Vector {}; eyelet_count]
   for at, eyelet in @order() {
     (before, after) = (@courses[at], @courses[at + 1])
-    pulls[eyelet.index()] = before.from_stop * (@tension(at) * before.share)
-      + after.from_start * (@tension(at + 1) * after.share)
+    pulls[eyelet.index()] = before.from_stop * (@felt_tension(at) * before.share)
+      + after.from_start * (@felt_tension(at + 1) * after.share)
   }
 
   pulls
+}
+
+// A tension goes by a rounded reach, so it jumps as an eyelet moves, and the jumps can keep the
+// leather trembling for ever. An overdue shoe's leather feels it without them.
+fn Shoe.felt_tension(self, strand: Int) -> F64 {
+  if not @is_overdue() { return @tension(strand) }
+  course.unrounded_tension(@courses[strand].reach, @length(strand))
 }

@@ -326,6 +326,26 @@ test "a very tight shoe that's untied settles in time, whatever is locked" (
   settle(edit shoe)
 }
 
+test "a shoe is hurried only after ten seconds alone, and not while it's held or after a change" {
+  var shoe = tightened(1)
+  if each(false, true) {
+    shoe.grab_leg(1)
+  } else {
+    shoe.grab(:pointer(1), 6, point(0, 232), point(0, 300))
+  }
+
+  for _ in 0..12 * steps_per_second { shoe.step() }
+  shoe.release(1)
+  for _ in 0..10 * steps_per_second {
+    expect shoe.pace() == 1
+    shoe.step()
+  }
+
+  expect shoe.pace() > 1
+  play(edit shoe, each(Move.wiggle, Move.let_out, Move.pull_ends, Move.tie(:untied)))
+  expect shoe.pace() == 1
+}
+
 // The claims take each reach and turn as given, so this measures them another way. Only a span that
 // no hand has is straight.
 test "each step's tensions and turns are measured from where the eyelets then were" (
