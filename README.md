@@ -22,6 +22,9 @@ It's a page of HTML and SVG, written in Stet. Stet's pages are experimental, and
 - **A reload keeps only what the address keeps:** the lacing, the foot's shape and the fit. The tightness, the knot, the locks, the advice's count of tries and the steps to undo or redo are lost.
 - **Undo goes back 100 steps.** A pattern replaces a lacing of your own without asking, and only Undo brings it back.
 - **The keyboard has no gentle pull.** A drag can be as light as you like, but a key or a button always gives the same firm tug, except in evening the ends.
+- **A double click on an empty eyelet threads it, and then locks it.** Each click is its own step to undo.
+- **The buttons run off the edge of a phone 320 px wide,** so the page scrolls sideways there.
+- **Forced colors hide the bars and the color key,** as in Windows' high contrast. The figures, the words and the shoe stay.
 - **A message may cover buttons on a phone that's scrolled down,** since it stays at the top of the window.
 - **A phone leaves out a force** on the straight lace where it would run into its neighbor. Tap that strand on the shoe, away from its eyelets, to read it.
 
@@ -41,6 +44,7 @@ A row is snug when it squeezes the foot within its fit's limits, which are inclu
 - **A tap does one thing,** and is at most one step to undo. One that locks or unlocks an eyelet, or wiggles the leg, threads none.
 - **A row is locked in** if it's laced, and each of its threaded eyelets is locked or lies between two locks.
 - **Letting out** undoes a bow, and leaves friction to decide what slides. An end keeps the 20 mm that a knot needs, and a few more for its stretch while the knot is tight. Near that, it gives only the whole millimeters that it can spare.
+- **An end that's been let out may need pulling out before it can be tied again,** since later moves can draw it further in.
 - **Each lock, padlock, letting out and change of fit** is one step to undo. Letting out is none if it has nothing to give and no bow to undo.
 
 ## Evening the ends
@@ -48,12 +52,13 @@ A row is snug when it squeezes the foot within its fit's limits, which are inclu
 The ends are even when their lengths, as shown over the straight lace, differ by 5 mm or less. *Even the ends*, or E, needs a knot.
 
 - **A press draws the shorter end out** to the length of the longer, which may tighten the shoe. The pulling is over within six seconds.
-- **It pulls no harder than any other hand,** and opens no lock. So a tight shoe, a lock or a lacing with little slack can leave the ends apart, and it then lets go after five seconds. The knot holds the longer end meanwhile, even if that had been let out.
+- **It may leave the ends apart, and tighten the shoe against a lock.** It pulls no harder than any other hand, and opens no lock. So a tight shoe, a lock or a lacing with little slack can stop it, and it then lets go after five seconds. The knot holds the longer end meanwhile, even if that had been let out.
 - **Once the shoe has settled, a message says how the ends stand:** "The ends are even." or, say, "The ends are 14 mm apart." Until then, a second press does nothing.
 - **If they're even already, it only says so.** A bow stays tied, and there's no step to undo. If the shoe is still moving, that message waits too, and goes by the ends as they come to rest.
 - **Otherwise it undoes a bow, and is one step to undo.** It isn't a try, and it restarts the advice's count and best.
 - **Undo, Redo or any other step to undo cuts it short,** with no message. A key that has nothing to do, such as Redo's with nothing to redo, doesn't.
-- **It doesn't take an end from a pointer** that's holding it, or stop a tug or a wiggle that's under way.
+- **It doesn't take an end from a pointer** that's holding it, or stop a wiggle.
+- **It takes over from a tug that's under way on the shorter end,** so that end may come out less far than the tug would have drawn it. Any other tug runs its course.
 - **Only the latest message shows,** whether it's this one or *Copy link*'s. It lies over the title, where there are no buttons. Dismissing it shows the one before, if that hasn't timed out.
 
 ## Where the brief was silent
@@ -76,7 +81,7 @@ Once the ends are knotted, it asks you to pull, shake or let out, for the sake o
 - **It never asks for a pull while any row pinches,** even one that's locked in. That rule is older than the locks, and outranks going by the other rows alone. Where they need a pull, it asks you to open a lock first.
 - **In place of letting out,** it asks for a shake if both ends pull under 1 N, or neither has any to give. That shake is a try, and letting out isn't.
 - **On Firm ankle and Easy ankle,** a fully threaded shoe that has no lock and isn't yet snug is told to get the toe snug, and then to lock row 4. That suits Criss-cross, and won't suit every lacing.
-- **It asks for that lock only if every row that it would lock in is snug.** Otherwise it says, say, "Get row 4 snug before you lock the toe in." That's whichever of those rows is furthest from snug, and of equals the one nearest the toe. It doesn't say how.
+- **It asks for that lock only if every row that it would lock in is snug.** Otherwise it names a row, as in "Get row 4 snug before you lock the toe in." That's whichever of those rows is furthest from snug, and of equals the one nearest the toe. It doesn't say how.
 - **An untied end that's too short to tie** may be held by a lock, so on a shoe with locks the advice says to open any that holds it.
 - **A try** is a pull of one end or both, or a wiggle, that the advice asked for. It's judged once the shoe settles, and tries made before then count as one, the last. Undo and Redo drop a try that's still to be judged.
 - **A drag counts only if it's firm:** it has to take an end 40 mm further from the knot, the leg 20 mm to one side, or a span 20 mm in any direction. For scale, the rows are 23 mm apart. A tap on the leg counts as a wiggle.
@@ -103,15 +108,15 @@ The page moves the shoe in *steps*, 240 to a second unless it's overdue. These r
    - It asks for a pull only if an open row is loose and no row at all pinches, and for a shake only if an open row isn't snug.
    - It says "Too tight" only if an open row pinches, an end pulls 1 N or more, and an end has some to give.
    - It blames a lock whenever the only laced rows at fault are locked in, and otherwise only if one of those pinches. It blames the rows that aren't laced exactly when the laced ones are snug and another isn't.
-   - On the two ankle fits, a fully threaded shoe with no lock is never asked for a move. It's told about the toe exactly when an open row isn't snug, and about locking it in only if rows 5 and 6 are.
-   - It says to lock row 4 only if every row that this would lock in is snug, and to get a row snug first only if one isn't. It doesn't blame that lock while the rows stay as they are.
+   - On the two ankle fits, a fully threaded shoe with no lock is never asked for a move. It's told about the toe exactly when an open row isn't snug, and to get the toe snug first if row 5 or 6 is at fault.
+   - If rows 5 and 6 are snug, it says instead to lock row 4 when every row that this would lock in is snug, and otherwise to get a row snug first. It doesn't blame that lock while the rows stay as they are.
 9. **On a knotted shoe whose locks stay as they are, the advice can't ask for moves for ever,** as long as the page counts each try and the shoe then settles. Those two are only tested. So is that following it comes to an end with locks included: a move can put a locked-in row out, and it may then ask to open the lock, and later to shut it again.
    - After five tries in a row that don't beat the best tally, it asks for neither a pull nor a shake. It gives up only then, and only if an open row isn't snug.
    - On any fit and with any locks, it asks for 35 tries at most, unless the count is restarted or undone.
    - Each letting out that it asks for takes at least 1 mm from what the knot holds, and restarts nothing unless it undoes a bow.
 10. **Redo gives back the shoe that Undo took away,** with the advice's count and best. Any hand that was on it is let go, and it moves on by one step.
 11. **No lace passes a locked eyelet, so the lace between two locks keeps its length,** whatever is done to the shoe. Locking lets go of nothing but an end that's being evened. A lace that's laid in afresh has no locks. The length that's shown as locked in is within 1 mm of that between the first lock and the last. That a tap or a padlock locks the right eyelets, and no others, is only tested.
-12. **Letting out gives back at most 5 mm of an end, and leaves the knot holding at least 20 mm of any end that gave.** That's proved of the length that the knot is set to hold, which includes the end's stretch. That a tight shoe's end is still long enough to tie again is only tested.
+12. **Letting out gives back at most 5 mm of an end, and leaves the knot holding at least 20 mm of any end that gave.** That's proved of the length that the knot is set to hold, which includes the end's stretch. That letting out by itself leaves a tight shoe's end long enough to tie again is only tested.
 13. **The message about the ends agrees with the two whole-millimeter lengths** that the straight lace is given at that moment. It says "even" exactly when they differ by 5 mm or less, and otherwise gives their difference. Whatever the rounding, ends that are 7 mm apart or more are never called even.
 14. **Evening the ends keeps the lace's length and order,** and stops pulling within five seconds' worth of steps. That it brings the ends any closer is only tested.
     - A press leaves the shoe, the advice's count and Undo as they were if the shoe is untied, the ends are even, or the last press's message is still to come. Otherwise it restarts the count and the best.
@@ -133,7 +138,7 @@ These are only tested:
 - Measuring the reaches, turns and squeezes from the shoe, turning forces into newtons, and that the friction follows the capstan equation.
 - How the leather and the foot move. That includes the top tightening first, a wiggle evening it out, a shoe settling in time, and a settled one staying at rest.
 - That the lace is long enough for every order. The test works out the longest.
-- Where following the advice leads, on the six patterns and on drawn lacings, fits and locks. Also which moves are tries, what restarts them, how firm a drag must be, and that the advice's words name the right rows.
+- Where following the advice leads, on the six patterns and on drawn lacings, fits and locks, including the locks that it asks for. Also which moves are tries, what restarts them, how firm a drag must be, and that the advice's words name the right rows.
 - That evening gets the ends even, or else was pulling its hardest when time ran out. Also that it undoes a bow, that it's one step to undo, that its message waits for the shoe to settle, and that Undo and Redo cancel it.
 - That the latest message shows, and that no run of them covers a button on the first screen, in five shapes of window.
 - What Undo brings back, several Redos in a row, that each ends a drag, that every move ends what could be redone, and what the address keeps.
