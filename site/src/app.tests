@@ -1,6 +1,7 @@
 import test_tabs { BrowserTab, css, role, wait }
+import ./driving { click_and_settle, link_to, open_page }
 import ./helpers { tightened }
-import ./reading { click_and_settle, hue, lengths, open_page, order }
+import ./reading { ends, hue, order }
 
 with test_tabs
 
@@ -84,7 +85,7 @@ test "untying lets the top go, and a bare shoe can't be pulled or tied" {
 
 test "a very tight shoe that can creep loose by just one end still settles within 15 seconds" {
   set_time_limit(240s)
-  tab = open_page("/?lacing=L1-L2-R2-R4-L4-L6-R6-R5-L5-L3-R3-R1")
+  tab = open_page(link_to(:straight_bar))
   for _ in 0..10 {
     for key in ["p", "w"] { tab.press(key) }
     wait(3s)
@@ -93,12 +94,12 @@ test "a very tight shoe that can creep loose by just one end still settles withi
   click_and_settle(tab, "Lock R1")
   tab.click("Untied")
   wait(10s)
-  (creeping, threaded) = (lengths(tab), order(tab))
+  (creeping, threaded) = (ends(tab), order(tab))
   expect tab.texts(role(:status)).all(text => text.is_empty())
   wait(5s)
   expect tab.texts(role(:status)).any(text => not text.is_empty())
-  rested = lengths(tab)
-  expect rested[0] < creeping[0] - 3 and rested.last() == creeping.last()
+  rested = ends(tab)
+  expect rested.0 < creeping.0 - 3 and rested.1 == creeping.1
   expect tab.has_text(css(".sum"), "= 1200 mm") and order(tab) == threaded
 }
 

@@ -1,5 +1,6 @@
 import test_tabs { BrowserTab, css, role, wait }
-import ./reading { click_and_settle, open_page, order, wait_until_settled }
+import ./driving { click_and_settle, open_page, press_and_settle }
+import ./reading { hands, order }
 
 with test_tabs
 
@@ -39,11 +40,11 @@ test "a shoe that's brought back from the middle of a pull has no hands on it" {
   tab = open_page()
   tab.click("Pull both ends")
   wait(300ms)
-  expect tab.count(css(".fingertip")) == 2
+  expect hands(tab) == 2
   tab.click("Thread your own")
   tab.click("Undo")
   wait(200ms)
-  expect tab.count(css(".fingertip")) == 0 and tab.count(css(".strand")) == 13
+  expect hands(tab) == 0 and tab.count(css(".strand")) == 13
 }
 
 test "choosing what's already chosen leaves nothing to undo" {
@@ -68,7 +69,7 @@ test "the keys do what their list says, and nothing to a bare shoe" {
   tab = open_page()
   tab.press("p")
   wait(300ms)
-  expect tab.count(css(".fingertip")) == 2
+  expect hands(tab) == 2
   tab.press("b")
   expect tab.attribute(role(:button, "Bow"), "aria-pressed") == "true"
   tab.press("ctrl+z")
@@ -158,8 +159,7 @@ test "after every kind of move, Redo gives back each shoe that Undo took away" {
 
   expect taken.size == Action.all.size
   for _, wanted in reverse taken {
-    tab.press("ctrl+shift+z")
-    wait_until_settled(tab)
+    press_and_settle(tab, "ctrl+shift+z")
     expect figures(tab) == wanted
   }
 

@@ -1,12 +1,12 @@
 import test_tabs { BrowserTab, css, wait }
-import ./reading {
-  advice, click_and_settle, gauges, gauges_are_about, open_page, open_snug, stage, tally,
-  wait_until_settled,
+import ./driving {
+  click_and_settle, link_to, open_page, open_snug, press_and_settle, stage, wait_until_settled,
 }
+import ./reading { advice, gauges, gauges_are_about, hands, tally }
 
 with test_tabs
 
-const lattice = "/?lacing=L1-R4-R5-L2-L3-R6-L6-R3-R2-L5-L4-R1&foot=high_instep"
+const lattice = link_to(:lattice) + "&foot=high_instep"
 const tangle = "/?lacing=L5-L3-L1-R1-R6-L4-R5-R2-R3-R4-L6-L2"
 
 // Pulls and wiggles as advised, until the advice is something else or the moves run out.
@@ -91,8 +91,7 @@ test "a try by key, or at one end, counts like any other, and only once the shoe
   wait_until_settled(tab)
   for key in ["w", "p", "w", "p"] {
     expect advice(tab).starts_with(if key == "w" { "Shake the leg" } else { "Drag a loose end" })
-    tab.press(key)
-    wait_until_settled(tab)
+    press_and_settle(tab, key)
   }
 
   expect has_given_up(tab)
@@ -212,7 +211,7 @@ test "row 4 isn't to be locked until it's snug, and locking it then leads to a s
 
 test "on Lattice, where row 4's locks would shut in row 2, that has to be snug first" {
   set_time_limit(120s)
-  tab = open_page("/?lacing=L1-R4-R5-L2-L3-R6-L6-R3-R2-L5-L4-R1&foot=wide_toes&fit=firm_ankle")
+  tab = open_page(link_to(:lattice) + "&foot=wide_toes&fit=firm_ankle")
   for _ in 0..2 { click_and_settle(tab, "Pull both ends") }
   expect gauges_are_about(tab, [36, 8, 4, 7, 10, 9])
   expect advice(tab) == "Get row 2 snug before you lock the toe in."
@@ -267,7 +266,7 @@ fn drag(tab: BrowserTab, from: (F64, F64), by: F64) {
   tab.pointer_down()
   tab.point_at(stage(), from.0 + by, from.1)
   wait(1s)
-  expect tab.count(css(".fingertip")) == if from == leg { 0 } else { 1 }
+  expect hands(tab) == if from == leg { 0 } else { 1 }
   tab.pointer_up()
   wait_until_settled(tab)
 }
@@ -309,7 +308,7 @@ test "a firm drag that's locked before it's let go doesn't count against the new
   tab.press_in("Lock L6", "enter")
   tab.point_at(stage(), hopeless_end.0 + 46.0, hopeless_end.1)
   wait(1s)
-  expect tab.count(css(".fingertip")) == 1 and tab.count(css(".lock")) == 1
+  expect hands(tab) == 1 and tab.count(css(".lock")) == 1
   tab.pointer_up()
   wait_until_settled(tab)
   follow_advice(tab, 4)
@@ -352,7 +351,7 @@ test "two fingers that pull at once make one try, and a drag that's undone makes
   tab.finger_move(stage(), 120.0, 90.0)
   tab.finger_move(stage(), -150.0, 90.0, finger: 2)
   wait(1s)
-  expect tab.count(css(".fingertip")) == 2
+  expect hands(tab) == 2
   for finger in [1, 2] { tab.finger_up(finger: finger) }
   wait_until_settled(tab)
   follow_advice(tab, 1)

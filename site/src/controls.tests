@@ -1,8 +1,6 @@
 import test_tabs { css }
-import ./reading {
-  advice, click_and_settle, gauges, gauges_are_about, open_page, open_snug, squeezes, tally,
-  wait_until_settled,
-}
+import ./driving { click_and_settle, open_page, open_snug, press_and_settle }
+import ./reading { advice, gauges, gauges_are_about, squeezes, tally }
 
 with test_tabs
 
@@ -16,8 +14,7 @@ test "letting out undoes a bow, and eases the top row while friction holds the r
   rows = squeezes(tab)
   expect (rows[0] - 48).abs() <= 2
   for below, was in [38, 25, 16, 10, 6] { expect (rows[below + 1] - was).abs() <= 1 }
-  tab.press("l")
-  wait_until_settled(tab)
+  press_and_settle(tab, "l")
   expect gauges_are_about(tab, [39])
   for _ in 0..2 { click_and_settle(tab, "Undo") }
   expect gauges(tab) == "61 38 25 16 10 6" and tab.attribute("Bow", "aria-pressed") == "true"

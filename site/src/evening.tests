@@ -1,23 +1,15 @@
 // "Even the ends", on the page.
 import test_tabs { BrowserTab, css, wait }
-import ./reading {
-  click_and_settle, gauges, lengths, open_page, open_snug, order, stage, wait_until_settled,
+import ./driving {
+  click_and_settle, open_page, open_snug, press_and_settle, stage, wait_until_settled,
 }
+import ./reading { ends, gauges, hands, lengths, messages, order }
 
 with test_tabs
-
-fn ends(tab: BrowserTab) -> (Int, Int) {
-  shown = lengths(tab)
-  (shown[0], shown[shown.size - 1])
-}
 
 fn are_even_within(tab: BrowserTab, low: Int, high: Int) -> Bool {
   (first, last) = ends(tab)
   low <= first <= high and low <= last <= high and (first - last).abs() <= 5
-}
-
-fn messages(tab: BrowserTab) -> List<Text> {
-  tab.texts(css(".toast")).map(text => text.replace("×", "").trim())
 }
 
 fn open_tugged(end: Str, tugs: Int, pattern: Str = "Criss-cross") -> BrowserTab {
@@ -34,7 +26,7 @@ test "a press brings the shorter end out by degrees, and says so once the shoe h
   expect ends(tab) == (242, 187)
   tab.click("Even the ends")
   wait(500ms)
-  expect 190 < ends(tab).1 < 236 and tab.count(css(".fingertip")) == 1 and messages(tab).is_empty()
+  expect 190 < ends(tab).1 < 236 and hands(tab) == 1 and messages(tab).is_empty()
   wait_until_settled(tab)
   expect are_even_within(tab, 236, 248) and messages(tab) == ["The ends are even."]
   expect lengths(tab).sum() == 1200 and order(tab) == threaded
@@ -46,8 +38,7 @@ test "E evens the ends in one step to undo and redo" {
   set_time_limit(120s)
   tab = open_tugged("R1", 3)
   expect ends(tab) == (187, 308)
-  tab.press("e")
-  wait_until_settled(tab)
+  press_and_settle(tab, "e")
   expect are_even_within(tab, 300, 314)
   evened = ends(tab)
   click_and_settle(tab, "Undo")
@@ -94,7 +85,7 @@ test "ends that can't be evened are let go in six seconds, and said to be as far
   if each(false, true) { click_and_settle(tab, "Lock R1") }
   tab.click("Even the ends")
   wait(6s)
-  expect tab.count(css(".fingertip")) == 0
+  expect hands(tab) == 0
   while messages(tab).is_empty() { wait(100ms) }
   (first, last) = ends(tab)
   expect first - last > 5 and messages(tab) == ["The ends are {first - last} mm apart."]
@@ -114,8 +105,7 @@ test "Undo cuts it short, and a second press does nothing" {
 
   tab.press("e")
   wait(500ms)
-  tab.press("e")
-  wait_until_settled(tab)
+  press_and_settle(tab, "e")
   expect messages(tab) == ["The ends are even."] and tab.count(css(".toast")) == 1
   tab.click("Undo")
   expect ends(tab) == (308, 187)
@@ -133,8 +123,8 @@ test "any other step to undo cuts it short, with no message" {
   tab = open_tugged("L1", 2)
   tab.press("e")
   wait(300ms)
-  expect tab.count(css(".fingertip")) == 1
-  (button, hands) = each(
+  expect hands(tab) == 1
+  (button, holding) = each(
     ("Pull both ends", 2),
     ("Tug the span L1 to R2", 1),
     ("Wiggle the foot", 0),
@@ -147,7 +137,7 @@ test "any other step to undo cuts it short, with no message" {
   )
   tab.click(button)
   wait(200ms)
-  expect tab.count(css(".fingertip")) == hands
+  expect hands(tab) == holding
   wait_until_settled(tab)
   expect messages(tab).is_empty()
 }
@@ -161,10 +151,10 @@ test "a drag cuts it short, and can itself go on while the ends are evened" {
   tab.pointer_down()
   tab.point_at(stage(), 0.0, 240.0)
   wait(1s)
-  expect tab.count(css(".fingertip")) == 1 and ends(tab).1 < 220
+  expect hands(tab) == 1 and ends(tab).1 < 220
   tab.press("e")
   wait(7s)
-  expect tab.count(css(".fingertip")) == 1 and messages(tab).is_empty()
+  expect hands(tab) == 1 and messages(tab).is_empty()
   tab.pointer_up()
   wait_until_settled(tab)
   expect messages(tab) == ["The ends are even."]
@@ -175,8 +165,7 @@ test "a press that's no step to undo lets it finish" {
   tab = open_tugged("L1", 1)
   tab.press("e")
   for button in ["Half knot", "Everyday", "See inside"] { tab.click(button) }
-  tab.press("ctrl+shift+z")
-  wait_until_settled(tab)
+  press_and_settle(tab, "ctrl+shift+z")
   expect messages(tab) == ["The ends are even."]
 }
 

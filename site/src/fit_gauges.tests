@@ -1,8 +1,6 @@
 import test_tabs { css }
-import ./reading {
-  advice, click_and_settle, gauges, gauges_are_about, locked_in, locks, open_page, open_snug,
-  squeezes, tally,
-}
+import ./driving { click_and_settle, open_page, open_snug }
+import ./reading { advice, gauges, gauges_are_about, locked_in, locks, squeezes, tally }
 
 with test_tabs
 

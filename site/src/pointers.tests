@@ -1,12 +1,8 @@
 import test_tabs { BrowserTab, css, wait }
-import ./reading {
-  click_and_settle, gauges, hue, locked_in, locks, open_page, open_phone, order, stage,
-  wait_until_settled,
-}
+import ./driving { click_and_settle, open_page, open_phone, press_and_settle, stage }
+import ./reading { ends, gauges, hands, hue, locked_in, locks, order }
 
 with test_tabs
-
-fn hands(tab: BrowserTab) -> Int { tab.count(css(".fingertip")) }
 
 // Presses the end that lies to the right, which comes from L1, and hauls it out.
 fn haul_right(tab: BrowserTab) {
@@ -220,8 +216,7 @@ test "Redo brings back a shoe from the middle of a drag, and the rest of the dra
   tab.point_at(stage(), 150.0, y)
   wait(500ms)
   tab.press("ctrl+z")
-  tab.press("ctrl+shift+z")
-  wait_until_settled(tab)
+  press_and_settle(tab, "ctrl+shift+z")
   redone = tab.texts(figures)
   expect hands(tab) == 0 and (redone != loose or y == 30.0)
   tab.point_at(stage(), -150.0, y)
@@ -250,7 +245,7 @@ test "a tap on a threaded eyelet locks just that one, and another unlocks it" {
   }
 
   click_and_settle(tab, "Pull both ends")
-  expect tab.texts(css(".length"))[0] == "187"
+  expect ends(tab).0 == 187
   tab.click("Loosen it all")
   expect locks(tab) == ""
   tab.click("Lock row 1")
@@ -339,10 +334,10 @@ test "one finger holds a strand tight while another locks it" {
   tab.finger_up(finger: 2)
   wait(200ms)
   expect locks(tab) == "L1" and hands(tab) == 1
-  (held, force) = (tab.texts(css(".length"))[0], tab.texts(css(".force span"))[0])
+  (held, force) = (ends(tab).0, tab.texts(css(".force span"))[0])
   tab.finger_move(stage(), 200.0, 60.0)
   wait(1s)
-  expect tab.texts(css(".length"))[0] == held and tab.texts(css(".force span"))[0] != force
+  expect ends(tab).0 == held and tab.texts(css(".force span"))[0] != force
   tab.finger_up()
   expect locks(tab) == "L1" and hands(tab) == 0
 }

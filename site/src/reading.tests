@@ -1,24 +1,5 @@
-// How the page tests read figures back from the page.
-import test_tabs { BrowserTab, css, open_blank_tab, open_tab, role, wait }
-
-// The shoe moves just the same at ten frames a second, and the tests are much quicker.
-pub fn open_page(address: Str = "/") -> BrowserTab {
-  tab = open_tab(address)
-  tab.set_frame_rate(10)
-  tab
-}
-
-// The page on a touch screen of this size.
-pub fn open_phone(width: Int, height: Int, address: Str = "/") -> BrowserTab {
-  tab = open_blank_tab()
-  tab.add_touch_screen()
-  tab.visit(address)
-  tab.set_frame_rate(10)
-  tab.resize(width, height)
-  tab
-}
-
-pub fn stage() -> Text { css("#stage") }
+// How the page tests read figures and words back from the page.
+import test_tabs { BrowserTab, css }
 
 // The hue of the part of a strand that's under tension.
 pub fn hue(tab: BrowserTab, strand: Int) -> F64 {
@@ -33,19 +14,22 @@ pub fn lengths(tab: BrowserTab) -> List<Int> {
     .map(text => text.to_int() else panic("{text} isn't a whole number"))
 }
 
-// The foot's remark is read out once the shoe has settled.
-pub fn wait_until_settled(tab: BrowserTab) {
-  for _ in 0..15 {
-    wait(1s)
-    if tab.texts(role(:status)).any(text => not text.is_empty()) { return }
-  }
-
-  panic("the shoe didn't settle in 15 seconds")
+// The lengths of the first loose end and the last.
+pub fn ends(tab: BrowserTab) -> (Int, Int) {
+  shown = lengths(tab)
+  (shown[0], shown[shown.size - 1])
 }
 
-pub fn click_and_settle(tab: BrowserTab, button: Str) {
-  tab.click(button)
-  wait_until_settled(tab)
+pub fn ends_are_about(tab: BrowserTab, first: Int, last: Int) -> Bool {
+  shown = ends(tab)
+  (shown.0 - first).abs() <= 3 and (shown.1 - last).abs() <= 3
+}
+
+// How many hands have hold of the lace.
+pub fn hands(tab: BrowserTab) -> Int { tab.count(css(".fingertip")) }
+
+pub fn messages(tab: BrowserTab) -> List<Text> {
+  tab.texts(css(".toast")).map(text => text.replace("×", "").trim())
 }
 
 pub fn advice(tab: BrowserTab) -> Text { tab.texts(css(".advice")).join("") }
@@ -55,18 +39,6 @@ pub fn gauges(tab: BrowserTab) -> Text {
 }
 
 pub fn tally(tab: BrowserTab) -> Text { tab.texts(css(".tally")).join("") }
-
-// The ticket's "snug shoe".
-pub fn open_snug() -> BrowserTab {
-  tab = open_page()
-  for key in ["p", "p", "w", "p", "w"] {
-    tab.press(key)
-    wait_until_settled(tab)
-  }
-
-  expect gauges(tab) == "23 19 15 14 16 19"
-  tab
-}
 
 // The names of the locked eyelets, in the order of the threading.
 pub fn locks(tab: BrowserTab) -> Text { tab.texts(css(".order [aria-pressed=true]")).join(" ") }

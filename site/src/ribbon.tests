@@ -1,6 +1,7 @@
 import test_tabs { BrowserTab, css, wait }
+import ./driving { click_and_settle, open_page }
 import ./helpers { settle, tightened }
-import ./reading { click_and_settle, hue, lengths, open_page }
+import ./reading { ends, hue, lengths }
 import ./tug
 
 with test_tabs
@@ -20,7 +21,7 @@ test "a new lacing's lengths, worked out by hand" {
 test "the lengths on show add up all through a pull and a wiggle" {
   set_time_limit(120s)
   tab = open_page()
-  first_end = lengths(tab)[0]
+  first_end = ends(tab).0
   tab.click("Pull both ends")
   tab.click("Tug the span R6 to L6")
   tab.click("Wiggle the foot")
@@ -32,7 +33,7 @@ test "the lengths on show add up all through a pull and a wiggle" {
       == ["end {shown[0]} + spans {shown[1..12].sum()} + end {shown[12]} = 1200 mm"]
   }
 
-  expect lengths(tab)[0] > first_end + 20
+  expect ends(tab).0 > first_end + 20
 }
 
 test "the keyboard can tug a strand" {
@@ -146,7 +147,7 @@ test "a lock is drawn on the shoe and on the straight lace, and its figures give
   expect tab.count(css(".lock[data-eyelet=L1]")) == 1
   tab.click("Pull both ends")
   wait(8s)
-  expect lengths(tab)[0] == 187 and 240 <= lengths(tab)[12] <= 250
+  expect ends(tab).0 == 187 and 240 <= ends(tab).1 <= 250
 
   var shoe = tightened(0)
   shoe.set_locks([shoe.lace.threading.order[0]], true)

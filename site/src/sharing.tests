@@ -1,5 +1,6 @@
 import test_tabs { css, role }
-import ./reading { open_page, order }
+import ./driving { open_page }
+import ./reading { order }
 
 with test_tabs
 

@@ -1,5 +1,6 @@
 import test_tabs { BoundingBox, BrowserTab, css, wait }
-import ./reading { click_and_settle, lengths, open_page, open_phone, stage }
+import ./driving { click_and_settle, link_to, open_page, open_phone, stage }
+import ./reading { ends, ends_are_about, hands, messages }
 
 with test_tabs
 
@@ -11,7 +12,7 @@ test "a span can be dragged in a window that's very wide" {
   tab.pointer_down()
   tab.point_at(stage(), 0.0, 260.0)
   wait(200ms)
-  expect tab.count(css(".fingertip")) == 1
+  expect hands(tab) == 1
 }
 
 test "the shoe and what the foot says fit on a screen that's turned upright" {
@@ -76,16 +77,15 @@ test "on a phone that's on its side, a swipe below the shoe brings the buttons b
   expect floor.y + floor.height <= screen.height - 44.0
 
   // Dragging an end or the leg scrolls nothing.
-  for (x, y, hands) in [(60.0, 79.0, 1), (0.0, 30.0, 0)] {
+  for (x, y, holding) in [(60.0, 79.0, 1), (0.0, 30.0, 0)] {
     tab.finger_down(stage(), x, y)
     tab.finger_move(stage(), x + 20.0, y + 200.0)
     wait(1s)
-    expect tab.count(css(".fingertip")) == hands and tab.bounding_box(css(".floor")) == floor
+    expect hands(tab) == holding and tab.bounding_box(css(".floor")) == floor
     tab.finger_up()
   }
 
-  shown = lengths(tab)
-  expect shown[0] > shown[shown.size - 1] + 20
+  expect ends(tab).0 > ends(tab).1 + 20
   swipe_up(tab, screen.height - 22.0, 200.0)
   for button in ["Pull both ends", "Bow", "Undo"] {
     expect encloses(screen, tab.bounding_box(button))
@@ -116,7 +116,7 @@ test "on an upright phone, the tally is on the first screen with the shoe" {
 
 test "on an upright phone, both ends of a tight Straight bar are on the first screen" {
   set_time_limit(120s)
-  tab = open_page("/?lacing=L1-L2-R2-R4-L4-L6-R6-R5-L5-L3-R3-R1")
+  tab = open_page(link_to(:straight_bar))
   tab.resize(390, 800)
   for _ in 0..2 { click_and_settle(tab, "Pull both ends") }
   screen = BoundingBox { x: 0.0, y: 0.0, width: 390.0, height: 800.0 }
@@ -141,10 +141,10 @@ test "Even the ends is on the first screen, and so is its latest message" {
 }
 
 fn expect_message_clear_of_buttons(tab: BrowserTab, latest: Str) {
-  expect tab.texts(css(".toast")).any(text => text.starts_with(latest))
-  messages = tab.bounding_boxes(css(".toast"))
+  expect messages(tab).any(text => text.starts_with(latest))
+  boxes = tab.bounding_boxes(css(".toast"))
   for button in tab.bounding_boxes(css("button:not(.toast *), summary, .peek")) {
-    expect messages.all(message => not message.overlaps(button))
+    expect boxes.all(box => not box.overlaps(button))
   }
 }
 
@@ -160,7 +160,7 @@ test "after a run of messages, the latest shows, and Pull both ends can still be
   }
 
   click_and_settle(tab, "Pull both ends")
-  expect [0, 12].all(end => (lengths(tab)[end] - 245).abs() <= 3)
+  expect ends_are_about(tab, 245, 245)
 }
 
 // The toasts keep three at once, so these are all the runs that matter. The keys scroll nothing.
