@@ -56,11 +56,15 @@ test "in a window of any shape, all of the shoe shows and a pointer finds what's
   }
 }
 
-// Slides a finger straight up the window from a height in it.
+// Slides a finger straight up the window from a height in it. It goes in short strokes, since on a
+// busy machine Chromium can scroll a long one much less far than the finger went.
 fn swipe_up(tab: BrowserTab, from: F64, by: F64) {
-  y = from - tab.bounding_box(css("main")).y
-  tab.finger_down(css("main"), 200.0, y)
-  tab.finger_move(css("main"), 200.0, y - by)
+  page = css("main")
+  tab.finger_down(page, 200.0, from - tab.bounding_box(page).y)
+  for share in [0.25, 0.5, 0.75, 1.0] {
+    tab.finger_move(page, 200.0, from - by * share - tab.bounding_box(page).y)
+  }
+
   tab.finger_up()
   wait(500ms)
 }
