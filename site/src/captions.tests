@@ -1,8 +1,11 @@
 import test_tabs { BrowserTab, css, wait }
 import ./driving {
-  click_and_settle, link_to, open_page, open_snug, press_and_settle, stage, wait_until_settled,
+  click_and_settle, finger_down, finger_to, link_to, mouse_down, mouse_to, open_page, open_snug,
+  press_and_settle, wait_until_settled,
 }
+import ./places { leg, right_end }
 import ./reading { advice, gauges, gauges_are_about, hands, tally }
+import ./vector { Vector, point }
 
 with test_tabs
 
@@ -254,17 +257,15 @@ test "a pull that wasn't asked for restarts nothing, unless it undoes a bow" {
   expect advice(tab).starts_with("Shake the leg")
 }
 
-// Places to take hold. The last two are on the shoe from `open_hopeless`.
-const leg = (0.0, 30.0)
-const right_end = (60.0, 79.0)
-const hopeless_end = (20.0, 92.0)
-const hopeless_span = (-37.0, 165.0)
+// Places to take hold of the shoe from `open_hopeless`.
+const hopeless_end = point(20, 92)
+const hopeless_other_end = point(-80, 102)
+const hopeless_span = point(-37, 165)
 
 // Drags sideways from a place, and checks that it had hold of something.
-fn drag(tab: BrowserTab, from: (F64, F64), by: F64) {
-  tab.point_at(stage(), from.0, from.1)
-  tab.pointer_down()
-  tab.point_at(stage(), from.0 + by, from.1)
+fn drag(tab: BrowserTab, from: Vector, by: F64) {
+  mouse_down(tab, from)
+  mouse_to(tab, from + point(by, 0))
   wait(1s)
   expect hands(tab) == if from == leg { 0 } else { 1 }
   tab.pointer_up()
@@ -302,11 +303,10 @@ test "firm drags of an end or the leg are tries, and one of a span starts them o
 test "a firm drag that's locked before it's let go doesn't count against the new tries" {
   set_time_limit(240s)
   tab = open_hopeless()
-  tab.point_at(stage(), hopeless_end.0, hopeless_end.1)
-  tab.pointer_down()
-  tab.point_at(stage(), hopeless_end.0 + 45.0, hopeless_end.1)
+  mouse_down(tab, hopeless_end)
+  mouse_to(tab, hopeless_end + point(45, 0))
   tab.press_in("Lock L6", "enter")
-  tab.point_at(stage(), hopeless_end.0 + 46.0, hopeless_end.1)
+  mouse_to(tab, hopeless_end + point(46, 0))
   wait(1s)
   expect hands(tab) == 1 and tab.count(css(".lock")) == 1
   tab.pointer_up()
@@ -319,10 +319,9 @@ test "a slow drag is judged against the rows as they were when it began" {
   set_time_limit(120s)
   tab = open_page()
   click_and_settle(tab, "Pull both ends")
-  tab.point_at(stage(), right_end.0, right_end.1)
-  tab.pointer_down()
+  mouse_down(tab, right_end)
   for x in [99.0, 104.0, 106.0] {
-    tab.point_at(stage(), x, right_end.1)
+    mouse_to(tab, point(x, right_end.y))
     wait(2s)
   }
 
@@ -335,10 +334,9 @@ test "two fingers that pull at once make one try, and a drag that's undone makes
   set_time_limit(240s)
   tab = open_hopeless()
   follow_advice(tab, 2)
-  tab.point_at(stage(), hopeless_end.0, hopeless_end.1)
-  tab.pointer_down()
+  mouse_down(tab, hopeless_end)
   for x in [30.0, 120.0] {
-    tab.point_at(stage(), x, hopeless_end.1)
+    mouse_to(tab, point(x, hopeless_end.y))
     if x == 30.0 { tab.press("ctrl+z") }
   }
 
@@ -346,10 +344,10 @@ test "two fingers that pull at once make one try, and a drag that's undone makes
   wait_until_settled(tab)
   expect advice(tab).starts_with("Drag a loose end")
 
-  tab.finger_down(stage(), hopeless_end.0, hopeless_end.1)
-  tab.finger_down(stage(), -80.0, 102.0, finger: 2)
-  tab.finger_move(stage(), 120.0, 90.0)
-  tab.finger_move(stage(), -150.0, 90.0, finger: 2)
+  finger_down(tab, hopeless_end)
+  finger_down(tab, hopeless_other_end, finger: 2)
+  finger_to(tab, hopeless_end + point(100, -2))
+  finger_to(tab, hopeless_other_end + point(-70, -12), finger: 2)
   wait(1s)
   expect hands(tab) == 2
   for finger in [1, 2] { tab.finger_up(finger: finger) }

@@ -1,5 +1,6 @@
 import ./helpers { settle, threaded, tightened }
 import ./patterns { Pattern }
+import ./places { toe_span }
 import ./shoe { Knot }
 import ./threading { all_eyelets }
 import ./tug
@@ -36,9 +37,9 @@ test "after a new threading, the lace is in place by the time that the shoe has 
 test "the nearest strand is the one that's picked" {
   shoe = tightened(0)
   drape = Drape(shoe)
-  expect drape.strand_near(shoe, point(0, 232), 8.0) == 6
+  expect drape.strand_near(shoe, toe_span, 8.0) == 6
   expect drape.strand_near(shoe, point(-18, 104), 8.0) == 0
-  expect drape.strand_near(shoe, point(0, 300), 8.0) is none
+  expect drape.strand_near(shoe, toe_span + point(0, 68), 8.0) is none
 }
 
 // How near the two loose ends come to each other, from middle to middle. A lace is 5.5 mm wide.

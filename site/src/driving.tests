@@ -2,6 +2,7 @@
 import test_tabs { BrowserTab, css, open_blank_tab, open_tab, role, wait }
 import ./patterns { Pattern }
 import ./reading { gauges }
+import ./vector { Vector }
 
 pub fn link_to(pattern: Pattern) -> Text { "/?lacing={pattern.spelling}" }
 
@@ -51,3 +52,19 @@ pub fn press_and_settle(tab: BrowserTab, key: Str) {
 }
 
 pub fn stage() -> Text { css("#stage") }
+
+// These work the mouse or a finger at a place in the picture. places.tests names some.
+pub fn mouse_to(tab: BrowserTab, place: Vector) { tab.point_at(stage(), place.x, place.y) }
+
+pub fn mouse_down(tab: BrowserTab, place: Vector) {
+  mouse_to(tab, place)
+  tab.pointer_down()
+}
+
+pub fn finger_down(tab: BrowserTab, place: Vector, finger: Int = 1) {
+  tab.finger_down(stage(), place.x, place.y, finger: finger)
+}
+
+pub fn finger_to(tab: BrowserTab, place: Vector, finger: Int = 1) {
+  tab.finger_move(stage(), place.x, place.y, finger: finger)
+}

@@ -1,9 +1,12 @@
 // "Even the ends", on the page.
 import test_tabs { BrowserTab, css, wait }
 import ./driving {
-  click_and_settle, open_page, open_snug, press_and_settle, stage, wait_until_settled,
+  click_and_settle, mouse_down, mouse_to, open_page, open_snug, press_and_settle,
+  wait_until_settled,
 }
+import ./places { toe_span }
 import ./reading { ends, gauges, hands, lengths, messages, order }
+import ./vector { point }
 
 with test_tabs
 
@@ -147,9 +150,8 @@ test "a drag cuts it short, and can itself go on while the ends are evened" {
   tab = open_tugged("L1", 1)
   tab.press("e")
   wait(200ms)
-  tab.point_at(stage(), 0.0, 232.0)
-  tab.pointer_down()
-  tab.point_at(stage(), 0.0, 240.0)
+  mouse_down(tab, toe_span)
+  mouse_to(tab, toe_span + point(0, 8))
   wait(1s)
   expect hands(tab) == 1 and ends(tab).1 < 220
   tab.press("e")

@@ -1,14 +1,17 @@
 import test_tabs { BrowserTab, css, wait }
-import ./driving { click_and_settle, open_page, open_phone, press_and_settle, stage }
+import ./driving {
+  click_and_settle, finger_down, finger_to, mouse_down, mouse_to, open_page, open_phone,
+  press_and_settle,
+}
+import ./places { bare_floor, beside_leg, eyelet_l1, left_end, leg, right_end, toe_span }
 import ./reading { ends, gauges, hands, hue, locked_in, locks, order }
+import ./vector { Vector, point }
 
 with test_tabs
 
-// Presses the end that lies to the right, which comes from L1, and hauls it out.
 fn haul_right(tab: BrowserTab) {
-  tab.point_at(stage(), 60.0, 79.0)
-  tab.pointer_down()
-  tab.point_at(stage(), 190.0, 60.0)
+  mouse_down(tab, right_end)
+  mouse_to(tab, beside_leg(190))
 }
 
 test "a dragged end tightens its own half of the lace, from the top down" {
@@ -28,9 +31,8 @@ test "a dragged end tightens its own half of the lace, from the top down" {
 test "a dragged span draws in its neighbors, and goes slack when it's let go" {
   set_time_limit(120s)
   tab = open_page()
-  tab.point_at(stage(), 0.0, 232.0)
-  tab.pointer_down()
-  tab.point_at(stage(), 0.0, 320.0)
+  mouse_down(tab, toe_span)
+  mouse_to(tab, toe_span + point(0, 88))
   wait(2s)
   expect hue(tab, 6) < hue(tab, 5) < hue(tab, 4) < 205.0
   tab.pointer_up()
@@ -41,9 +43,8 @@ test "a dragged span draws in its neighbors, and goes slack when it's let go" {
 test "a drag on the floor, or a press that doesn't move, takes hold of nothing" {
   set_time_limit(120s)
   tab = open_page()
-  tab.point_at(stage(), 170.0, 300.0)
-  tab.pointer_down()
-  tab.point_at(stage(), 0.0, 232.0)
+  mouse_down(tab, bare_floor)
+  mouse_to(tab, toe_span)
   wait(100ms)
   expect hands(tab) == 0
   tab.pointer_up()
@@ -52,14 +53,14 @@ test "a drag on the floor, or a press that doesn't move, takes hold of nothing" 
   expect hands(tab) == 0
 }
 
+// On the lacing R2-R4, the span's slack carries it over the outer edge of R3.
+const span_over_r3 = point(41, 152)
+
 test "a pull that starts and ends on an empty eyelet doesn't thread it, but a click there does" {
   set_time_limit(120s)
-
-  // The span's slack carries it over the outer edge of R3.
   tab = open_page("/?lacing=R2-R4")
-  tab.point_at(stage(), 41.0, 152.0)
-  tab.pointer_down()
-  tab.point_at(stage(), 36.0, 152.0)
+  mouse_down(tab, span_over_r3)
+  mouse_to(tab, span_over_r3 - point(5, 0))
   wait(200ms)
   expect hands(tab) == 1
   tab.pointer_up()
@@ -72,8 +73,8 @@ test "a pull that starts and ends on an empty eyelet doesn't thread it, but a cl
 // A browser takes a touch that has moved this little for a tap, and sends a click as it ends.
 fn nudge_across_r3() -> BrowserTab {
   tab = open_page("/?lacing=R2-R4")
-  tab.finger_down(stage(), 41.0, 152.0)
-  tab.finger_move(stage(), 37.0, 152.0)
+  finger_down(tab, span_over_r3)
+  finger_to(tab, span_over_r3 - point(4, 0))
   wait(200ms)
   expect hands(tab) == 1
   tab
@@ -92,8 +93,7 @@ test "a finger's short pull on an empty eyelet doesn't thread it, but its next t
 test "nor does that pull thread it if the mouse is clicked meanwhile" {
   set_time_limit(120s)
   tab = nudge_across_r3()
-  tab.point_at(stage(), -170.0, 300.0)
-  tab.pointer_down()
+  mouse_down(tab, bare_floor)
   tab.pointer_up()
   tab.finger_up()
   wait(500ms)
@@ -103,10 +103,10 @@ test "nor does that pull thread it if the mouse is clicked meanwhile" {
 test "two fingers pull two strands, and an interruption lets go of both" {
   set_time_limit(120s)
   tab = open_page()
-  tab.finger_down(stage(), 60.0, 79.0)
-  tab.finger_down(stage(), -60.0, 86.0, finger: 2)
-  tab.finger_move(stage(), 180.0, 60.0)
-  tab.finger_move(stage(), -180.0, 60.0, finger: 2)
+  finger_down(tab, right_end)
+  finger_down(tab, left_end, finger: 2)
+  finger_to(tab, beside_leg(180))
+  finger_to(tab, beside_leg(-180), finger: 2)
   wait(1s)
   expect hands(tab) == 2 and hue(tab, 0) < 135.0 and hue(tab, 12) < 135.0
   tab.cancel_touch()
@@ -132,9 +132,8 @@ fn eyelet_x(tab: BrowserTab, name: Str) -> F64 {
 test "the shoe leans with a dragged leg, and comes back" {
   set_time_limit(120s)
   tab = open_page()
-  tab.point_at(stage(), 0.0, 30.0)
-  tab.pointer_down()
-  tab.point_at(stage(), 60.0, 30.0)
+  mouse_down(tab, leg)
+  mouse_to(tab, leg + point(60, 0))
   wait(2s)
   expect eyelet_x(tab, "R1") > 40.0
   tab.pointer_up()
@@ -145,7 +144,7 @@ test "the shoe leans with a dragged leg, and comes back" {
 test "a tap on the leg wiggles it" {
   set_time_limit(120s)
   tab = open_page()
-  tab.finger_down(stage(), 0.0, 30.0)
+  finger_down(tab, leg)
   tab.finger_up()
   expect tab.is_visible("Wiggle, wiggle…")
 }
@@ -158,7 +157,7 @@ test "Undo takes back a drag, even while it's going on" {
   wait(1s)
   expect tab.texts(css(".sum")) != loose
   tab.press("ctrl+z")
-  tab.point_at(stage(), 200.0, 90.0)
+  mouse_to(tab, beside_leg(200))
   wait(500ms)
   tab.pointer_up()
   expect tab.texts(css(".sum")) == loose and tab.is_disabled("Undo")
@@ -167,12 +166,11 @@ test "Undo takes back a drag, even while it's going on" {
 test "Undo takes back a shake of the leg, even while it's going on" {
   set_time_limit(120s)
   tab = open_page()
-  tab.point_at(stage(), 0.0, 30.0)
-  tab.pointer_down()
-  tab.point_at(stage(), 60.0, 30.0)
+  mouse_down(tab, leg)
+  mouse_to(tab, leg + point(60, 0))
   wait(500ms)
   tab.press("ctrl+z")
-  tab.point_at(stage(), 61.0, 30.0)
+  mouse_to(tab, leg + point(61, 0))
   wait(1s)
   expect eyelet_x(tab, "R1") == 36.0 and tab.is_disabled("Undo")
 }
@@ -183,18 +181,12 @@ test "whatever is being dragged, the rest of the drag does nothing after an Undo
   figures = css(".length, .force, .gauge .number, .remark")
   before = tab.texts(figures)
 
-  // These are an end, a span and the leg.
-  (x, y) = each((60.0, 79.0), (0.0, 232.0), (0.0, 30.0))
+  start = each(right_end, toe_span, leg)
   is_finger = each(false, true)
-  if is_finger {
-    tab.finger_down(stage(), x, y)
-  } else {
-    tab.point_at(stage(), x, y)
-    tab.pointer_down()
-  }
-
-  for stroke, to_x in [150.0, -150.0, 150.0] {
-    if is_finger { tab.finger_move(stage(), to_x, y) } else { tab.point_at(stage(), to_x, y) }
+  if is_finger { finger_down(tab, start) } else { mouse_down(tab, start) }
+  for stroke, x in [150.0, -150.0, 150.0] {
+    place = point(x, start.y)
+    if is_finger { finger_to(tab, place) } else { mouse_to(tab, place) }
     wait(500ms)
     expect (tab.texts(figures) == before) == (stroke > 0)
     if stroke == 0 { tab.press("ctrl+z") }
@@ -210,21 +202,18 @@ test "Redo brings back a shoe from the middle of a drag, and the rest of the dra
   tab = open_page()
   figures = css(".length, .gauge .number")
   loose = tab.texts(figures)
-  (x, y) = each((60.0, 79.0), (0.0, 232.0), (0.0, 30.0))
-  tab.point_at(stage(), x, y)
-  tab.pointer_down()
-  tab.point_at(stage(), 150.0, y)
+  start = each(right_end, toe_span, leg)
+  mouse_down(tab, start)
+  mouse_to(tab, point(150, start.y))
   wait(500ms)
   tab.press("ctrl+z")
   press_and_settle(tab, "ctrl+shift+z")
   redone = tab.texts(figures)
-  expect hands(tab) == 0 and (redone != loose or y == 30.0)
-  tab.point_at(stage(), -150.0, y)
+  expect hands(tab) == 0 and (redone != loose or start == leg)
+  mouse_to(tab, point(-150, start.y))
   wait(500ms)
   expect tab.texts(figures) == redone and eyelet_x(tab, "R1") <= 36.0
 }
-
-const l1 = (-36.0, 106.0)
 
 test "a tap on a threaded eyelet locks just that one, and another unlocks it" {
   set_time_limit(120s)
@@ -232,12 +221,11 @@ test "a tap on a threaded eyelet locks just that one, and another unlocks it" {
   is_finger = each(false, true)
   for wanted in ["L1", "", "L1"] {
     if is_finger {
-      tab.finger_down(stage(), l1.0 - 9.0, l1.1)
+      finger_down(tab, eyelet_l1 - point(9, 0))
       tab.finger_up()
     } else {
-      tab.point_at(stage(), l1.0, l1.1)
-      tab.pointer_down()
-      tab.point_at(stage(), l1.0 + 2.0, l1.1)
+      mouse_down(tab, eyelet_l1)
+      mouse_to(tab, eyelet_l1 + point(2, 0))
       tab.pointer_up()
     }
 
@@ -255,16 +243,15 @@ test "a tap on a threaded eyelet locks just that one, and another unlocks it" {
 test "a drag that starts or ends on a threaded eyelet doesn't lock it" {
   set_time_limit(120s)
   tab = open_page()
-  beside = (l1.0 - 10.0, l1.1)
-  floor = (-150.0, 300.0)
+  rim = eyelet_l1 - point(10, 0)
   for way in [
-    [l1, floor, l1],
-    [beside, floor, beside],
-    [floor, floor, l1],
-    [(0.0, 232.0), l1, l1],
+    [eyelet_l1, bare_floor, eyelet_l1],
+    [rim, bare_floor, rim],
+    [bare_floor, bare_floor, eyelet_l1],
+    [toe_span, eyelet_l1, eyelet_l1],
   ] {
-    for at, (x, y) in way {
-      tab.point_at(stage(), x, y)
+    for at, place in way {
+      mouse_to(tab, place)
       if at == 0 { tab.pointer_down() }
     }
 
@@ -276,15 +263,15 @@ test "a drag that starts or ends on a threaded eyelet doesn't lock it" {
 test "a tap that's interrupted locks nothing, and nor does one that threads an eyelet" {
   set_time_limit(120s)
   tab = open_page("/?lacing=L1")
-  tab.finger_down(stage(), l1.0, l1.1)
+  finger_down(tab, eyelet_l1)
   tab.cancel_touch()
   tab.tap("Thread L2")
   expect order(tab) == "L1 L2" and locks(tab) == ""
 }
 
 // A browser may aim a finger's click at a button that's only near it.
-fn tap_at(tab: BrowserTab, x: F64, y: F64) {
-  tab.finger_down(stage(), x, y)
+fn tap_at(tab: BrowserTab, place: Vector) {
+  finger_down(tab, place)
   tab.finger_up()
   wait(500ms)
 }
@@ -295,16 +282,17 @@ test "a tap on an eyelet's rim locks or unlocks it, and doesn't thread its empty
   for button in ["Half knot", "Pull both ends", "Wiggle the foot"] { click_and_settle(tab, button) }
   expect gauges(tab) == "13 11 11 1 0 0"
 
-  // This is 8 px below L3's center.
+  // The first is 8 px below L3's center.
+  (rim_of_l3, eyelet_l4) = (point(-25.2, 158), point(-29.3, 174.9))
   for wanted in ["L3", "", "L3"] {
-    tap_at(tab, -25.2, 158.0)
+    tap_at(tab, rim_of_l3)
     expect locks(tab) == wanted and order(tab) == "L1 R2 L3 R3 L2 R1"
     expect gauges(tab) == "13 11 11 1 0 0" and tab.attribute("Half knot", "aria-pressed") == "true"
   }
 
   tab.click("Undo")
   expect locks(tab) == "" and gauges(tab) == "13 11 11 1 0 0"
-  tap_at(tab, -29.3, 174.9)
+  tap_at(tab, eyelet_l4)
   expect order(tab) == "L1 R2 L3 R3 L2 R1 L4"
 }
 
@@ -315,7 +303,7 @@ test "wherever a finger taps, one Undo takes back all that it did" {
   tab = open_phone(width, height, address: "/?lacing=L2-R1-L3")
   var steps = 0
   for y in 72..180 by 4 {
-    tap_at(tab, -35.0, F64(y))
+    tap_at(tab, point(-35, F64(y)))
     if tab.is_enabled("Undo") { steps += 1 }
     tab.press("ctrl+z")
     expect tab.is_disabled("Undo") and order(tab) == "L2 R1 L3" and locks(tab) == ""
@@ -327,15 +315,15 @@ test "wherever a finger taps, one Undo takes back all that it did" {
 test "one finger holds a strand tight while another locks it" {
   set_time_limit(120s)
   tab = open_page()
-  tab.finger_down(stage(), 60.0, 79.0)
-  tab.finger_move(stage(), 150.0, 60.0)
+  finger_down(tab, right_end)
+  finger_to(tab, beside_leg(150))
   wait(2s)
-  tab.finger_down(stage(), eyelet_x(tab, "L1"), l1.1, finger: 2)
+  finger_down(tab, point(eyelet_x(tab, "L1"), eyelet_l1.y), finger: 2)
   tab.finger_up(finger: 2)
   wait(200ms)
   expect locks(tab) == "L1" and hands(tab) == 1
   (held, force) = (ends(tab).0, tab.texts(css(".force span"))[0])
-  tab.finger_move(stage(), 200.0, 60.0)
+  finger_to(tab, beside_leg(200))
   wait(1s)
   expect ends(tab).0 == held and tab.texts(css(".force span"))[0] != force
   tab.finger_up()
@@ -346,8 +334,8 @@ test "a second finger can press a padlock or a name while the first holds a stra
   set_time_limit(120s)
   tab = open_page()
   tab.resize(1280, 800)
-  tab.finger_down(stage(), 60.0, 79.0)
-  tab.finger_move(stage(), 150.0, 60.0)
+  finger_down(tab, right_end)
+  finger_to(tab, beside_leg(150))
   wait(1s)
   for (button, wanted) in [("Lock row 1", "L1 R1"), ("Lock R1", "L1")] {
     tab.finger_down(button, 10.0, 10.0, finger: 2)

@@ -1,5 +1,6 @@
 import ./helpers { knotted, lock_and_settle, settle, threaded, tightened, wiggle_and_settle }
 import ./patterns { Pattern }
+import ./places { eyelet_l1, toe_span }
 import ./threading { all_eyelets, row_count }
 import ./tug
 
@@ -132,8 +133,8 @@ test "ends that are too short, or in too few eyelets, can't be tied" {
 test "two hands can't hold one strand, and a tug gives way to a pointer" {
   var shoe = tightened(0)
   tug.tug(edit shoe, 4)
-  shoe.grab(:pointer(1), 4, point(0, 180), point(0, 180))
-  shoe.grab(:pointer(2), 4, point(0, 180), point(0, 180))
+  on_span = point(0, 180)
+  for pointer in [1, 2] { shoe.grab(:pointer(pointer), 4, on_span, on_span) }
   shoe.release(2)
   expect shoe.hands.map(hand => hand.owner) == [:pointer(1)]
 }
@@ -154,7 +155,7 @@ test "the leg follows the last pointer to take it, until that one lets go" {
 
 test "a span that's held tight and locked at both eyelets keeps what was drawn into it" {
   var shoe = tightened(0)
-  shoe.grab(:pointer(1), 6, point(0, 232), point(0, 300))
+  shoe.grab(:pointer(1), 6, toe_span, toe_span + point(0, 68))
   for _ in 0..steps_per_second { shoe.step() }
   shoe.set_locks(threaded("R6-L6").order, true)
   drawn = shoe.length(6)
@@ -193,7 +194,7 @@ test "letting out gives 5 mm of each end back through the knot, and slides nothi
 // One end has been drawn in until it has about 35 mm to tie with, and the other pulled tight.
 fn short_ended() -> Shoe {
   var shoe = Shoe(threaded("L1-R1"))
-  shoe.grab(:pointer(1), 0, point(-60, 106), point(-2000, 106))
+  shoe.grab(:pointer(1), 0, eyelet_l1 - point(24, 0), point(-2000, eyelet_l1.y))
   while shoe.length(2) > 65.0 { shoe.step() }
   shoe.release(1)
   shoe.tie(:half_knot)
@@ -331,7 +332,7 @@ test "a shoe is hurried only after ten seconds alone, and not while it's held or
   if each(false, true) {
     shoe.grab_leg(1)
   } else {
-    shoe.grab(:pointer(1), 6, point(0, 232), point(0, 300))
+    shoe.grab(:pointer(1), 6, toe_span, toe_span + point(0, 68))
   }
 
   for _ in 0..12 * steps_per_second { shoe.step() }

@@ -1,6 +1,11 @@
 import test_tabs { BoundingBox, BrowserTab, css, wait }
-import ./driving { click_and_settle, link_to, open_page, open_phone, stage }
+import ./driving {
+  click_and_settle, finger_down, finger_to, link_to, mouse_down, mouse_to, open_page, open_phone,
+  stage,
+}
+import ./places { leg, right_end, toe_span }
 import ./reading { ends, ends_are_about, hands, messages }
+import ./vector { point }
 
 with test_tabs
 
@@ -8,9 +13,8 @@ test "a span can be dragged in a window that's very wide" {
   set_time_limit(120s)
   tab = open_page()
   tab.resize(2560, 640)
-  tab.point_at(stage(), 0.0, 232.0)
-  tab.pointer_down()
-  tab.point_at(stage(), 0.0, 260.0)
+  mouse_down(tab, toe_span)
+  mouse_to(tab, toe_span + point(0, 28))
   wait(200ms)
   expect hands(tab) == 1
 }
@@ -49,8 +53,8 @@ test "in a window of any shape, all of the shoe shows and a pointer finds what's
     }
 
     expect not tab.overflows_horizontally(css(".remark, .advice"))
-    for (x, y, name) in [(0.0, 232.0, "span R6 to L6"), (60.0, 79.0, "end at L1")] {
-      tab.point_at(stage(), x, y)
+    for (place, name) in [(toe_span, "span R6 to L6"), (right_end, "end at L1")] {
+      mouse_to(tab, place)
       expect tab.attribute(css(".picked"), "aria-label") == "Tug the {name}"
     }
   }
@@ -81,9 +85,9 @@ test "on a phone that's on its side, a swipe below the shoe brings the buttons b
   expect floor.y + floor.height <= screen.height - 44.0
 
   // Dragging an end or the leg scrolls nothing.
-  for (x, y, holding) in [(60.0, 79.0, 1), (0.0, 30.0, 0)] {
-    tab.finger_down(stage(), x, y)
-    tab.finger_move(stage(), x + 20.0, y + 200.0)
+  for (start, holding) in [(right_end, 1), (leg, 0)] {
+    finger_down(tab, start)
+    finger_to(tab, start + point(20, 200))
     wait(1s)
     expect hands(tab) == holding and tab.bounding_box(css(".floor")) == floor
     tab.finger_up()

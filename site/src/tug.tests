@@ -2,6 +2,7 @@ import ./ends
 import ./foot { Foot, Shape }
 import ./helpers { lock_and_settle, settle, threaded, tightened }
 import ./patterns { Pattern }
+import ./places { left_end }
 import ./threading { Eyelet, Threading }
 
 fn tug_and_settle(edit shoe: Shoe, strand: Int) {
@@ -137,7 +138,7 @@ test "evening gives up on an end that's locked" {
 test "evening leaves an end to the pointer that holds it" {
   var shoe = tightened(0)
   tug_and_settle(edit shoe, 0)
-  shoe.grab(:pointer(1), 12, point(-60, 80), point(-60, 80))
+  shoe.grab(:pointer(1), 12, left_end, left_end)
   even_the_ends(edit shoe)
   expect shoe.hands.map(hand => hand.owner) == [:pointer(1)]
 }
