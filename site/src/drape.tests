@@ -1,15 +1,13 @@
-import ./helpers { settle, threaded, tightened }
+import ./helpers { settle, threaded, tightened, tug_and_settle }
 import ./patterns { Pattern }
 import ./places { toe_span }
 import ./shoe { Knot }
 import ./threading { all_eyelets }
-import ./tug
 
 test "the lace that's drawn is as long as the lace" (knot: Knot) {
   var shoe = tightened(each(0, 2))
   shoe.tie(knot)
-  tug.tug(edit shoe, 5)
-  settle(edit shoe)
+  tug_and_settle(edit shoe, 5)
   for strand, cord in Drape(shoe).cords {
     // A taut span is drawn at its stretched length.
     stretched = shoe.length(strand)
@@ -75,8 +73,7 @@ test "whichever eyelets they leave by, and however uneven they are, the ends lie
       cord.points.all(place => place.x.abs() < 150.0 and 15.0 < place.y < 325.0)
     })
 
-    tug.tug(edit shoe, 0)
-    settle(edit shoe)
+    tug_and_settle(edit shoe, 0)
   }
 }
 

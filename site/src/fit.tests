@@ -1,5 +1,8 @@
 import ./foot { Shape }
-import ./helpers { knotted, lock_and_settle, settle, threaded, tightened, wiggle_and_settle }
+import ./helpers {
+  knotted, lock_and_settle, pull_and_settle, settle, threaded, threaded_through, tightened,
+  tug_and_settle, wiggle_and_settle,
+}
 import ./patterns { Pattern }
 import ./shoe { Knot }
 import ./threading { Eyelet, Threading, all_eyelets }
@@ -84,8 +87,7 @@ test "a row with one eyelet threaded is laced, and an empty row is named only if
   // Its neighbors press row 3 on a high instep.
   var shoe = knotted("L2-R2-R4-L4", 0)
   shoe.change_foot(:high_instep)
-  tug.tug_both_ends(edit shoe)
-  settle(edit shoe)
+  pull_and_settle(edit shoe)
   wiggle_and_settle(edit shoe)
   expect squeezes(shoe) == [1, 18, 9, 20, 1, 0]
   expect advice(shoe, Tries()) == "Rows 1, 5 and 6 aren't laced, so they stay loose."
@@ -232,8 +234,7 @@ test "whatever the lacing and the foot, following the advice comes to an end" (
   shape: Shape,
 ) {
   set_time_limit(240s)
-  var threading = Threading()
-  for eyelet in picks { _ = threading.add(eyelet) }
+  threading = threaded_through(picks)
   if threading.order.size < 2 { return }
 
   words = advised(threading.spelled(), shape, 35)
@@ -254,8 +255,7 @@ test "whatever the fit and the locks, following the advice comes to an end" (
   start: Start,
 ) {
   set_time_limit(240s)
-  var threading = Threading()
-  for eyelet in picks { _ = threading.add(eyelet) }
+  threading = threaded_through(picks)
   if threading.order.size < 2 { return }
 
   var shoe = knotted(start.pattern?.spelling else threading.spelled(), start.pulls)
@@ -281,20 +281,13 @@ test "once the toe is snug, following the advice comes to an end, locks included
   extra_pulls: Few,
 ) {
   set_time_limit(240s)
-  var threading = Threading()
-  for eyelet in picks { _ = threading.add(eyelet) }
-  for eyelet in all_eyelets { _ = threading.add(eyelet) }
-
+  threading = threaded_through(picks[..] + all_eyelets)
   var shoe = knotted(pattern?.spelling else threading.spelled(), 0)
   shoe.change_foot(shape)
   shoe.change_fit(if is_firm { :firm_ankle } else { :easy_ankle })
   for _ in 0..6 {
     if not advice(shoe, Tries()).starts_with("Get the toe") { break }
-    for _ in 0..=extra_pulls {
-      tug.tug_both_ends(edit shoe)
-      settle(edit shoe)
-    }
-
+    for _ in 0..=extra_pulls { pull_and_settle(edit shoe) }
     wiggle_and_settle(edit shoe)
   }
 
@@ -346,8 +339,7 @@ test "an end that's too short to tie isn't just to be pulled while it's locked" 
   shoe.tie(:untied)
   for _ in 0..10 {
     if not shoe.can_tie() { break }
-    tug.tug(edit shoe, 11)
-    settle(edit shoe)
+    tug_and_settle(edit shoe, 11)
   }
 
   lock_and_settle(edit shoe, "R1")
@@ -361,13 +353,11 @@ test "following the advice gets an end that was drawn in tied again" {
   expect advice(shoe, Tries()).starts_with("Untied ends slip back.")
   for _ in 0..10 {
     if not shoe.can_tie() { break }
-    tug.tug(edit shoe, 11)
-    settle(edit shoe)
+    tug_and_settle(edit shoe, 11)
   }
 
   expect advice(shoe, Tries()) == "An end is too short to tie. Pull it out further."
-  tug.tug(edit shoe, 12)
-  settle(edit shoe)
+  tug_and_settle(edit shoe, 12)
   shoe.tie(:half_knot)
   expect shoe.knot == :half_knot
 }

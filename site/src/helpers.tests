@@ -1,11 +1,18 @@
-// What several files' tests share.
+// How the tests make a shoe and move it, off the page.
 import ./patterns { Pattern }
 import ./shoe { Shoe, steps_per_second }
-import ./threading { Threading }
+import ./threading { Eyelet, Threading }
 import ./tug
 
 pub fn threaded(spelling: Str) -> Threading {
   Threading.parse(spelling) else panic("{spelling} isn't an order")
+}
+
+// Threads these eyelets in order, and skips any that's repeated.
+pub fn threaded_through(picks: [Eyelet]) -> Threading {
+  var threading = Threading()
+  for eyelet in picks { _ = threading.add(eyelet) }
+  threading
 }
 
 // So every test that settles a shoe checks that it takes no more than 15 seconds.
@@ -29,12 +36,18 @@ pub fn tightened(pulls: Int, pattern: Pattern = :criss_cross) -> Shoe {
 pub fn knotted(spelling: Str, pulls: Int) -> Shoe {
   var shoe = Shoe(threaded(spelling))
   shoe.tie(:half_knot)
-  for _ in 0..pulls {
-    tug.tug_both_ends(edit shoe)
-    settle(edit shoe)
-  }
-
+  for _ in 0..pulls { pull_and_settle(edit shoe) }
   shoe
+}
+
+pub fn pull_and_settle(edit shoe: Shoe) {
+  tug.tug_both_ends(edit shoe)
+  settle(edit shoe)
+}
+
+pub fn tug_and_settle(edit shoe: Shoe, strand: Int) {
+  tug.tug(edit shoe, strand)
+  settle(edit shoe)
 }
 
 // The eyelets are spelled as an order is.

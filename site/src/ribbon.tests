@@ -1,8 +1,7 @@
 import test_tabs { BrowserTab, css, wait }
 import ./driving { click_and_settle, open_page }
-import ./helpers { settle, tightened }
+import ./helpers { pull_and_settle, tightened }
 import ./reading { ends, hue, lengths }
-import ./tug
 
 with test_tabs
 
@@ -151,8 +150,7 @@ test "a lock is drawn on the shoe and on the straight lace, and its figures give
 
   var shoe = tightened(0)
   shoe.set_locks([shoe.lace.threading.order[0]], true)
-  tug.tug_both_ends(edit shoe)
-  settle(edit shoe)
+  pull_and_settle(edit shoe)
   difference = shoe.tension(0) - shoe.tension(1)
   tab.focus("Tug the end at L1")
   expect difference > 10.0

@@ -1,4 +1,8 @@
-import ./helpers { knotted, lock_and_settle, settle, threaded, tightened, wiggle_and_settle }
+import ./helpers {
+  knotted, lock_and_settle, settle, threaded, threaded_through, tightened, tug_and_settle,
+  wiggle_and_settle,
+}
+import ./moves { Move, play }
 import ./patterns { Pattern }
 import ./places { eyelet_l1, toe_span }
 import ./threading { all_eyelets, row_count }
@@ -76,8 +80,7 @@ test "shaking the leg by hand evens it out too" {
 // The claims go by speeds and by the foot's vigor, so this looks at where things are.
 test "a shoe that has settled would barely move if its clock ran on" (pattern: Pattern) {
   var shoe = tightened(2, pattern: pattern)
-  shoe.wiggle()
-  settle(edit shoe)
+  wiggle_and_settle(edit shoe)
   settled = copy shoe
   for _ in 0..10 * steps_per_second { shoe.step() }
   for eyelet in all_eyelets {
@@ -92,8 +95,7 @@ test "a shoe that has settled would barely move if its clock ran on" (pattern: P
 test "a tugged span takes lace from its neighbors, and is left slack" {
   var shoe = tightened(0)
   before = shoe.lace.lengths()
-  tug.tug(edit shoe, 6)
-  settle(edit shoe)
+  tug_and_settle(edit shoe, 6)
   after = shoe.lace.lengths()
   expect after[6] > before[6] + 2000 and after[5] < before[5] and after[7] < before[7]
   expect shoe.tension(6) == 0.0
@@ -121,11 +123,7 @@ test "pulling an end undoes a bow, but pulling a span doesn't" {
 test "ends that are too short, or in too few eyelets, can't be tied" {
   var shoe = Shoe(threaded(each("", "L1", "L3-R6-L1-R5-L2-R4-L6-R1-L5-R2-L4-R3")))
   shoe.tie(:untied)
-  for _ in 0..3 {
-    tug.tug(edit shoe, 0)
-    settle(edit shoe)
-  }
-
+  for _ in 0..3 { tug_and_settle(edit shoe, 0) }
   shoe.tie(:half_knot)
   expect shoe.knot == :untied
 }
@@ -198,11 +196,7 @@ fn short_ended() -> Shoe {
   while shoe.length(2) > 65.0 { shoe.step() }
   shoe.release(1)
   shoe.tie(:half_knot)
-  for _ in 0..2 {
-    tug.tug(edit shoe, 0)
-    settle(edit shoe)
-  }
-
+  for _ in 0..2 { tug_and_settle(edit shoe, 0) }
   shoe
 }
 
@@ -228,48 +222,12 @@ test "slack ends stop being let out at 20 mm, and an untied shoe isn't let out a
   expect shoe == before
 }
 
-type Finger = Int where 0 <= it < 3
-type Strand = Int where 0 <= it <= 12
-
-type Move =
-  | grab(finger: Finger, strand: Strand, x: i8, y: i8)
-  | drag(finger: Finger, x: i16, y: i16)
-  | shake(finger: Finger, aim: i8)
-  | release(finger: Finger)
-  | pull_ends
-  | tie(Knot)
-  | change_foot(Shape)
-  | lock(eyelets: [Eyelet; 3], is_locked: Bool)
-  | let_out
-  | wiggle
-
-fn play(edit shoe: Shoe, move: Move) {
-  match move {
-    :grab(finger, strand, x, y) =>
-      shoe.grab(:pointer(finger), strand, point(0, 160), point(F64(x), 160.0 + F64(y)))
-    :drag(finger, x, y) => shoe.move_hand(finger, point(F64(x), F64(y)))
-    :shake(finger, aim) => {
-      shoe.grab_leg(finger)
-      shoe.lean(finger, F64(aim) / 100.0)
-    }
-    :release(finger) => shoe.release(finger)
-    :pull_ends => tug.tug_both_ends(edit shoe)
-    :tie(knot) => shoe.tie(knot)
-    :change_foot(shape) => shoe.change_foot(shape)
-    :lock(eyelets, is_locked) => shoe.set_locks(eyelets, is_locked)
-    :let_out => shoe.let_out()
-    :wiggle => shoe.wiggle()
-  }
-}
-
 test "any lacing, mauled by several hands at once, stays in shape and then settles" (
   eyelets: [Eyelet; 24],
   moves: [Move; 8],
 ) {
   set_time_limit(120s)
-  var threading = Threading()
-  for eyelet in eyelets { _ = threading.add(eyelet) }
-  var shoe = Shoe(threading)
+  var shoe = Shoe(threaded_through(eyelets))
   for move in moves {
     play(edit shoe, move)
     for _ in 0..60 { shoe.step() }
@@ -286,9 +244,7 @@ test "any lacing that's left alone stops dead in the end, close to where it sett
   moves: [Move; 3],
 ) {
   set_time_limit(240s)
-  var threading = Threading()
-  for eyelet in eyelets { _ = threading.add(eyelet) }
-  var shoe = knotted(threading.spelled(), 2)
+  var shoe = knotted(threaded_through(eyelets).spelled(), 2)
   for move in moves {
     play(edit shoe, move)
     for _ in 0..60 { shoe.step() }

@@ -1,22 +1,19 @@
 import ./ends
 import ./foot { Foot, Shape }
-import ./helpers { lock_and_settle, settle, threaded, tightened }
+import ./helpers {
+  lock_and_settle, pull_and_settle, settle, threaded, threaded_through, tightened, tug_and_settle,
+}
+import ./moves { Move, play }
 import ./patterns { Pattern }
 import ./places { left_end }
 import ./threading { Eyelet, Threading }
-
-fn tug_and_settle(edit shoe: Shoe, strand: Int) {
-  tug(edit shoe, strand)
-  settle(edit shoe)
-}
 
 // Each move comes at the very step when the shoe settles. At other timings it doesn't tremble.
 test "leather that's trembling after a tug comes to rest within 15 seconds" {
   var shoe = Shoe(threaded("L1-L6-R5-R4-L3-L5-R2-L4-R3-R1-R6-L2"))
   for end in [0, 12, 0] { tug_and_settle(edit shoe, end) }
   lock_and_settle(edit shoe, "R1")
-  tug_both_ends(edit shoe)
-  settle(edit shoe)
+  pull_and_settle(edit shoe)
   tug(edit shoe, 0)
   for _ in 0..15 * steps_per_second { shoe.step() }
   expect shoe.is_settled()
@@ -165,29 +162,22 @@ test "evening closes a gap of nearly half the lace in time, with its hand in a p
   expect ends.are_even(shoe.lace)
 }
 
-type Strand = Int where 0 <= it <= 12
-type Move = tug_end(End) | tug_strand(Strand) | let_out | wiggle | lock(Eyelet)
+// These leave the ends knotted and no pointer on the shoe.
+type ButtonMove = Move where it is :tug_end(_) | :tug_strand(_) | :let_out | :wiggle | :lock(_)
 
 test "on any lacing, evening ends in time, and leaves the ends apart only after doing its utmost" (
   eyelets: [Eyelet; 16],
   shape: Shape,
-  moves: [Move; 5],
+  moves: [ButtonMove; 5],
   is_hasty: Bool,
 ) {
   set_time_limit(240s)
-  var threading = threaded("L1-R2")
-  for eyelet in eyelets { _ = threading.add(eyelet) }
+  threading = threaded_through(threaded("L1-R2").order + eyelets[..])
   var shoe = Shoe(threading, foot: Foot { shape })
   shoe.tie(:bow)
   for move in moves {
     settle(edit shoe)
-    match move {
-      :tug_end(end) => tug(edit shoe, shoe.strand_of(end))
-      :tug_strand(strand) => tug(edit shoe, min(strand, threading.order.size))
-      :let_out => shoe.let_out()
-      :wiggle => shoe.wiggle()
-      :lock(eyelet) => shoe.set_locks([eyelet], true)
-    }
+    play(edit shoe, move)
   }
 
   if is_hasty {
