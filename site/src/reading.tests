@@ -1,5 +1,5 @@
 // How the page tests read figures and words back from the page.
-import test_tabs { BrowserTab, css }
+import test_tabs { BoundingBox, BrowserTab, css }
 
 // The hue of the part of a strand that's under tension.
 pub fn hue(tab: BrowserTab, strand: Int) -> F64 {
@@ -56,4 +56,11 @@ pub fn gauges_are_about(tab: BrowserTab, wanted: [Int]) -> Bool {
   }
 
   true
+}
+
+pub fn encloses(outer: BoundingBox, inner: BoundingBox) -> Bool {
+  outer.x <= inner.x
+    and outer.y <= inner.y
+    and inner.x + inner.width <= outer.x + outer.width
+    and inner.y + inner.height <= outer.y + outer.height
 }
