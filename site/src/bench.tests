@@ -1,6 +1,6 @@
 import test_tabs { BrowserTab, css, role, wait }
-import ./driving { click_and_settle, open_page, press_and_settle }
-import ./reading { hands, order }
+import ./driving { click_and_settle, open_page, press_and_settle, wait_until_settled }
+import ./reading { ends, ends_are_about, gauges, hands, locks, order }
 
 with test_tabs
 
@@ -82,6 +82,36 @@ test "the keys do what their list says, and nothing to a bare shoe" {
   tab.press("b")
   tab.press("ctrl+z")
   expect tab.count(css(".strand")) == 13
+}
+
+test "holding P down is one pull" {
+  set_time_limit(120s)
+  tab = open_page()
+  tab.key_down("p")
+  for _ in 0..30 {
+    wait(100ms)
+    tab.key_repeat("p")
+  }
+
+  tab.key_up("p")
+  wait_until_settled(tab)
+  expect ends_are_about(tab, 245, 245) and gauges(tab) == "12 7 3 1 0 0"
+  tab.click("Undo")
+  expect ends(tab) == (187, 187) and tab.is_disabled("Undo")
+}
+
+test "Undo goes back 100 steps" {
+  set_time_limit(240s)
+  tab = open_page()
+  click_and_settle(tab, "High instep")
+  for _ in 0..100 { tab.click("Lock L1") }
+  for _ in 0..100 {
+    expect tab.is_enabled("Undo")
+    tab.click("Undo")
+  }
+
+  expect tab.is_disabled("Undo") and locks(tab) == ""
+  expect tab.attribute("High instep", "aria-pressed") == "true"
 }
 
 test "Redo takes back each Undo, until a new move is made" {

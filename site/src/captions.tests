@@ -23,6 +23,31 @@ fn follow_advice(tab: BrowserTab, moves: Int) {
   }
 }
 
+// README.md takes a newcomer through these moves.
+test "a first shoe gets snug in five moves, and stays snug through a bow and a wiggle" {
+  set_time_limit(120s)
+  tab = open_page()
+  for (key, rows, next) in [
+    ("p", "12 7 3 1 0 0", "Keep pulling"),
+    ("p", "29 18 10 6 2 1", "Shake the leg"),
+    ("w", "10 8 9 10 8 5", "Keep pulling"),
+    ("p", "45 28 17 11 8 5", "Shake the leg"),
+    ("w", "23 19 15 14 16 19", "Every row is snug"),
+  ] {
+    press_and_settle(tab, key)
+    expect gauges(tab) == rows and advice(tab).starts_with(next)
+  }
+
+  click_and_settle(tab, "Bow")
+  expect advice(tab) == "Snug, and tied. Will it stay that way if the foot wiggles?"
+  tab.click("Wiggle the foot")
+  wait(1s)
+  expect advice(tab) == "Each wiggle lets a little slack creep past an eyelet."
+  wait_until_settled(tab)
+  expect gauges(tab) == "19 18 19 19 16 15" and tab.attribute("Bow", "aria-pressed") == "true"
+  expect tab.texts(css(".remark")) == ["Perfect. Let's go for a walk!"]
+}
+
 test "on Lattice the advice gives up, until a span is tugged, and Undo brings that back" {
   set_time_limit(240s)
   tab = open_page(lattice)

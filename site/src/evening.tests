@@ -5,7 +5,7 @@ import ./driving {
   wait_until_settled,
 }
 import ./places { toe_span }
-import ./reading { ends, gauges, hands, lengths, messages, order }
+import ./reading { ends, ends_are_about, gauges, hands, lengths, messages, order }
 import ./vector { point }
 
 with test_tabs
@@ -160,6 +160,22 @@ test "a drag cuts it short, and can itself go on while the ends are evened" {
   tab.pointer_up()
   wait_until_settled(tab)
   expect messages(tab) == ["The ends are even."]
+}
+
+test "it takes over from a tug on the shorter end, which would have drawn that end further" {
+  set_time_limit(120s)
+  tab = open_tugged("L1", 1)
+  for _ in 0..4 { click_and_settle(tab, "Let out a little") }
+  expect ends(tab) == (233, 187)
+  tab.click("Tug the end at R1")
+  wait(100ms)
+  if each(false, true) {
+    press_and_settle(tab, "e")
+    expect ends_are_about(tab, 235, 235) and messages(tab) == ["The ends are even."]
+  } else {
+    wait_until_settled(tab)
+    expect ends_are_about(tab, 233, 244)
+  }
 }
 
 test "a press that's no step to undo lets it finish" {

@@ -1,6 +1,6 @@
 // The messages that "Even the ends" and "Copy link" show.
 import test_tabs { BoundingBox, BrowserTab, css, wait }
-import ./driving { click_and_settle, open_page }
+import ./driving { click_and_settle, open_page, wait_until_settled }
 import ./reading { encloses, ends_are_about, messages }
 
 with test_tabs
@@ -61,4 +61,15 @@ test "in any window, no run of messages covers a button on the first screen" {
 
     wait(6s)
   }
+}
+
+test "dismissing the latest message shows the one before" {
+  tab = open_page()
+  wait_until_settled(tab)
+  tab.click("Even the ends")
+  wait(500ms)
+  tab.click("Copy link")
+  expect messages(tab) == ["Copied a link to this lacing."]
+  tab.click(css(".toast:first-child button"))
+  expect messages(tab) == ["The ends are even."]
 }

@@ -1,10 +1,10 @@
 import test_tabs { BrowserTab, css, wait }
 import ./driving {
   click_and_settle, finger_down, finger_to, mouse_down, mouse_to, open_page, open_phone,
-  press_and_settle,
+  press_and_settle, stage,
 }
 import ./places { bare_floor, beside_leg, eyelet_l1, left_end, leg, right_end, toe_span }
-import ./reading { ends, gauges, hands, hue, locked_in, locks, order }
+import ./reading { advice, ends, gauges, hands, hue, locked_in, locks, order }
 import ./vector { Vector, point }
 
 with test_tabs
@@ -51,6 +51,21 @@ test "a drag on the floor, or a press that doesn't move, takes hold of nothing" 
   tab.pointer_down()
   wait(100ms)
   expect hands(tab) == 0
+}
+
+// A test can't hold the right button down, so the move comes just after its click.
+test "the right mouse button locks, wiggles and pulls nothing" {
+  set_time_limit(120s)
+  tab = open_page()
+  for place in [eyelet_l1, leg, right_end] {
+    mouse_to(tab, place)
+    tab.right_click(stage())
+  }
+
+  mouse_to(tab, beside_leg(190))
+  wait(1s)
+  expect locks(tab) == "" and advice(tab).starts_with("Drag a loose end")
+  expect ends(tab) == (187, 187) and tab.is_disabled("Undo")
 }
 
 // On the lacing R2-R4, the span's slack carries it over the outer edge of R3.
@@ -267,6 +282,13 @@ test "a tap that's interrupted locks nothing, and nor does one that threads an e
   tab.cancel_touch()
   tab.tap("Thread L2")
   expect order(tab) == "L1 L2" and locks(tab) == ""
+}
+
+test "a double click on an empty eyelet threads it, and then locks it" {
+  set_time_limit(120s)
+  tab = open_page("/?lacing=L1-R2-L3-R3-L2-R1")
+  tab.double_click("Thread L4")
+  expect order(tab) == "L1 R2 L3 R3 L2 R1 L4" and locks(tab) == "L4"
 }
 
 // A browser may aim a finger's click at a button that's only near it.
