@@ -2,12 +2,13 @@
 import router
 import extra/undo { History }
 import widgets/toasts
-import ./bands { Fit }
+import ./advice { try_at }
 import ./drape { Drape }
 import ./ends
-import ./fit { squeezes, try_at }
+import ./fits { Fit }
 import ./foot { Foot, Shape }
 import ./patterns { Pattern }
+import ./rows { squeezes }
 import ./shoe { Knot, Shoe, steps_per_second }
 import ./threading { Eyelet, Threading, eyelet_count }
 import ./tries { Move, Tries, Try }

@@ -1,10 +1,10 @@
 // Shows how hard each row squeezes the foot, and lets the foot and the fit be changed.
 import icons { Icon }
-import ./bands { Fit }
 import ./bench
-import ./fit { feel }
+import ./fits { Fit, feel, rows_that_feel }
 import ./foot { Shape }
 import ./lock_button { LockButton }
+import ./rows
 import ./threading { row_count }
 
 // A gauge is full at this many newtons.
@@ -13,8 +13,8 @@ const full_scale = 50
 fn percent(newtons: Int) -> Int { min(newtons * 100 / full_scale, 100) }
 
 pub view FitGauges() {
-  live squeezes = fit.squeezes(bench.shoe)
-  live faults = fit.faults_of(bench.shoe)
+  live squeezes = rows.squeezes(bench.shoe)
+  live faults = rows.faults_of(bench.shoe)
 
   <section aria-labelledby="foot">
     <header>
@@ -22,7 +22,7 @@ pub view FitGauges() {
       if bench.shoe.lace.length_locked_in() is some(length) {
         <span class="locked-in">"{length} mm locked in"</span>
       }
-      <span class="tally">"{fit.rows_that_feel(@faults, :snug)} of {row_count} rows snug"</span>
+      <span class="tally">"{rows_that_feel(@faults, :snug)} of {row_count} rows snug"</span>
     </header>
     <ol class="gauges">
       for row, squeeze in @squeezes key row {

@@ -1,5 +1,5 @@
 // The squashy foot: how hard it pushes back on each row of eyelets, and how it wiggles.
-import ./bands { Fit }
+import ./fits { Fit }
 import ./threading { Row, row_count }
 
 pub table Shape | label: Str {

@@ -1,7 +1,8 @@
 // Draws the foot as if the shoe were glass.
 import ./curves { flowing, rounded, spot }
-import ./fit { feel }
+import ./fits { feel }
 import ./outline
+import ./rows { faults_of, squeezes }
 import ./shoe { Shoe }
 import ./threading { Row, Side, row_count }
 import ./vector { Vector, point }
@@ -49,7 +50,7 @@ fn flank(shoe: Shoe, side: Side) -> List<Vector> {
 
 pub view FootPicture(shoe: Shoe) {
   live flesh = rounded(flank(shoe, :left) + flank(shoe, :right).reversed())
-  live faults = fit.faults_of(shoe)
+  live faults = faults_of(shoe)
 
   // The foot is outlined under its toes and filled over them, so that they join it without a seam.
   <g class="bare-foot">
@@ -57,7 +58,7 @@ pub view FootPicture(shoe: Shoe) {
     <path class="flesh" d={@flesh}/>
     for index, toe in toes key index { <ToePicture shoe={shoe} toe={toe}/> }
     <path class="instep" d={@flesh}/>
-    for row, squeeze in fit.squeezes(shoe) key row {
+    for row, squeeze in squeezes(shoe) key row {
       (left, right) =
         (edge(shoe, :left, row) + point(7.0, 0.0), edge(shoe, :right, row) - point(7.0, 0.0))
       <path
@@ -75,7 +76,7 @@ view ToePicture(shoe: Shoe, toe: Toe) {
 
   <g
     class="toe"
-    class.pinched={feel(fit.faults_of(shoe)[row_count - 1]) == :pinching}
+    class.pinched={feel(faults_of(shoe)[row_count - 1]) == :pinching}
     transform="translate({spot(point(toe.x, toe.y + @curl))})"
   >
     <ellipse class="flesh" rx={toe.radius} ry={toe.radius * 0.8 + 11.0}/>

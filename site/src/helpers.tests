@@ -1,4 +1,5 @@
 // How the tests make a shoe and move it, off the page.
+import ./fits { Fit }
 import ./patterns { Pattern }
 import ./shoe { Shoe, steps_per_second }
 import ./threading { Eyelet, Threading }
@@ -60,3 +61,5 @@ pub fn wiggle_and_settle(edit shoe: Shoe) {
   shoe.wiggle()
   settle(edit shoe)
 }
+
+pub fn faults_on_even(squeezes: [Int]) -> List<Int> { Fit.even.faults(squeezes) }

@@ -1,6 +1,6 @@
 // The whole simulation: a lace, the leather that it pulls on, the foot inside, and the hands.
-import ./bands { Fit }
 import ./course { Course, in_millimeters, in_newtons }
+import ./fits { Fit }
 import ./foot { Foot, Shape }
 import ./friction { Contest, Tension }
 import ./hand { Hand, Owner }

@@ -1,6 +1,5 @@
 // What has come of following the advice so far, so that it doesn't lead anyone in circles.
-import ./bands { Fit }
-import ./fit { rows_that_feel }
+import ./fits { Fit, rows_that_feel }
 import ./threading { row_count }
 
 // The advice gives up after this many tries in a row that don't beat the best tally.

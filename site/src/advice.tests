@@ -1,39 +1,18 @@
 import ./foot { Shape }
 import ./helpers {
-  knotted, lock_and_settle, pull_and_settle, settle, threaded, threaded_through, tightened,
-  tug_and_settle, wiggle_and_settle,
+  faults_on_even, knotted, lock_and_settle, pull_and_settle, settle, threaded, threaded_through,
+  tightened, tug_and_settle, wiggle_and_settle,
 }
 import ./patterns { Pattern }
+import ./rows { is_happy }
 import ./shoe { Knot }
 import ./threading { Eyelet, Threading, all_eyelets }
 import ./tug
-
-fn on_even(squeezes: [Int]) -> List<Int> { Fit.even.faults(squeezes) }
 
 fn laced(spelling: Str, locks: Str = "") -> Lace {
   var lace = copy Shoe(threaded(spelling)).lace
   lace.set_locks(threaded(locks).order, true)
   lace
-}
-
-test "both limits count as snug" {
-  expect on_even([0, 7, 8, 25, 26]).map(fault => feel(fault))
-    == [:loose, :loose, :snug, :snug, :pinching]
-}
-
-test "the foot names the worst places" {
-  expect remark(on_even([8, 25, 9, 9, 9, 9])) == "Ahh. That's just right."
-  expect remark(on_even([7, 0, 0, 0, 0, 0])) == "I'm swimming in here."
-  expect remark(on_even([26, 26, 26, 26, 26, 26])) == "I can't feel my toes!"
-  expect remark(on_even([26, 9, 9, 40, 9, 9])) == "Ow! It pinches in the middle."
-  expect remark(on_even([9, 1, 9, 9, 7, 9])) == "Better, but it's loose at the top."
-  expect remark(on_even([9, 30, 0, 0, 0, 0])) == "It pinches at the top, and it's loose at the toe."
-}
-
-test "the worst place is the one that's furthest from its own band" {
-  expect remark(Fit.firm_ankle.faults([52, 30, 9, 9, 9, 25])) == "Ow! It pinches at the toe."
-  expect remark(Fit.firm_ankle.faults([20, 30, 7, 9, 9, 9])) == "Better, but it's loose at the top."
-  expect remark(Fit.easy_ankle.faults([2, 2, 4, 4, 25, 25])) == "Ahh. That's just right."
 }
 
 test "a shake is asked for only if evening the rows out would suit them all" {
@@ -43,14 +22,6 @@ test "a shake is asked for only if evening the rows out would suit them all" {
   expect need_of([13, 6, 3, 0, 0, 0], :easy_ankle, top) == :shake
   expect need_of([13, 13, 13, 0, 0, 0], :easy_ankle, top) == :loosening
   expect need_of([1, 12, 20, 0, 0, 0], :easy_ankle, top) == :shake
-}
-
-test "the foot names the rows when both of its complaints are about one part" {
-  shoe = knotted("L2-R3-L4-R5-L6-R6-L5-R4-L3-R2", 8)
-  expect squeezes(shoe) == [7, 55, 38, 25, 16, 11]
-  expect saying(shoe) == "Row 2 pinches, and row 1 is loose."
-  expect remark(on_even([9, 9, 30, 7, 9, 9])) == "Row 3 pinches, and row 4 is loose."
-  expect remark(on_even([30, 0, 9, 9, 0, 30])) == "Row 6 pinches, and row 5 is loose."
 }
 
 test "the advice follows the threading" {
@@ -97,11 +68,11 @@ test "a row with one eyelet threaded is laced, and an empty row is named only if
 
 test "the row that's given up on is the laced one furthest from snug, and of equals the lowest" {
   full = laced(Pattern.criss_cross.spelling)
-  expect worst_row(on_even([30, 9, 2, 9, 9, 9]), full, :open) == 2
-    and worst_row(on_even([32, 9, 2, 9, 9, 9]), full, :open) == 0
-  expect worst_row(on_even([31, 9, 2, 9, 9, 9]), full, :open) == 2
-    and worst_row(on_even([2, 9, 9, 31, 9, 9]), full, :open) == 3
-  expect worst_row(on_even([9, 7, 0, 0, 0, 0]), laced("R2-L1"), :open) == 1
+  expect worst_row(faults_on_even([30, 9, 2, 9, 9, 9]), full, :open) == 2
+    and worst_row(faults_on_even([32, 9, 2, 9, 9, 9]), full, :open) == 0
+  expect worst_row(faults_on_even([31, 9, 2, 9, 9, 9]), full, :open) == 2
+    and worst_row(faults_on_even([2, 9, 9, 31, 9, 9]), full, :open) == 3
+  expect worst_row(faults_on_even([9, 7, 0, 0, 0, 0]), laced("R2-L1"), :open) == 1
 }
 
 test "the moves are chosen by the rows that aren't locked in, and then a lock is blamed" {
@@ -109,8 +80,8 @@ test "the moves are chosen by the rows that aren't locked in, and then a lock is
   expect need_of([30, 30, 30, 0, 0, 0], :even, lace) == :loosening
   expect need_of([7, 9, 9, 25, 25, 25], :even, lace) == :pull
   expect need_of([9, 9, 9, 9, 7, 9], :even, lace) == :opened_lock
-  expect worst_row(on_even([0, 9, 9, 2, 31, 9]), lace, :locked_in) == 4
-  expect worst_row(on_even([7, 9, 9, 0, 0, 0]), lace, :open) == 0
+  expect worst_row(faults_on_even([0, 9, 9, 2, 31, 9]), lace, :locked_in) == 4
+  expect worst_row(faults_on_even([7, 9, 9, 0, 0, 0]), lace, :open) == 0
 
   // A lock is blamed before the lacing is.
   expect need_of([7, 0, 0, 0, 0, 0], :even, laced("L1-R1", locks: "L1-R1")) == :opened_lock

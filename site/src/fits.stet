@@ -1,4 +1,4 @@
-// The fits that can be chosen, and the squeezes that each calls snug. They're in whole newtons.
+// The fits that can be chosen, and how each judges the rows' squeezes, which are in whole newtons.
 
 pub table Fit | label: Str {
   even        | "Even"
@@ -41,7 +41,8 @@ pub spec fn outside_snug(fit: Fit, row: Int, squeeze: Int) -> Int {
   if squeeze < least { squeeze - least } else if squeeze > most { squeeze - most } else { 0 }
 }
 
-// How far each row is from snug. That's below 0 if it's loose, and above 0 if it pinches.
+// A row's fault is how far it is from snug. That's below 0 if it's loose, and above 0 if it
+// pinches.
 pub fn Fit.faults(self, squeezes: [Int]) -> List<Int> {
   claim result.size == squeezes.size
   claim every row, fault in result { fault == outside_snug(self, row, squeezes[row]) }
@@ -50,4 +51,41 @@ pub fn Fit.faults(self, squeezes: [Int]) -> List<Int> {
     Band { least, most } = @band(row)
     squeezes[row] - squeezes[row].clamp(least, most)
   })
+}
+
+pub type Feel = loose | snug | pinching
+
+pub spec fn is_all_snug(faults: [Int]) -> Bool {
+  every fault in faults { fault == 0 }
+}
+
+pub spec fn has_loose_row(faults: [Int]) -> Bool {
+  any fault in faults { fault < 0 }
+}
+
+pub spec fn has_pinching_row(faults: [Int]) -> Bool {
+  any fault in faults { fault > 0 }
+}
+
+pub fn feel(fault: Int) -> Feel {
+  claim (result == :loose) == (fault < 0) and (result == :pinching) == (fault > 0)
+
+  if fault < 0 { :loose } else if fault == 0 { :snug } else { :pinching }
+}
+
+pub fn rows_that_feel(faults: [Int], wanted: Feel) -> Int {
+  claim result == match wanted {
+    :loose => faults.count(fault => fault < 0)
+    :snug => faults.count(fault => fault == 0)
+    :pinching => faults.count(fault => fault > 0)
+  }
+
+  faults.count(fault => feel(fault) == wanted)
+}
+
+pub fn is_snug(faults: [Int]) -> Bool {
+  // The foot never calls a shoe snug that's loose or pinches anywhere.
+  claim result == is_all_snug(faults)
+
+  faults.all(fault => feel(fault) == :snug)
 }

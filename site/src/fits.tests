@@ -8,3 +8,8 @@ test "both of each row's limits count as snug, and a newton more or less doesn't
   expect fit.faults(least.map(squeeze => squeeze - 1)) == [-1; 6]
   expect fit.faults(most.map(squeeze => squeeze + 1)) == [1; 6]
 }
+
+test "both limits count as snug" {
+  expect Fit.even.faults([0, 7, 8, 25, 26]).map(fault => feel(fault))
+    == [:loose, :loose, :snug, :snug, :pinching]
+}

@@ -1,28 +1,13 @@
-// How the shoe feels to the foot, what the foot says about it, and what to try next.
-//
-// It goes by each row's fault, which is how far its squeeze is above or below the fit's band.
-import ./bands { Fit, outside_snug }
+// What to try next.
+import ./fits { Fit, has_pinching_row, is_all_snug, is_snug, rows_that_feel }
 import ./friction { newton }
 import ./lace { Lace, Standing }
+import ./rows { faults_of, is_happy, squeezes }
 import ./shoe { Shoe }
 import ./threading { Eyelet, row_count }
 import ./tries { Move, Tries, Try }
 
-const rows = List.filled_by(row_count, row => row)
-
-pub type Feel = loose | snug | pinching
-
-spec fn is_all_snug(faults: [Int]) -> Bool {
-  every fault in faults { fault == 0 }
-}
-
-spec fn has_loose_row(faults: [Int]) -> Bool {
-  any fault in faults { fault < 0 }
-}
-
-spec fn has_pinching_row(faults: [Int]) -> Bool {
-  any fault in faults { fault > 0 }
-}
+const all_rows = List.filled_by(row_count, row => row)
 
 spec fn has_fault(faults: [Int], lace: Lace, standing: Standing) -> Bool {
   any row, fault in faults { lace.standing(row) == standing and fault != 0 }
@@ -49,130 +34,6 @@ spec fn is_about_locking(words: Str) -> Bool {
 }
 
 spec fn blames_a_lock(words: Str) -> Bool { words.ends_with(" to change it.") }
-
-pub fn feel(fault: Int) -> Feel {
-  claim (result == :loose) == (fault < 0) and (result == :pinching) == (fault > 0)
-
-  if fault < 0 { :loose } else if fault == 0 { :snug } else { :pinching }
-}
-
-// Each row's squeeze in whole newtons, as the page shows it.
-pub fn squeezes(shoe: Shoe) -> List<Int> {
-  claim result.size == row_count
-
-  List.filled_by(row_count, row => shoe.squeeze(row).round().to_int_clamped())
-}
-
-pub fn faults_of(shoe: Shoe) -> List<Int> {
-  claim result.size == row_count
-  claim every row, fault in result {
-    fault == outside_snug(shoe.foot.fit, row, squeezes(shoe)[row])
-  }
-
-  shoe.foot.fit.faults(squeezes(shoe))
-}
-
-pub fn rows_that_feel(faults: [Int], wanted: Feel) -> Int {
-  claim result == match wanted {
-    :loose => faults.count(fault => fault < 0)
-    :snug => faults.count(fault => fault == 0)
-    :pinching => faults.count(fault => fault > 0)
-  }
-
-  faults.count(fault => feel(fault) == wanted)
-}
-
-pub fn is_snug(faults: [Int]) -> Bool {
-  // The foot never calls a shoe snug that's loose or pinches anywhere.
-  claim result == is_all_snug(faults)
-
-  faults.all(fault => feel(fault) == :snug)
-}
-
-// The row that has this fault. Of equal rows, it's the one nearest the toe.
-fn row_with(faults: [Int], fault: Int?) -> Int {
-  faults.find_last_where(other => other == fault) else 0
-}
-
-table place_of(row: Int) -> Str {
-  0 or 1 => "at the top"
-  2 or 3 => "in the middle"
-  else   => "at the toe"
-}
-
-spec fn part(row: Int) -> Str {
-  if row < 2 { "at the top" } else if row < 4 { "in the middle" } else { "at the toe" }
-}
-
-pub fn remark(faults: [Int]) -> Text {
-  require faults.size == row_count
-  claim (result == "Ahh. That's just right.") == is_all_snug(faults)
-  claim (result == "I'm swimming in here.") == (every fault in faults { fault < 0 })
-  claim (result == "I can't feel my toes!") == (every fault in faults { fault > 0 })
-
-  // Otherwise it has just the complaints that are due, and each names a part that has that fault.
-  claim if has_pinching_row(faults) and not has_loose_row(faults) {
-    result == "I can't feel my toes!"
-      or any row, fault in faults { fault > 0 and result == "Ow! It pinches {part(row)}." }
-  }
-
-  claim if has_loose_row(faults) and not has_pinching_row(faults) {
-    result == "I'm swimming in here." or any row, fault in faults {
-      fault < 0 and result == "Better, but it's loose {part(row)}."
-    }
-  }
-
-  claim if has_loose_row(faults) and has_pinching_row(faults) {
-    any tight in 0..row_count {
-      any slack in 0..row_count {
-        faults[tight] > 0
-          and faults[slack] < 0
-          and result
-            == if part(tight) == part(slack) {
-              "Row {tight + 1} pinches, and row {slack + 1} is loose."
-            } else {
-              "It pinches {part(tight)}, and it's loose {part(slack)}."
-            }
-      }
-    }
-  }
-
-  // It never says opposite things of one place.
-  claim every row in 0..row_count {
-    result != "It pinches {part(row)}, and it's loose {part(row)}."
-  }
-
-  (tightest, loosest) = (row_with(faults, faults.max()), row_with(faults, faults.min()))
-  match (rows_that_feel(faults, :loose), rows_that_feel(faults, :pinching)) {
-    (0, 0) => "Ahh. That's just right."
-    (threading.row_count, _) => "I'm swimming in here."
-    (_, threading.row_count) => "I can't feel my toes!"
-    (0, _) => "Ow! It pinches {place_of(tightest)}."
-    (_, 0) => "Better, but it's loose {place_of(loosest)}."
-    _ if place_of(tightest) == place_of(loosest) =>
-      "Row {tightest + 1} pinches, and row {loosest + 1} is loose."
-    else => "It pinches {place_of(tightest)}, and it's loose {place_of(loosest)}."
-  }
-}
-
-pub fn is_happy(shoe: Shoe) -> Bool {
-  claim result == (is_all_snug(faults_of(shoe)) and not shoe.is_wiggling())
-
-  is_snug(faults_of(shoe)) and not shoe.is_wiggling()
-}
-
-// What's in the foot's speech bubble.
-pub fn saying(shoe: Shoe) -> Text {
-  claim (result == "Perfect. Let's go for a walk!") == (is_happy(shoe) and shoe.knot == :bow)
-  claim (result == "Wiggle, wiggle…") == shoe.is_wiggling()
-  claim shoe.is_wiggling()
-    or (is_happy(shoe) and shoe.knot == :bow)
-    or result == remark(faults_of(shoe))
-
-  if shoe.is_wiggling() { return "Wiggle, wiggle…" }
-  if is_happy(shoe) and shoe.knot == :bow { return "Perfect. Let's go for a walk!" }
-  remark(faults_of(shoe))
-}
 
 pub fn advice(shoe: Shoe, tries: Tries) -> Text {
   spec faults = faults_of(shoe)
@@ -381,7 +242,7 @@ fn rows_standing(lace: Lace, standing: Standing) -> List<Int> {
   claim every row in result { 0 <= row < row_count and lace.standing(row) == standing }
   claim every row in 0..row_count { lace.standing(row) != standing or result.has(row) }
 
-  rows.filter(row => lace.standing(row) == standing)
+  all_rows.filter(row => lace.standing(row) == standing)
 }
 
 fn advice_on_fit(shoe: Shoe, need: Need) -> Text {
@@ -441,7 +302,7 @@ fn worst_row(faults: [Int], lace: Lace, standing: Standing) -> Int? {
 fn not_laced(faults: [Int], lace: Lace) -> Text {
   claim result.starts_with("Row") and not blames_a_lock(result)
 
-  names = rows.filter(row => faults[row] < 0).map(row => "{row + 1}")
+  names = all_rows.filter(row => faults[row] < 0).map(row => "{row + 1}")
   if names.is_empty() {
     row = worst_row(faults, lace, :unlaced) else panic("every row is laced")
     return "Row {row + 1} isn't laced, but its neighbors make it pinch."
