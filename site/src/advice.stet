@@ -1,4 +1,4 @@
-// What to try next.
+// The advice in words, what can be relied on of it, and which moves follow it.
 import ./fits { Fit, has_pinching_row, is_all_snug, is_snug, rows_that_feel }
 import ./friction { newton }
 import ./lace { Lace, Standing }
@@ -7,19 +7,8 @@ import ./shoe { Shoe }
 import ./threading { Eyelet, row_count }
 import ./tries { Move, Tries, Try }
 
-const all_rows = List.filled_by(row_count, row => row)
-
-spec fn has_fault(faults: [Int], lace: Lace, standing: Standing) -> Bool {
-  any row, fault in faults { lace.standing(row) == standing and fault != 0 }
-}
-
-spec fn has_loose(faults: [Int], lace: Lace, standing: Standing) -> Bool {
-  any row, fault in faults { lace.standing(row) == standing and fault < 0 }
-}
-
-spec fn has_pinch(faults: [Int], lace: Lace, standing: Standing) -> Bool {
-  any row, fault in faults { lace.standing(row) == standing and fault > 0 }
-}
+// This chooses which advice to give.
+part needs
 
 spec fn asks_for_pull(words: Str) -> Bool {
   words.starts_with("Keep pulling") or words.starts_with("Drag a loose end")
@@ -93,195 +82,52 @@ pub fn advice(shoe: Shoe, tries: Tries) -> Text {
 
   claim if result.starts_with("Pulling and wiggling") { tries.misses >= 5 and has_open_fault }
 
-  if shoe.order().is_empty() { return "Pick any eyelet to start threading." }
-  if shoe.is_wiggling() {
-    return "Each wiggle lets a little slack creep past an eyelet."
-  }
-
-  if shoe.knot != :untied { return advice_on_fit(shoe, next_need(shoe, tries)) }
-  match (shoe.lace.threading.is_full(), shoe.can_tie()) {
-    (false, false) => "Pick the next eyelet. Any order will do."
-    (false, true) => "Pick the next eyelet, or stop here and tie a half knot."
-    (true, false) if shoe.lace.has_locks() =>
-      "An end is too short to tie. Open any lock that holds it, and pull it out."
-    (true, false) => "An end is too short to tie. Pull it out further."
-    (true, true) => "Untied ends slip back. A half knot keeps what you pull."
-  }
+  words_for(need_of(shoe, squeezes(shoe), tries), shoe)
 }
 
-// The try that this move would be, or none if it's not what the advice asks for.
-pub fn try_at(move: Move, shoe: Shoe, tries: Tries) -> Try? {
-  claim (result is not none) == match move {
-    :pull => asks_for_pull(advice(shoe, tries))
-    :wiggle => advice(shoe, tries).starts_with("Shake")
-  }
-
-  claim if result is some(asked) { asked.move == move and asked.before == squeezes(shoe) }
-
-  if shoe.order().is_empty() or shoe.is_wiggling() or shoe.knot == :untied { return none }
-  asked: Move = match next_need(shoe, tries) {
-    :first_pull | :pull => :pull
-    :shake => :wiggle
-    else => return none
-  }
-
-  if move == asked { Try { move, before: squeezes(shoe) } } else { none }
-}
-
-// Each pull or shake that's made as advised uses up a try, however the shoe then settles. So the
-// advice asks for 35 at most. In between, each letting out uses up some of an end.
-pub proof fn advice_comes_to_an_end(shoe: Shoe, tries: Tries, move: Move, settled: Shoe) {
-  claim 0 <= tries.left() <= 35
-  claim judged(tries, none, settled).left() <= tries.left()
-  claim if try_at(move, shoe, tries) is some(asked) {
-    judged(tries, asked, settled).left() < tries.left()
-  }
-}
-
-// This is for claims, which can't call a method that edits.
-fn judged(take tries: Tries, asked: Try?, settled: Shoe) -> Tries {
-  tries.begin(asked)
-  tries.judge(squeezes(settled), settled.foot.fit)
-  tries
-}
-
-// Whoever locks row 4 as advised isn't told to open it again while the rows stay as they are.
-pub proof fn advice_stands_by_its_lock(shoe: Shoe, tries: Tries, locked: Shoe, later: Tries) {
-  claim if advice(shoe, tries).starts_with("The toe is snug")
-      and locked.lace == with_row_4_locked(shoe.lace)
-      and faults_of(locked) == faults_of(shoe) {
-    not blames_a_lock(advice(locked, later))
-  }
-}
-
-fn with_row_4_locked(take lace: Lace) -> Lace {
-  spec was = old lace
-  claim result.threading == was.threading
-  claim every at, eyelet in was.threading.order {
-    result.locks[at] == (was.locks[at] or eyelet.row == 3)
-  }
-
-  lace.set_locks([Eyelet { side: :left, row: 3 }, Eyelet { side: :right, row: 3 }], true)
-  lace
-}
-
-// What a knotted shoe needs next.
-type Need =
-  | nothing
-  | first_pull
-  | pull
-  | shake
-  | loosening
-  | snug_toe
-  | snug_row
-  | locked_toe
-  | opened_lock
-  | more_eyelets
-  | something_else
-
-// What the rows need, unless it's a move that's no use now.
-fn next_need(shoe: Shoe, tries: Tries) -> Need {
-  (faults, lace) = (faults_of(shoe), shoe.lace)
-  need = need_of(squeezes(shoe), shoe.foot.fit, lace)
-  if need is not :first_pull | :pull | :shake | :loosening { return need }
-
-  // Without a lock, a wiggle would even the zones out.
-  if shoe.foot.fit != :even and lace.threading.is_full() and not lace.has_locks() {
-    if faults[4] != 0 or faults[5] != 0 { return :snug_toe }
-    shut_in = rows_standing(with_row_4_locked(lace), :locked_in)
-    return if shut_in.all(row => faults[row] == 0) { :locked_toe } else { :snug_row }
-  }
-
-  if need == :loosening and shoe.pull_on_knot() >= newton and shoe.has_any_to_let_out() {
-    return need
-  }
-
-  if tries.are_spent() { return :something_else }
-  if tries.is_stalled or need is :shake | :loosening { return :shake }
-
-  // A foot that hurts is never told to pull, and by now only a locked-in row can be pinching.
-  if rows_that_feel(faults, :pinching) > 0 { :opened_lock } else { need }
-}
-
-// It goes by the open rows first, since no move can reach the others.
-fn need_of(squeezes: [Int], fit: Fit, lace: Lace) -> Need {
-  require squeezes.size == row_count
-  spec off = fit.faults(squeezes)
-  claim result is not :snug_toe | :snug_row | :locked_toe | :something_else
-  claim (result == :nothing) == is_all_snug(off)
-  claim (result is :first_pull | :pull | :shake | :loosening) == has_fault(off, lace, :open)
-  claim (result == :opened_lock)
-    == (has_fault(off, lace, :locked_in) and not has_fault(off, lace, :open))
-  claim if result == :loosening { has_pinch(off, lace, :open) }
-  claim if result is :first_pull | :pull {
-    has_loose(off, lace, :open)
-      and not has_pinch(off, lace, :open)
-      and not has_pinch(off, lace, :unlaced)
-  }
-
-  faults = fit.faults(squeezes)
-  if is_snug(faults) { return :nothing }
-  open = rows_standing(lace, :open)
-  if open.all(row => faults[row] == 0) {
-    is_lock_at_fault = rows_standing(lace, :locked_in).any(row => faults[row] != 0)
-    return if is_lock_at_fault { :opened_lock } else { :more_eyelets }
-  }
-
-  // A shake evens the rows out, so it's enough only if their average would suit them all.
-  average = open.sum(row => squeezes[row]) / open.size
-  if open.any(row => faults[row] > 0) {
-    return if open.any(row => average >= fit.band(row).most - 2) { :loosening } else { :shake }
-  }
-
-  is_low = open.any(row => average <= fit.band(row).least + 2)
-  if not is_low or rows_standing(lace, :unlaced).any(row => faults[row] > 0) { return :shake }
-  if open.all(row => faults[row] < 0) { :first_pull } else { :pull }
-}
-
-fn rows_standing(lace: Lace, standing: Standing) -> List<Int> {
-  claim every row in result { 0 <= row < row_count and lace.standing(row) == standing }
-  claim every row in 0..row_count { lace.standing(row) != standing or result.has(row) }
-
-  all_rows.filter(row => lace.standing(row) == standing)
-}
-
-fn advice_on_fit(shoe: Shoe, need: Need) -> Text {
+fn words_for(need: Need, shoe: Shoe) -> Text {
   claim (result.starts_with("Snug") or result.starts_with("Every row is snug"))
-    == (need == :nothing)
-  claim asks_for_pull(result) == (need is :first_pull | :pull)
+    == (need is :tie_bow | :test_bow)
+  claim asks_for_pull(result) == (need is :start_pulling | :keep_pulling)
   claim result.starts_with("Shake") == (need == :shake)
-  claim result.starts_with("Too tight") == (need == :loosening)
-  claim result.starts_with("Get the toe") == (need == :snug_toe)
-  claim result.starts_with("Get row") == (need == :snug_row)
-  claim result.starts_with("The toe is snug") == (need == :locked_toe)
-  claim blames_a_lock(result) == (need == :opened_lock)
-  claim result.starts_with("Row") == (need is :opened_lock | :more_eyelets)
-  claim result.starts_with("Pulling and wiggling") == (need == :something_else)
+  claim result.starts_with("Too tight") == (need == :let_out)
+  claim result.starts_with("Get the toe") == (need == :get_toe_snug)
+  claim result.starts_with("Get row") == (need == :get_row_snug)
+  claim result.starts_with("The toe is snug") == (need == :lock_row_4)
+  claim blames_a_lock(result) == (need == :open_a_lock)
+  claim result.starts_with("Row") == (need is :open_a_lock | :lace_more_rows)
+  claim result.starts_with("Pulling and wiggling") == (need == :give_up)
 
-  faults = faults_of(shoe)
   match need {
-    :nothing if shoe.knot == :bow => "Snug, and tied. Will it stay that way if the foot wiggles?"
-    :nothing => "Every row is snug. Finish it with a bow."
-    :first_pull => "Drag a loose end, or any span. Can you get all six rows snug?"
-    :pull => "Keep pulling. Each eyelet holds a little back from the next."
-    :shake => "Shake the leg, or tug a span, to move the slack around."
-    :loosening => "Too tight. Let out a little."
-    :snug_toe => "Get the toe snug first, and then lock it in."
-    :snug_row => {
-      row = worst_row(faults, with_row_4_locked(shoe.lace), :locked_in)
+    :thread_first_eyelet => "Pick any eyelet to start threading."
+    :wait_out_wiggle => "Each wiggle lets a little slack creep past an eyelet."
+    :thread_next_eyelet => "Pick the next eyelet. Any order will do."
+    :thread_or_tie => "Pick the next eyelet, or stop here and tie a half knot."
+    :unlock_short_end => "An end is too short to tie. Open any lock that holds it, and pull it out."
+    :pull_out_short_end => "An end is too short to tie. Pull it out further."
+    :tie_half_knot => "Untied ends slip back. A half knot keeps what you pull."
+    :tie_bow => "Every row is snug. Finish it with a bow."
+    :test_bow => "Snug, and tied. Will it stay that way if the foot wiggles?"
+    :open_a_lock => {
+      row = worst_row(faults_of(shoe), shoe.lace, :locked_in) else panic("no row is locked in")
+      "Row {row + 1} is locked in, and isn't snug. Open a lock to change it."
+    }
+    :lace_more_rows => not_laced(faults_of(shoe), shoe.lace)
+    :get_toe_snug => "Get the toe snug first, and then lock it in."
+    :get_row_snug => {
+      row = worst_row(faults_of(shoe), with_row_4_locked(shoe.lace), :locked_in)
         else panic("no row would be locked in")
       "Get row {row + 1} snug before you lock the toe in."
     }
-    :locked_toe => "The toe is snug. Lock row 4 to keep it so."
-    :opened_lock => {
-      row = worst_row(faults, shoe.lace, :locked_in) else panic("no row is locked in")
-      "Row {row + 1} is locked in, and isn't snug. Open a lock to change it."
-    }
-    :more_eyelets => not_laced(faults, shoe.lace)
-    :something_else => {
-      row = worst_row(faults, shoe.lace, :open) else panic("no row is open")
+    :lock_row_4 => "The toe is snug. Lock row 4 to keep it so."
+    :let_out => "Too tight. Let out a little."
+    :give_up => {
+      row = worst_row(faults_of(shoe), shoe.lace, :open) else panic("no row is open")
       "Pulling and wiggling aren't helping row {row + 1}. Tug single spans, or try another lacing."
     }
+    :shake => "Shake the leg, or tug a span, to move the slack around."
+    :start_pulling => "Drag a loose end, or any span. Can you get all six rows snug?"
+    :keep_pulling => "Keep pulling. Each eyelet holds a little back from the next."
   }
 }
 
@@ -311,4 +157,49 @@ fn not_laced(faults: [Int], lace: Lace) -> Text {
   last = names.size - 1
   if last == 0 { return "Row {names[0]} isn't laced, so it stays loose." }
   "Rows {names[..last].join(", ")} and {names[last]} aren't laced, so they stay loose."
+}
+
+// The try that this move would be, or none if it's not what the advice asks for.
+pub fn try_at(move: Move, shoe: Shoe, tries: Tries) -> Try? {
+  claim (result is not none) == match move {
+    :pull => asks_for_pull(advice(shoe, tries))
+    :wiggle => advice(shoe, tries).starts_with("Shake")
+  }
+
+  claim if result is some(asked) { asked.move == move and asked.before == squeezes(shoe) }
+
+  before = squeezes(shoe)
+  asked: Move = match need_of(shoe, before, tries) {
+    :start_pulling | :keep_pulling => :pull
+    :shake => :wiggle
+    else => return none
+  }
+
+  if move == asked { Try { move, before } } else { none }
+}
+
+// Each pull or shake that's made as advised uses up a try, however the shoe then settles. So the
+// advice asks for 35 at most. In between, each letting out uses up some of an end.
+pub proof fn advice_comes_to_an_end(shoe: Shoe, tries: Tries, move: Move, settled: Shoe) {
+  claim 0 <= tries.left() <= 35
+  claim judged(tries, none, settled).left() <= tries.left()
+  claim if try_at(move, shoe, tries) is some(asked) {
+    judged(tries, asked, settled).left() < tries.left()
+  }
+}
+
+// This is for claims, which can't call a method that edits.
+fn judged(take tries: Tries, asked: Try?, settled: Shoe) -> Tries {
+  tries.begin(asked)
+  tries.judge(squeezes(settled), settled.foot.fit)
+  tries
+}
+
+// Whoever locks row 4 as advised isn't told to open it again while the rows stay as they are.
+pub proof fn advice_stands_by_its_lock(shoe: Shoe, tries: Tries, locked: Shoe, later: Tries) {
+  claim if advice(shoe, tries).starts_with("The toe is snug")
+      and locked.lace == with_row_4_locked(shoe.lace)
+      and faults_of(locked) == faults_of(shoe) {
+    not blames_a_lock(advice(locked, later))
+  }
 }

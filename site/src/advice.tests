@@ -4,10 +4,17 @@ import ./helpers {
   tightened, tug_and_settle, wiggle_and_settle,
 }
 import ./patterns { Pattern }
-import ./rows { is_happy }
 import ./shoe { Knot }
 import ./threading { Eyelet, Threading, all_eyelets }
 import ./tug
+
+// What a knotted shoe would need if its rows squeezed like this. It has lace to let out.
+fn need_at(rows: [Int], fit: Fit, spelling: Str, locks: Str = "") -> Need {
+  var shoe = knotted(spelling, 1)
+  shoe.change_fit(fit)
+  shoe.set_locks(threaded(locks).order, true)
+  need_of(shoe, rows, Tries())
+}
 
 fn laced(spelling: Str, locks: Str = "") -> Lace {
   var lace = copy Shoe(threaded(spelling)).lace
@@ -16,12 +23,12 @@ fn laced(spelling: Str, locks: Str = "") -> Lace {
 }
 
 test "a shake is asked for only if evening the rows out would suit them all" {
-  top = laced("L1-R2-L3-R3-L2-R1")
-  expect need_of([25, 25, 20, 0, 0, 0], :firm_ankle, top) == :pull
-  expect need_of([52, 25, 20, 0, 0, 0], :firm_ankle, top) == :shake
-  expect need_of([13, 6, 3, 0, 0, 0], :easy_ankle, top) == :shake
-  expect need_of([13, 13, 13, 0, 0, 0], :easy_ankle, top) == :loosening
-  expect need_of([1, 12, 20, 0, 0, 0], :easy_ankle, top) == :shake
+  top = "L1-R2-L3-R3-L2-R1"
+  expect need_at([25, 25, 20, 0, 0, 0], :firm_ankle, top) == :keep_pulling
+  expect need_at([52, 25, 20, 0, 0, 0], :firm_ankle, top) == :shake
+  expect need_at([13, 6, 3, 0, 0, 0], :easy_ankle, top) == :shake
+  expect need_at([13, 13, 13, 0, 0, 0], :easy_ankle, top) == :let_out
+  expect need_at([1, 12, 20, 0, 0, 0], :easy_ankle, top) == :shake
 }
 
 test "the advice follows the threading" {
@@ -50,10 +57,10 @@ test "once the laced rows are snug, the advice names the loose ones that aren't 
 }
 
 test "a row with one eyelet threaded is laced, and an empty row is named only if it's loose" {
-  expect need_of([9, 0, 0, 0, 0, 0], :even, laced("L1-R1-L2")) == :pull
-  expect need_of([9, 9, 0, 0, 0, 0], :even, laced("L1-R1-L2")) == :more_eyelets
-  expect need_of([0, 0, 9, 0, 0, 0], :even, laced("L1-R1-L2")) == :first_pull
-  expect need_of([0, 0, 26, 0, 0, 0], :even, laced("L1-R1-L2")) == :shake
+  expect need_at([9, 0, 0, 0, 0, 0], :even, "L1-R1-L2") == :keep_pulling
+  expect need_at([9, 9, 0, 0, 0, 0], :even, "L1-R1-L2") == :lace_more_rows
+  expect need_at([0, 0, 9, 0, 0, 0], :even, "L1-R1-L2") == :start_pulling
+  expect need_at([0, 0, 26, 0, 0, 0], :even, "L1-R1-L2") == :shake
 
   // Its neighbors press row 3 on a high instep.
   var shoe = knotted("L2-R2-R4-L4", 0)
@@ -76,15 +83,16 @@ test "the row that's given up on is the laced one furthest from snug, and of equ
 }
 
 test "the moves are chosen by the rows that aren't locked in, and then a lock is blamed" {
-  lace = laced(Pattern.criss_cross.spelling, locks: "R4-L4")
-  expect need_of([30, 30, 30, 0, 0, 0], :even, lace) == :loosening
-  expect need_of([7, 9, 9, 25, 25, 25], :even, lace) == :pull
-  expect need_of([9, 9, 9, 9, 7, 9], :even, lace) == :opened_lock
+  (spelling, locks) = (Pattern.criss_cross.spelling, "R4-L4")
+  lace = laced(spelling, locks: locks)
+  expect need_at([30, 30, 30, 0, 0, 0], :even, spelling, locks: locks) == :let_out
+  expect need_at([7, 9, 9, 25, 25, 25], :even, spelling, locks: locks) == :keep_pulling
+  expect need_at([9, 9, 9, 9, 7, 9], :even, spelling, locks: locks) == :open_a_lock
   expect worst_row(faults_on_even([0, 9, 9, 2, 31, 9]), lace, :locked_in) == 4
   expect worst_row(faults_on_even([7, 9, 9, 0, 0, 0]), lace, :open) == 0
 
   // A lock is blamed before the lacing is.
-  expect need_of([7, 0, 0, 0, 0, 0], :even, laced("L1-R1", locks: "L1-R1")) == :opened_lock
+  expect need_at([7, 0, 0, 0, 0, 0], :even, "L1-R1", locks: "L1-R1") == :open_a_lock
 }
 
 test "of the rows that row 4's locks would shut in, the one to get snug is the furthest from it" {
@@ -96,9 +104,9 @@ test "of the rows that row 4's locks would shut in, the one to get snug is the f
 }
 
 test "a row that isn't laced is no reason to let out" {
-  lace = laced("L1-L2-L4-L5-L6")
-  expect need_of([9, 9, 26, 9, 9, 9], :even, lace) == :more_eyelets
-  expect not_laced([0, 0, 1, 0, 0, 0], lace)
+  spelling = "L1-L2-L4-L5-L6"
+  expect need_at([9, 9, 26, 9, 9, 9], :even, spelling) == :lace_more_rows
+  expect not_laced([0, 0, 1, 0, 0, 0], laced(spelling))
     == "Row 3 isn't laced, but its neighbors make it pinch."
 }
 
@@ -112,7 +120,7 @@ test "a foot that a locked-in row pinches isn't told to pull, though the ankle i
     wiggle_and_settle(edit shoe)
   }
 
-  expect need_of(squeezes(shoe), :even, shoe.lace) is :first_pull | :pull
+  expect is_too_loose(squeezes(shoe), :even, shoe.lace)
   expect faults_of(shoe)[5] > 0 and try_at(:pull, shoe, Tries()) is none
   expect advice(shoe, Tries()) == "Row 6 is locked in, and isn't snug. Open a lock to change it."
 }
@@ -134,7 +142,7 @@ test "a shake is asked for in place of letting out ends that are slack or spent,
     expect shoe.tension(0) > 1.0 and not shoe.has_any_to_let_out()
   }
 
-  expect need_of(squeezes(shoe), :easy_ankle, shoe.lace) == :loosening
+  expect is_too_tight(squeezes(shoe), :easy_ankle, shoe.lace)
   expect advice(shoe, Tries()).starts_with("Shake") and try_at(:wiggle, shoe, Tries()) is not none
 }
 
