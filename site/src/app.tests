@@ -1,7 +1,7 @@
 import test_tabs { BrowserTab, css, role, wait }
-import ./driving { click_and_settle, link_to, open_page }
+import ./driving { open_page }
 import ./helpers { tightened }
-import ./reading { ends, hue, order }
+import ./reading { hue }
 
 with test_tabs
 
@@ -81,26 +81,6 @@ test "untying lets the top go, and a bare shoe can't be pulled or tied" {
   expect tab.is_disabled("Bow")
     and tab.is_disabled("Half knot")
     and tab.is_disabled("Pull both ends")
-}
-
-test "a very tight shoe that can creep loose by just one end still settles within 15 seconds" {
-  set_time_limit(240s)
-  tab = open_page(link_to(:straight_bar))
-  for _ in 0..10 {
-    for key in ["p", "w"] { tab.press(key) }
-    wait(3s)
-  }
-
-  click_and_settle(tab, "Lock R1")
-  tab.click("Untied")
-  wait(10s)
-  (creeping, threaded) = (ends(tab), order(tab))
-  expect tab.texts(role(:status)).all(text => text.is_empty())
-  wait(5s)
-  expect tab.texts(role(:status)).any(text => not text.is_empty())
-  rested = ends(tab)
-  expect rested.0 < creeping.0 - 3 and rested.1 == creeping.1
-  expect tab.has_text(css(".sum"), "= 1200 mm") and order(tab) == threaded
 }
 
 test "the foot keeps its shape when the lacing changes" {

@@ -82,18 +82,6 @@ test "after a pull that changed nothing, the advice is to shake the leg" {
   expect gauges(tab) == "13 3 3 7 3 6" and advice(tab).starts_with("Shake the leg")
 }
 
-// tug.tests has these moves at the timing that leaves the leather trembling.
-test "a last tug on a tangle with a lock is judged within 15 seconds" {
-  set_time_limit(120s)
-  tab = open_page("/?lacing=L1-L6-R5-R4-L3-L5-R2-L4-R3-R1-R6-L2")
-  for end in ["L1", "L2", "L1"] { click_and_settle(tab, "Tug the end at {end}") }
-  for button in ["Lock R1", "Pull both ends"] { click_and_settle(tab, button) }
-  tab.click("Tug the end at L1")
-  expect advice(tab).starts_with("Keep pulling")
-  wait(15s)
-  expect advice(tab).starts_with("Shake the leg")
-}
-
 fn has_given_up(tab: BrowserTab) -> Bool { advice(tab).starts_with("Pulling and wiggling") }
 
 // Nothing draws its two flaps together, so no try changes any row.

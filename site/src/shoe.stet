@@ -9,17 +9,11 @@ import ./leather { Leather }
 import ./threading { Eyelet, Row, Threading, eyelet_count }
 import ./vector { Vector, point }
 
+part settling
+
 pub const steps_per_second = 240
 
 const wiggle_steps = 3 * steps_per_second
-const settling_steps = 200
-
-// A shoe that's still moving this long after it was left alone is overdue, and is helped to settle.
-const overdue_steps = 10 * steps_per_second
-
-// The slowest creep that's been found takes about 30 seconds' worth of steps. At this pace, there's
-// time for 40 within 15 seconds.
-const overdue_pace = 6
 
 // A knot needs this many millimeters of each end, beyond what it takes to get there.
 const shortest_tail = 20.0
@@ -64,8 +58,7 @@ pub type Shoe {
   lace_before: Lace,
   tails: [F64; 2] = [0.0, 0.0],
   wiggle_steps_left: Int = 0,
-  calm_steps: Int = 0,
-  steps_alone: Int = 0,
+  settling: Settling = Settling {},
 }
   claim @route.turns.size == @lace.threading.order.size
   // No pull, knot or wiggle changes the order of the threading.
@@ -95,7 +88,7 @@ pub type Shoe {
   claim every pub method except [step] {
     if @is_settled() { identical(self, old self) }
   }
-  claim @calm_steps == 0 or (@hands.is_empty() and @leg_hold is none)
+  claim @settling.calm_steps == 0 or (@hands.is_empty() and @leg_hold is none)
 
 // The lace is in the same order and hasn't slid, and the same tensions and grips are on show.
 pub spec fn Shoe.has_lengths_and_forces_of(self, other: Shoe) -> Bool {
@@ -142,19 +135,6 @@ pub fn Shoe.contest(self, at: Int) -> Contest { @lace_before.contest(@route, at)
 pub fn Shoe.is_sliding(self, at: Int) -> Bool { @lace.marks[at + 1] != @lace_before.marks[at + 1] }
 pub fn Shoe.eyelet_position(self, at: Int) -> Vector { @leather.position(@order()[at]) }
 pub fn Shoe.holder(self, strand: Int) -> Hand? { @hands.first_where(hand => hand.strand == strand) }
-pub fn Shoe.is_settled(self) -> Bool { @calm_steps >= settling_steps }
-
-fn Shoe.is_overdue(self) -> Bool { @steps_alone >= overdue_steps }
-
-// How many times faster than usual the steps should come.
-pub fn Shoe.pace(self) -> Int {
-  if @is_overdue() { overdue_pace } else { 1 }
-}
-
-fn Shoe.wake(edit self) {
-  @calm_steps = 0
-  @steps_alone = 0
-}
 
 pub fn Shoe.is_wiggling(self) -> Bool {
   // A wiggle isn't over until it has been played out, and its ripple has all but died away.
@@ -358,7 +338,8 @@ pub fn Shoe.change_foot(edit self, shape: Shape) {
 
 pub fn Shoe.change_fit(edit self, fit: Fit) {
   spec foot = Foot { ..old @foot, fit }
-  claim identical(self, Shoe { ..old self, foot, calm_steps: 0, steps_alone: 0 })
+  spec settling = Settling { calm_steps: 0, steps_alone: 0 }
+  claim identical(self, Shoe { ..old self, foot, settling })
 
   @foot.fit = fit
   @wake()
@@ -425,14 +406,7 @@ pub fn Shoe.step(edit self) {
   @lace_before = @lace
   @leather.give(@pulls(), @foot)
   @lace.slide(@route)
-  is_calm = @lace.marks == @lace_before.marks
-    and @leather.is_still()
-    and @hands.is_empty()
-    and @leg_hold is none
-    and not @is_wiggling()
-  @calm_steps = if is_calm { min(@calm_steps + 1, settling_steps) } else { 0 }
-  is_held = @leg_hold is not none or @hands.any(hand => hand.owner is :pointer(_))
-  @steps_alone = if is_held { 0 } else { min(@steps_alone + 1, overdue_steps) }
+  @count_toward_settling()
 }
 
 fn Shoe.move_hands_and_foot(edit self) {
@@ -502,11 +476,4 @@ fn Shoe.pulls(self) -> [Vector; eyelet_count] {
   }
 
   pulls
-}
-
-// A tension goes by a rounded reach, so it jumps as an eyelet moves, and the jumps can keep the
-// leather trembling for ever. An overdue shoe's leather feels it without them.
-fn Shoe.felt_tension(self, strand: Int) -> F64 {
-  if not @is_overdue() { return @tension(strand) }
-  course.unrounded_tension(@courses[strand].reach, @length(strand))
 }

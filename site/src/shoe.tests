@@ -1,6 +1,5 @@
 import ./helpers {
-  knotted, lock_and_settle, settle, threaded, threaded_through, tightened, tug_and_settle,
-  wiggle_and_settle,
+  lock_and_settle, settle, threaded, threaded_through, tightened, tug_and_settle, wiggle_and_settle,
 }
 import ./moves { Move, play }
 import ./patterns { Pattern }
@@ -75,21 +74,6 @@ test "shaking the leg by hand evens it out too" {
   shoe.release(1)
   settle(edit shoe)
   expect shoe.squeeze(0) - shoe.squeeze(5) < 8.0 and shoe.squeeze(5) > 4.0
-}
-
-// The claims go by speeds and by the foot's vigor, so this looks at where things are.
-test "a shoe that has settled would barely move if its clock ran on" (pattern: Pattern) {
-  var shoe = tightened(2, pattern: pattern)
-  wiggle_and_settle(edit shoe)
-  settled = copy shoe
-  for _ in 0..10 * steps_per_second { shoe.step() }
-  for eyelet in all_eyelets {
-    expect shoe.leather.position(eyelet).distance_to(settled.leather.position(eyelet)) < 0.05
-  }
-
-  for strand in 0..13 {
-    expect shoe.length(strand).is_near(settled.length(strand), 0.05)
-  }
 }
 
 test "a tugged span takes lace from its neighbors, and is left slack" {
@@ -236,71 +220,6 @@ test "any lacing, mauled by several hands at once, stays in shape and then settl
 
   shoe.let_go()
   settle(edit shoe)
-}
-
-// A tremble that's too slow to keep this shoe awake could be fast enough in another.
-test "any lacing that's left alone stops dead in the end, close to where it settled" (
-  eyelets: [Eyelet; 24],
-  moves: [Move; 3],
-) {
-  set_time_limit(240s)
-  var shoe = knotted(threaded_through(eyelets).spelled(), 2)
-  for move in moves {
-    play(edit shoe, move)
-    for _ in 0..60 { shoe.step() }
-  }
-
-  shoe.let_go()
-  settle(edit shoe)
-  settled = copy shoe.leather
-  for _ in 0..20 * steps_per_second { shoe.step() }
-  stopped = copy shoe.leather
-  for _ in 0..10 {
-    shoe.step()
-    for eyelet in all_eyelets {
-      expect shoe.leather.position(eyelet).distance_to(stopped.position(eyelet)) < 1e-5
-      expect shoe.leather.position(eyelet).distance_to(settled.position(eyelet)) < 0.25
-    }
-  }
-}
-
-// Nothing creeps for longer, since all the slack may have to come in by one end.
-test "a very tight shoe that's untied settles in time, whatever is locked" (
-  pattern: Pattern,
-  shape: Shape,
-  lock: Eyelet,
-) {
-  set_time_limit(240s)
-  var shoe = Shoe(pattern.threading(), foot: Foot { shape })
-  for _ in 0..10 {
-    tug.tug_both_ends(edit shoe)
-    shoe.wiggle()
-    for _ in 0..3 * steps_per_second { shoe.step() }
-  }
-
-  shoe.set_locks([lock], true)
-  shoe.tie(:untied)
-  settle(edit shoe)
-}
-
-test "a shoe is hurried only after ten seconds alone, and not while it's held or after a change" {
-  var shoe = tightened(1)
-  if each(false, true) {
-    shoe.grab_leg(1)
-  } else {
-    shoe.grab(:pointer(1), 6, toe_span, toe_span + point(0, 68))
-  }
-
-  for _ in 0..12 * steps_per_second { shoe.step() }
-  shoe.release(1)
-  for _ in 0..10 * steps_per_second {
-    expect shoe.pace() == 1
-    shoe.step()
-  }
-
-  expect shoe.pace() > 1
-  play(edit shoe, each(Move.wiggle, Move.let_out, Move.pull_ends, Move.tie(:untied)))
-  expect shoe.pace() == 1
 }
 
 // The claims take each reach and turn as given, so this measures them another way. Only a span that

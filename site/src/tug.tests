@@ -1,24 +1,10 @@
 import ./ends
 import ./foot { Foot, Shape }
-import ./helpers {
-  lock_and_settle, pull_and_settle, settle, threaded, threaded_through, tightened, tug_and_settle,
-}
+import ./helpers { lock_and_settle, settle, threaded, threaded_through, tightened, tug_and_settle }
 import ./moves { Move, play }
 import ./patterns { Pattern }
 import ./places { left_end }
 import ./threading { Eyelet, Threading }
-
-// Each move comes at the very step when the shoe settles. At other timings it doesn't tremble.
-test "leather that's trembling after a tug comes to rest within 15 seconds" {
-  var shoe = Shoe(threaded("L1-L6-R5-R4-L3-L5-R2-L4-R3-R1-R6-L2"))
-  for end in [0, 12, 0] { tug_and_settle(edit shoe, end) }
-  lock_and_settle(edit shoe, "R1")
-  pull_and_settle(edit shoe)
-  tug(edit shoe, 0)
-  for _ in 0..15 * steps_per_second { shoe.step() }
-  expect shoe.is_settled()
-  expect shoe.length(0).is_near(251.0, 3.0) and shoe.length(12).is_near(228.0, 3.0)
-}
 
 // Returns how many seconds the pulling took, and how many newtons it pulled at the last.
 fn even_and_settle(edit shoe: Shoe) -> (F64, F64) {
