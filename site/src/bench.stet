@@ -186,7 +186,7 @@ pub fn even_the_ends() {
   if not ends.are_even(@shoe.lace) {
     remember()
     restart_tries()
-    tug.even_the_ends(edit @shoe)
+    @shoe.start_evening()
   }
 
   @is_evening = true

@@ -1,211 +1,189 @@
-// "Even the ends", on the page.
-import test_tabs { BrowserTab, css, wait }
-import ./driving {
-  click_and_settle, mouse_down, mouse_to, open_page, open_snug, press_and_settle,
-  wait_until_settled,
-}
-import ./places { toe_span }
-import ./reading { ends, ends_are_about, gauges, hands, lengths, messages, order }
-import ./vector { point }
+// Evening the ends, off the page. evening_page.tests has its button, key and message.
+import ./ends
+import ./helpers { lock_and_settle, settle, threaded, threaded_through, tightened, tug_and_settle }
+import ./moves { Move, play }
+import ./patterns { Pattern }
+import ./places { left_end }
+import ./tug
 
-with test_tabs
-
-fn are_even_within(tab: BrowserTab, low: Int, high: Int) -> Bool {
-  (first, last) = ends(tab)
-  low <= first <= high and low <= last <= high and (first - last).abs() <= 5
-}
-
-fn open_tugged(end: Str, tugs: Int, pattern: Str = "Criss-cross") -> BrowserTab {
-  tab = open_page()
-  if pattern != "Criss-cross" { click_and_settle(tab, pattern) }
-  for _ in 0..tugs { click_and_settle(tab, "Tug the end at {end}") }
-  tab
-}
-
-test "a press brings the shorter end out by degrees, and says so once the shoe has settled" {
-  set_time_limit(120s)
-  tab = open_tugged("L1", 1)
-  threaded = order(tab)
-  expect ends(tab) == (242, 187)
-  tab.click("Even the ends")
-  wait(500ms)
-  expect 190 < ends(tab).1 < 236 and hands(tab) == 1 and messages(tab).is_empty()
-  wait_until_settled(tab)
-  expect are_even_within(tab, 236, 248) and messages(tab) == ["The ends are even."]
-  expect lengths(tab).sum() == 1200 and order(tab) == threaded
-  wait(6s)
-  expect messages(tab).is_empty()
-}
-
-test "E evens the ends in one step to undo and redo" {
-  set_time_limit(120s)
-  tab = open_tugged("R1", 3)
-  expect ends(tab) == (187, 308)
-  press_and_settle(tab, "e")
-  expect are_even_within(tab, 300, 314)
-  evened = ends(tab)
-  click_and_settle(tab, "Undo")
-  expect ends(tab) == (187, 308)
-  click_and_settle(tab, "Redo")
-  expect ends(tab) == evened
-}
-
-test "evening the ends undoes a bow" {
-  set_time_limit(120s)
-  tab = open_tugged("L1", 2, pattern: "Shoe shop")
-  expect ends(tab) == (258, 164)
-  for button in ["Bow", "Even the ends"] { click_and_settle(tab, button) }
-  expect tab.attribute("Half knot", "aria-pressed") == "true" and are_even_within(tab, 250, 264)
-}
-
-test "if the ends are even already, it only says so" {
-  set_time_limit(120s)
-  tab = open_snug()
-  click_and_settle(tab, "Bow")
-  before = lengths(tab)
-  expect ends(tab) == (329, 329)
-  tab.click("Even the ends")
-  expect messages(tab) == ["The ends are even."]
-  wait(2s)
-  expect tab.attribute("Bow", "aria-pressed") == "true"
-  expect gauges(tab) == "23 19 15 14 16 19" and lengths(tab) == before
-  tab.click("Undo")
-  expect tab.attribute("Half knot", "aria-pressed") == "true" and ends(tab) == (329, 329)
-}
-
-test "ends that are even only for now are reported as they come to rest" {
-  set_time_limit(120s)
-  tab = open_page()
-  for button in ["Tug the end at L1", "Even the ends"] { tab.click(button) }
-  expect messages(tab).is_empty()
-  wait_until_settled(tab)
-  expect ends(tab) == (242, 187) and messages(tab) == ["The ends are 55 mm apart."]
-}
-
-test "ends that can't be evened are let go in six seconds, and said to be as far apart as they show" {
-  set_time_limit(120s)
-  tab = open_tugged("L1", 5)
-  if each(false, true) { click_and_settle(tab, "Lock R1") }
-  tab.click("Even the ends")
-  wait(6s)
-  expect hands(tab) == 0
-  while messages(tab).is_empty() { wait(100ms) }
-  (first, last) = ends(tab)
-  expect first - last > 5 and messages(tab) == ["The ends are {first - last} mm apart."]
-}
-
-test "Undo cuts it short, and a second press does nothing" {
-  set_time_limit(120s)
-  tab = open_tugged("L1", 3)
-  tab.press("e")
-  wait(500ms)
-  expect ends(tab).1 > 187
-  tab.click("Undo")
-  for _ in 0..10 {
-    expect ends(tab) == (308, 187) and messages(tab).is_empty()
-    wait(1s)
+// Returns how many seconds the pulling took, and how many newtons it pulled at the last.
+fn even_and_settle(edit shoe: Shoe) -> (F64, F64) {
+  shoe.start_evening()
+  var steps = 0, force = 0.0
+  while shoe.hands.first_where(hand => hand.is_evening()) is some(hand) {
+    force = shoe.tension(hand.strand)
+    shoe.step()
+    steps += 1
+    expect steps < 6 * steps_per_second
   }
 
-  tab.press("e")
-  wait(500ms)
-  press_and_settle(tab, "e")
-  expect messages(tab) == ["The ends are even."] and tab.count(css(".toast")) == 1
-  tab.click("Undo")
-  expect ends(tab) == (308, 187)
+  settle(edit shoe)
+  (F64(steps) / F64(steps_per_second), force)
 }
 
-test "Redo cuts short a message that's waiting for the shoe to settle" {
-  tab = open_page()
-  for button in ["High instep", "Undo", "Even the ends", "Redo"] { tab.click(button) }
-  wait_until_settled(tab)
-  expect messages(tab).is_empty() and tab.attribute("High instep", "aria-pressed") == "true"
+test "evening makes up for a tug on either end, in every pattern and on every foot" {
+  set_time_limit(120s)
+  var shoe = Shoe(Pattern.all[each(0..6)].threading(), foot: Foot { shape: Shape.all[each(0..3)] })
+  tugged = each(0, 12)
+  tug_and_settle(edit shoe, tugged)
+  longer = shoe.length(tugged)
+  expect not ends.are_even(shoe.lace)
+  expect 0.5 < even_and_settle(edit shoe).0 < 2.0
+  expect ends.are_even(shoe.lace) and shoe.length(12 - tugged).is_near(longer, 5.0)
 }
 
-test "any other step to undo cuts it short, with no message" {
+test "evening makes up for a tug that's still going on" {
+  var shoe = tightened(0)
+  tug.tug(edit shoe, 0)
+  for _ in 0..each(50, 100, 200) { shoe.step() }
+  expect not ends.are_even(shoe.lace)
+  _ = even_and_settle(edit shoe)
+  expect ends.are_even(shoe.lace) and shoe.length(12) > 230.0
+}
+
+test "evening waits for the slack that a tugged span gives back" {
+  var shoe = Shoe(threaded("L1-R2"))
+  shoe.tie(:half_knot)
+  for _ in 0..2 { tug_and_settle(edit shoe, 0) }
+  tug.tug(edit shoe, 1)
+  for _ in 0..steps_per_second / 2 { shoe.step() }
+  _ = even_and_settle(edit shoe)
+  reached = shoe.length(2)
+  tug_and_settle(edit shoe, 2)
+  expect shoe.length(2) < reached + 2.0
+}
+
+test "evening doesn't overtake a locked end by straining against a tug" {
+  var shoe = Shoe(threaded("L1-R2"), foot: Foot { shape: :high_instep })
+  shoe.tie(:half_knot)
+  for _ in 0..3 { shoe.let_out() }
+  lock_and_settle(edit shoe, "L1")
+  tug.tug(edit shoe, 1)
+  for _ in 0..steps_per_second / 2 { shoe.step() }
+  expect not ends.are_even(shoe.lace)
+  _ = even_and_settle(edit shoe)
+  expect ends.are_even(shoe.lace)
+}
+
+test "evening doesn't overtake a locked end in the middle of a wiggle" {
+  var shoe = Shoe(threaded("L1-R2-L2-R1"), foot: Foot { shape: :wide_toes })
+  shoe.tie(:half_knot)
+  lock_and_settle(edit shoe, "R1")
+  tug_and_settle(edit shoe, 1)
+  for _ in 0..2 {
+    shoe.let_out()
+    settle(edit shoe)
+  }
+
+  shoe.wiggle()
+  for _ in 0..steps_per_second / 2 { shoe.step() }
+  expect not ends.are_even(shoe.lace)
+  _ = even_and_settle(edit shoe)
+  expect ends.are_even(shoe.lace)
+}
+
+test "evening takes up the slack that a pointer gives back" {
+  var shoe = Shoe(threaded("L1-R2"))
+  shoe.tie(:half_knot)
+  for _ in 0..2 { tug_and_settle(edit shoe, 0) }
+  shoe.grab(:pointer(1), 1, point(0, 117), point(0, 200))
+  shoe.start_evening()
+  for _ in 0..3 * steps_per_second { shoe.step() }
+  held = shoe.length(2)
+  shoe.release(1)
+  settle(edit shoe)
+  expect shoe.length(2) > held + 2.0
+}
+
+test "a slack longer end keeps its length as the flaps close, and isn't overtaken" {
+  var shoe = Shoe(threaded("L1-R2-R3-L2-R1"), foot: Foot { shape: :high_instep })
+  shoe.tie(:half_knot)
+  tug_and_settle(edit shoe, 5)
+  for _ in 0..4 {
+    shoe.let_out()
+    settle(edit shoe)
+  }
+
+  longer = shoe.length(5)
+  _ = even_and_settle(edit shoe)
+  expect shoe.length(5).is_near(longer, 6.0) and shoe.length(0) < shoe.length(5) + 4.0
+}
+
+test "evening gives up on an end that's locked" {
+  var shoe = tightened(0)
+  tug_and_settle(edit shoe, 0)
+  lock_and_settle(edit shoe, "R1")
+  before = shoe.length(12)
+  _ = even_and_settle(edit shoe)
+  expect shoe.length(12) == before and shoe.lace.locks[11]
+}
+
+test "evening leaves an end to the pointer that holds it" {
+  var shoe = tightened(0)
+  tug_and_settle(edit shoe, 0)
+  shoe.grab(:pointer(1), 12, left_end, left_end)
+  shoe.start_evening()
+  expect shoe.hands.map(hand => hand.owner) == [:pointer(1)]
+}
+
+// No lacing has both a wider gap than this one and the slack to close it.
+test "evening closes a gap of nearly half the lace in time, with its hand in a phone's picture" {
+  var shoe = Shoe(threaded("L1-R1"))
+  shoe.set_locks(threaded("L1").order, true)
+  shoe.grab(:pointer(1), 1, point(0, 106), point(0, 2000))
+  while shoe.length(2) > 65.0 { shoe.step() }
+  shoe.release(1)
+  shoe.tie(:half_knot)
+  settle(edit shoe)
+  expect ends.gap(shoe.lace) > 490
+
+  var watched = copy shoe
+  watched.start_evening()
+  while watched.hands.first() is some(hand) {
+    expect hand.aim.x.abs() < 150.0
+    watched.step()
+  }
+
+  _ = even_and_settle(edit shoe)
+  expect ends.are_even(shoe.lace)
+}
+
+// These leave the ends knotted and no pointer on the shoe.
+type ButtonMove = Move where it is :tug_end(_) | :tug_strand(_) | :let_out | :wiggle | :lock(_)
+
+test "on any lacing, evening ends in time, and leaves the ends apart only after doing its utmost" (
+  eyelets: [Eyelet; 16],
+  shape: Shape,
+  moves: [ButtonMove; 5],
+  is_hasty: Bool,
+) {
   set_time_limit(240s)
-  tab = open_tugged("L1", 2)
-  tab.press("e")
-  wait(300ms)
-  expect hands(tab) == 1
-  (button, holding) = each(
-    ("Pull both ends", 2),
-    ("Tug the span L1 to R2", 1),
-    ("Wiggle the foot", 0),
-    ("Let out a little", 0),
-    ("Bow", 0),
-    ("Wide toes", 0),
-    ("Firm ankle", 0),
-    ("Lock row 4", 0),
-    ("Loosen it all", 0),
-  )
-  tab.click(button)
-  wait(200ms)
-  expect hands(tab) == holding
-  wait_until_settled(tab)
-  expect messages(tab).is_empty()
-}
-
-test "a drag cuts it short, and can itself go on while the ends are evened" {
-  set_time_limit(120s)
-  tab = open_tugged("L1", 1)
-  tab.press("e")
-  wait(200ms)
-  mouse_down(tab, toe_span)
-  mouse_to(tab, toe_span + point(0, 8))
-  wait(1s)
-  expect hands(tab) == 1 and ends(tab).1 < 220
-  tab.press("e")
-  wait(7s)
-  expect hands(tab) == 1 and messages(tab).is_empty()
-  tab.pointer_up()
-  wait_until_settled(tab)
-  expect messages(tab) == ["The ends are even."]
-}
-
-test "it takes over from a tug on the shorter end, which would have drawn that end further" {
-  set_time_limit(120s)
-  tab = open_tugged("L1", 1)
-  for _ in 0..4 { click_and_settle(tab, "Let out a little") }
-  expect ends(tab) == (233, 187)
-  tab.click("Tug the end at R1")
-  wait(100ms)
-  if each(false, true) {
-    press_and_settle(tab, "e")
-    expect ends_are_about(tab, 235, 235) and messages(tab) == ["The ends are even."]
-  } else {
-    wait_until_settled(tab)
-    expect ends_are_about(tab, 233, 244)
+  threading = threaded_through(threaded("L1-R2").order + eyelets[..])
+  var shoe = Shoe(threading, foot: Foot { shape })
+  shoe.tie(:bow)
+  for move in moves {
+    settle(edit shoe)
+    play(edit shoe, move)
   }
-}
 
-test "a press that's no step to undo lets it finish" {
-  set_time_limit(120s)
-  tab = open_tugged("L1", 1)
-  tab.press("e")
-  for button in ["Half knot", "Everyday", "See inside"] { tab.click(button) }
-  press_and_settle(tab, "ctrl+shift+z")
-  expect messages(tab) == ["The ends are even."]
-}
+  if is_hasty {
+    for _ in 0..steps_per_second / 2 { shoe.step() }
+  } else {
+    settle(edit shoe)
+  }
 
-test "an untied shoe's ends can't be evened" {
-  set_time_limit(120s)
-  tab = open_tugged("L1", 1)
-  click_and_settle(tab, "Untied")
-  before = lengths(tab)
-  expect tab.is_disabled("Even the ends")
-  tab.press("e")
-  wait(3s)
-  expect lengths(tab) == before and messages(tab).is_empty()
-  tab.click("Half knot")
-  expect tab.is_enabled("Even the ends")
+  if shoe.knot == :untied or ends.are_even(shoe.lace) { return }
+  shorter = if shoe.length(0) < shoe.length(threading.order.size) {
+    0
+  } else {
+    threading.order.size
+  }
 
-  // E left no step between the untying and the knot.
-  for _ in 0..2 { tab.click("Undo") }
-  expect tab.attribute("Half knot", "aria-pressed") == "true"
-}
+  (seconds, force) = even_and_settle(edit shoe)
+  expect shoe.knot == :half_knot and shoe.lace.threading == threading
+  expect shoe.lace.lengths().sum() == 120_000
+  if ends.are_even(shoe.lace) { return }
 
-test "E is in the list of shortcuts" {
-  tab = open_page()
-  tab.click("Keyboard shortcuts")
-  expect tab.texts(css(".shortcuts")).join("").contains("Even the ends E")
+  expect shoe.length(shorter) < shoe.length(threading.order.size - shorter)
+  expect seconds >= 5.0 and force > 44.9
 }

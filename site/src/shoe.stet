@@ -9,7 +9,7 @@ import ./leather { Leather }
 import ./threading { Eyelet, Row, Threading, eyelet_count }
 import ./vector { Vector, point }
 
-part settling
+part evening, settling
 
 pub const steps_per_second = 240
 
@@ -21,9 +21,8 @@ const shortest_tail = 20.0
 // Letting out gives back this many millimeters of each end.
 const let_out_length = 5
 
-// Evening leaves its last millimeters until a tug or a wiggle is over, since the flaps then spring
-// back, and can lengthen a knotted end by about this many.
-const spring_back = 15.0
+// A button's hand hauls an end this many millimeters.
+const end_stroke = 90.0
 
 // A half knot lets the ends be drawn out, and holds them when they're let go. So does a bow.
 pub table Knot | label: Str {
@@ -34,10 +33,6 @@ pub table Knot | label: Str {
 
 // The two loose ends. The last is the one that's threaded through new eyelets.
 pub type End = first | last
-
-fn End.other(self) -> End {
-  if self == :first { :last } else { :first }
-}
 
 // What the lace did at an eyelet. It jams if it beat the friction, but there was no more to come.
 pub type Outcome = holds | slides | jams | locked
@@ -173,16 +168,17 @@ pub fn Shoe.free_length(self, end: End) -> F64 {
   @length(@strand_of(end)) - @root(end).distance_to(@anchor(end))
 }
 
-// How much shorter this end is than the other.
-pub fn Shoe.shortfall(self, end: End) -> F64 {
-  @length(@strand_of(end.other())) - @length(@strand_of(end))
-}
-
 // The side that an end falls to, as a sign of x. In a knot the two ends cross over.
 pub fn Shoe.falls_to(self, end: End) -> F64 {
   if @knot == :untied and @order().size > 1 { return @eyelet_of(end).side.outward }
   crossed = -@eyelet_of(:first).side.outward
   if end == :first { crossed } else { -crossed }
+}
+
+// Where a button's hand takes hold of an end, and how it travels.
+pub fn Shoe.sideways_stroke(self, end: End) -> (Vector, Vector) {
+  heading = point(@falls_to(end), -0.3).unit()
+  (@anchor(end) + heading * min(@free_length(end), 30.0), heading * end_stroke)
 }
 
 pub fn Shoe.can_tie(self) -> Bool {
@@ -274,16 +270,6 @@ pub fn Shoe.move_hand(edit self, pointer: Int, goal: Vector) {
 pub fn Shoe.release(edit self, pointer: Int) {
   @hands.retain(hand => hand.owner != :pointer(pointer))
   if @leg_hold?.pointer == pointer { @leg_hold = none }
-}
-
-pub fn Shoe.stop_evening(edit self) {
-  claim identical(@hands, (old self).hands_but_for_evening())
-
-  @hands.retain(hand => not hand.is_evening())
-}
-
-pub spec fn Shoe.hands_but_for_evening(self) -> [Hand] {
-  @hands.filter(hand => hand.owner is not :evening(_))
 }
 
 // Lets go of the lace and the foot.
@@ -424,13 +410,7 @@ fn Shoe.move_hands_and_foot(edit self) {
 fn Shoe.moved(self, take hand: Hand) -> Hand {
   hand.count_down()
   if hand.is_evening() and @end_at(hand.strand) is some(end) {
-    is_disturbed = @wiggle_steps_left > 0 or @hands.any(other => other.owner is :tug(_))
-    wanted = @shortfall(end) - if is_disturbed { spring_back } else { 0.0 }
-    has_drawn_enough = hand.draw_out(@anchor(end), @free_length(end), wanted)
-
-    // Another hand or a wiggle may yet move an end.
-    is_left_alone = @hands.size == 1 and @leg_hold is none and not @is_wiggling()
-    if has_drawn_enough and is_left_alone { hand.owner = :evening(0) }
+    @draw_out(edit hand, end)
   } else {
     hand.glide()
   }
@@ -456,13 +436,8 @@ fn Shoe.course(self, strand: Int) -> Course {
 fn Shoe.take_up_tails(edit self) {
   if @knot == :untied { return }
   for end in End.all {
-    @tails[Int(end)] = @courses[@strand_of(end)].reach - @root(end).distance_to(@knot_position())
-
-    // The longer end is given no slack while the other is drawn out to match it. Otherwise it would
-    // creep in as the flaps close, and finish as the shorter one.
-    if @holder(@strand_of(end.other()))?.owner is some(:evening(_)) {
-      @tails[Int(end)] = max(@tails[Int(end)], @tail_if_tied(end))
-    }
+    tail = @courses[@strand_of(end)].reach - @root(end).distance_to(@knot_position())
+    @tails[Int(end)] = @tail_while_evening(end, tail)
   }
 }
 

@@ -1,12 +1,10 @@
 // The pulls that a button gives a strand, in place of a drag.
-import ./shoe { End, Shoe, steps_per_second }
-import ./vector { Vector, point }
+import ./shoe { End, Shoe }
+import ./vector { Vector }
 
 const tug_steps = 320
-const evening_steps = 5 * steps_per_second
 
-// How far a tug hauls an end, and how much more than its slack it asks of a span, in millimeters.
-const end_stroke = 90.0
+// A tug asks this many millimeters of a span, beyond its slack.
 const span_stroke = 60.0
 
 pub fn tug(edit shoe: Shoe, strand: Int) {
@@ -16,7 +14,7 @@ pub fn tug(edit shoe: Shoe, strand: Int) {
   if shoe.order().is_empty() { return }
 
   (place, travel) = if shoe.end_at(strand) is some(end) {
-    sideways(shoe, end)
+    shoe.sideways_stroke(end)
   } else {
     lifting(shoe, strand)
   }
@@ -30,26 +28,7 @@ pub fn tug_both_ends(edit shoe: Shoe) {
   for end in End.all { tug(edit shoe, shoe.strand_of(end)) }
 }
 
-// Puts a hand on a knotted shoe's shorter end, to draw it out until it matches the longer.
-pub fn even_the_ends(edit shoe: Shoe) {
-  claim shoe.has_lace_and_forces_of(old shoe)
-
-  // It has five seconds, at 240 steps a second.
-  claim every hand in shoe.hands {
-    hand.owner == :evening(1200) or any was in old shoe.hands { identical(hand, was) }
-  }
-
-  shorter: End = if shoe.shortfall(:first) > 0.0 { :first } else { :last }
-  (place, travel) = sideways(shoe, shorter)
-  shoe.grab(:evening(evening_steps), shoe.strand_of(shorter), place, place + travel)
-}
-
-// Each of these says where the tug starts, and how it travels.
-fn sideways(shoe: Shoe, end: End) -> (Vector, Vector) {
-  heading = point(shoe.falls_to(end), -0.3).unit()
-  (shoe.anchor(end) + heading * min(shoe.free_length(end), 30.0), heading * end_stroke)
-}
-
+// Where a tug takes hold of a span, and how it travels.
 fn lifting(shoe: Shoe, strand: Int) -> (Vector, Vector) {
   (start, stop) = (shoe.eyelet_position(strand - 1), shoe.eyelet_position(strand))
   chord = start.distance_to(stop)
