@@ -23,8 +23,8 @@ pub var drape = Drape(@shoe)
 pub var tries = Tries()
 pub var history = History<Snapshot>.new(max_steps: 100)
 
-// "Even the ends" has been pressed, and its message is still to come.
-var is_evening = false
+// "Even the ends" has been pressed, and its message is still to come. The pulling may be over.
+var is_report_due = false
 
 pub data Snapshot { shoe: Shoe, tries: Tries }
 
@@ -73,15 +73,14 @@ fn stepped(take shoe: Shoe) -> Shoe {
   shoe
 }
 
-// Keeps the shoe as it is, for Undo to come back to. It ends what could be redone, and cuts short
-// any evening of the ends.
-pub fn remember() {
-  claim @shoe.has_lace_and_forces_of(old @shoe)
+// Every move begins with this. It cuts short any evening of the ends, and then keeps the shoe as it
+// is for Undo to come back to, which ends what could be redone.
+pub fn begin_move() {
+  claim @shoe.has_lengths_forces_and_locks_of(old @shoe)
   claim not @history.can_redo()
-  claim not @is_evening and every hand in @shoe.hands { hand.owner is not :evening(_) }
+  claim not @is_report_due and every hand in @shoe.hands { hand.owner is not :evening(_) }
 
-  @is_evening = false
-  @shoe.stop_evening()
+  cut_evening_short()
   @history.record(snapshot())
 }
 
@@ -110,9 +109,9 @@ pub fn redo() {
   if @history.redo(edit kept) { bring_back(kept) }
 }
 
-// The shoe may have been remembered in the middle of a pull, whose hand has gone by now.
+// The shoe may have been kept in the middle of a pull, whose hand has gone by now.
 fn bring_back(take kept: Snapshot) {
-  @is_evening = false
+  cut_evening_short()
   @shoe = kept.shoe
   @shoe.let_go()
   @shoe.step()
@@ -157,96 +156,101 @@ pub fn restart_tries() {
 }
 
 pub fn pull_both_ends() {
-  claim @shoe.has_lace_and_forces_of(old @shoe)
+  claim @shoe.has_lengths_forces_and_locks_of(old @shoe)
 
   if @shoe.order().is_empty() { return }
-  remember()
+  begin_move()
   count_try(start_move(:pull))
   tug.tug_both_ends(edit @shoe)
 }
 
 pub fn tug_strand(strand: Int) {
-  claim @shoe.has_lace_and_forces_of(old @shoe)
+  claim @shoe.has_lengths_forces_and_locks_of(old @shoe)
 
-  remember()
+  begin_move()
   if @shoe.end_at(strand) is none { restart_tries() } else { count_try(start_move(:pull)) }
   tug.tug(edit @shoe, strand)
 }
 
-// This isn't a try. If the ends are even already, it only has that said.
+// This isn't a try. If the ends are even already, it only has that said. evening.stet has the rest.
 pub fn even_the_ends() {
-  claim @shoe.has_lace_and_forces_of(old @shoe)
+  claim @shoe.has_lengths_forces_and_locks_of(old @shoe)
   spec is_needed =
-    old @shoe.knot != :untied and not old @is_evening and ends.gap(old @shoe.lace) > 5
+    old @shoe.knot != :untied and not old @is_report_due and ends.gap(old @shoe.lace) > 5
   claim is_needed or (identical(@shoe, old @shoe) and @tries == old @tries)
   claim is_needed or identical(@history, old @history)
   claim if is_needed { @tries == Tries() }
 
-  if @shoe.knot == :untied or @is_evening { return }
+  if @shoe.knot == :untied or @is_report_due { return }
   if not ends.are_even(@shoe.lace) {
-    remember()
+    begin_move()
     restart_tries()
     @shoe.start_evening()
   }
 
-  @is_evening = true
+  @is_report_due = true
 }
 
 // A task starts after a frame's last tick, so this goes by the lengths that are then drawn.
 task report_ends {
-  run while @is_evening and @shoe.is_settled()
+  run while @is_report_due and @shoe.is_settled()
 
   claim before toasts.show(text, _, _) { text == ends.message(@shoe.lace) }
 
-  @is_evening = false
+  @is_report_due = false
   toasts.show(ends.message(@shoe.lace))
 }
 
-pub fn wiggle() {
-  claim @shoe.has_lace_and_forces_of(old @shoe)
+fn cut_evening_short() {
+  @shoe.stop_evening()
+  @is_report_due = false
+}
 
-  remember()
+pub fn wiggle() {
+  claim @shoe.has_lengths_forces_and_locks_of(old @shoe)
+
+  begin_move()
   count_try(start_move(:wiggle))
   @shoe.wiggle()
 }
 
 // This isn't a try, but undoing a bow is a change of knot.
 pub fn let_out() {
-  claim @shoe.has_lace_and_forces_of(old @shoe)
+  claim @shoe.has_lengths_forces_and_locks_of(old @shoe)
   claim old @shoe.knot == :bow or @tries == old @tries
 
   if @shoe.knot != :bow and not @shoe.has_any_to_let_out() { return }
-  remember()
+  begin_move()
   if @shoe.knot == :bow { restart_tries() }
   @shoe.let_out()
 }
 
 pub fn grab(pointer: Int, strand: Int, place: Vector) {
-  claim @shoe.has_lace_and_forces_of(old @shoe)
+  claim @shoe.has_lengths_forces_and_locks_of(old @shoe)
 
   @shoe.grab(:pointer(pointer), strand, place, place)
 }
 
 pub fn move_hand(pointer: Int, goal: Vector) {
-  claim @shoe.has_lace_and_forces_of(old @shoe)
+  claim @shoe.has_lengths_forces_and_locks_of(old @shoe)
 
   @shoe.move_hand(pointer, goal)
 }
 
 pub fn release(pointer: Int) {
-  claim @shoe.has_lace_and_forces_of(old @shoe)
+  claim @shoe.has_lengths_forces_and_locks_of(old @shoe)
 
   @shoe.release(pointer)
 }
 
 pub fn grab_leg(pointer: Int) {
-  claim @shoe.has_lace_and_forces_of(old @shoe)
+  claim @shoe.has_lengths_forces_and_locks_of(old @shoe)
 
   @shoe.grab_leg(pointer)
 }
 
 pub fn lean(pointer: Int, aim: F64) {
-  claim @shoe.has_lace_and_forces_of(old @shoe)
+  claim @shoe.has_lengths_forces_and_locks_of(old @shoe)
 
   @shoe.lean(pointer, aim)
 }
@@ -255,7 +259,7 @@ pub fn lean(pointer: Int, aim: F64) {
 pub fn relace(threading: Threading) {
   claim @shoe.lace.threading == threading and not @shoe.lace.locks.has(true)
 
-  remember()
+  begin_move()
   restart_tries()
   @shoe = Shoe(threading, foot: @shoe.foot, start: @shoe.leather)
   @drape = @drape.rethreaded(@shoe)
@@ -279,10 +283,10 @@ pub fn unthread_last() {
 }
 
 pub fn tie(knot: Knot) {
-  claim @shoe.has_lace_and_forces_of(old @shoe)
+  claim @shoe.has_lengths_forces_and_locks_of(old @shoe)
 
   if knot == @shoe.knot or not @shoe.can_change_knot() { return }
-  remember()
+  begin_move()
   restart_tries()
   @shoe.tie(knot)
 }
@@ -294,27 +298,27 @@ pub fn toggle_locks(eyelets: [Eyelet]) {
   claim identical(@shoe.leg_hold, old @shoe.leg_hold)
   claim @tries == Tries()
 
-  remember()
+  begin_move()
   restart_tries()
   are_locked = eyelets.all(eyelet => @shoe.lace.is_locked(eyelet))
   @shoe.set_locks(eyelets, not are_locked)
 }
 
 pub fn change_foot(shape: Shape) {
-  claim @shoe.has_lace_and_forces_of(old @shoe)
+  claim @shoe.has_lengths_forces_and_locks_of(old @shoe)
 
   if shape == @shoe.foot.shape { return }
-  remember()
+  begin_move()
   restart_tries()
   @shoe.change_foot(shape)
 }
 
 pub fn change_fit(fit: Fit) {
-  claim @shoe.has_lace_and_forces_of(old @shoe)
+  claim @shoe.has_lengths_forces_and_locks_of(old @shoe)
   claim @shoe.foot.fit == fit and (old @shoe.foot.fit == fit or @tries == Tries())
 
   if fit == @shoe.foot.fit { return }
-  remember()
+  begin_move()
   restart_tries()
   @shoe.change_fit(fit)
 }

@@ -17,7 +17,7 @@ const keenness = 20.0
 const spring_back = 15.0
 
 pub fn Shoe.start_evening(edit self) {
-  claim @has_lace_and_forces_of(old self)
+  claim @has_lengths_forces_and_locks_of(old self)
 
   // It has five seconds, at 240 steps a second.
   claim every hand in @hands {

@@ -25,7 +25,7 @@ pub fn press(event: KeyEvent) {
 }
 
 fn perform(shortcut: Shortcut) {
-  claim (shortcut is :undo | :redo) or bench.shoe.has_lace_and_forces_of(old bench.shoe)
+  claim (shortcut is :undo | :redo) or bench.shoe.has_lengths_forces_and_locks_of(old bench.shoe)
 
   match shortcut {
     :pull => bench.pull_both_ends()

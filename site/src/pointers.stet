@@ -66,7 +66,7 @@ fn threaded_eyelet_under(event: PointerEvent) -> Eyelet? {
 }
 
 pub fn press(event: PointerEvent) {
-  claim bench.shoe.has_lace_and_forces_of(old bench.shoe)
+  claim bench.shoe.has_lengths_forces_and_locks_of(old bench.shoe)
 
   if event.button != 0 { return }
   cancel(event.id)
@@ -81,7 +81,7 @@ pub fn press(event: PointerEvent) {
 }
 
 pub fn move(event: PointerEvent) {
-  claim bench.shoe.has_lace_and_forces_of(old bench.shoe)
+  claim bench.shoe.has_lengths_forces_and_locks_of(old bench.shoe)
 
   if @taps.get(event.id) is some(tap) and place_of(event).distance_to(tap.start) >= drag_threshold {
     _ = @taps.swap_remove(event.id)
@@ -95,7 +95,7 @@ pub fn move(event: PointerEvent) {
   (target, start, place) = (pressed.target, pressed.start, place_of(event))
   if not pressed.is_dragging {
     if place.distance_to(start) < drag_threshold { return }
-    bench.remember()
+    bench.begin_move()
     asked = match target {
       :strand(strand) if bench.shoe.end_at(strand) is none => none
       :strand(_) => bench.start_move(:pull)
@@ -142,7 +142,7 @@ fn count_once(pointer: Int) {
 // for a click, since a browser sends none for a finger that taps while another is down.
 pub fn lift(event: PointerEvent) {
   claim bench.shoe.has_lengths_and_forces_of(old bench.shoe)
-  claim (old @taps).has(event.id) or bench.shoe.has_lace_and_forces_of(old bench.shoe)
+  claim (old @taps).has(event.id) or bench.shoe.has_lengths_forces_and_locks_of(old bench.shoe)
 
   tap = @taps.swap_remove(event.id)
   is_tickle = @presses.get(event.id) is some(Press { target: :leg, is_dragging: false, .. })
@@ -157,7 +157,7 @@ pub fn lift(event: PointerEvent) {
 }
 
 pub fn cancel(pointer: Int) {
-  claim bench.shoe.has_lace_and_forces_of(old bench.shoe)
+  claim bench.shoe.has_lengths_forces_and_locks_of(old bench.shoe)
 
   _ = @taps.swap_remove(pointer)
   pressed = @presses.swap_remove(pointer) else return

@@ -93,8 +93,7 @@ pub spec fn Shoe.has_lengths_and_forces_of(self, other: Shoe) -> Bool {
     and @route == other.route
 }
 
-// It has the same locks too.
-pub spec fn Shoe.has_lace_and_forces_of(self, other: Shoe) -> Bool {
+pub spec fn Shoe.has_lengths_forces_and_locks_of(self, other: Shoe) -> Bool {
   @has_lengths_and_forces_of(other) and @lace.locks == other.lace.locks
 }
 

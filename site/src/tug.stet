@@ -9,7 +9,7 @@ const span_stroke = 60.0
 
 pub fn tug(edit shoe: Shoe, strand: Int) {
   // A tug only puts a hand on the lace. It's the steps that move it.
-  claim shoe.has_lace_and_forces_of(old shoe)
+  claim shoe.has_lengths_forces_and_locks_of(old shoe)
 
   if shoe.order().is_empty() { return }
 
@@ -23,7 +23,7 @@ pub fn tug(edit shoe: Shoe, strand: Int) {
 }
 
 pub fn tug_both_ends(edit shoe: Shoe) {
-  claim shoe.has_lace_and_forces_of(old shoe)
+  claim shoe.has_lengths_forces_and_locks_of(old shoe)
 
   for end in End.all { tug(edit shoe, shoe.strand_of(end)) }
 }
