@@ -11,7 +11,7 @@ import ./patterns { Pattern }
 import ./rows { squeezes }
 import ./shoe { Knot, Shoe, steps_per_second }
 import ./threading { Eyelet, Threading, eyelet_count }
-import ./tries { Move, Tries, Try }
+import ./tries { Effect, Move, Tries }
 import ./tug
 import ./vector { Vector }
 
@@ -75,7 +75,7 @@ fn stepped(take shoe: Shoe) -> Shoe {
 
 // Every move begins with this. It cuts short any evening of the ends, and then keeps the shoe as it
 // is for Undo to come back to, which ends what could be redone.
-pub fn begin_move() {
+fn begin_move() {
   claim @shoe.has_lengths_forces_and_locks_of(old @shoe)
   claim not @history.can_redo()
   claim not @is_report_due and every hand in @shoe.hands { hand.owner is not :evening(_) }
@@ -132,24 +132,31 @@ fn let_go_of(take shoe: Shoe) -> Shoe {
   stepped(shoe)
 }
 
-// Call this as a move is about to be made. It returns the try that the move would be, if any.
-pub fn start_move(move: Move) -> Try? {
-  claim identical(@shoe, old @shoe)
-
-  asked = try_at(move, @shoe, @tries)
-
-  // Pulling an end undoes a bow, which is a change of knot.
-  if move == :pull and @shoe.knot == :bow { restart_tries() }
-  asked
+// These two go by the advice and the rows as they are now, so ask before making the move.
+pub fn effect_of(move: Move) -> Effect {
+  if try_at(move, @shoe, @tries) is some(asked) { :counts(asked) } else { :nothing }
 }
 
-pub fn count_try(asked: Try?) {
-  claim identical(@shoe, old @shoe)
-
-  @tries.begin(asked)
+pub fn effect_of_pulling(strand: Int) -> Effect {
+  if @shoe.end_at(strand) is none { :restarts } else { effect_of(:pull) }
 }
 
-pub fn restart_tries() {
+pub fn count(effect: Effect) {
+  claim identical(@shoe, old @shoe)
+
+  match effect {
+    :nothing => {}
+    :counts(asked) => @tries.begin(copy asked)
+    :restarts => restart_tries()
+  }
+}
+
+// Letting out or taking hold of an end undoes a bow, which is a change of knot like any other.
+fn restart_tries_if_knot_changed(before: Knot) {
+  if @shoe.knot != before { restart_tries() }
+}
+
+fn restart_tries() {
   claim identical(@shoe, old @shoe)
 
   @tries = Tries()
@@ -160,16 +167,20 @@ pub fn pull_both_ends() {
 
   if @shoe.order().is_empty() { return }
   begin_move()
-  count_try(start_move(:pull))
+  (effect, knot) = (effect_of(:pull), @shoe.knot)
   tug.tug_both_ends(edit @shoe)
+  restart_tries_if_knot_changed(knot)
+  count(effect)
 }
 
 pub fn tug_strand(strand: Int) {
   claim @shoe.has_lengths_forces_and_locks_of(old @shoe)
 
   begin_move()
-  if @shoe.end_at(strand) is none { restart_tries() } else { count_try(start_move(:pull)) }
+  (effect, knot) = (effect_of_pulling(strand), @shoe.knot)
   tug.tug(edit @shoe, strand)
+  restart_tries_if_knot_changed(knot)
+  count(effect)
 }
 
 // This isn't a try. If the ends are even already, it only has that said. evening.stet has the rest.
@@ -210,25 +221,29 @@ pub fn wiggle() {
   claim @shoe.has_lengths_forces_and_locks_of(old @shoe)
 
   begin_move()
-  count_try(start_move(:wiggle))
+  count(effect_of(:wiggle))
   @shoe.wiggle()
 }
 
-// This isn't a try, but undoing a bow is a change of knot.
+// This isn't a try.
 pub fn let_out() {
   claim @shoe.has_lengths_forces_and_locks_of(old @shoe)
   claim old @shoe.knot == :bow or @tries == old @tries
 
   if @shoe.knot != :bow and not @shoe.has_any_to_let_out() { return }
   begin_move()
-  if @shoe.knot == :bow { restart_tries() }
+  knot = @shoe.knot
   @shoe.let_out()
+  restart_tries_if_knot_changed(knot)
 }
 
 pub fn grab(pointer: Int, strand: Int, place: Vector) {
   claim @shoe.has_lengths_forces_and_locks_of(old @shoe)
 
+  begin_move()
+  knot = @shoe.knot
   @shoe.grab(:pointer(pointer), strand, place, place)
+  restart_tries_if_knot_changed(knot)
 }
 
 pub fn move_hand(pointer: Int, goal: Vector) {
@@ -246,6 +261,7 @@ pub fn release(pointer: Int) {
 pub fn grab_leg(pointer: Int) {
   claim @shoe.has_lengths_forces_and_locks_of(old @shoe)
 
+  begin_move()
   @shoe.grab_leg(pointer)
 }
 

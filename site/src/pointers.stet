@@ -3,7 +3,7 @@
 import ./bench
 import ./outline
 import ./threading { Eyelet, all_eyelets }
-import ./tries { Try }
+import ./tries { Effect }
 import ./vector { Vector, point }
 
 // The picture always shows this many millimeters from top to bottom, and as many across as fit.
@@ -21,15 +21,18 @@ const firm_drag = 20.0
 
 pub type Target = strand(Int) | leg
 
-// `asked` is the try that the drag will be if it gets firm, by the advice and the rows at its
-// start.
-data Press { target: Target, start: Vector, is_dragging: Bool = false, asked: Try? = none }
-
-// A press on a threaded eyelet, until it moves. It may be a press on a strand there too.
-data Tap { eyelet: Eyelet, start: Vector }
+// A press is a tap until it moves, and a drag from then on.
+data Press {
+  start: Vector,
+  // What it landed on. A strand may lie across a threaded eyelet, so it can have both.
+  target: Target?,
+  eyelet: Eyelet?,
+  is_drag: Bool = false,
+  // What the drag does to the advice's count once it's firm. That's decided as the drag starts.
+  effect: Effect = :nothing,
+}
 
 var presses = Map<Int, Press>()
-var taps = Map<Int, Tap>()
 pub var hovered: Target? = none
 
 // The latest press has dragged, locked or tickled, so the click that follows it must do nothing.
@@ -38,7 +41,7 @@ var is_click_spent = false
 // The strand that was last pointed at or pressed, whose figures stay on show.
 pub var picked: Int? = none
 
-pub live is_pressed = not @presses.is_empty()
+pub live is_pressed = @presses.any((_, pressed) => pressed.target is not none)
 
 fn place_of(event: PointerEvent) -> Vector {
   point(event.x - event.width / 2.0, event.y) * (picture_height / max(event.height, 1.0))
@@ -71,87 +74,92 @@ pub fn press(event: PointerEvent) {
   if event.button != 0 { return }
   cancel(event.id)
   @is_click_spent = false
-  if threaded_eyelet_under(event) is some(eyelet) {
-    @taps[event.id] = Tap { eyelet, start: place_of(event) }
+  target = target_of(event)
+  @presses[event.id] = Press {
+    start: place_of(event),
+    target,
+    eyelet: threaded_eyelet_under(event),
   }
 
-  target = target_of(event) else return
-  @presses[event.id] = Press { target, start: place_of(event) }
-  if target is :strand(strand) { @picked = strand }
+  if target is some(:strand(strand)) { @picked = strand }
 }
 
 pub fn move(event: PointerEvent) {
   claim bench.shoe.has_lengths_forces_and_locks_of(old bench.shoe)
 
-  if @taps.get(event.id) is some(tap) and place_of(event).distance_to(tap.start) >= drag_threshold {
-    _ = @taps.swap_remove(event.id)
+  place = place_of(event)
+  if @presses.get(event.id) is some(pressed)
+      and not pressed.is_drag
+      and place.distance_to(pressed.start) >= drag_threshold {
+    effect = take_hold(event.id, pressed.target, pressed.start)
+    @presses[event.id] = Press { ..pressed, is_drag: true, effect }
   }
 
-  pressed = @presses.get(event.id) else {
-    if not event.touch { hover(target_of(event)) }
-    return
+  if @presses.get(event.id) is some(Press { start, target: some(target), is_drag, .. }) {
+    if is_drag { drag(event.id, target, start, place) }
+  } else if not event.touch {
+    hover(target_of(event))
   }
+}
 
-  (target, start, place) = (pressed.target, pressed.start, place_of(event))
-  if not pressed.is_dragging {
-    if place.distance_to(start) < drag_threshold { return }
-    bench.begin_move()
-    asked = match target {
-      :strand(strand) if bench.shoe.end_at(strand) is none => none
-      :strand(_) => bench.start_move(:pull)
-      :leg => bench.start_move(:wiggle)
-    }
-
-    @presses[event.id] = Press { target, start, is_dragging: true, asked }
-    match target {
-      :strand(strand) => bench.grab(event.id, strand, start)
-      :leg => bench.grab_leg(event.id)
-    }
-  }
-
+// Starts a drag, and returns the effect that it will have if it gets firm.
+fn take_hold(pointer: Int, target: Target?, start: Vector) -> Effect {
   match target {
-    :strand(_) => bench.move_hand(event.id, place)
-    :leg => bench.lean(event.id, (place.x - start.x) / full_lean)
+    none => :nothing
+    some(:strand(strand)) => {
+      effect = bench.effect_of_pulling(strand)
+      bench.grab(pointer, strand, start)
+      effect
+    }
+    some(:leg) => {
+      effect = bench.effect_of(:wiggle)
+      bench.grab_leg(pointer)
+      effect
+    }
+  }
+}
+
+fn drag(pointer: Int, target: Target, start: Vector, place: Vector) {
+  match target {
+    :strand(_) => bench.move_hand(pointer, place)
+    :leg => bench.lean(pointer, (place.x - start.x) / full_lean)
   }
 
-  count_if_firm(event.id, place)
+  if is_firm(pointer, start, place) and edit @presses.get(pointer) is some(pressed) {
+    bench.count(pressed.effect)
+
+    // A try counts once, even if the drag outlasts a restart, as when its strand is locked.
+    if pressed.effect is :counts(_) { pressed.effect = :nothing }
+  }
 }
 
 // This asks the shoe what the pointer holds, since a knot or an Undo may have made it let go.
-fn count_if_firm(pointer: Int, place: Vector) {
-  Press { start, .. } = @presses.get(pointer) else return
-  if bench.shoe.leg_hold?.pointer == pointer and (place.x - start.x).abs() >= firm_drag {
-    count_once(pointer)
-  }
-
-  hand = bench.shoe.hands.first_where(held => held.owner == :pointer(pointer)) else return
-  if bench.shoe.end_at(hand.strand) is some(end) {
-    anchor = bench.shoe.anchor(end)
-    if anchor.distance_to(place) - anchor.distance_to(start) >= firm_pull { count_once(pointer) }
-  } else if place.distance_to(start) >= firm_drag {
-    bench.restart_tries()
-  }
-}
-
-// A drag can outlast a restart of the count, as when its strand is locked, and isn't counted again.
-fn count_once(pointer: Int) {
-  if edit @presses.get(pointer) is some(pressed) { bench.count_try(pressed.asked.take()) }
+fn is_firm(pointer: Int, start: Vector, place: Vector) -> Bool {
+  if bench.shoe.leg_hold?.pointer == pointer { return (place.x - start.x).abs() >= firm_drag }
+  hand = bench.shoe.hands.first_where(held => held.owner == :pointer(pointer)) else return false
+  end = bench.shoe.end_at(hand.strand) else return place.distance_to(start) >= firm_drag
+  anchor = bench.shoe.anchor(end)
+  anchor.distance_to(place) - anchor.distance_to(start) >= firm_pull
 }
 
 // A tap on a threaded eyelet locks or unlocks it, and one on the leg tickles it. This doesn't wait
 // for a click, since a browser sends none for a finger that taps while another is down.
 pub fn lift(event: PointerEvent) {
   claim bench.shoe.has_lengths_and_forces_of(old bench.shoe)
-  claim (old @taps).has(event.id) or bench.shoe.has_lengths_forces_and_locks_of(old bench.shoe)
+  spec is_tap_on_eyelet =
+    (old @presses).get(event.id) is some(Press { eyelet: some(_), is_drag: false, .. })
+  claim is_tap_on_eyelet or bench.shoe.has_lengths_forces_and_locks_of(old bench.shoe)
 
-  tap = @taps.swap_remove(event.id)
-  is_tickle = @presses.get(event.id) is some(Press { target: :leg, is_dragging: false, .. })
+  pressed = @presses.get(event.id) else return
   cancel(event.id)
-  if tap is not none or is_tickle { @is_click_spent = true }
-  if tap is some(Tap { eyelet, .. }) {
+  if pressed.is_drag { return }
+  if pressed.eyelet is some(eyelet) {
+    @is_click_spent = true
+
     // An Undo may have unthreaded it meanwhile.
     if bench.shoe.order().has(eyelet) { bench.toggle_locks([eyelet]) }
-  } else if is_tickle {
+  } else if pressed.target == :leg {
+    @is_click_spent = true
     bench.wiggle()
   }
 }
@@ -159,10 +167,10 @@ pub fn lift(event: PointerEvent) {
 pub fn cancel(pointer: Int) {
   claim bench.shoe.has_lengths_forces_and_locks_of(old bench.shoe)
 
-  _ = @taps.swap_remove(pointer)
   pressed = @presses.swap_remove(pointer) else return
+  if pressed.target is none { return }
   @hovered = none
-  if not pressed.is_dragging { return }
+  if not pressed.is_drag { return }
 
   // This waits for the drag's end, since another pointer's press would have cleared it by now.
   @is_click_spent = true
@@ -182,7 +190,6 @@ pub fn hover(target: Target?) {
 task let_go_when_away {
   loop {
     await Window.wait_for(["blur"])
-    @taps.clear()
     for pointer in @presses.keys() { cancel(pointer) }
   }
 }

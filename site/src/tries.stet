@@ -10,6 +10,9 @@ pub type Move = pull | wiggle
 // A move that the advice asked for, and each row's squeeze before it.
 pub data Try { move: Move, before: List<Int> } where before.size == row_count
 
+// What a move does to the count of tries.
+pub type Effect = nothing | counts(Try) | restarts
+
 pub type Tries {
   pub readonly best_tally: Int = 0,
   pub readonly misses: Int = 0,
