@@ -9,7 +9,6 @@
   --well: light-dark(#efe4cf, #332a23);
   --secondary: var(--well);
   --floor: #0f3439;
-  --tallest-floor: calc(100svh - 48px); /* A swipe on the picture doesn't scroll, so it leaves a strip. */
   --chalk: #f3ecdc;
 }
 
@@ -43,6 +42,23 @@ main {
     radial-gradient(ellipse at 50% 50%, #2b6f70, var(--floor) 85%);
 }
 
+/* The floor's height is set here alone. In two columns it's what the straight lace leaves. But a
+   swipe on the picture doesn't scroll, so 48px of the window is always left to swipe on. */
+.floor { --tallest: calc(100svh - 48px) }
+
+@media (width < 56rem) {
+  .floor { height: min(clamp(18rem, 66svh, 105vw), var(--tallest)) }
+}
+
+/* The page's least height of 36rem, less 10.75rem of straight lace, makes a floor of 25.25rem. With
+   those 48px it needs a window of 28.25rem, which is rounded up here. In a lower window, the floor
+   sets the page's height. */
+@media (width >= 56rem) and (height < 28.5rem) {
+  .floor { height: var(--tallest) }
+  main { height: auto; min-height: 0 }
+  .panel { contain: size }
+}
+
 .peek {
   position: absolute;
   right: clamp(0.5rem, 2.2cqw, 1.25rem);
@@ -62,7 +78,6 @@ main {
   padding: 0.2rem 1.25rem 1.1rem;
   overflow-y: auto;
 }
-
 
 .settings { display: grid; gap: 1.1rem }
 
@@ -84,19 +99,12 @@ h2 {
 .toasts { --toasts-inset: 0.5rem 1rem auto auto }
 .toast ~ .toast { display: none }
 
-/* In a wide window that's this low, the page's least height would make the floor too tall. */
-@media (width >= 56rem) and (height < 28.5rem) {
-  main { height: auto; min-height: 0 }
-  .floor { height: var(--tallest-floor) }
-  .panel { contain: size }
-}
-
 /* On a phone it's one column, and the buttons come straight after the shoe. */
 @media (width < 56rem) {
   main {
     grid-template:
       "masthead" auto
-      "floor" min(clamp(18rem, 66svh, 105vw), var(--tallest-floor))
+      "floor" auto
       "controls" auto
       "ribbon" auto
       "settings" auto

@@ -1,4 +1,5 @@
-// The lace, and the three rules that it keeps. Lengths are whole hundredths of a millimeter.
+// The lace: its strands' lengths, its locks, and when it slides. Lengths are whole hundredths of a
+// millimeter.
 //
 // A strand is a span between two eyelets, or one of the two loose ends. The eyelet at position `at`
 // in the threading has strand `at` before it and strand `at + 1` after it.

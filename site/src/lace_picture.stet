@@ -63,6 +63,8 @@ view Braid(path: Str, tension: F64, shift: F64) {
 
   <path class="shadow" d={path} transform="translate(0.8 1.8)"/>
   <path class="edge" d={path} stroke-width={@width + 1.3}/>
+
+  // This attribute can't be given `Tint.css`, and a style in its place slows every frame.
   <path
     class="yarn"
     d={path}
@@ -105,7 +107,7 @@ view KnotPicture(shoe: Shoe) {
   <g
     class="knot"
     transform="translate({spot(shoe.knot_position())}) scale({if shoe.knot == :bow { 1.25 } else { 1.0 }})"
-    fill="hsl({@color.hue} {@color.saturation}% {@color.lightness}%)"
+    style.fill={@color.css()}
   >
     for x in [-3, 3, 0] {
       <rect

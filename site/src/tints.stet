@@ -1,6 +1,9 @@
 // The colors that show tension, from the pale blue of a slack lace to the red of a straining one.
+import styles { Style }
 
 pub data Tint { hue: F64, saturation: F64, lightness: F64 }
+
+pub fn Tint.css(self) -> Style { "hsl({@hue} {@saturation}% {@lightness}%)" }
 
 data Stop { newtons: F64, tint: Tint }
 
