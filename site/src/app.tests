@@ -1,7 +1,7 @@
 import test_tabs { BrowserTab, css, role, wait }
 import ./driving { open_page }
 import ./helpers { tightened }
-import ./reading { hue }
+import ./reading { hue, slack_hue }
 
 with test_tabs
 
@@ -21,11 +21,11 @@ test "the leather puckers at the top when the ends are pulled, and not at the to
 
 test "the colors show the tension dying away from the top to the toe" {
   tab = open_page()
-  for strand in 0..13 { expect hue(tab, strand) == 205.0 }
+  for strand in 0..13 { expect hue(tab, strand) == slack_hue }
   tab.click("Pull both ends")
   wait(3s)
   expect hue(tab, 0) < hue(tab, 1) < hue(tab, 2) < hue(tab, 6)
-  expect hue(tab, 0) < 135.0 and hue(tab, 12) < 135.0 and hue(tab, 6) == 205.0
+  expect hue(tab, 0) < 135.0 and hue(tab, 12) < 135.0 and hue(tab, 6) == slack_hue
 }
 
 test "pulling pinches the top, wiggling evens it out, and a bow finishes the job" {

@@ -58,19 +58,12 @@ view LooseEnd(shoe: Shoe, strand: Int, cord: Cord) {
 
 // A lace gets thinner as it's stretched.
 view Braid(path: Str, tension: F64, shift: F64) {
-  live color = tint(tension)
+  live color = tint(tension).color()
   live width = (4.2 - min(tension / 40.0, 1.0) * 1.1).round_to(1)
 
   <path class="shadow" d={path} transform="translate(0.8 1.8)"/>
   <path class="edge" d={path} stroke-width={@width + 1.3}/>
-
-  // This attribute can't be given `Tint.css`, and a style in its place slows every frame.
-  <path
-    class="yarn"
-    d={path}
-    stroke-width={@width}
-    stroke="hsl({@color.hue} {@color.saturation}% {@color.lightness}%)"
-  />
+  <path class="yarn" d={path} stroke-width={@width} stroke="{@color}"/>
   <path class="weave" d={path} stroke-width={@width - 1.2} stroke-dashoffset={shift.round_to(1)}/>
 }
 
@@ -102,12 +95,12 @@ view LockPicture(shoe: Shoe, at: Int) {
 }
 
 view KnotPicture(shoe: Shoe) {
-  live color = tint((shoe.tension(0) + shoe.tension(shoe.order().size)) / 2.0)
+  live color = tint((shoe.tension(0) + shoe.tension(shoe.order().size)) / 2.0).color()
 
   <g
     class="knot"
     transform="translate({spot(shoe.knot_position())}) scale({if shoe.knot == :bow { 1.25 } else { 1.0 }})"
-    style.fill={@color.css()}
+    fill="{@color}"
   >
     for x in [-3, 3, 0] {
       <rect

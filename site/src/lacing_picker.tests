@@ -1,6 +1,6 @@
 import test_tabs { css, wait }
 import ./driving { open_page }
-import ./reading { hands, hue, locks, order }
+import ./reading { hands, hue, locks, order, slack_hue }
 
 with test_tabs
 
@@ -13,7 +13,7 @@ test "a pattern laces the shoe its way, and loosely" {
   expect order(tab) == "L1 R2 R3 L4 L5 R6 L6 R5 R4 L3 L2 R1"
   expect tab.texts(css(".patterns [aria-pressed=true]")) == ["Army"]
   wait(1s)
-  expect hue(tab, 0) == 205.0 and hands(tab) == 0
+  expect hue(tab, 0) == slack_hue and hands(tab) == 0
 }
 
 test "eyelets are threaded in the order that they're clicked, from either end" {

@@ -4,7 +4,7 @@ import ./driving {
   press_and_settle, stage,
 }
 import ./places { bare_floor, beside_leg, eyelet_l1, left_end, leg, right_end, toe_span }
-import ./reading { advice, ends, gauges, hands, hue, locked_in, locks, order }
+import ./reading { advice, ends, gauges, hands, hue, locked_in, locks, order, slack_hue }
 import ./vector { Vector, point }
 
 with test_tabs
@@ -34,10 +34,10 @@ test "a dragged span draws in its neighbors, and goes slack when it's let go" {
   mouse_down(tab, toe_span)
   mouse_to(tab, toe_span + point(0, 88))
   wait(2s)
-  expect hue(tab, 6) < hue(tab, 5) < hue(tab, 4) < 205.0
+  expect hue(tab, 6) < hue(tab, 5) < hue(tab, 4) < slack_hue
   tab.pointer_up()
   wait(1s)
-  expect hue(tab, 6) == 205.0
+  expect hue(tab, 6) == slack_hue
 }
 
 test "a drag on the floor, or a press that doesn't move, takes hold of nothing" {

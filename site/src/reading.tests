@@ -1,10 +1,25 @@
 // How the page tests read figures and words back from the page.
+import colors { Color }
 import test_tabs { BoundingBox, BrowserTab, css }
 
-// The hue of the part of a strand that's under tension.
+// The color of the part of a strand that's under tension.
+pub fn color(tab: BrowserTab, strand: Int) -> Color {
+  text = tab.attribute(css("[data-strand='{strand}'] .yarn:nth-last-of-type(2)"), "stroke") else ""
+  colors.parse(text) else panic("{text} isn't a color")
+}
+
+// A slack strand's hue is 205, which comes to this once its channels are rounded.
+pub const slack_hue = 204.375
+
+// A tighter strand has a lower hue, and the reddest go below 0.
 pub fn hue(tab: BrowserTab, strand: Int) -> F64 {
-  color = tab.attribute(css("[data-strand='{strand}'] .yarn:nth-last-of-type(2)"), "stroke") else ""
-  (color.strip_prefix("hsl(") else "").cut(' ').0.to_float() else panic("{color} isn't a color")
+  shown = color(tab, strand)
+  (red, green, blue) = (F64(shown.red()), F64(shown.green()), F64(shown.blue()))
+  most = max(red, max(green, blue))
+  spread = most - min(red, min(green, blue))
+  if most == red { return 60.0 * (green - blue) / spread }
+  if most == green { return 120.0 + 60.0 * (blue - red) / spread }
+  240.0 + 60.0 * (red - green) / spread
 }
 
 pub fn order(tab: BrowserTab) -> Text { tab.texts(css(".order li")).join(" ") }

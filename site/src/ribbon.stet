@@ -66,7 +66,7 @@ fn crowded_figures(lengths: [Int], forces: [Text]) -> List<Bool> {
 
 view Strand(strand: Int, millimeters: Int, force: Str, is_crowded: Bool) {
   live tension = bench.shoe.tension(strand)
-  live color = tint(@tension)
+  live color = tint(@tension).color()
 
   <button
     class="plain strand"
@@ -77,7 +77,7 @@ view Strand(strand: Int, millimeters: Int, force: Str, is_crowded: Bool) {
     aria-label="Tug {strand_name(bench.shoe, strand)}"
     disabled={bench.shoe.order().is_empty()}
     style.width="{(100.0 * F64(bench.shoe.lace.length(strand)) / F64(total_length)).round_to(2)}%"
-    style.color={@color.css()}
+    style.color="{@color}"
     on.pointerenter={pointers.hover(:strand(strand))}
     on.pointerleave={pointers.hover(none)}
     on.focus={pointers.hover(:strand(strand))}
@@ -109,7 +109,7 @@ view Legend() {
     "slack"
     <span class="swatches">
       for newtons in 0..=40 by 2 {
-        <span style.background-color={tint(F64(newtons)).css()}></span>
+        <span style.background-color="{tint(F64(newtons)).color()}"></span>
       }
     </span>
     "40 N"

@@ -1,7 +1,7 @@
 import test_tabs { BrowserTab, css, wait }
 import ./driving { click_and_settle, open_page }
 import ./helpers { pull_and_settle, tightened }
-import ./reading { ends, hue, lengths }
+import ./reading { color, ends, lengths }
 
 with test_tabs
 
@@ -82,7 +82,9 @@ test "the tensions, colors, widths and grips are those of a shoe that's pulled o
   taut = List.filled_by(13, strand => shoe.tension(strand)).filter(tension => tension >= 0.5)
   expect tab.texts(css(".force span")) == taut.map(tension => tension.to_fixed(0))
 
-  for strand in 0..13 { expect hue(tab, strand) == tint(shoe.tension(strand)).hue }
+  for strand in 0..13 {
+    expect color(tab, strand) == tint(shoe.tension(strand)).color()
+  }
 
   span = "Tug the span R2 to L3"
   expect tab.attribute(span, "style") is some(style)

@@ -1,9 +1,7 @@
 // The colors that show tension, from the pale blue of a slack lace to the red of a straining one.
-import styles { Style }
+import colors { Color }
 
 pub data Tint { hue: F64, saturation: F64, lightness: F64 }
-
-pub fn Tint.css(self) -> Style { "hsl({@hue} {@saturation}% {@lightness}%)" }
 
 data Stop { newtons: F64, tint: Tint }
 
@@ -29,6 +27,17 @@ pub fn tint(newtons: F64) -> Tint {
 
 fn mix(from: F64, to: F64, share: F64) -> F64 { (from + (to - from) * share).round() }
 
+// A view can be handed a Color, but not a ready-made `hsl(...)`. This is CSS's own conversion.
+pub fn Tint.color(self) -> Color { colors.rgb(@channel(0.0), @channel(8.0), @channel(4.0)) }
+
+fn Tint.channel(self, offset: F64) -> u8 {
+  twelfths = (offset + @hue / 30.0 + 12.0) % 12.0
+  swing = @saturation / 100.0 * min(@lightness, 100.0 - @lightness)
+  percent = @lightness - swing * min(twelfths - 3.0, 9.0 - twelfths).clamp(-1.0, 1.0)
+  u8((percent * 255.0 / 100.0).round().to_int_clamped())
+}
+
+expect tint(3.0).color() == colors.rgb(108, 213, 239)
 expect tint(0.0).hue == 205.0
 expect tint(23.0) == Tint { hue: 38.0, saturation: 98.0, lightness: 58.0 }
 expect tint(900.0).hue == -12.0
