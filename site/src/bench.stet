@@ -111,7 +111,7 @@ pub fn redo() {
 
 // The shoe may have been kept in the middle of a pull, whose hand has gone by now.
 fn bring_back(take kept: Snapshot) {
-  cut_evening_short()
+  @is_report_due = false
   @shoe = kept.shoe
   @shoe.let_go()
   @shoe.step()
@@ -151,7 +151,7 @@ pub fn count(effect: Effect) {
   }
 }
 
-// Letting out or taking hold of an end undoes a bow, which is a change of knot like any other.
+// Taking hold of an end undoes a bow, which is a change of knot like any other.
 fn restart_tries_if_knot_changed(before: Knot) {
   if @shoe.knot != before { restart_tries() }
 }
@@ -225,16 +225,15 @@ pub fn wiggle() {
   @shoe.wiggle()
 }
 
-// This isn't a try.
+// This isn't a try, but undoing a bow is a change of knot.
 pub fn let_out() {
   claim @shoe.has_lengths_forces_and_locks_of(old @shoe)
   claim old @shoe.knot == :bow or @tries == old @tries
 
   if @shoe.knot != :bow and not @shoe.has_any_to_let_out() { return }
   begin_move()
-  knot = @shoe.knot
+  if @shoe.knot == :bow { restart_tries() }
   @shoe.let_out()
-  restart_tries_if_knot_changed(knot)
 }
 
 pub fn grab(pointer: Int, strand: Int, place: Vector) {
